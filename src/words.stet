@@ -1,0 +1,72 @@
+// Puts text into one plain form, so that "No.3 DB (Port)" and "no 3  db port" are the same.
+import unicode
+
+// Returns the words, numbers and signs of the text in lower case, each with one space before it
+// and one after. A search for " db port " therefore finds only whole words.
+pub fn plain(text: Str) -> Text {
+  chars = (if text.is_ascii() { text.lower_ascii() } else { unicode.name_key(text) }).char_list()
+  var out = " ", start = 0
+  while start < chars.size {
+    end = word_end(chars, start)
+    if end > start + 1 or is_kept_alone(chars, start) {
+      for c in chars[start..end] { out.push_char(c) }
+      out.push(' ')
+    }
+
+    start = end
+  }
+
+  out
+}
+
+// Returns the plain form of an alias or a verb. The stop that may end it, as in "Stbd.", is left
+// out, since a log needn't have it.
+pub fn key(phrase: Str) -> Text { plain(phrase.trim_suffix(".")) }
+
+pub fn is_number(word: Str) -> Bool { word.bytes.any(byte => byte.is_digit()) and word != "m3" }
+
+fn word_end(chars: [Char], start: Size) -> Size {
+  var end = start + 1
+  if starts_number(chars, start) {
+    while digit_at(chars, end) or (digit_at(chars, end + 1) and joins_digits(chars[end])) {
+      end += 1
+    }
+  } else if chars[start..].first_items(2) == ['m', '3'] and not digit_at(chars, start + 2) {
+    end += 1  // This stays one word, so that the 3 is never taken for a tank's number.
+  } else if letter_at(chars, start) {
+    while letter_at(chars, end) { end += 1 }
+  }
+
+  end
+}
+
+// The sign of -5 and the point of .5 belong to the number, but those of DB-5 and No.5 don't.
+fn starts_number(chars: [Char], at: Size) -> Bool {
+  if digit_at(chars, at) { return true }
+  follows_space = at == 0 or chars[at - 1].is_space() or chars[at - 1] == '('
+  chars[at] is '-' | '−' | '.' | ',' and follows_space and digit_at(chars, at + 1)
+}
+
+// 08:30, 50-60, 1/2 and the mistyped 1o5 each stay whole, so that no part passes for a quantity.
+fn joins_digits(c: Char) -> Bool {
+  c is '.' | ',' | ':' | '/' | '-' | '–' | '\'' | '’' | '_' or (c is 'a'..='z' and c != 'm')
+}
+
+fn is_kept_alone(chars: [Char], at: Size) -> Bool {
+  match chars[at] {
+    '.' => is_full_stop(chars, at)
+    '(' | ')' | '[' | ']' | '-' | '–' | '—' | '_' | '\'' | '’' | '"' | '#' | ':' => false
+    c => not c.is_space() and not unicode.is_default_ignorable(c)
+  }
+}
+
+// A point before a space ends a sentence, except in "No. 3" and after initials such as "D.B.".
+fn is_full_stop(chars: [Char], at: Size) -> Bool {
+  if not (chars.get(at + 1) is some(next) and next.is_space()) { return false }
+  ends_no = chars[..at].last_items(2) == ['n', 'o'] and not letter_at(chars, at - 3)
+  ends_initials = letter_at(chars, at - 1) and chars.get(at - 2) == '.'
+  not ends_no and not ends_initials
+}
+
+fn digit_at(chars: [Char], at: Int) -> Bool { chars.get(at) is some('0'..='9') }
+fn letter_at(chars: [Char], at: Int) -> Bool { chars.get(at) is some(c) and unicode.is_letter(c) }

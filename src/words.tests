@@ -1,0 +1,27 @@
+test "case, spacing and light punctuation make no difference" {
+  typed = each("No.3 DB Port", "NO. 3  DB (PORT)", "no3 db-port.", "No 3\u{a0}DB\tPort")
+  expect plain(typed) == " no 3 db port "
+  expect plain("TRÆNK É") == plain("trænk e\u{301}")
+}
+
+test "a number is parted from the letters around it" {
+  expect plain("WBT3P 50m3 7l 2m³") == " wbt 3 p 50 m3 7 l 2 m ³ "
+  expect plain("4.2 m 3P") == " 4.2 m 3 p "
+}
+
+test "a number of any form stays whole" {
+  number = each("1,200.5", "08:30", "50-60", "1/2", "1o5", "2x50", "1'200", "-5", ".5", "12,5")
+  expect plain("a {number} b") == " a {number} b "
+  expect is_number(number)
+}
+
+test "stops, commas and other signs are words of their own" {
+  expect plain("Done. Next, a;b -> c?") == " done . next , a ; b > c ? "
+  expect plain("No. 3 D.B. Port") == " no 3 d b port "
+  expect key("3 Stbd.") == " 3 stbd "
+}
+
+test "every word has exactly one space on each side" (text: Text) {
+  words = plain(text)
+  expect words.starts_with(" ") and words.ends_with(" ") and not words.contains("  ")
+}
