@@ -1,0 +1,137 @@
+// Finds the tanks, verbs and quantities of an entry in one pass.
+import extra/multi_search
+import ./lists { Meaning, Mistake, Tank, TankId, Verb }
+import ./volumes { Litres, Unit }
+import ./words
+
+// A word that gives the part played by the place after it.
+pub type Marker = from | to | within | via
+
+pub type Token =
+  | tank(TankId)
+  | verb(Meaning)
+  | volume(Litres?)  // None if its number can't be read.
+  | weight
+  | sea
+  | overboard
+  | marker(Marker)
+  | time
+  | number
+  | pause
+  | conjunction
+  | other
+
+// What a phrase in the vocabulary stands for.
+type Term = token(Token) | volume_unit(Unit) | weight_unit | rate_unit | filler
+
+const litre_names = "l|lt|ltr|ltrs|litre|litres|liter|liters"
+const cubic_metre_names = "m3|m³|m^3|cbm|cum|cu m|cubic metre|cubic metres|cubic meter|cubic meters"
+const tonne_names = "t|mt|ton|tons|tonne|tonnes"
+const rate_endings = "/h|/hr|/hour|/min|/s|/day|per hr|per hour|per minute|per day|an hour"
+
+// The phrases that are known without being listed, with a bar between each two. Of two matches the
+// earlier wins, so no phrase here may have a later word that could begin an alias, as "in port"
+// has.
+fn built_in_terms() -> List<(Text, Term)> {
+  var terms: List<(Text, Term)> = [
+    ("from|fm|ex|out of", :token(:marker(:from))),
+    ("to|into|>|→", :token(:marker(:to))),
+    ("in", :token(:marker(:within))),
+    ("via|through", :token(:marker(:via))),
+    ("sea", :token(:sea)),
+    ("overboard|overside", :token(:overboard)),
+    (",|;|. |then", :token(:pause)),  // A point is a full stop only before a space.
+    ("and|&|+|/", :token(:conjunction)),
+    ("to correct|to adjust|to improve|to reduce|due to|prior to|according to", :token(:other)),
+    ("the|tank|tk", :filler),
+    (litre_names, :volume_unit(:litres)),
+    (cubic_metre_names, :volume_unit(:cubic_metres)),
+    (tonne_names, :weight_unit),
+  ]
+
+  for unit in "{litre_names}|{cubic_metre_names}|{tonne_names}".split('|') {
+    for ending in rate_endings.split('|') { terms.push(("{unit} {ending}", :rate_unit)) }
+  }
+
+  terms
+}
+
+pub type Scanner { searcher: multi_search.Searcher, terms: List<Term> }
+
+// Fails if a phrase would have two meanings, since either choice could book water to the wrong
+// tank.
+pub fn Scanner.new(tanks: [Tank], verbs: [Verb]) -> Scanner {
+  var vocabulary = Vocabulary {}
+  for (phrases, term) in built_in_terms() {
+    for phrase in phrases.split('|') { vocabulary.define(phrase, term, "a built-in word") }
+  }
+
+  for id, tank in tanks {
+    vocabulary.define(tank.name, :token(:tank(id)), "the name of tank {id + 1} in the list")
+    for alias in tank.aliases {
+      vocabulary.define(alias, :token(:tank(id)), "an alias of {tank.name}")
+    }
+  }
+
+  for verb in verbs {
+    vocabulary.define(verb.phrase, :token(:verb(verb.meaning)), "a {verb.meaning.name} verb")
+  }
+
+  keys = vocabulary.definitions.keys()
+  searcher = multi_search.compile(keys.map(key => key.bytes), :longest, ignore_case: false)
+    else fail Mistake { message: "the tank and verb lists are too large to search for" }
+  Scanner { searcher, terms: vocabulary.definitions.map((_, definition) => definition.term) }
+}
+
+type Vocabulary { definitions: Map<Text, Definition> = Map() }
+type Definition { term: Term, role: Text }
+
+fn Vocabulary.define(edit self, phrase: Str, term: Term, role: Str) {
+  key = words.key(phrase)
+  if key.is_blank() {
+    fail Mistake { message: "'{phrase}' is {role}, but has no word in it" }
+  }
+
+  first = @definitions.get_or_insert(key, Definition { term, role })
+  if first.term != term {
+    fail Mistake { message: "'{phrase}' is both {first.role} and {role}" }
+  }
+}
+
+pub fn Scanner.scan(self, entry: Str) -> List<Token> {
+  text = words.plain(entry)
+  var tokens = List<Token>(), at = 0
+  while @searcher.find(text.bytes, at) is some(found) {
+    unknown = text[at..found.start].words().list()
+    for word in unknown { tokens.push(unknown_token(word)) }
+    add_term(edit tokens, @terms[found.index], unknown.last())
+    at = found.end - 1  // The space that ends one phrase also begins the next.
+  }
+
+  for word in text[at..].words() { tokens.push(unknown_token(word)) }
+  tokens
+}
+
+// `previous` is the word just before the term, unless that was part of a known phrase.
+fn add_term(edit tokens: List<Token>, term: Term, previous: Str?) {
+  number = if previous is some(word) and words.is_number(word) { word } else { "" }
+  token: Token = match term {
+    :filler => return
+    :token(known) => return tokens.push(known)
+    _ if number.is_empty() => return tokens.push(:other)
+    :volume_unit(unit) => :volume(volumes.to_litres(number, unit))
+    :weight_unit => :weight
+    :rate_unit => :other
+  }
+
+  tokens[tokens.size - 1] = token  // The number and its unit make one token.
+}
+
+fn unknown_token(word: Str) -> Token {
+  if not words.is_number(word) { :other } else if is_time(word) { :time } else { :number }
+}
+
+// Such as 08:30, 0830, 0830-0900 or 2027-01-07.
+fn is_time(number: Str) -> Bool {
+  number.has(':') or (number.size >= 4 and number.bytes[..4].all(byte => byte.is_digit()))
+}
