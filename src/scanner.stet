@@ -135,3 +135,10 @@ fn unknown_token(word: Str) -> Token {
 fn is_time(number: Str) -> Bool {
   number.has(':') or (number.size >= 4 and number.bytes[..4].all(byte => byte.is_digit()))
 }
+
+// Splits an entry at its commas, stops and conjunctions.
+pub fn phrases(tokens: [Token]) -> List<[Token]> {
+  tokens.split_where(token => token.ends_phrase())
+}
+
+pub fn Token.ends_phrase(self) -> Bool { self is :pause | :conjunction }

@@ -1,0 +1,40 @@
+// The reasons why an entry can't be resolved.
+import ./volumes { Litres }
+
+pub type Problem =
+  | no_verb
+  | opposite_verbs
+  | no_quantity
+  | unreadable_quantity
+  | weight
+  | several_quantities
+  | unbalanced(Litres, Litres)
+  | no_tank
+  | no_source
+  | no_destination
+  | unknown_place
+  | several_places
+  | stray_tank
+  | same_place
+  | against_verb
+
+pub fn Problem.message(self) -> Text {
+  match self {
+    :no_verb => "it has no listed verb"
+    :opposite_verbs => "it has both a fill verb and a discharge verb"
+    :no_quantity => "it gives no quantity in litres or cubic metres"
+    :unreadable_quantity => "a quantity can't be read as an exact number of litres"
+    :weight => "it gives a weight, which can't be turned into litres without a density"
+    :several_quantities => "it gives several quantities for one operation"
+    :unbalanced(first, second) =>
+      "its quantities don't balance: {first.with_commas()} L against {second.with_commas()} L"
+    :no_tank => "it names no listed tank"
+    :no_source => "it doesn't say where the water came from"
+    :no_destination => "it doesn't say where the water went"
+    :unknown_place => "a 'from' or 'to' isn't followed by a listed tank or the sea"
+    :several_places => "it names more than one source or destination"
+    :stray_tank => "it names a tank without saying what part that played"
+    :same_place => "the source and the destination are the same"
+    :against_verb => "its direction contradicts its verb"
+  }
+}
