@@ -1,0 +1,81 @@
+// Decides what an entry says, from its tokens.
+import ./ledger { Movement }
+import ./lists { Meaning }
+import ./problems { Problem }
+import ./routes { Route }
+import ./scanner { Token }
+import ./volumes { Litres }
+
+pub type Reading =
+  | unrelated   // It isn't about ballast.
+  | valve_only  // A valve was worked, and nothing says that water moved.
+  | resolved(List<Movement>)
+  | unresolved(Problem)
+
+pub fn interpret(tokens: [Token]) -> Reading {
+  // An entry is passed over only if it has no tank, no verb and no volume.
+  claim (result is :unrelated)
+    == every token in tokens { token is not (:tank(_) | :verb(_) | :volume(_)) }
+  claim if result is :resolved(movements) { not movements.is_empty() }
+
+  if not tokens.any(token => token is :tank(_) | :verb(_) | :volume(_)) { return :unrelated }
+  if tokens.has(:verb(:valve)) and not has_pump_verb(tokens) and not has_quantity(tokens) {
+    return :valve_only
+  }
+
+  movement = read_operation(tokens) catch problem { return :unresolved(problem) }
+  :resolved([movement])
+}
+
+fn has_pump_verb(tokens: [Token]) -> Bool {
+  tokens.any(token => token is :verb(:fill | :discharge | :transfer))
+}
+
+fn has_quantity(tokens: [Token]) -> Bool { tokens.any(token => token is :volume(_) | :weight) }
+
+fn read_operation(tokens: [Token]) -> Movement {
+  // The litres that are booked are the ones written, and every volume written agrees with them.
+  claim if succeeds { tokens.has(:volume(result.litres)) }
+  claim if succeeds {
+    every token in tokens {
+      if token is :volume(litres) { litres == result.litres }
+    }
+  }
+
+  meaning = deciding_meaning(tokens)
+  if not has_quantity(tokens) { fail Problem.no_quantity }
+  if tokens.has(:weight) { fail Problem.weight }
+
+  route = routes.route(tokens, meaning)
+  Movement { from: route.from, to: route.to, litres: agreed_litres(tokens, route) }
+}
+
+// Of an operation's verbs, the one that says most about the direction decides.
+fn deciding_meaning(tokens: [Token]) -> Meaning {
+  if tokens.has(:verb(:fill)) and tokens.has(:verb(:discharge)) { fail Problem.opposite_verbs }
+  by_priority: [Meaning; 4] = [:fill, :discharge, :transfer, :valve]
+  by_priority.first_where(meaning => tokens.has(:verb(meaning))) else fail Problem.no_verb
+}
+
+// An operation has one quantity, or one for each of its two tanks, and then they have to balance.
+fn agreed_litres(tokens: [Token], route: Route) -> Litres {
+  if tokens.has(:volume(none)) { fail Problem.unreadable_quantity }
+  reported = tokens.filter_map(token => if token is :volume(litres) { litres } else { none })
+  match reported {
+    [litres] => litres
+    [first, second] if has_quantity_for_each_tank(tokens, route) => if first == second {
+      first
+    } else {
+      fail Problem.unbalanced(first, second)
+    }
+    else => fail Problem.several_quantities
+  }
+}
+
+// This tells "5 m3 from FPT, 5 m3 into APT" from "5 m3 from FPT to APT, another 5 m3".
+fn has_quantity_for_each_tank(tokens: [Token], route: Route) -> Bool {
+  route.from is :tank(_) and route.to is :tank(_) and scanner.phrases(tokens).all(phrase => {
+    quantities = phrase.count(token => token is :volume(_))
+    quantities == 0 or quantities == phrase.count(token => token is :tank(_))
+  })
+}

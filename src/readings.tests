@@ -1,0 +1,53 @@
+import ./ledger { Place }
+import ./ship { ship_scanner }
+
+const fore: Place = :tank(0)
+const aft: Place = :tank(1)
+
+fn reading_of(entry: Str) -> Reading { interpret(ship_scanner().scan(entry)) }
+
+fn moves(from: Place, to: Place, litres: Litres) -> Reading {
+  :resolved([Movement { from, to, litres }])
+}
+
+test "the three kinds of transfer" {
+  expect reading_of("0800 Ballasted FPT 50 m3 at 200 m3/h") == moves(:sea, fore, 50_000)
+  expect reading_of("Opened valves, pumped out 1,200 L from APT") == moves(aft, :sea, 1200)
+  expect reading_of("Transferred 0.5 m3 FPT to APT.") == moves(fore, aft, 500)
+}
+
+test "an entry with no tank, verb or volume is unrelated" {
+  expect reading_of(each("", "Wind NW 5, sea moderate", "Loaded 5000 t of grain")) == :unrelated
+}
+
+test "a misspelling doesn't hide an entry" {
+  expect reading_of("Balasted FPT") == :unresolved(:no_verb)
+  expect reading_of("Balasted frepeak 50 m3") == :unresolved(:no_verb)
+  expect reading_of("Ballasted frepeak 50 m3") == :unresolved(:no_tank)
+  expect reading_of("Ballasted frepeak") == :unresolved(:no_quantity)
+}
+
+test "a valve entry moves water only if it has a quantity and both ends" {
+  expect reading_of("Opened FPT suction") == :valve_only
+  expect reading_of("Opened crossover, 5 m3 from FPT to APT") == moves(fore, aft, 5000)
+  expect reading_of("Opened FPT 5 m3") == :unresolved(:no_destination)
+}
+
+test "quantities reported at both ends have to balance" {
+  expect reading_of("Pumped 50 m3 from FPT, 50,000 L received in APT") == moves(fore, aft, 50_000)
+  expect reading_of("Pumped from FPT 50 m3 into APT 49.999 m3")
+    == :unresolved(:unbalanced(50_000, 49_999))
+}
+
+test "a second quantity is neither dropped nor added" {
+  entry = each("Pumped 5 m3 from FPT to APT, another 5 m3", "Ballasted FPT 5 m3, FPT 5 m3")
+  expect reading_of(entry) == :unresolved(:several_quantities)
+}
+
+test "quantities and verbs that can't be used" {
+  expect reading_of("Ballasted FPT 50") == :unresolved(:no_quantity)
+  expect reading_of("Ballasted FPT 50 t") == :unresolved(:weight)
+  expect reading_of("Ballasted FPT {each("50-60", "-5", "12,5", "1O5")} m3")
+    == :unresolved(:unreadable_quantity)
+  expect reading_of("Deballasted/ballasted FPT 5 m3") == :unresolved(:opposite_verbs)
+}
