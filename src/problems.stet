@@ -2,6 +2,7 @@
 import ./volumes { Litres }
 
 pub type Problem =
+  | not_text
   | no_verb
   | opposite_verbs
   | no_quantity
@@ -20,6 +21,7 @@ pub type Problem =
 
 pub fn Problem.message(self) -> Text {
   match self {
+    :not_text => "it isn't plain UTF-8 text"
     :no_verb => "it has no listed verb"
     :opposite_verbs => "it has both a fill verb and a discharge verb"
     :no_quantity => "it gives no quantity in litres or cubic metres"

@@ -1,0 +1,30 @@
+import ./ship
+
+fn voyage_of(log: [u8]) -> Voyage {
+  var voyage = Voyage.new(lists.read_tanks(ship.tank_list))
+  words = ship.ship_scanner()
+  for index, line in log.split('\n').list() { voyage.add_line(words, "log", index + 1, line) }
+  voyage
+}
+
+test "each entry is filed under its own line" {
+  voyage = voyage_of("Anchored\n\n Opened APT valve\nBallasted APT 5 m3\nBallasted APT")
+  expect voyage.entry_count == 4
+  expect voyage.valve_entries.map(entry => entry.text) == ["Opened APT valve"]
+  expect voyage.ledger.transfers.map(transfer => transfer.entry.line) == [4]
+  expect voyage.unresolved.map(item => (item.entry.line, item.problem)) == [(5, :no_quantity)]
+}
+
+test "findings are unresolved entries and levels out of range" {
+  expect not voyage_of("Opened APT valve\nBallasted APT 150 m3").has_findings()
+  expect voyage_of("Ballasted APT").has_findings()
+  expect voyage_of("Deballasted APT 1 L\nBallasted APT 1 L").has_findings()
+}
+
+test "a line in another encoding is listed" {
+  latin_1 = concat(["Ballasted APT 5 m", [u8(0xb3)]])
+  utf_16 = "Ballasted APT 5 m3".bytes.flat_map(byte => [byte, 0])
+  old_mac = copy "Anchored\rBallasted APT 5 m3".bytes
+  expect voyage_of(each(latin_1, utf_16, old_mac)).unresolved.map(item => item.problem)
+    == [:not_text]
+}
