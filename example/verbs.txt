@@ -1,0 +1,12 @@
+# A verb, and whether it means fill, discharge, transfer or valve.
+ballasted, fill
+ballasting, fill
+filled, fill
+deballasted, discharge
+deballasting, discharge
+discharged, discharge
+pumped out, discharge
+pumped, transfer
+transferred, transfer
+opened, valve
+closed, valve
