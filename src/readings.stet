@@ -23,8 +23,35 @@ pub fn interpret(tokens: [Token]) -> Reading {
     return :valve_only
   }
 
-  movement = read_operation(tokens) catch problem { return :unresolved(problem) }
-  :resolved([movement])
+  // It's all or nothing, so that the officer never has to work out which part of an entry counted.
+  movements = operations(tokens).map(operation => read_operation(operation)) catch problem {
+    return :unresolved(problem)
+  }
+
+  :resolved(movements)
+}
+
+// A phrase with a pump verb begins a new operation, once the one before has a verb and a quantity.
+fn operations(tokens: [Token]) -> List<[Token]> {
+  claim not result.is_empty()
+
+  var found = List<[Token]>(), start = 0, at = 0
+  var saw_verb = false, saw_quantity = false
+  for phrase in scanner.phrases(tokens) {
+    if saw_verb and saw_quantity and has_pump_verb(phrase) {
+      found.push(tokens[start..at])
+      start = at
+      saw_verb = false
+      saw_quantity = false
+    }
+
+    saw_verb = saw_verb or phrase.any(token => token is :verb(_))
+    saw_quantity = saw_quantity or has_quantity(phrase)
+    at += phrase.size + 1  // One token ends each phrase.
+  }
+
+  found.push(tokens[start..])
+  found
 }
 
 fn has_pump_verb(tokens: [Token]) -> Bool {

@@ -51,3 +51,18 @@ test "quantities and verbs that can't be used" {
     == :unresolved(:unreadable_quantity)
   expect reading_of("Deballasted/ballasted FPT 5 m3") == :unresolved(:opposite_verbs)
 }
+
+test "an entry can hold several operations" {
+  joint = each("; ", ", then ", ". ", " and ", ";; ")
+  expect reading_of("Ballasted FPT, 5 m3{joint}2 m3 pumped FPT to APT{joint}deballasted APT 1 m3")
+    == :resolved([
+      Movement { from: :sea, to: fore, litres: 5000 },
+      Movement { from: fore, to: aft, litres: 2000 },
+      Movement { from: aft, to: :sea, litres: 1000 },
+    ])
+}
+
+test "if one operation is unresolved, the whole entry is" {
+  expect reading_of("Ballasted FPT 5 m3, then pumped it out") == :unresolved(:no_quantity)
+  expect reading_of("Ballasted No.9 5 m3; ballasted FPT 5 m3") == :unresolved(:no_tank)
+}
