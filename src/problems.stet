@@ -18,6 +18,10 @@ pub type Problem =
   | stray_tank
   | same_place
   | against_verb
+  | denied
+  | qualified
+  | number_before_quantity
+  | unclear_tank
 
 pub fn Problem.message(self) -> Text {
   match self {
@@ -38,5 +42,9 @@ pub fn Problem.message(self) -> Text {
     :stray_tank => "it names a tank without saying what part that played"
     :same_place => "the source and the destination are the same"
     :against_verb => "its direction contradicts its verb"
+    :denied => "it may deny, plan or correct an operation rather than record one"
+    :qualified => "a word such as 'started', 'total' or 'each' leaves in doubt how much was moved"
+    :number_before_quantity => "the number just before its quantity may be a part of it"
+    :unclear_tank => "the words beside a tank's name suggest another tank, or a second one"
   }
 }

@@ -1,4 +1,5 @@
 // Decides what an entry says, from its tokens.
+import ./doubts
 import ./ledger { Movement }
 import ./lists { Meaning }
 import ./problems { Problem }
@@ -16,7 +17,7 @@ pub fn interpret(tokens: [Token]) -> Reading {
   // An entry is passed over only if it has no tank, no verb and no volume.
   claim (result is :unrelated)
     == every token in tokens { token is not (:tank(_) | :verb(_) | :volume(_)) }
-  claim if result is :resolved(movements) { not movements.is_empty() }
+  claim if result is :resolved(movements) { not movements.is_empty() and not tokens.has(:denial) }
 
   if not tokens.any(token => token is :tank(_) | :verb(_) | :volume(_)) { return :unrelated }
   if tokens.has(:verb(:valve)) and not has_pump_verb(tokens) and not has_quantity(tokens) {
@@ -28,6 +29,7 @@ pub fn interpret(tokens: [Token]) -> Reading {
     return :unresolved(problem)
   }
 
+  if doubts.first_doubt(tokens) is some(problem) { return :unresolved(problem) }
   :resolved(movements)
 }
 

@@ -66,3 +66,8 @@ test "if one operation is unresolved, the whole entry is" {
   expect reading_of("Ballasted FPT 5 m3, then pumped it out") == :unresolved(:no_quantity)
   expect reading_of("Ballasted No.9 5 m3; ballasted FPT 5 m3") == :unresolved(:no_tank)
 }
+
+test "an entry in doubt moves no water" {
+  expect reading_of("Ballasted FPT 5 m3; APT not deballasted 5 m3") == :unresolved(:denied)
+  expect reading_of("Ballasted No.3 DB Stbd, 5 m3") == :unresolved(:unclear_tank)
+}

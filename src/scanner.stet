@@ -19,6 +19,9 @@ pub type Token =
   | number
   | pause
   | conjunction
+  | denial     // Such as "not" or "planned": the entry may not record something that happened.
+  | qualifier  // Such as "total" or "each": it changes what the rest of its phrase means.
+  | side       // Such as "port", outside any alias.
   | other
 
 // What a phrase in the vocabulary stands for.
@@ -28,6 +31,16 @@ const litre_names = "l|lt|ltr|ltrs|litre|litres|liter|liters"
 const cubic_metre_names = "m3|m³|m^3|cbm|cum|cu m|cubic metre|cubic metres|cubic meter|cubic meters"
 const tonne_names = "t|mt|ton|tons|tonne|tonnes"
 const rate_endings = "/h|/hr|/hour|/min|/s|/day|per hr|per hour|per minute|per day|an hour"
+
+const denials = "not|never|cannot|didn't|wasn't|weren't|couldn't|unable|failed|cancelled|canceled"
+  + "|aborted|postponed|will|shall|should|would|if|plan|planned|planning|intend|intended|ordered"
+  + "|requested|scheduled|tomorrow|correction|disregard|error|?"
+
+const qualifiers = "no|nil|de|un|start|started|starting|commence|commenced|commencing|began|level"
+  + "|sounding|sounded|ullage|rob|remaining|remains|left|leaving|now|holds|contains|capacity|total"
+  + "|until|each|both|per|twice|half|x|×|*|or|between|less|than|<"
+
+const sides = "p|port|portside|s|stb|stbd|starboard|c|ctr|centre|center|fwd|forward|aft|upper|lower"
 
 // The phrases that are known without being listed, with a bar between each two. Of two matches the
 // earlier wins, so no phrase here may have a later word that could begin an alias, as "in port"
@@ -77,6 +90,11 @@ pub fn Scanner.new(tanks: [Tank], verbs: [Verb]) -> Scanner {
     vocabulary.define(verb.phrase, :token(:verb(verb.meaning)), "a {verb.meaning.name} verb")
   }
 
+  // These come last, since the officer's lists may use the same words, such as "started" or "aft".
+  vocabulary.define_unless_taken(denials, :denial)
+  vocabulary.define_unless_taken(qualifiers, :qualifier)
+  vocabulary.define_unless_taken(sides, :side)
+
   keys = vocabulary.definitions.keys()
   searcher = multi_search.compile(keys.map(key => key.bytes), :longest, ignore_case: false)
     else fail Mistake { message: "the tank and verb lists are too large to search for" }
@@ -98,18 +116,35 @@ fn Vocabulary.define(edit self, phrase: Str, term: Term, role: Str) {
   }
 }
 
+fn Vocabulary.define_unless_taken(edit self, phrases: Str, token: Token) {
+  for phrase in phrases.split('|') {
+    definition = Definition { term: :token(token), role: "a built-in word" }
+    _ = @definitions.get_or_insert(words.key(phrase), definition)
+  }
+}
+
 pub fn Scanner.scan(self, entry: Str) -> List<Token> {
   text = words.plain(entry)
   var tokens = List<Token>(), at = 0
   while @searcher.find(text.bytes, at) is some(found) {
     unknown = text[at..found.start].words().list()
     for word in unknown { tokens.push(unknown_token(word)) }
-    add_term(edit tokens, @terms[found.index], unknown.last())
     at = found.end - 1  // The space that ends one phrase also begins the next.
+    term = @terms[found.index]
+    if term is :token(:qualifier) and is_numbering(text[found.start..]) {
+      tokens.push(:other)
+    } else {
+      add_term(edit tokens, term, unknown.last())
+    }
   }
 
   for word in text[at..].words() { tokens.push(unknown_token(word)) }
   tokens
+}
+
+// The "no" of "No.2 pump" denies nothing.
+fn is_numbering(text: Str) -> Bool {
+  text.strip_prefix(" no ") is some(rest) and rest.get(0) is some('0'..='9')
 }
 
 // `previous` is the word just before the term, unless that was part of a known phrase.

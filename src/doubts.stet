@@ -1,0 +1,31 @@
+// Wording that makes an entry unsafe to book, though it has a verb, a route and a quantity.
+import ./problems { Problem }
+import ./scanner { Token }
+
+pub fn first_doubt(tokens: [Token]) -> Problem? {
+  if tokens.has(:denial) { return :denied }
+  if scanner.phrases(tokens).any(phrase => is_qualified(phrase)) { return :qualified }
+  for at, token in tokens {
+    if token is :volume(_) and tokens.get(at - 1) == :number { return :number_before_quantity }
+    if token is :tank(_) and is_name_unclear(tokens[..at], tokens[at + 1..]) {
+      return :unclear_tank
+    }
+  }
+
+  none
+}
+
+// A qualifier matters in "FPT now 50 m3", but not in a phrase of its own, such as "no leaks".
+fn is_qualified(phrase: [Token]) -> Bool {
+  only_qualifiers = phrase.all(token => token is :qualifier)
+  phrase.has(:qualifier)
+    and (only_qualifiers or phrase.any(token => {
+      token is :tank(_) | :volume(_) | :verb(:fill | :discharge | :transfer)
+    }))
+}
+
+// If only "No.3 DB" is listed, it mustn't be taken for "No.3 DB Stbd" or "No.3 DB and No.4".
+fn is_name_unclear(before: [Token], after: [Token]) -> Bool {
+  before is [.., :side] | [.., :side | :number | :other, :conjunction]
+    or after is [:side, ..] | [:pause, :side, ..] | [:conjunction, :side | :number | :other, ..]
+}

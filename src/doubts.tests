@@ -1,0 +1,56 @@
+import ./ship { ship_scanner }
+import ./lists
+
+fn doubt_in(entry: Str) -> Problem? { first_doubt(ship_scanner().scan(entry)) }
+
+test "an operation that may not have happened" {
+  entry = each(
+    "FPT not ballasted 50 m3",
+    "Will have ballasted FPT 50 m3",
+    "Ballasted FPT 50 m3, cancelled",
+    "Ballasted FPT 50 m3?",
+  )
+  expect doubt_in(entry) == :denied
+}
+
+test "a quantity that may not be the amount moved" {
+  entry = each(
+    "Ballasted FPT, now 50 m3",
+    "Ballasted FPT 2 x 50 m3",
+    "Ballasted FPT 50 m3, twice",
+    "Started, FPT ballasted 50 m3",
+    "De-ballasted FPT 50 m3",
+  )
+  expect doubt_in(entry) == :qualified
+  expect doubt_in("Ballasted FPT {each("1 200", "50 - 60")} m3") == :number_before_quantity
+}
+
+test "a tank that may be another" {
+  name = each(
+    "No.3 DB Stbd",
+    "No.3 DB portside",
+    "No.3 DB, P",
+    "Stbd No.3 DB",
+    "No.3 DB Port & Stbd",
+    "3P/S",
+    "FPT and No.9",
+    "1 and 3P",
+  )
+  expect doubt_in("Ballasted {name} 50 m3") == :unclear_tank
+}
+
+test "ordinary remarks raise no doubt" {
+  entry = each(
+    "0800 50 m3 ballasted in FPT, no leaks",
+    "Started No.1 pump, ballasted FPT 50 m3, sounding 4.2 m",
+    "Ballasted FPT 50 m3 by No. 2 pump to correct port list",
+    "Pumped 50 m3 from FPT to APT and closed valves",
+  )
+  expect doubt_in(entry) is none
+}
+
+test "the officer's lists may take over a doubtful word" {
+  tanks = lists.read_tanks("name,capacity_litres\nAft,5")
+  tokens = scanner.Scanner.new(tanks, lists.read_verbs("started, valve")).scan("started aft")
+  expect tokens == [:verb(:valve), :tank(0)]
+}
