@@ -6,7 +6,7 @@ pub fn first_doubt(tokens: [Token]) -> Problem? {
   if tokens.has(:denial) { return :denied }
   if scanner.phrases(tokens).any(phrase => is_qualified(phrase)) { return :qualified }
   for at, token in tokens {
-    if token is :volume(_) and tokens.get(at - 1) == :number { return :number_before_quantity }
+    if token is :volume(_) and follows_number(tokens[..at]) { return :number_before_quantity }
     if token is :tank(_) and is_name_unclear(tokens[..at], tokens[at + 1..]) {
       return :unclear_tank
     }
@@ -22,6 +22,11 @@ fn is_qualified(phrase: [Token]) -> Bool {
     and (only_qualifiers or phrase.any(token => {
       token is :tank(_) | :volume(_) | :verb(:fill | :discharge | :transfer)
     }))
+}
+
+// As in "1 200 L" or "1, 200 L".
+fn follows_number(before: [Token]) -> Bool {
+  before.last_where(token => token is not :pause) is some(:number)
 }
 
 // If only "No.3 DB" is listed, it mustn't be taken for "No.3 DB Stbd" or "No.3 DB and No.4".

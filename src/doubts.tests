@@ -22,7 +22,8 @@ test "a quantity that may not be the amount moved" {
     "De-ballasted FPT 50 m3",
   )
   expect doubt_in(entry) == :qualified
-  expect doubt_in("Ballasted FPT {each("1 200", "50 - 60")} m3") == :number_before_quantity
+  expect doubt_in("Ballasted FPT {each("1 200", "50 - 60", "1, 200", "1,,200", "12. 5")} m3")
+    == :number_before_quantity
 }
 
 test "a tank that may be another" {

@@ -71,3 +71,10 @@ test "an entry in doubt moves no water" {
   expect reading_of("Ballasted FPT 5 m3; APT not deballasted 5 m3") == :unresolved(:denied)
   expect reading_of("Ballasted No.3 DB Stbd, 5 m3") == :unresolved(:unclear_tank)
 }
+
+test "a time, a rate or a mistyped number is never booked as the quantity" {
+  expect reading_of("0800 LT Pilot on board") == :unrelated
+  expect reading_of("0800 LT Ballasted FPT 1 m3") == moves(:sea, fore, 1000)
+  quantity = each("0800 L", "O.5 m3", "l50 m3", "5 m3/hrs", "5 m3 ph", "rate 5 m3")
+  expect reading_of("Ballasted FPT {quantity}") is :unresolved(_)
+}

@@ -27,18 +27,19 @@ pub type Token =
 // What a phrase in the vocabulary stands for.
 type Term = token(Token) | volume_unit(Unit) | weight_unit | rate_unit | filler
 
-const litre_names = "l|lt|ltr|ltrs|litre|litres|liter|liters"
+// "lt" is left out, since in a deck log it means local time.
+const litre_names = "l|ltr|ltrs|litre|litres|liter|liters"
 const cubic_metre_names = "m3|m³|m^3|cbm|cum|cu m|cubic metre|cubic metres|cubic meter|cubic meters"
 const tonne_names = "t|mt|ton|tons|tonne|tonnes"
-const rate_endings = "/h|/hr|/hour|/min|/s|/day|per hr|per hour|per minute|per day|an hour"
+const rate_endings = "/h|/hr|/hrs|/hour|/min|/s|/day|ph|per hr|per hour|per minute|per day|an hour"
 
 const denials = "not|never|cannot|didn't|wasn't|weren't|couldn't|unable|failed|cancelled|canceled"
   + "|aborted|postponed|will|shall|should|would|if|plan|planned|planning|intend|intended|ordered"
-  + "|requested|scheduled|tomorrow|correction|disregard|error|?"
+  + "|requested|scheduled|tomorrow|correction|disregard|error|can't|won't|hasn't|isn't|?"
 
 const qualifiers = "no|nil|de|un|start|started|starting|commence|commenced|commencing|began|level"
   + "|sounding|sounded|ullage|rob|remaining|remains|left|leaving|now|holds|contains|capacity|total"
-  + "|until|each|both|per|twice|half|x|×|*|or|between|less|than|<"
+  + "|until|each|both|per|twice|half|x|×|*|or|between|less|than|<|rate"
 
 const sides = "p|port|portside|s|stb|stbd|starboard|c|ctr|centre|center|fwd|forward|aft|upper|lower"
 

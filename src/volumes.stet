@@ -15,16 +15,17 @@ pub fn to_litres(number: Str, unit: Unit) -> Litres? {
   fraction = after_point else ""
   if not is_well_grouped(whole) or fraction.size > unit.places { return none }
   if after_point is some("") { return none }
+  if whole.size > 1 and whole.starts_with("0") { return none }  // 0800 L is a local time.
 
   digits = whole.replace(",", "") + fraction.pad_end(unit.places, '0')
   try digits.parse_digits(10)
 }
 
-// A comma may only separate thousands. In 12,5 or 0,500 it is more likely a decimal comma.
+// A comma may only separate thousands. In 12,5 it is more likely a decimal comma.
 fn is_well_grouped(whole: Str) -> Bool {
   (first, rest) = whole.cut(',')
   groups = rest else return not first.is_empty()
-  1 <= first.size <= 3 and not first.starts_with("0") and groups.split(',').all(g => g.size == 3)
+  1 <= first.size <= 3 and groups.split(',').all(g => g.size == 3)
 }
 
 // Writes a number of litres with commas between the thousands.

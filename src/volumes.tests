@@ -12,6 +12,8 @@ test "a number in any other form is refused" {
   expect to_litres(number, each(Unit.all)) is none
 }
 
+test "a leading zero is refused" { expect to_litres("0800", :litres) is none }
+
 test "a part of a litre is refused" {
   expect to_litres("1.0005", :cubic_metres) is none
 

@@ -41,10 +41,15 @@ fn word_end(chars: [Char], start: Size) -> Size {
 }
 
 // The sign of -5 and the point of .5 belong to the number, but those of DB-5 and No.5 don't.
+// So do the letters typed for digits in O.5 and l50, or the rest would pass for the quantity.
 fn starts_number(chars: [Char], at: Size) -> Bool {
   if digit_at(chars, at) { return true }
   follows_space = at == 0 or chars[at - 1].is_space() or chars[at - 1] == '('
-  chars[at] is '-' | '−' | '.' | ',' and follows_space and digit_at(chars, at + 1)
+  follows_space and match chars[at] {
+    '-' | '−' | '.' | ',' => digit_at(chars, at + 1)
+    'o' | 'l' | 'i' => digit_at(chars, if chars.get(at + 1) == '.' { at + 2 } else { at + 1 })
+    else => false
+  }
 }
 
 // 08:30, 50-60, 1/2 and the mistyped 1o5 each stay whole, so that no part passes for a quantity.
