@@ -12,7 +12,7 @@ pub fn first_doubt(tokens: [Token]) -> Problem? {
     }
   }
 
-  none
+  if has_number_beside_tank(tokens) { :unclear_tank } else { none }
 }
 
 // A qualifier matters in "FPT now 50 m3", but not in a phrase of its own, such as "no leaks".
@@ -33,4 +33,13 @@ fn follows_number(before: [Token]) -> Bool {
 fn is_name_unclear(before: [Token], after: [Token]) -> Bool {
   before is [.., :side] | [.., :side | :number | :other, :conjunction]
     or after is [:side, ..] | [:pause, :side, ..] | [:conjunction, :side | :number | :other, ..]
+}
+
+// In "WBT 9" or "No.5 DB Port", the number is likely to belong to a name that isn't listed.
+fn has_number_beside_tank(tokens: [Token]) -> Bool {
+  for at in 0..tokens.size {
+    if tokens[at..] is [:tank(_), :number, ..] | [:number, :tank(_), ..] { return true }
+  }
+
+  false
 }

@@ -31,6 +31,9 @@ test "a tank that may be another" {
     "No.3 DB Stbd",
     "No.3 DB portside",
     "No.3 DB, P",
+    "No.3 DB Prot",
+    "FPT 2 with",
+    "No.5 Fore Peak",
     "Stbd No.3 DB",
     "No.3 DB Port & Stbd",
     "3P/S",
@@ -45,6 +48,8 @@ test "ordinary remarks raise no doubt" {
     "0800 50 m3 ballasted in FPT, no leaks",
     "Started No.1 pump, ballasted FPT 50 m3, sounding 4.2 m",
     "Ballasted FPT 50 m3 by No. 2 pump to correct port list",
+    "No.3 DB pumped out 50 m3",
+    "Ballasted No.3 DB with 50 m3",
     "Pumped 50 m3 from FPT to APT and closed valves",
   )
   expect doubt_in(entry) is none

@@ -21,7 +21,7 @@ pub type Token =
   | conjunction
   | denial     // Such as "not" or "planned": the entry may not record something that happened.
   | qualifier  // Such as "total" or "each": it changes what the rest of its phrase means.
-  | side       // Such as "port", outside any alias.
+  | side       // Such as "port", outside any alias: it may be part of a tank's name.
   | other
 
 // What a phrase in the vocabulary stands for.
@@ -70,7 +70,12 @@ fn built_in_terms() -> List<(Text, Term)> {
   terms
 }
 
-pub type Scanner { searcher: multi_search.Searcher, terms: List<Term> }
+pub type Scanner {
+  searcher: multi_search.Searcher,
+  terms: List<Term>,
+  // Where an alias begins another tank's, this has it and the next byte, as in " no 3 db p".
+  stems: Set<List<u8>>,
+}
 
 // Fails if a phrase would have two meanings, since either choice could book water to the wrong
 // tank.
@@ -99,7 +104,8 @@ pub fn Scanner.new(tanks: [Tank], verbs: [Verb]) -> Scanner {
   keys = vocabulary.definitions.keys()
   searcher = multi_search.compile(keys.map(key => key.bytes), :longest, ignore_case: false)
     else fail Mistake { message: "the tank and verb lists are too large to search for" }
-  Scanner { searcher, terms: vocabulary.definitions.map((_, definition) => definition.term) }
+  terms = vocabulary.definitions.map((_, definition) => definition.term)
+  Scanner { searcher, terms, stems: vocabulary.stems() }
 }
 
 type Vocabulary { definitions: Map<Text, Definition> = Map() }
@@ -124,12 +130,28 @@ fn Vocabulary.define_unless_taken(edit self, phrases: Str, token: Token) {
   }
 }
 
+fn Vocabulary.stems(self) -> Set<List<u8>> {
+  var stems = Set<List<u8>>()
+  for key, longer in @definitions {
+    for end in 1..key.size {
+      if key[end - 1] != ' ' or longer.term is not :token(:tank(_)) { continue }
+      shorter = @definitions.get(key[..end]) else continue
+      if shorter.term is :token(:tank(_)) and shorter.term != longer.term {
+        stems.add(key.bytes[..end + 1])
+      }
+    }
+  }
+
+  stems
+}
+
 pub fn Scanner.scan(self, entry: Str) -> List<Token> {
   text = words.plain(entry)
-  var tokens = List<Token>(), at = 0
+  var tokens = List<Token>(), at = 0, follows_stem = false
   while @searcher.find(text.bytes, at) is some(found) {
     unknown = text[at..found.start].words().list()
-    for word in unknown { tokens.push(unknown_token(word)) }
+    add_unknown(edit tokens, unknown, follows_stem)
+    follows_stem = @stems.has(text.bytes[found.start..].first_items(found.end - found.start + 1))
     at = found.end - 1  // The space that ends one phrase also begins the next.
     term = @terms[found.index]
     if term is :token(:qualifier) and is_numbering(text[found.start..]) {
@@ -139,7 +161,7 @@ pub fn Scanner.scan(self, entry: Str) -> List<Token> {
     }
   }
 
-  for word in text[at..].words() { tokens.push(unknown_token(word)) }
+  add_unknown(edit tokens, text[at..].words().list(), follows_stem)
   tokens
 }
 
@@ -163,8 +185,15 @@ fn add_term(edit tokens: List<Token>, term: Term, previous: Str?) {
   tokens[tokens.size - 1] = token  // The number and its unit make one token.
 }
 
-fn unknown_token(word: Str) -> Token {
-  if not words.is_number(word) { :other } else if is_time(word) { :time } else { :number }
+// After a stem, a word may be the misspelled rest of the longer alias, as in "No.3 DB Prot".
+fn add_unknown(edit tokens: List<Token>, unknown: [Str], follows_stem: Bool) {
+  for index, word in unknown {
+    if words.is_number(word) {
+      tokens.push(if is_time(word) { :time } else { :number })
+    } else {
+      tokens.push(if index == 0 and follows_stem { :side } else { :other })
+    }
+  }
 }
 
 // Such as 08:30, 0830, 0830-0900 or 2027-01-07.

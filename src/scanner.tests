@@ -25,7 +25,7 @@ test "the longer alias or verb is taken" {
 
 test "only whole words match" {
   expect scan("captain unballasted") == [:other, :other]
-  expect scan("No.3 DB portable pump") == [:tank(2), :other, :other]
+  expect scan("No.3 DB portable pump") == [:tank(2), :side, :other]
   expect not scan("13P No.33 DB").any(token => token is :tank(_))
 }
 
@@ -78,5 +78,8 @@ test "matches a model that tries every alias at every word" (drawn: [Name], entr
   }
 
   tanks = tanks_named(names.map(name => spelled(name)))
-  expect Scanner.new(tanks, []).scan(spelled(entry)) == expected
+  found = Scanner.new(tanks, []).scan(spelled(entry))
+
+  // Which of the words outside an alias raise a doubt is for doubts.tests.
+  expect found.map(token => if token is :side { :other } else { token }) == expected
 }
