@@ -29,6 +29,7 @@ fn read_voyage(options: Options) -> Voyage {
 
   vocabulary = Scanner.new(tanks, verbs)
 
+  refuse_repeats(options.logs)
   var logged = Voyage.new(tanks)
   for log in options.logs {
     var line = 0
@@ -39,6 +40,17 @@ fn read_voyage(options: Options) -> Voyage {
   }
 
   logged
+}
+
+// Overlapping wildcards can name a log twice, which would double each of its transfers.
+fn refuse_repeats(logs: [cli.File]) {
+  var seen = Set<(Int, Int)>()
+  for log in logs {
+    stat = io.stat(log.path()) else continue  // Reading it will report that it's missing.
+    if not seen.add((stat.device, stat.inode)) {
+      fail in_file(log, Mistake { message: "this log is given twice" })
+    }
+  }
 }
 
 fn in_file(file: cli.File, mistake: Mistake) -> Mistake {

@@ -56,6 +56,12 @@ test "input that can't be used prints no report" with scenarios {
   })
 }
 
+test "a log can't be counted twice" with scenarios {
+  with_tool(() => {
+    expect run_on("log ./log") == refusal("./log: this log is given twice")
+  })
+}
+
 test "a reader that goes away ends the tool with 141" with scenarios {
   with_tool(() => {
     process = start_command("--tanks tanks --verbs verbs log")
