@@ -69,3 +69,99 @@ test "a reader that goes away ends the tool with 141" with scenarios {
     expect process.wait_for_exit(1m) == 141
   })
 }
+
+// The rest of this file writes a log from known operations, and checks the report against them.
+table End   | name_in_report: Str | typed: Str       | capacity: Int | opening: Int {
+  sea       | "sea"               | "the sea"        | 0             | 0
+  fore      | "FPT"               | "fore peak"      | 200_000       | 100_000
+  bottom    | "No.3 DB"           | "No. 3 DB"       | 300_000       | 0
+  port_side | "No.3 DB Port"      | "no.3 db (port)" | 300_000       | 0
+}
+
+type Wording = quantity_first | quantity_last | destination_first | cancelled | no_unit
+type Amount = Int where 1 <= it <= 7
+data Operation { from: End, to: End, amount: Amount, wording: Wording }
+
+fn Operation.litres(self) -> Int { @amount * 50_000 }
+
+fn Operation.entry(self) -> Text {
+  (from, to, litres) = (@from.typed, @to.typed, @litres())
+  match @wording {
+    :quantity_first => "0800 Pumped {litres / 1000} m3 from {from} to {to}"
+    :quantity_last => "Transferred from {from} into {to}, {litres.with_commas()} ltrs."
+    :destination_first => "{litres}L pumped to {to} ex {from}"
+    :cancelled => "Pumped {litres} L from {from} to {to} - cancelled"
+    :no_unit => "Pumped {litres} from {from} to {to}"
+  }
+}
+
+fn Operation.counts(self) -> Bool { @from != @to and @wording is not (:cancelled | :no_unit) }
+
+// The lines of a section, with each run of spaces made one.
+fn section_of(printed: Str, title: Str) -> List<Text> {
+  body = printed.split_text("\n\n").first_where(part => part.starts_with(title))
+    else panic("the report has every section")
+  body.lines()[1..].map(line => line.words().list().join(" ")).filter(line => line != "none")
+}
+
+test "the report matches the operations that were logged" (log: [Operation]) with scenarios {
+  var transfers = List<Text>(), unresolved = List<Text>()
+  for index, op in log {
+    if op.counts() {
+      ends = "{op.from.name_in_report} {op.to.name_in_report}"
+      transfers.push("log:{index + 1} {op.litres().with_commas()} {ends}")
+    } else {
+      unresolved.push("log:{index + 1}")
+      unresolved.push("\"{op.entry()}\"")
+    }
+  }
+
+  with_tool(() => {
+    write_file("log", log.map(op => op.entry()).join("\n"))
+    run = run_on("log")
+    expect section_of(run.stdout, "Transfers").filter(row => row.starts_with("log:")) == transfers
+    expect section_of(run.stdout, "Unresolved").map(row => "{row.cut_text(": ").0}") == unresolved
+
+    var breaches = List<Text>()
+    for tank in End.all[1..] {
+      (rows, reported) = expected_history(log, tank)
+      expect section_of(run.stdout, "Tank {tank.name_in_report} (")[2..] == rows
+      breaches.extend(reported)
+    }
+
+    expect section_of(run.stdout, "Levels out of range") == breaches
+    expect run.exit_code == if unresolved.is_empty() and breaches.is_empty() { 0 } else { 1 }
+  })
+}
+
+// Returns the rows of a tank's history, and its lines under "Levels out of range".
+fn expected_history(log: [Operation], tank: End) -> (List<Text>, List<Text>) {
+  var level = tank.opening, rows = List<Text>(), reported = List<Text>()
+  for index, op in log {
+    if not op.counts() or (op.from != tank and op.to != tank) { continue }
+
+    level += if op.to == tank { op.litres() } else { -op.litres() }
+    (line, moved, now) = ("log:{index + 1}", op.litres().with_commas(), level.with_commas())
+    var row = if op.to == tank {
+      "{line} +{moved} {now} from {op.from.name_in_report}"
+    } else {
+      "{line} -{moved} {now} to {op.to.name_in_report}"
+    }
+
+    (gap, fault) = if level < 0 {
+      (-level, "below zero")
+    } else {
+      (level - tank.capacity, "over capacity")
+    }
+
+    if gap > 0 {
+      row.add(", {fault.upper_ascii()}")
+      reported.push("{line}: leaves {tank.name_in_report} {gap.with_commas()} L {fault}")
+      reported.push("\"{op.entry()}\"")
+    }
+
+    rows.push(row)
+  }
+
+  (rows, reported)
+}

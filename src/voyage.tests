@@ -28,3 +28,12 @@ test "a line in another encoding is listed" {
   expect voyage_of(each(latin_1, utf_16, old_mac)).unresolved.map(item => item.problem)
     == [:not_text]
 }
+
+test "a damaged entry is still booked or listed" (position: u8, byte: u8, inserted: Text) {
+  var entry = copy "08:00 Pumped 1,200.5 m³ from No. 3 DB to FPT; filled APT 5 L".bytes
+  at = Int(position) % entry.size
+  entry[at] = byte
+  var voyage = Voyage.new(lists.read_tanks(ship.tank_list))
+  voyage.add_line(ship.ship_scanner(), "log", 1, concat([entry[..at], inserted, entry[at..]]))
+  expect voyage.ledger.transfers.is_empty() == (voyage.unresolved.size == 1)
+}
