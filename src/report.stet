@@ -113,8 +113,9 @@ fn summary(voyage: Voyage) -> Text {
   breach_count = voyage.ledger.accounts.sum(account => account.breaches.size)
   entries = voyage.entry_count.with_noun("entry", "entries")
   booked = voyage.ledger.transfers.size.with_noun("transfer", "transfers")
+  unresolved = voyage.unresolved.size.with_commas()
   levels = breach_count.with_noun("level", "levels")
-  "{entries} read: {booked}, {voyage.unresolved.size} unresolved, {levels} out of range.\n"
+  "{entries} read: {booked}, {unresolved} unresolved, {levels} out of range.\n"
 }
 
 fn quoted(entry: Entry, reason: Str) -> Text {

@@ -1,0 +1,35 @@
+#!/bin/sh
+# Runs the built program, $PROGRAM, on far more than any voyage: many tanks, many entries, and
+# entries of some megabytes, which would never finish if the work grew faster than the text.
+set -eu
+
+awk 'BEGIN {
+  print "name,capacity_litres,opening_litres,aliases"
+  for (n = 1; n <= 500; n++) {
+    print "No." n " DB,1000,1000,"
+    print "No." n " DB Port,1000,0," n "P"
+  }
+}' > tanks.csv
+printf 'pumped\nballasted, fill\n' > verbs.txt
+
+awk 'BEGIN {
+  for (i = 0; i < 50000; i++) {
+    n = i % 500 + 1
+    print "0800 Pumped 1 m3 from No." n " DB to No." n " DB Port"
+    print "0900 Wind NW 5, sea moderate, visibility good"
+    print "1000 Pumped 1,000 L from " n "P to no " n " db"
+    print "1100 Sounded " n "P"
+  }
+  for (i = 0; i < 100000; i++) printf "ballasted 1P 0 L; "
+  print ""
+  for (i = 0; i < 100000; i++) printf "pumped 1P 0 L to sea "
+  print ""
+  for (i = 0; i < 1000000; i++) printf "1,"
+  print "1 L"
+}' > deck.log
+
+code=0
+"$PROGRAM" --tanks tanks.csv --verbs verbs.txt deck.log > out || code=$?
+[ "$code" = 1 ] || { echo "expected exit code 1, but got $code"; exit 1; }
+grep -qxF '200,003 entries read: 200,000 transfers, 50,002 unresolved, 0 levels out of range.' out
+grep -qx '  On board at the end  *500,000 L' out
