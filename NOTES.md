@@ -5,6 +5,10 @@
   tank list may have an `opening` column, and a tank without a figure there starts empty.
 - **Does a transfer that overfills or overdraws a tank still count?** It does, in full, and its
   entry is reported. Cutting it down to fit would hide the very gap that an inspector looks for.
+- **Should tonnes be converted?** That needs a density, which SPEC.md doesn't supply. An operation
+  that gives a weight is unresolved, even if it gives a volume too.
+- **Can one transfer be logged in two halves?** Halves are never paired. "Discharged FPT 50 m3,
+  filled APT 48 m3" is one transfer to the sea and one from it, whether on one line or two.
 
 ## What must always hold
 1. When two aliases start at the same place, the longer one is taken.
@@ -15,3 +19,36 @@
 4. Every transfer names the log line that it came from.
 5. No entry about ballast goes missing: it becomes transfers, or it is listed with its text.
 6. An entry that is unclear, or whose quantities disagree, moves no water.
+
+## Other rules
+The built-in words that these rules speak of are listed in src/scanner.stet.
+
+- An entry is about ballast if it has a listed tank, a listed verb or a volume. So a sounding or a
+  bunkering entry is listed as unresolved, since it can't be told from a misspelled operation.
+- Entries count in the order of their lines. Their times and dates aren't used.
+- Every entry that leaves a tank out of range is reported, even if the tank already was.
+- Aliases and verbs match whole words only.
+- A phrase that would have two meanings, such as an alias of two tanks or a tank called "sea", stops
+  the run. So do an unknown column in the tank list, an opening level above capacity, and a log that
+  is given twice.
+- In a quantity, a point is a decimal point and a comma separates thousands. A decimal comma, a
+  range, a sign, a leading zero, a part of a litre or more than 2^63 - 1 litres leaves the entry
+  unresolved. So does another number, other than a time, just before it, as in "1 200 L".
+- A rate, such as 200 m3/h, isn't a quantity. "LT" is local time and not litres.
+- A transfer between tanks may give a quantity for each tank, and the two have to be equal. Any
+  other operation with two quantities is unresolved.
+- A "from" or "to" has to be followed by a listed tank, the sea or a time, apart from a few phrases
+  such as "to correct". So "Ballasted FPT to 50 m3", which gives a level, is unresolved.
+- A tank with no "from" or "to" before it counts only in the same phrase as the verb, or as in
+  "FPT to APT". Phrases end at a comma, a semicolon, a full stop, "and" or "then". A tank after
+  "via" is ignored.
+- Once an operation has a verb and a quantity, the next phrase with a pump verb begins another. If
+  any operation in an entry is unresolved, none of them counts.
+- A word such as "not", "will" or "cancelled" leaves an entry unresolved. So does one such as
+  "started", "total" or "each", if it stands alone or in a phrase with a tank, a quantity or a pump
+  verb. A word that the officer lists as a verb or an alias loses this effect.
+- An entry is unresolved if a tank's name may be part of another: beside a side or a number
+  ("No.3 DB Stbd"), joined to an unknown word ("FPT and No.9"), or before a word that starts as a
+  longer alias goes on ("No.3 DB Prot").
+- A line that isn't UTF-8, or that holds a NUL or a lone CR, is listed as unresolved.
+- Quoted entries are trimmed, with tabs shown as spaces and other control characters as U+FFFD.
