@@ -70,6 +70,76 @@ test "a reader that goes away ends the tool with 141" with scenarios {
   })
 }
 
+// Runs a log for a ship with two peak tanks, which have room for every entry in these tests.
+fn run_on_peaks(log: [Text]) -> CommandResult {
+  write_file(
+    "tanks",
+    """
+      name,capacity_litres,opening_litres,aliases
+      Fore Peak,1000000,400000,FPT
+      Aft Peak,500000,100000,APT
+      """,
+  )
+  write_file(
+    "verbs",
+    """
+      ballasted, fill
+      ballasting, fill
+      took on board, fill
+      deballasted, discharge
+      deballasting, discharge
+      pumped, transfer
+      opened, valve
+      """,
+  )
+  write_file("log", log.join("\n"))
+  run_on("log")
+}
+
+fn expect_all_unresolved(log: [Text], reason: Str) {
+  run = run_on_peaks(log)
+  var quoted = List<Text>()
+  for index, entry in log { quoted.extend(["log:{index + 1}: {reason}", "\"{entry}\""]) }
+  expect section_of(run.stdout, "Transfers").is_empty()
+  expect section_of(run.stdout, "Unresolved") == quoted
+  expect run.exit_code == 1
+}
+
+fn expect_booked(log: [Text], transfers: [Text]) {
+  run = run_on_peaks(log)
+  expect section_of(run.stdout, "Transfers")[1..] == transfers
+  expect run.exit_code == 0
+}
+
+test "what a tank or the ship holds isn't booked as moved" with scenarios {
+  log: List<Text> = [
+    "1030 Completed ballasting FPT, final quantity 500 m3",
+    "1900 Completed deballasting FPT. Ballast on board 1,300 m3",
+    "0800 Deballasting FPT, initial quantity 400 m3",
+    "0900 Deballasted FPT, contents 20 m3",
+    "1000 Ballasting APT, target 300 m3",
+    "1100 Ballasting APT, 50 m3 so far",
+    "1200 Completed ballasting APT, 900 m3 onboard",
+    "1300 Ballasted APT 20 m3; ballasted FPT, 950 m3 aboard",
+  ]
+  reason = "a word such as 'started', 'total' or 'each' leaves in doubt how much was moved"
+  with_tool(() => expect_all_unresolved(log, reason))
+}
+
+test "a word for what is held does no harm in a remark or a listed verb" with scenarios {
+  log: List<Text> = [
+    "0800 Ballasted FPT 50 m3, pilot on board",
+    "0900 Pumped 20 m3 from FPT to APT. Final checks made",
+    "1000 Took on board 30 m3 into APT",
+    "1100 Pilot on board",
+  ]
+  with_tool(() => expect_booked(log, [
+    "log:1 50,000 sea Fore Peak",
+    "log:2 20,000 Fore Peak Aft Peak",
+    "log:3 30,000 sea Aft Peak",
+  ]))
+}
+
 // The rest of this file writes a log from known operations, and checks the report against them.
 table End   | name_in_report: Str | typed: Str       | capacity: Int | opening: Int {
   sea       | "sea"               | "the sea"        | 0             | 0
