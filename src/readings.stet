@@ -19,6 +19,13 @@ pub fn interpret(tokens: [Token]) -> Reading {
     == every token in tokens { token is not (:tank(_) | :verb(_) | :volume(_)) }
   claim if result is :resolved(movements) { not movements.is_empty() and not tokens.has(:denial) }
 
+  // No water moves if a volume shares its phrase with a word such as "total" or "on board".
+  claim if result is :resolved(_) {
+    every phrase in scanner.phrases(tokens) {
+      not (phrase.has(:qualifier) and phrase.any(token => token is :volume(_)))
+    }
+  }
+
   if not tokens.any(token => token is :tank(_) | :verb(_) | :volume(_)) { return :unrelated }
   if tokens.has(:verb(:valve)) and not has_pump_verb(tokens) and not has_quantity(tokens) {
     return :valve_only

@@ -1,4 +1,6 @@
 import ./ledger { Place }
+import ./lists
+import ./scanner { Scanner }
 import ./ship { ship_scanner }
 
 const fore: Place = :tank(0)
@@ -77,4 +79,81 @@ test "a time, a rate or a mistyped number is never booked as the quantity" {
   expect reading_of("0800 LT Ballasted FPT 1 m3") == moves(:sea, fore, 1000)
   quantity = each("0800 L", "O.5 m3", "l50 m3", "5 m3/hrs", "5 m3 ph", "rate 5 m3")
   expect reading_of("Ballasted FPT {quantity}") is :unresolved(_)
+}
+
+// The words that say that a quantity is a level, a goal or a running sum.
+const level_words: List<Text> = [
+  "total", "final", "initial", "content", "contents", "on board", "onboard", "aboard", "target",
+  "so far", "On-Board", "(SO  FAR)",
+]
+
+// Operations that resolve. A ~ marks each gap in the phrase that has the quantity.
+table Sound | gapped: Str {
+  fill      | "~ Ballasted ~ FPT ~ 50 m3 ~"
+  discharge | "Deballasted No.3 DB Port. ~ Ballast ~ 1,300 m3 ~"
+  transfer  | "Pumped from FPT to APT, ~ 500 ltrs ~"
+  both_ends | "Pumped 5 m3 from FPT, ~ 5,000 L ~ received ~ in APT ~"
+}
+
+fn Sound.entry(self) -> Text { @gapped.replace("~", "") }
+
+// The entry with the word in each of its gaps in turn.
+fn Sound.entries_with(self, word: Str) -> List<Text> {
+  parts = @gapped.split('~').list()
+  var entries = List<Text>()
+  for gap in 1..parts.size {
+    entries.push(parts[..gap].join("") + word + parts[gap..].join(""))
+  }
+
+  entries
+}
+
+type Few = List<Sound> where it.size <= 2
+
+test "a quantity beside a level word moves no water" (before: Few, sound: Sound, after: Few) {
+  reader = ship_scanner()
+  start = before.map(other => "{other.entry()}; ").join("")
+  end = after.map(other => "; {other.entry()}").join("")
+  expect interpret(reader.scan("{start}{sound.entry()}{end}")) is :resolved(_)
+  for word in level_words {
+    for entry in sound.entries_with(word) {
+      expect (entry, interpret(reader.scan("{start}{entry}{end}")))
+        == (entry, :unresolved(:qualified))
+    }
+  }
+}
+
+test "every level word has the reach that 'total' has" {
+  entry = each(
+    "Ballasted FPT 50 m3, ~",
+    "Ballasted FPT 50 m3, pilot ~",
+    "Ballasted FPT 50 m3 and ~ checks made",
+    "Ballasted FPT ~, 50 m3",
+    "Ballasted 50 m3 into FPT and ~ checks made",
+    "Ballasted FPT 50 m3, closed valve ~",
+    "Opened FPT ~",
+    "Pilot ~",
+  )
+  for word in level_words {
+    expect reading_of(entry.replace("~", word)) == reading_of(entry.replace("~", "total"))
+  }
+}
+
+test "a listed alias or verb keeps its meaning, though a level word overlaps it" {
+  (lead, listed) = each(
+    ("", "final"),
+    ("", "on board"),
+    ("", "target one"),
+    ("on", "board"),
+    ("on", "board side"),
+    ("so", "far end"),
+  )
+  as_alias = lists.read_tanks("name,capacity_litres\n{listed},9")
+  as_verb = lists.read_verbs("{listed}, fill")
+  tanks = lists.read_tanks(ship.tank_list)
+  verbs = lists.read_verbs(ship.verb_list)
+  expect interpret(Scanner.new(as_alias, verbs).scan("Ballasted 5 L {lead} {listed}"))
+    == moves(:sea, fore, 5)
+  expect interpret(Scanner.new(tanks, as_verb).scan("5 L {lead} {listed} FPT"))
+    == moves(:sea, fore, 5)
 }
