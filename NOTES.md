@@ -1,14 +1,7 @@
 # Notes
 
 ## Open questions
-- **What did the tanks hold when the logs begin?** SPEC.md gives only aliases and capacities. The
-  tank list may have an `opening` column, and a tank without a figure there starts empty.
-- **Does a transfer that overfills or overdraws a tank still count?** It does, in full, and its
-  entry is reported. Cutting it down to fit would hide the very gap that an inspector looks for.
-- **Should tonnes be converted?** That needs a density, which SPEC.md doesn't supply. An operation
-  that gives a weight is unresolved, even if it gives a volume too.
-- **Can one transfer be logged in two halves?** Halves are never paired. "Discharged FPT 50 m3,
-  filled APT 48 m3" is one transfer to the sea and one from it, whether on one line or two.
+None.
 
 ## What must always hold
 1. When two aliases start at the same place, the longer one is taken.
@@ -19,12 +12,21 @@
 4. Every transfer names the log line that it came from.
 5. No entry about ballast goes missing: it becomes transfers, or it is listed with its text.
 6. An entry that is unclear, or whose quantities disagree, moves no water.
+7. An operation whose quantity shares a phrase with "total", "final", "initial", "content",
+   "contents", "on board", "onboard", "aboard", "target" or "so far" moves no water, and its entry
+   is quoted. The exception is a word that the officer lists as a verb or an alias.
 
 ## Other rules
 The built-in words that these rules speak of are listed in src/scanner.stet.
 
 - An entry is about ballast if it has a listed tank, a listed verb or a volume. So a sounding or a
   bunkering entry is listed as unresolved, since it can't be told from a misspelled operation.
+- Opening levels come from the tank list, and a tank without a figure there starts empty.
+- A transfer that overfills or overdraws a tank is booked in full, and its entry is reported.
+- Tonnes aren't converted. An operation that gives a weight is unresolved, even if it gives a volume
+  too.
+- Halves are never paired. "Discharged FPT 50 m3, filled APT 48 m3" is one transfer to the sea and
+  one from it, whether on one line or two.
 - Entries count in the order of their lines. Their times and dates aren't used.
 - Every entry that leaves a tank out of range is reported, even if the tank already was.
 - Aliases and verbs match whole words only.
@@ -45,8 +47,10 @@ The built-in words that these rules speak of are listed in src/scanner.stet.
 - Once an operation has a verb and a quantity, the next phrase with a pump verb begins another. If
   any operation in an entry is unresolved, none of them counts.
 - A word such as "not", "will" or "cancelled" leaves an entry unresolved. So does one such as
-  "started", "total" or "each", if it stands alone or in a phrase with a tank, a quantity or a pump
-  verb. A word that the officer lists as a verb or an alias loses this effect.
+  "started", "total", "on board" or "each", if it stands alone or in a phrase with a tank, a
+  quantity or a pump verb. A word that the officer lists as a verb or an alias loses this effect.
+- "On board" and "so far" give way to a listed phrase that overlaps them, such as "took on" or
+  "Board Side". A listed "on" or "so" by itself doesn't hide them, as the longer phrase is taken.
 - An entry is unresolved if a tank's name may be part of another: beside a side or a number
   ("No.3 DB Stbd"), joined to an unknown word ("FPT and No.9"), or before a word that starts as a
   longer alias goes on ("No.3 DB Prot").

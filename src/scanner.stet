@@ -40,6 +40,7 @@ const denials = "not|never|cannot|didn't|wasn't|weren't|couldn't|unable|failed|c
 const qualifiers = "no|nil|de|un|start|started|starting|commence|commenced|commencing|began|level"
   + "|sounding|sounded|ullage|rob|remaining|remains|left|leaving|now|holds|contains|capacity|total"
   + "|until|each|both|per|twice|half|x|×|*|or|between|less|than|<|rate"
+  + "|final|initial|content|contents|on board|onboard|aboard|target|so far"
 
 const sides = "p|port|portside|s|stb|stbd|starboard|c|ctr|centre|center|fwd|forward|aft|upper|lower"
 
@@ -148,7 +149,7 @@ fn Vocabulary.stems(self) -> Set<List<u8>> {
 pub fn Scanner.scan(self, entry: Str) -> List<Token> {
   text = words.plain(entry)
   var tokens = List<Token>(), at = 0, follows_stem = false
-  while @searcher.find(text.bytes, at) is some(found) {
+  while @next_phrase(text, at) is some(found) {
     unknown = text[at..found.start].words().list()
     add_unknown(edit tokens, unknown, follows_stem)
     follows_stem = @stems.has(text.bytes[found.start..].first_items(found.end - found.start + 1))
@@ -163,6 +164,15 @@ pub fn Scanner.scan(self, entry: Str) -> List<Token> {
 
   add_unknown(edit tokens, text[at..].words().list(), follows_stem)
   tokens
+}
+
+// A qualifier gives way to a listed phrase that begins inside it, so that "on board" doesn't take
+// the first word of a tank called "Board Side".
+fn Scanner.next_phrase(self, text: Str, from: Int) -> multi_search.Match? {
+  found = try @searcher.find(text.bytes, from)
+  if @terms[found.index] is not :token(:qualifier) { return found }
+  next = @searcher.find(text.bytes, found.start + 1) else return found
+  if next.start < found.end - 1 { next } else { found }
 }
 
 // The "no" of "No.2 pump" denies nothing.
