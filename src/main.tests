@@ -107,7 +107,7 @@ fn expect_all_unresolved(log: [Text], reason: Str) {
 
 fn expect_booked(log: [Text], transfers: [Text]) {
   run = run_on_peaks(log)
-  expect section_of(run.stdout, "Transfers")[1..] == transfers
+  expect section_of(run.stdout, "Transfers").filter(row => row.starts_with("log:")) == transfers
   expect run.exit_code == 0
 }
 
@@ -137,6 +137,58 @@ test "a word for what is held does no harm in a remark or a listed verb" with sc
     "log:1 50,000 sea Fore Peak",
     "log:2 20,000 Fore Peak Aft Peak",
     "log:3 30,000 sea Aft Peak",
+  ]))
+}
+
+test "a time in L.T. or L/T isn't booked as litres" with scenarios {
+  log: List<Text> = [
+    "1430 L.T. Completed ballasting FPT",
+    "1500 L/T Completed ballasting APT",
+    "Completed ballasting FPT at 1630 l.t.",
+    "1700 (L.T) Completed deballasting APT",
+  ]
+  with_tool(() => expect_all_unresolved(log, "it gives no quantity in litres or cubic metres"))
+}
+
+test "a time in L.T. or L/T doesn't spoil the rest of its entry" with scenarios {
+  log: List<Text> = [
+    "0830 L.T. Opened FPT valve",
+    "1430 L.T. Ballasted FPT 50 m3",
+    "15:10 L/T Pumped 1500 L from FPT to APT",
+    "1600 L.T. Pilot away",
+  ]
+  with_tool(() => {
+    expect_booked(log, ["log:2 50,000 sea Fore Peak", "log:3 1,500 Fore Peak Aft Peak"])
+    expect section_of(run_on("log").stdout, "Valve") == ["log:1: 0830 L.T. Opened FPT valve"]
+  })
+}
+
+test "a time with a bare L isn't booked as litres" with scenarios {
+  log: List<Text> = [
+    "1430L Completed ballasting FPT",
+    "2027-01-07 1500 (L) Completed ballasting APT",
+    "Completed deballasting FPT at 2400 L",
+    "1200 L pumped from FPT to APT",
+  ]
+  with_tool(
+    () => expect_all_unresolved(log, "a quantity can't be read as an exact number of litres")
+  )
+}
+
+test "litres that can be told from a time are booked" with scenarios {
+  log: List<Text> = [
+    "0800 Ballasted FPT 1430 L",
+    "1,430 L pumped from FPT to APT",
+    "1430 ltrs pumped from APT to sea",
+    "1475 L pumped from FPT to APT",
+    "2500 L pumped from sea to APT",
+  ]
+  with_tool(() => expect_booked(log, [
+    "log:1 1,430 sea Fore Peak",
+    "log:2 1,430 Fore Peak Aft Peak",
+    "log:3 1,430 Aft Peak sea",
+    "log:4 1,475 Fore Peak Aft Peak",
+    "log:5 2,500 sea Aft Peak",
   ]))
 }
 
