@@ -83,3 +83,87 @@ test "matches a model that tries every alias at every word" (drawn: [Name], entr
   // Which of the words outside an alias raise a doubt is for doubts.tests.
   expect found.map(token => if token is :side { :other } else { token }) == expected
 }
+
+// Parts of an entry, with a ~ for the mark of local time.
+table Piece | typed: Str {
+  spaced    | "1430 ~"
+  joined    | "2215~"
+  bracketed | "0830 (~)"
+  after_at  | "at 14:30 [~]"
+  mark      | "~"
+  verb      | "Ballasted"
+  tank      | "No.3 D.B."
+  volume    | "1500 L"
+  marker    | "to"
+}
+
+table Gap | typed: Str {
+  space   | " "
+  comma   | ", "
+  stop    | ". "
+  point   | "."
+  dash    | "-"
+  slash   | "/"
+}
+
+test "every spelling of LT is scanned as LT is" (pieces: [(Piece, Gap)]) {
+  reader = ship_scanner()
+  entry = pieces.map(((piece, gap)) => "{piece.typed}{gap.typed}").join("")
+  for spelling in ["L.T.", "l.t.", "L.T", "l.T", "L/T", "l/t"] {
+    // L.T with a full stop after it is the very same text as L.T. without one.
+    meant = if spelling.lower_ascii() == "l.t" { entry.replace("~. ", "~ ") } else { "{entry}" }
+    expect reader.scan(entry.replace("~", spelling)) == reader.scan(meant.replace("~", "LT"))
+  }
+}
+
+test "every spelling of LT finds an alias that has any other" {
+  spellings: List<Text> = ["LT", "L.T.", "L.T", "L/T"]
+  reader = Scanner.new(tanks_named(["No.1 {each(spellings)}"]), [])
+  expect reader.scan("No.1 {each(spellings)} 5 L") == [:tank(0), :volume(5)]
+}
+
+test "an L before a word that only begins with T is litres" {
+  expect scan("FPT 1500 L.To APT") == [:tank(0), :volume(1500), :marker(:to), :tank(1)]
+  expect scan("FPT 1500 L/Tank") == [:tank(0), :volume(1500), :conjunction]
+}
+
+fn volumes_in(tokens: [Token]) -> List<Token> { tokens.filter(token => token is :volume(_)) }
+
+test "before a bare L, exactly the times of day are refused" {
+  var times = Set.of([2400])
+  for hour in 0..24 {
+    for minute in 0..60 { times.add(hour * 100 + minute) }
+  }
+
+  reader = ship_scanner()
+  for number in List.filled_by(1700, i => 900 + i) + [9959, 11_430, 14_300] {
+    is_refused = number >= 1000 and times.has(number)
+    expect reader.scan("{number}L") == [:volume(if is_refused { none } else { number })]
+  }
+}
+
+// What may stand before a quantity in an entry.
+table Lead | typed: Str   | is_listed: Bool {
+  date     | "2027-01-07" | false
+  remark   | "Boat"       | false
+  at       | "AT"         | false
+  comma    | ","          | false
+  sea      | "from sea"   | false
+  tank     | "FPT"        | true
+  pump     | "pumped"     | true
+  valve    | "opened"     | true
+}
+
+test "a time with a bare L is refused just where a time is likely" (leads: [Lead]) {
+  reader = ship_scanner()
+  start = leads.map(lead => "{lead.typed} ").join("")
+  is_refused = not leads.any(lead => lead.is_listed) or leads.last() == :at
+  for time in ["1430L", "1430 l", "1430 (L)", "1430[L]", "(1430 L)"] {
+    expect volumes_in(reader.scan("{start}{time} ballasted APT"))
+      == [:volume(if is_refused { none } else { 1430 })]
+  }
+
+  for litres in ["1,430 L", "1430 ltrs", "1430 litres", "1.430 m3"] {
+    expect volumes_in(reader.scan("{start}{litres} ballasted APT")) == [:volume(1430)]
+  }
+}
