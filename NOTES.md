@@ -15,6 +15,7 @@ None.
 7. An operation whose quantity shares a phrase with "total", "final", "initial", "content",
    "contents", "on board", "onboard", "aboard", "target" or "so far" moves no water, and its entry
    is quoted. The exception is a word that the officer lists as a verb or an alias.
+8. Writing LT as L.T., L.T or L/T never changes what becomes of an entry.
 
 ## Other rules
 The built-in words that these rules speak of are listed in src/scanner.stet.
@@ -37,6 +38,8 @@ The built-in words that these rules speak of are listed in src/scanner.stet.
   range, a sign, a leading zero, a part of a litre or more than 2^63 - 1 litres leaves the entry
   unresolved. So does another number, other than a time, just before it, as in "1 200 L".
 - A rate, such as 200 m3/h, isn't a quantity. "LT" is local time and not litres.
+- "L.T.", "L.T" and "L/T" are "LT" in the lists too. The last point of "L.T." is never a full stop,
+  so it doesn't end a phrase as the point of "LT." does.
 - A transfer between tanks may give a quantity for each tank, and the two have to be equal. Any
   other operation with two quantities is unresolved.
 - A "from" or "to" has to be followed by a listed tank, the sea or a time, apart from a few phrases
