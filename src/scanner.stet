@@ -148,7 +148,7 @@ fn Vocabulary.stems(self) -> Set<List<u8>> {
 
 pub fn Scanner.scan(self, entry: Str) -> List<Token> {
   text = words.plain(entry)
-  var tokens = List<Token>(), at = 0, follows_stem = false
+  var tokens = List<Token>(), at = 0, follows_stem = false, saw_tank_or_verb = false
   while @next_phrase(text, at) is some(found) {
     unknown = text[at..found.start].words().list()
     add_unknown(edit tokens, unknown, follows_stem)
@@ -157,9 +157,15 @@ pub fn Scanner.scan(self, entry: Str) -> List<Token> {
     term = @terms[found.index]
     if term is :token(:qualifier) and is_numbering(text[found.start..]) {
       tokens.push(:other)
+    } else if text[found.start..found.end] == " l "
+        and unknown.last() is some(number)
+        and may_be_local_time(number, text[..found.start], saw_tank_or_verb) {
+      tokens[tokens.size - 1] = :volume(none)
     } else {
       add_term(edit tokens, term, unknown.last())
     }
+
+    saw_tank_or_verb = saw_tank_or_verb or term is :token(:tank(_) | :verb(_))
   }
 
   add_unknown(edit tokens, text[at..].words().list(), follows_stem)
@@ -178,6 +184,16 @@ fn Scanner.next_phrase(self, text: Str, from: Int) -> multi_search.Match? {
 // The "no" of "No.2 pump" denies nothing.
 fn is_numbering(text: Str) -> Bool {
   text.strip_prefix(" no ") is some(rest) and rest.get(0) is some('0'..='9')
+}
+
+// The bare L of "1430 L" may mean local time, so it isn't taken for litres where a time is usually
+// written. `text` is the entry as far as the end of the number.
+fn may_be_local_time(number: Str, text: Str, saw_tank_or_verb: Bool) -> Bool {
+  is_time_of_day(number) and (not saw_tank_or_verb or text.ends_with(" at {number}"))
+}
+
+fn is_time_of_day(number: Str) -> Bool {
+  number.size == 4 and number.parse_digits(10) is some(time) and time <= 2400 and time % 100 <= 59
 }
 
 // `previous` is the word just before the term, unless that was part of a known phrase.

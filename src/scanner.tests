@@ -30,7 +30,8 @@ test "only whole words match" {
 }
 
 test "a quantity is a number and its unit" {
-  expect scan(each("2m3", "2 M³", "2 cu.m", "2,000 ltrs", "2000L")) == [:volume(2000)]
+  expect scan(each("2m3", "2 M³", "2 cu.m", "2,000 ltrs")) == [:volume(2000)]
+  expect scan("FPT 2000L") == [:tank(0), :volume(2000)]
   expect scan("12,5 m3") == [:volume(none)]
   expect scan("50 tonnes") == [:weight]
   expect scan(each("200 m3/h", "200 t per hour")) == [:other]
