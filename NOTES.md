@@ -1,7 +1,9 @@
 # Notes
 
 ## Open questions
-None.
+- **Can the last point of "L.T." also end a sentence?** It never does, since "L.T." is to be read
+  exactly as "LT". So "at 1430 L.T. Final checks made" is one phrase, while "at 1430 LT. Final
+  checks made" is two. A comma or a second point after "L.T." ends the phrase.
 
 ## What must always hold
 1. When two aliases start at the same place, the longer one is taken.
@@ -38,8 +40,7 @@ The built-in words that these rules speak of are listed in src/scanner.stet.
   range, a sign, a leading zero, a part of a litre or more than 2^63 - 1 litres leaves the entry
   unresolved. So does another number, other than a time, just before it, as in "1 200 L".
 - A rate, such as 200 m3/h, isn't a quantity. "LT" is local time and not litres.
-- "L.T.", "L.T" and "L/T" are "LT" in the lists too. The last point of "L.T." is never a full stop,
-  so it doesn't end a phrase as the point of "LT." does.
+- "L.T.", "L.T" and "L/T" are "LT" in the lists too.
 - A transfer between tanks may give a quantity for each tank, and the two have to be equal. Any
   other operation with two quantities is unresolved.
 - A "from" or "to" has to be followed by a listed tank, the sea or a time, apart from a few phrases
