@@ -4,6 +4,10 @@
 - **Can the last point of "L.T." also end a sentence?** It never does, since "L.T." is to be read
   exactly as "LT". So "at 1430 L.T. Final checks made" is one phrase, while "at 1430 LT. Final
   checks made" is two. A comma or a second point after "L.T." ends the phrase.
+- **Should "final" or "on board" reach across the point of any other abbreviation?** It reaches
+  across "qty.", "vol.", "approx." and a few like them, at the cost of leaving "Ballasted FPT 50 m3
+  approx. Final checks made" unresolved. "Ltrs." and "tk." often end a sentence, so their points are
+  full stops, and "Ballasted FPT, 500 ltrs. ballast on board" is booked.
 
 ## What must always hold
 1. When two aliases start at the same place, the longer one is taken.
@@ -53,6 +57,8 @@ The built-in words that these rules speak of are listed in src/scanner.stet.
 - A word such as "not", "will" or "cancelled" leaves an entry unresolved. So does one such as
   "started", "total", "on board" or "each", if it stands alone or in a phrase with a tank, a
   quantity or a pump verb. A word that the officer lists as a verb or an alias loses this effect.
+- Such a word reaches a quantity across the point of a built-in abbreviation, such as "qty.", "vol."
+  or "approx.". For every other purpose, that point is a full stop.
 - "On board" and "so far" give way to a listed phrase that overlaps them, such as "took on" or
   "Board Side". A listed "on" or "so" by itself doesn't hide them, as the longer phrase is taken.
 - An entry is unresolved if a tank's name may be part of another: beside a side or a number

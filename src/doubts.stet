@@ -5,6 +5,7 @@ import ./scanner { Token }
 pub fn first_doubt(tokens: [Token]) -> Problem? {
   if tokens.has(:denial) { return :denied }
   if scanner.phrases(tokens).any(phrase => is_qualified(phrase)) { return :qualified }
+  if tokens.has(:point) and has_qualified_volume(tokens) { return :qualified }
   for at, token in tokens {
     if token is :volume(_) and follows_number(tokens[..at]) { return :number_before_quantity }
     if token is :tank(_) and is_name_unclear(tokens[..at], tokens[at + 1..]) {
@@ -22,6 +23,14 @@ fn is_qualified(phrase: [Token]) -> Bool {
     and (only_qualifiers or phrase.any(token => {
       token is :tank(_) | :volume(_) | :verb(:fill | :discharge | :transfer)
     }))
+}
+
+// An abbreviation's point needn't end a phrase, so "final" reaches across that of "final qty. 5
+// m3".
+fn has_qualified_volume(tokens: [Token]) -> Bool {
+  tokens
+    .split_where(token => token is :pause | :conjunction)
+    .any(phrase => phrase.has(:qualifier) and phrase.any(token => token is :volume(_)))
 }
 
 // As in "1 200 L" or "1, 200 L".

@@ -126,6 +126,16 @@ test "what a tank or the ship holds isn't booked as moved" with scenarios {
   with_tool(() => expect_all_unresolved(log, reason))
 }
 
+test "an abbreviation's point doesn't part a level from its word" with scenarios {
+  log: List<Text> = [
+    "Completed ballasting FPT, final qty. 500 m3",
+    "Deballasting FPT, Initial Vol. Approx. 400 m3",
+    "Ballasted APT, 50 m3 approx. on board at noon",
+  ]
+  reason = "a word such as 'started', 'total' or 'each' leaves in doubt how much was moved"
+  with_tool(() => expect_all_unresolved(log, reason))
+}
+
 test "a word for what is held does no harm in a remark or a listed verb" with scenarios {
   log: List<Text> = [
     "0800 Ballasted FPT 50 m3, pilot on board",

@@ -123,6 +123,26 @@ test "a quantity beside a level word moves no water" (before: Few, sound: Sound,
   }
 }
 
+test "a level word reaches across an abbreviation's point, in either direction" {
+  reader = ship_scanner()
+  short = each("qty.", "QTY.", "q'ty.", "Vol.", "amt.", "approx.", "abt.", "est. qty. abt.")
+  expect interpret(reader.scan("Ballasted FPT, {short} 5 m3")) == moves(:sea, fore, 5000)
+  for word in level_words {
+    for phrase in ["{word} {short} 5 m3", "5 m3 {short} ballast {word}"] {
+      expect (phrase, interpret(reader.scan("Ballasted FPT, {phrase}")))
+        == (phrase, :unresolved(:qualified))
+    }
+  }
+}
+
+test "an abbreviation's point can still end a sentence" {
+  expect reading_of("Ballasted FPT 5 m3 approx. Deballasted APT 1 m3") == :resolved([
+    Movement { from: :sea, to: fore, litres: 5000 },
+    Movement { from: aft, to: :sea, litres: 1000 },
+  ])
+  expect reading_of("Checked FPT vol. Ballasted No.9 with 5 m3") == :unresolved(:stray_tank)
+}
+
 test "every level word has the reach that 'total' has" {
   entry = each(
     "Ballasted FPT 50 m3, ~",

@@ -18,6 +18,7 @@ pub type Token =
   | time
   | number
   | pause
+  | point  // After an abbreviation such as "qty", where it may or may not end a sentence.
   | conjunction
   | denial     // Such as "not" or "planned": the entry may not record something that happened.
   | qualifier  // Such as "total" or "each": it changes what the rest of its phrase means.
@@ -43,6 +44,9 @@ const qualifiers = "no|nil|de|un|start|started|starting|commence|commenced|comme
   + "|final|initial|content|contents|on board|onboard|aboard|target|so far"
 
 const sides = "p|port|portside|s|stb|stbd|starboard|c|ctr|centre|center|fwd|forward|aft|upper|lower"
+
+// These stand beside a quantity. "ty" is the end of "q'ty".
+const abbreviations = "qty|qnty|qtty|ty|quant|vol|amt|approx|apprx|appr|abt|ca|est|calc|max"
 
 // The phrases that are known without being listed, with a bar between each two. Of two matches the
 // earlier wins, so no phrase here may have a later word that could begin an alias, as "in port"
@@ -161,6 +165,10 @@ pub fn Scanner.scan(self, entry: Str) -> List<Token> {
         and unknown.last() is some(number)
         and may_be_local_time(number, text[..found.start], saw_tank_or_verb) {
       tokens[tokens.size - 1] = :volume(none)
+    } else if text[found.start..found.end] == " . "
+        and unknown.last() is some(word)
+        and abbreviations.split('|').has(word) {
+      tokens.push(:point)
     } else {
       add_term(edit tokens, term, unknown.last())
     }
@@ -232,4 +240,4 @@ pub fn phrases(tokens: [Token]) -> List<[Token]> {
   tokens.split_where(token => token.ends_phrase())
 }
 
-pub fn Token.ends_phrase(self) -> Bool { self is :pause | :conjunction }
+pub fn Token.ends_phrase(self) -> Bool { self is :pause | :point | :conjunction }
