@@ -43,6 +43,36 @@ test "a tank that may be another" {
   expect doubt_in("Ballasted {name} 50 m3") == :unclear_tank
 }
 
+fn doubt_among_wings(entry: Str) -> Problem? {
+  names = ["No.4 Stbd", "No.4 Stbd. Wing", "No.5 Stbd", "No.5 Stbd Wing Inner", "WBT", "WBT 2"]
+  tanks = lists.read_tanks("name,capacity_litres\n" + names.map(name => "{name},9\n").join(""))
+  first_doubt(scanner.Scanner.new(tanks, lists.read_verbs(ship.verb_list)).scan(entry))
+}
+
+test "a longer alias that is punctuated differently doesn't pass for the shorter" {
+  name = each(
+    "No.4 Stbd Wing",
+    "No.4 Stbd, wing",
+    "No.5 Stbd. Wing Inner",
+    "No.5 Stbd. Wing. Inner",
+    "No.5 Stbd tank wing inner",
+    "No.5 Stbd tk. wing inner",
+    "WBT. 2",
+  )
+  expect doubt_among_wings("Ballasted 5 L into {name}") == :unclear_tank
+}
+
+test "a shorter alias can end a phrase, and a longer one can have a point" {
+  entry = each(
+    "Ballasted 5 L into No.4 Stbd. Wing",
+    "Ballasted 5 L into No.4 Stbd. Wind NW",
+    "Ballasted 5 L into No.5 Stbd, weather fine",
+    "Ballasted No.5 Stbd tank with 5 L",
+    "Ballasted WBT, 2 m3",
+  )
+  expect doubt_among_wings(entry) is none
+}
+
 test "ordinary remarks raise no doubt" {
   entry = each(
     "0800 50 m3 ballasted in FPT, no leaks",

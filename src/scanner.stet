@@ -26,7 +26,13 @@ pub type Token =
   | other
 
 // What a phrase in the vocabulary stands for.
-type Term = token(Token) | volume_unit(Unit) | weight_unit | rate_unit | filler
+type Term =
+  | token(Token)
+  | unclear_tank(TankId)  // This tank's alias, with words that may make it another's.
+  | volume_unit(Unit)
+  | weight_unit
+  | rate_unit
+  | filler
 
 // "lt" is left out, since in a deck log it means local time.
 const litre_names = "l|ltr|ltrs|litre|litres|liter|liters"
@@ -106,11 +112,16 @@ pub fn Scanner.new(tanks: [Tank], verbs: [Verb]) -> Scanner {
   vocabulary.define_unless_taken(qualifiers, :qualifier)
   vocabulary.define_unless_taken(sides, :side)
 
+  forks = vocabulary.forks()
+  for fork in forks {
+    for key in fork.near_misses() { vocabulary.add_unless_taken(key, :unclear_tank(fork.tank)) }
+  }
+
   keys = vocabulary.definitions.keys()
   searcher = multi_search.compile(keys.map(key => key.bytes), :longest, ignore_case: false)
     else fail Mistake { message: "the tank and verb lists are too large to search for" }
   terms = vocabulary.definitions.map((_, definition) => definition.term)
-  Scanner { searcher, terms, stems: vocabulary.stems() }
+  Scanner { searcher, terms, stems: Set.of(forks.map(fork => fork.stem())) }
 }
 
 type Vocabulary { definitions: Map<Text, Definition> = Map() }
@@ -129,25 +140,41 @@ fn Vocabulary.define(edit self, phrase: Str, term: Term, role: Str) {
 }
 
 fn Vocabulary.define_unless_taken(edit self, phrases: Str, token: Token) {
-  for phrase in phrases.split('|') {
-    definition = Definition { term: :token(token), role: "a built-in word" }
-    _ = @definitions.get_or_insert(words.key(phrase), definition)
-  }
+  for phrase in phrases.split('|') { @add_unless_taken(words.key(phrase), :token(token)) }
 }
 
-fn Vocabulary.stems(self) -> Set<List<u8>> {
-  var stems = Set<List<u8>>()
+fn Vocabulary.add_unless_taken(edit self, key: Str, term: Term) {
+  _ = @definitions.get_or_insert(key, Definition { term, role: "a built-in word" })
+}
+
+// An alias of one tank, which the rest would turn into an alias of another.
+type Fork { tank: TankId, alias: Text, rest: Text }
+
+fn Vocabulary.forks(self) -> List<Fork> {
+  var forks = List<Fork>()
   for key, longer in @definitions {
     for end in 1..key.size {
       if key[end - 1] != ' ' or longer.term is not :token(:tank(_)) { continue }
       shorter = @definitions.get(key[..end]) else continue
-      if shorter.term is :token(:tank(_)) and shorter.term != longer.term {
-        stems.add(key.bytes[..end + 1])
+      if shorter.term is :token(:tank(tank)) and shorter.term != longer.term {
+        forks.push(Fork { tank, alias: key[..end], rest: key[end..] })
       }
     }
   }
 
-  stems
+  forks
+}
+
+fn Fork.stem(self) -> List<u8> { concat([@alias.bytes, @rest.bytes[..1]]) }
+
+// "No.4 Stbd. Wing" may mean "No.4 Stbd Wing", or the other way round, so neither may pass for
+// "No.4 Stbd".
+fn Fork.near_misses(self) -> List<Text> {
+  next = @rest.trim_prefix(". ").cut(' ').0
+  var gaps: List<Text> = [". ", "tank ", "tk ", "tk . "]
+  if @rest.starts_with(". ") { gaps.push("") }
+  if not words.is_number(next) { gaps.push(", ") }  // "WBT, 2 m3" doesn't mean "WBT 2".
+  gaps.map(gap => "{@alias}{gap}{next} ")
 }
 
 pub fn Scanner.scan(self, entry: Str) -> List<Token> {
@@ -173,7 +200,7 @@ pub fn Scanner.scan(self, entry: Str) -> List<Token> {
       add_term(edit tokens, term, unknown.last())
     }
 
-    saw_tank_or_verb = saw_tank_or_verb or term is :token(:tank(_) | :verb(_))
+    saw_tank_or_verb = saw_tank_or_verb or term is :token(:tank(_) | :verb(_)) | :unclear_tank(_)
   }
 
   add_unknown(edit tokens, text[at..].words().list(), follows_stem)
@@ -210,6 +237,7 @@ fn add_term(edit tokens: List<Token>, term: Term, previous: Str?) {
   token: Token = match term {
     :filler => return
     :token(known) => return tokens.push(known)
+    :unclear_tank(id) => return tokens.extend([:tank(id), :side])
     _ if number.is_empty() => return tokens.push(:other)
     :volume_unit(unit) => :volume(volumes.to_litres(number, unit))
     :weight_unit => :weight
