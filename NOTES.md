@@ -41,8 +41,8 @@ The built-in words that these rules speak of are listed in src/scanner.stet.
   the run. So do an unknown column in the tank list, an opening level above capacity, and a log that
   is given twice.
 - In a quantity, a point is a decimal point and a comma separates thousands. A decimal comma, a
-  range, a sign, a leading zero, a part of a litre or more than 2^63 - 1 litres leaves the entry
-  unresolved. So does another number, other than a time, just before it, as in "1 200 L".
+  range, a sum, a sign, a leading zero, a part of a litre or more than 2^63 - 1 litres leaves the
+  entry unresolved. So does another number, other than a time, just before it, as in "1 200 L".
 - A rate, such as 200 m3/h, isn't a quantity. "LT" is local time and not litres.
 - "L.T.", "L.T" and "L/T" are "LT" in the lists too.
 - A transfer between tanks may give a quantity for each tank, and the two have to be equal. Any

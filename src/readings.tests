@@ -81,6 +81,11 @@ test "a time, a rate or a mistyped number is never booked as the quantity" {
   expect reading_of("Ballasted FPT {quantity}") is :unresolved(_)
 }
 
+test "no part of a range, a sum, a decimal or a signed number is booked as the quantity" {
+  number = each("50~60", "1000—1200", "1000−1200", "20+30", "1·5", "+5", "±5")
+  expect reading_of("Ballasted FPT with {number} m3") == :unresolved(:unreadable_quantity)
+}
+
 // The words that say that a quantity is a level, a goal or a running sum.
 const level_words: List<Text> = [
   "total", "final", "initial", "content", "contents", "on board", "onboard", "aboard", "target",

@@ -56,7 +56,7 @@ fn starts_number(chars: [Char], at: Size) -> Bool {
   if digit_at(chars, at) { return true }
   follows_space = at == 0 or chars[at - 1].is_space() or chars[at - 1] == '('
   follows_space and match chars[at] {
-    '-' | '−' | '.' | ',' => digit_at(chars, at + 1)
+    '-' | '−' | '+' | '±' | '.' | ',' => digit_at(chars, at + 1)
     'o' | 'l' | 'i' => digit_at(chars, if chars.get(at + 1) == '.' { at + 2 } else { at + 1 })
     else => false
   }
@@ -64,7 +64,8 @@ fn starts_number(chars: [Char], at: Size) -> Bool {
 
 // 08:30, 50-60, 1/2 and the mistyped 1o5 each stay whole, so that no part passes for a quantity.
 fn joins_digits(c: Char) -> Bool {
-  c is '.' | ',' | ':' | '/' | '-' | '–' | '\'' | '’' | '_' or (c is 'a'..='z' and c != 'm')
+  c is '.' | '·' | ',' | ':' | '/' | '-' | '–' | '—' | '−' | '~' | '+' | '\'' | '’' | '_'
+    or (c is 'a'..='z' and c != 'm')
 }
 
 fn is_kept_alone(chars: [Char], at: Size) -> Bool {
