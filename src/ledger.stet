@@ -20,6 +20,9 @@ pub type Account {
   pub readonly breaches: List<Step> = [],  // The steps that are reported as out of range.
 }
   claim @level == @tank.opening + @history.sum(step => step.change)
+  claim every at, step in @history {
+    step.level == step.change + if at == 0 { @tank.opening } else { @history[at - 1].level }
+  }
   claim @level == if @history.last() is some(step) { step.level } else { @tank.opening }
   claim @breaches == @history.filter(step => step.level < 0 or step.level > @tank.capacity)
 
@@ -44,6 +47,19 @@ pub type Ledger {
     == @accounts.sum(account => account.tank.opening) + @from_sea - @to_sea
   claim @from_sea == @transfers.sum(transfer => taken_from(:sea, transfer.movement))
   claim @to_sea == @transfers.sum(transfer => put_into(:sea, transfer.movement))
+
+  // A tank's history has a row for each of its transfers, in order, and no others.
+  claim every id, account in @accounts {
+    account.history.map(step => (step.entry, step.other, step.change))
+      == @transfers.flat_map(transfer => rows_for(:tank(id), transfer))
+  }
+
+// The entry, the other end and the change that a transfer gives one place.
+spec fn rows_for(place: Place, transfer: Transfer) -> [(Frozen<Entry>, Place, Int)] {
+  movement = transfer.movement
+  if movement.from == place { return [(transfer.entry, movement.to, -movement.litres)] }
+  if movement.to == place { [(transfer.entry, movement.from, movement.litres)] } else { [] }
+}
 
 spec fn taken_from(place: Place, movement: Movement) -> Int {
   if movement.from == place { movement.litres } else { 0 }
