@@ -31,15 +31,21 @@ fn read_voyage(options: Options) -> Voyage {
 
   refuse_repeats(options.logs)
   var logged = Voyage.new(tanks)
-  for log in options.logs {
-    var line = 0
-    io.reader(log.path()).each_line(bytes => {
-      line += 1
-      logged.add_line(vocabulary, log.text(), line, bytes)
-    })
+  for log in options.logs { read_log(edit logged, vocabulary, log) }
+  logged
+}
+
+fn read_log(edit logged: Voyage, vocabulary: Scanner, log: cli.File) {
+  // The lines that are passed on are numbered 1, 2, 3 and so on, under this log's name.
+  claim before Voyage.add_line(log: name, line: number) {
+    name == log.text() and number == Voyage.add_line.calls.size + 1
   }
 
-  logged
+  var line = 0
+  io.reader(log.path()).each_line(bytes => {
+    line += 1
+    logged.add_line(vocabulary, log.text(), line, bytes)
+  })
 }
 
 // Overlapping wildcards can name a log twice, which would double each of its transfers.

@@ -14,10 +14,28 @@ pub type Voyage {
   pub readonly entry_count: Int = 0,
 }
 
-pub fn Voyage.new(tanks: [Tank]) -> Voyage { Voyage { ledger: Ledger.new(tanks) } }
+pub fn Voyage.new(tanks: [Tank]) -> Voyage {
+  claim result.ledger.transfers.is_empty() and result.entry_count == 0
+  claim result.unresolved.is_empty() and result.valve_entries.is_empty()
+  claim result.ledger.accounts.map(account => account.tank) == tanks
+
+  Voyage { ledger: Ledger.new(tanks) }
+}
 
 // The scanner has to come from the same tank list as the voyage.
 pub fn Voyage.add_line(edit self, scanner: Scanner, log: Str, line: Int, bytes: [u8]) {
+  // Whatever is booked or listed has this log's name, this line's number and this line's text.
+  spec entry = Frozen.of(Entry { log, line, text: bytes.trim().utf8_lossy() })
+  claim if bytes.trim().is_empty() {
+    identical(self, old self)
+  } else if bytes.utf8() is none or bytes.has(0) or bytes.trim().has('\r') {
+    is_filed(old self, self, entry, :unresolved(:not_text))
+  } else {
+    is_filed(old self, self, entry, readings.interpret(scanner.scan(entry.text)))
+  }
+
+  claim @entry_count == old @entry_count + if bytes.trim().is_empty() { 0 } else { 1 }
+
   text = bytes.trim().utf8_lossy()
   if text.is_empty() { return }
 
@@ -38,24 +56,7 @@ fn is_plain_text(bytes: [u8]) -> Bool {
 }
 
 fn Voyage.file(edit self, entry: Frozen<Entry>, reading: Reading) {
-  // Each movement is booked once, under the entry that it was read from.
-  claim if reading is :resolved(movements) {
-    @ledger.transfers
-      == old @ledger.transfers + movements.map(movement => Transfer { entry, movement })
-  } else {
-    @ledger == old @ledger
-  }
-
-  // An entry that moves no water is listed, unless it isn't about ballast.
-  claim @unresolved
-    == if reading is :unresolved(problem) {
-      old @unresolved + [Unresolved { entry, problem }]
-    } else {
-      old @unresolved
-    }
-
-  claim @valve_entries
-    == if reading is :valve_only { old @valve_entries + [entry] } else { old @valve_entries }
+  claim is_filed(old self, self, entry, reading)
 
   match reading {
     :unrelated => {}
@@ -63,6 +64,28 @@ fn Voyage.file(edit self, entry: Frozen<Entry>, reading: Reading) {
     :unresolved(problem) => @unresolved.push(Unresolved { entry, problem })
     :resolved(movements) => for movement in movements { @ledger.record(entry, movement) }
   }
+}
+
+spec fn is_filed(before: Voyage, after: Voyage, entry: Frozen<Entry>, reading: Reading) -> Bool {
+  // Each movement is booked once, under the entry that it was read from.
+  is_booked = if reading is :resolved(movements) {
+    after.ledger.transfers
+      == before.ledger.transfers + movements.map(movement => Transfer { entry, movement })
+  } else {
+    after.ledger == before.ledger
+  }
+
+  // An entry that moves no water is listed, unless it isn't about ballast.
+  unresolved: [Unresolved] = if reading is :unresolved(problem) {
+    [Unresolved { entry, problem }]
+  } else {
+    []
+  }
+
+  valve_entries: [Frozen<Entry>] = if reading is :valve_only { [entry] } else { [] }
+  is_booked
+    and after.unresolved == before.unresolved + unresolved
+    and after.valve_entries == before.valve_entries + valve_entries
 }
 
 // Whether the officer has something to explain.
