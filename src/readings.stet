@@ -19,6 +19,29 @@ pub fn interpret(tokens: [Token]) -> Reading {
     == every token in tokens { token is not (:tank(_) | :verb(_) | :volume(_)) }
   claim if result is :resolved(movements) { not movements.is_empty() and not tokens.has(:denial) }
 
+  // An entry is only listed if its one kind of verb is a valve's, and it gives no quantity.
+  claim (result is :valve_only)
+    == (tokens.has(:verb(:valve)) and every token in tokens {
+      token is not (:verb(:fill | :discharge | :transfer) | :volume(_) | :weight)
+    })
+
+  // Each operation is booked once, in order, with its own quantity.
+  claim if result is :resolved(movements) {
+    movements.size == operations(tokens).size
+      and every at, operation in operations(tokens) { is_quantity_of(operation, movements[at]) }
+  }
+
+  // So every quantity in the entry is booked, and nothing is booked that wasn't written.
+  claim if result is :resolved(movements) {
+    not tokens.has(:weight) and every token in tokens {
+      if token is :volume(litres) { movements.any(movement => litres == movement.litres) }
+    }
+  }
+
+  claim if result is :resolved(movements) {
+    every movement in movements { tokens.has(:volume(movement.litres)) }
+  }
+
   // No water moves if a volume shares its phrase with a word such as "total" or "on board".
   claim if result is :resolved(_) {
     every phrase in scanner.phrases(tokens) {
@@ -42,11 +65,14 @@ pub fn interpret(tokens: [Token]) -> Reading {
 
 // A phrase with a pump verb begins a new operation, once the one before has a verb and a quantity.
 fn operations(tokens: [Token]) -> List<[Token]> {
-  claim not result.is_empty()
+  // No token is dropped, repeated or moved.
+  claim not result.is_empty() and result.flat_map(operation => operation) == tokens
 
   var found = List<[Token]>(), start = 0, at = 0
   var saw_verb = false, saw_quantity = false
   for phrase in scanner.phrases(tokens) {
+    invariant start <= tokens.size and found.flat_map(operation => operation) == tokens[..start]
+
     if saw_verb and saw_quantity and has_pump_verb(phrase) {
       found.push(tokens[start..at])
       start = at
@@ -70,13 +96,7 @@ fn has_pump_verb(tokens: [Token]) -> Bool {
 fn has_quantity(tokens: [Token]) -> Bool { tokens.any(token => token is :volume(_) | :weight) }
 
 fn read_operation(tokens: [Token]) -> Movement {
-  // The litres that are booked are the ones written, and every volume written agrees with them.
-  claim if succeeds { tokens.has(:volume(result.litres)) }
-  claim if succeeds {
-    every token in tokens {
-      if token is :volume(litres) { litres == result.litres }
-    }
-  }
+  claim if succeeds { is_quantity_of(tokens, result) }
 
   meaning = deciding_meaning(tokens)
   if not has_quantity(tokens) { fail Problem.no_quantity }
@@ -84,6 +104,18 @@ fn read_operation(tokens: [Token]) -> Movement {
 
   route = routes.route(tokens, meaning)
   Movement { from: route.from, to: route.to, litres: agreed_litres(tokens, route) }
+}
+
+// The litres that are booked are the ones written, and every quantity written agrees with them.
+// Only a transfer between two tanks may give its quantity twice.
+spec fn is_quantity_of(operation: [Token], movement: Movement) -> Bool {
+  times_given = operation.count(token => token is :volume(_))
+  operation.has(:volume(movement.litres))
+    and not operation.has(:weight)
+    and (every token in operation {
+      if token is :volume(litres) { litres == movement.litres }
+    })
+    and times_given <= if movement.from is :tank(_) and movement.to is :tank(_) { 2 } else { 1 }
 }
 
 // Of an operation's verbs, the one that says most about the direction decides.
