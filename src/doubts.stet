@@ -3,6 +3,17 @@ import ./problems { Problem }
 import ./scanner { Token }
 
 pub fn first_doubt(tokens: [Token]) -> Problem? {
+  claim if result is none {
+    not tokens.has(:denial) and keeps_qualifiers_from_volumes(tokens)
+  }
+
+  claim if result is none {
+    every phrase in scanner.phrases(tokens) {
+      not (phrase.has(:qualifier) and phrase.any(token => token is :volume(_)))
+    }
+  }
+
+  proof splitting_keeps_apart(tokens)
   if tokens.has(:denial) { return :denied }
   if scanner.phrases(tokens).any(phrase => is_qualified(phrase)) { return :qualified }
   if tokens.has(:point) and has_qualified_volume(tokens) { return :qualified }
@@ -14,6 +25,29 @@ pub fn first_doubt(tokens: [Token]) -> Problem? {
   }
 
   if has_number_beside_tank(tokens) { :unclear_tank } else { none }
+}
+
+pub spec fn keeps_qualifiers_from_volumes(tokens: [Token]) -> Bool {
+  every word in 0..tokens.size {
+    every volume in 0..tokens.size {
+      if tokens[word] is :qualifier and tokens[volume] is :volume(_) {
+        any at in min(word, volume)..max(word, volume) { tokens[at] is :pause | :conjunction }
+      }
+    }
+  }
+}
+
+proof fn splitting_keeps_apart(tokens: [Token]) {
+  decreases tokens.size
+  claim if not tokens
+      .split_where(token => token is :pause | :conjunction)
+      .any(phrase => phrase.has(:qualifier) and phrase.any(token => token is :volume(_))) {
+    keeps_qualifiers_from_volumes(tokens)
+  }
+
+  if tokens.find_where(token => token is :pause | :conjunction) is some(end) {
+    splitting_keeps_apart(tokens[end + 1..])
+  }
 }
 
 // A qualifier matters in "FPT now 50 m3", but not in a phrase of its own, such as "no leaks".

@@ -49,6 +49,10 @@ pub fn interpret(tokens: [Token]) -> Reading {
     }
   }
 
+  // That is, a comma, a stop or a conjunction stands between each such word and each volume. An
+  // abbreviation's point isn't enough.
+  claim if result is :resolved(_) { doubts.keeps_qualifiers_from_volumes(tokens) }
+
   if not tokens.any(token => token is :tank(_) | :verb(_) | :volume(_)) { return :unrelated }
   if tokens.has(:verb(:valve)) and not has_pump_verb(tokens) and not has_quantity(tokens) {
     return :valve_only
@@ -58,6 +62,9 @@ pub fn interpret(tokens: [Token]) -> Reading {
   movements = operations(tokens).map(operation => read_operation(operation)) catch problem {
     return :unresolved(problem)
   }
+
+  // Without this step, the search gets lost among the doubts.
+  proof quantities_carry_over(operations(tokens), movements)
 
   if doubts.first_doubt(tokens) is some(problem) { return :unresolved(problem) }
   :resolved(movements)
@@ -116,6 +123,19 @@ spec fn is_quantity_of(operation: [Token], movement: Movement) -> Bool {
       if token is :volume(litres) { litres == movement.litres }
     })
     and times_given <= if movement.from is :tank(_) and movement.to is :tank(_) { 2 } else { 1 }
+}
+
+proof fn quantities_carry_over(parts: [[Token]], movements: [Movement]) {
+  require movements.size == parts.size
+  require every at, operation in parts { is_quantity_of(operation, movements[at]) }
+
+  spec tokens = parts.flat_map(operation => operation)
+  claim not tokens.has(:weight)
+  claim every token in tokens {
+    if token is :volume(litres) { movements.any(movement => litres == movement.litres) }
+  }
+
+  claim every movement in movements { tokens.has(:volume(movement.litres)) }
 }
 
 // Of an operation's verbs, the one that says most about the direction decides.

@@ -265,6 +265,8 @@ fn is_time(number: Str) -> Bool {
 
 // Splits an entry at its commas, stops and conjunctions.
 pub fn phrases(tokens: [Token]) -> List<[Token]> {
+  claim result == tokens.split_where(token => token is :pause | :point | :conjunction)
+
   tokens.split_where(token => token.ends_phrase())
 }
 
