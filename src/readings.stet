@@ -25,10 +25,11 @@ pub fn interpret(tokens: [Token]) -> Reading {
       token is not (:verb(:fill | :discharge | :transfer) | :volume(_) | :weight)
     })
 
-  // Each operation is booked once, in order, with its own quantity.
+  // Each operation is booked once, in order, with its own quantity and direction.
   claim if result is :resolved(movements) {
-    movements.size == operations(tokens).size
-      and every at, operation in operations(tokens) { is_quantity_of(operation, movements[at]) }
+    movements.size == operations(tokens).size and every at, operation in operations(tokens) {
+      is_quantity_of(operation, movements[at]) and is_direction_of(operation, movements[at])
+    }
   }
 
   // So every quantity in the entry is booked, and nothing is booked that wasn't written.
@@ -103,7 +104,9 @@ fn has_pump_verb(tokens: [Token]) -> Bool {
 fn has_quantity(tokens: [Token]) -> Bool { tokens.any(token => token is :volume(_) | :weight) }
 
 fn read_operation(tokens: [Token]) -> Movement {
-  claim if succeeds { is_quantity_of(tokens, result) }
+  claim if succeeds {
+    is_quantity_of(tokens, result) and is_direction_of(tokens, result)
+  }
 
   meaning = deciding_meaning(tokens)
   if not has_quantity(tokens) { fail Problem.no_quantity }
@@ -123,6 +126,17 @@ spec fn is_quantity_of(operation: [Token], movement: Movement) -> Bool {
       if token is :volume(litres) { litres == movement.litres }
     })
     and times_given <= if movement.from is :tank(_) and movement.to is :tank(_) { 2 } else { 1 }
+}
+
+// The water goes the way that the operation's words say, and no verb says otherwise.
+spec fn is_direction_of(operation: [Token], movement: Movement) -> Bool {
+  opaque
+  (fills, discharges) = (operation.has(:verb(:fill)), operation.has(:verb(:discharge)))
+  meaning: Meaning = if fills { :fill } else if discharges { :discharge } else { :transfer }
+  operation.any(token => token is :verb(_))
+    and not (fills and discharges)
+    and routes.is_as_written(operation, movement.from, movement.to)
+    and routes.fits_meaning(operation, meaning, movement.from, movement.to)
 }
 
 proof fn quantities_carry_over(parts: [[Token]], movements: [Movement]) {

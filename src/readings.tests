@@ -182,3 +182,63 @@ test "a listed alias or verb keeps its meaning, though a level word overlaps it"
   expect interpret(Scanner.new(tanks, as_verb).scan("5 L {lead} {listed} FPT"))
     == moves(:sea, fore, 5)
 }
+
+// The claims about what is booked would hold if nothing ever were. So the rest of this file writes
+// entries from known movements, and expects to get those back. A is the source, B the destination
+// and Q the quantity.
+table Wording    | typed: Str                            | from_sea: Bool | to_sea: Bool {
+  fill           | "Ballasted B Q"                       | true           | false
+  fill_last      | "Q filled in B at 200 m3/h"           | true           | false
+  fill_marked    | "Pumped Q from the sea into B"        | true           | false
+  discharge      | "A deballasted, Q"                    | false          | true
+  discharge_out  | "Pumped out Q from A to correct trim" | false          | true
+  overboard      | "Pumped A overboard Q"                | false          | true
+  both_marked    | "Transferred Q from A to B"           | false          | false
+  reversed       | "Pumped into B ex A, Q"               | false          | false
+  arrow          | "Pumped Q, A -> B"                    | false          | false
+  source_last    | "Pumped B from A Q"                   | false          | false
+  fill_from_tank | "Filled B with Q fm A"                | false          | false
+  out_to_tank    | "Pumped out A into B, Q"              | false          | false
+  both_reported  | "Pumped Q from A, Q received in B"    | false          | false
+}
+
+const tank_names: List<Text> = ["fore peak", "APT", "No. 3 DB", "no.3 db (port)"]
+
+type ShipTank = Int where 0 <= it <= 3
+type Skip = Int where 1 <= it <= 3
+data Logged { wording: Wording, source: ShipTank, skip: Skip, litres: Litres }
+
+fn Logged.destination(self) -> ShipTank { (@source + @skip) % 4 }
+
+fn Logged.text(self) -> Text {
+  @wording.typed.words()
+    .map(word => {
+      typed: Text = match word.trim_suffix(",") {
+        "A" => tank_names[@source]
+        "B" => tank_names[@destination()]
+        "Q" => "{@litres.with_commas()} ltrs"
+        else => return "{word}"
+      }
+
+      if word.ends_with(",") { "{typed}," } else { typed }
+    })
+    .join(" ")
+}
+
+fn Logged.movement(self) -> Movement {
+  Movement {
+    from: if @wording.from_sea { :sea } else { :tank(@source) },
+    to: if @wording.to_sea { :sea } else { :tank(@destination()) },
+    litres: @litres,
+  }
+}
+
+test "clear wordings are booked as they were meant" (first: Logged, others: [Logged]) {
+  reader = ship_scanner()
+  logged = [first] + others
+  for joint in ["; ", ", then ", " and 0900 "] {
+    entry = "0800 " + logged.map(operation => operation.text()).join(joint)
+    expect (entry, interpret(reader.scan(entry)))
+      == (entry, :resolved(logged.map(operation => operation.movement())))
+  }
+}

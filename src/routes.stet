@@ -8,10 +8,29 @@ pub data Route { from: Place, to: Place } where from != to
 
 // `meaning` is that of the operation's verb.
 pub fn route(tokens: [Token], meaning: Meaning) -> Route {
+  claim if succeeds { is_as_written(tokens, result.from, result.to) }
+  claim if succeeds { fits_meaning(tokens, meaning, result.from, result.to) }
+
   if not tokens.any(token => token is :tank(_)) { fail Problem.no_tank }
 
   var ends = marked_ends(tokens)
-  for tank in unmarked_tanks(tokens, ends) {
+  spec marked = ends
+  unmarked = unmarked_tanks(tokens, ends)
+  for tank in unmarked {
+    invariant is_filled_in(marked.from, ends.from, tokens)
+      and is_filled_in(marked.to, ends.to, tokens)
+    invariant every id: TankId {
+      if is_named(tokens, id) {
+        _rest.has(id) or ends.from == :tank(id) or ends.to == :tank(id)
+      }
+    }
+
+    invariant marked != Ends {} or match meaning {
+      :fill => ends.from is none
+      :discharge => ends.to is none
+      else => is_first_tank(ends.from, tokens) and is_first_tank(ends.to, tokens)
+    }
+
     ends.add(side_of_unmarked(tokens, tank, meaning, ends), :tank(tank))
   }
 
@@ -27,6 +46,74 @@ pub fn route(tokens: [Token], meaning: Meaning) -> Route {
   Route { from, to }
 }
 
+pub spec fn is_as_written(tokens: [Token], from: Place, to: Place) -> Bool {
+  // Whatever is marked as the source or the destination is that end.
+  obeys_marks = every at in 0..tokens.size {
+    (source_at(tokens, at) else from) == from and (destination_at(tokens, at) else to) == to
+  }
+
+  // The tanks at the ends are the ones that are named, other than after "via".
+  has_named_tanks = every id: TankId {
+    (from == :tank(id) or to == :tank(id)) == is_named(tokens, id)
+  }
+
+  // Which of two tanks was the source is never guessed.
+  has_a_mark = from is :sea
+    or to is :sea
+    or is_marked_source(tokens, from)
+    or is_marked_destination(tokens, to)
+  obeys_marks and has_named_tanks and has_a_mark
+}
+
+// A fill ends in a tank, and a discharge begins in one. Nothing else lets the sea be assumed.
+pub spec fn fits_meaning(tokens: [Token], meaning: Meaning, from: Place, to: Place) -> Bool {
+  (meaning is not :fill or to is :tank(_))
+    and (meaning is not :discharge or from is :tank(_))
+    and (from is :tank(_) or meaning is :fill or is_marked_source(tokens, :sea))
+    and (to is :tank(_) or meaning is :discharge or is_marked_destination(tokens, :sea))
+}
+
+spec fn source_at(tokens: [Token], at: Int) -> Place? {
+  if tokens.get(at) != :marker(:from) { return none }
+  match tokens.get(at + 1) {
+    some(:tank(id)) => Place.tank(id)
+    some(:sea) => Place.sea
+    else => none
+  }
+}
+
+spec fn destination_at(tokens: [Token], at: Int) -> Place? {
+  match (tokens.get(at), tokens.get(at + 1)) {
+    (some(:marker(:to | :within)), some(:tank(id))) => Place.tank(id)
+    (some(:marker(:to)), some(:sea | :overboard)) | (some(:overboard), _) => Place.sea
+    else => none
+  }
+}
+
+spec fn is_marked_source(tokens: [Token], place: Place) -> Bool {
+  any at in 0..tokens.size { source_at(tokens, at) == place }
+}
+
+spec fn is_marked_destination(tokens: [Token], place: Place) -> Bool {
+  any at in 0..tokens.size { destination_at(tokens, at) == place }
+}
+
+spec fn is_named(tokens: [Token], id: TankId) -> Bool {
+  any at in 0..tokens.size {
+    tokens[at] == :tank(id) and tokens.get(at - 1) != :marker(:via)
+  }
+}
+
+// An end is what was marked, or else a tank that is named.
+spec fn is_filled_in(marked: Place?, end: Place?, tokens: [Token]) -> Bool {
+  end == marked or (marked is none and end is some(:tank(id)) and is_named(tokens, id))
+}
+
+spec fn is_first_tank(end: Place?, tokens: [Token]) -> Bool {
+  end is none
+    or (end is some(:tank(id)) and tokens.first_where(token => token is :tank(_)) == :tank(id))
+}
+
 type Side = source | destination
 type Ends { from: Place? = none, to: Place? = none }
 
@@ -38,8 +125,12 @@ fn Ends.add(edit self, side: Side, place: Place) {
 
 // The ends that the entry gives outright, as in "from FPT" or "overboard".
 fn marked_ends(tokens: [Token]) -> Ends {
+  claim if succeeds { holds_marks(result, tokens, tokens.size) }
+
   var ends = Ends {}
   for at, token in tokens {
+    invariant holds_marks(ends, tokens, at)
+
     match (token, tokens.get(at + 1) else :pause) {
       (:marker(:from), :tank(id)) => ends.add(:source, :tank(id))
       (:marker(:from), :sea) => ends.add(:source, :sea)
@@ -55,7 +146,21 @@ fn marked_ends(tokens: [Token]) -> Ends {
   ends
 }
 
+// Whether these are exactly the ends that the first `count` tokens mark.
+spec fn holds_marks(ends: Ends, tokens: [Token], count: Int) -> Bool {
+  (ends.from is none or any at in 0..count { source_at(tokens, at) == ends.from })
+    and (ends.to is none or any at in 0..count { destination_at(tokens, at) == ends.to })
+    and every at in 0..count {
+      (source_at(tokens, at) is none or source_at(tokens, at) == ends.from)
+        and (destination_at(tokens, at) is none or destination_at(tokens, at) == ends.to)
+    }
+}
+
 fn unmarked_tanks(tokens: [Token], ends: Ends) -> Set<TankId> {
+  claim every id: TankId {
+    result.has(id) == (is_named(tokens, id) and ends.from != :tank(id) and ends.to != :tank(id))
+  }
+
   var tanks = Set<TankId>()
   for at, token in tokens {
     :tank(id) = token else continue
