@@ -1,5 +1,5 @@
 // Finds the tanks, verbs and quantities of an entry in one pass.
-import extra/multi_search
+import extra/multi_search { Match }
 import ./lists { Meaning, Mistake, Tank, TankId, Verb }
 import ./volumes { Litres, Unit }
 import ./words
@@ -83,9 +83,16 @@ fn built_in_terms() -> List<(Text, Term)> {
 
 pub type Scanner {
   searcher: multi_search.Searcher,
-  terms: List<Term>,
+  keys: List<Text>,   // Every phrase that is searched for, in its plain form.
+  terms: List<Term>,  // What each of those stands for.
   // Where an alias begins another tank's, this has it and the next byte, as in " no 3 db p".
   stems: Set<List<u8>>,
+}
+  claim searcher_for(@keys) is some(searcher) and identical(searcher, @searcher)
+  claim @terms.size == @keys.size
+
+fn searcher_for(keys: [Text]) -> multi_search.Searcher? {
+  multi_search.compile(keys.map(key => key.bytes), :longest, ignore_case: false)
 }
 
 // Fails if a phrase would have two meanings, since either choice could book water to the wrong
@@ -118,10 +125,10 @@ pub fn Scanner.new(tanks: [Tank], verbs: [Verb]) -> Scanner {
   }
 
   keys = vocabulary.definitions.keys()
-  searcher = multi_search.compile(keys.map(key => key.bytes), :longest, ignore_case: false)
+  searcher = searcher_for(keys)
     else fail Mistake { message: "the tank and verb lists are too large to search for" }
   terms = vocabulary.definitions.map((_, definition) => definition.term)
-  Scanner { searcher, terms, stems: Set.of(forks.map(fork => fork.stem())) }
+  Scanner { searcher, keys, terms, stems: Set.of(forks.map(fork => fork.stem())) }
 }
 
 type Vocabulary { definitions: Map<Text, Definition> = Map() }
@@ -178,21 +185,32 @@ fn Fork.near_misses(self) -> List<Text> {
 }
 
 pub fn Scanner.scan(self, entry: Str) -> List<Token> {
+  // The tanks and verbs are those of the phrases that were found, in order, and there are no
+  // others.
+  claim tanks_and_verbs(result)
+    == @find_phrases(words.plain(entry)).flat_map(found => listed_in(@terms[found.index]))
+
   text = words.plain(entry)
   var tokens = List<Token>(), at = 0, follows_stem = false, saw_tank_or_verb = false
-  while @next_phrase(text, at) is some(found) {
+  phrases_found = @find_phrases(text)
+  for done, found in phrases_found {
+    invariant tanks_and_verbs(tokens)
+      == phrases_found[..done].flat_map(each => listed_in(@terms[each.index]))
+
     unknown = text[at..found.start].words().list()
     add_unknown(edit tokens, unknown, follows_stem)
     follows_stem = @stems.has(text.bytes[found.start..].first_items(found.end - found.start + 1))
-    at = found.end - 1  // The space that ends one phrase also begins the next.
+    at = found.end - 1
     term = @terms[found.index]
     if term is :token(:qualifier) and is_numbering(text[found.start..]) {
       tokens.push(:other)
-    } else if text[found.start..found.end] == " l "
+    } else if term is :volume_unit(_)
+        and @keys[found.index] == " l "
         and unknown.last() is some(number)
         and may_be_local_time(number, text[..found.start], saw_tank_or_verb) {
       tokens[tokens.size - 1] = :volume(none)
-    } else if text[found.start..found.end] == " . "
+    } else if term is :token(:pause)
+        and @keys[found.index] == " . "
         and unknown.last() is some(word)
         and abbreviations.split('|').has(word) {
       tokens.push(:point)
@@ -207,9 +225,74 @@ pub fn Scanner.scan(self, entry: Str) -> List<Token> {
   tokens
 }
 
+spec fn tanks_and_verbs(tokens: [Token]) -> [Token] {
+  tokens.filter(token => token is :tank(_) | :verb(_))
+}
+
+spec fn listed_in(term: Term) -> [Token] {
+  match term {
+    :token(:tank(id)) | :unclear_tank(id) => [:tank(id)]
+    :token(:verb(meaning)) => [:verb(meaning)]
+    else => []
+  }
+}
+
+// The known phrases of a plain text, from left to right.
+fn Scanner.find_phrases(self, text: Str) -> List<Match> {
+  claim every found in result { @is_longest_at_its_start(text, found) }
+
+  // They share no word.
+  claim every at in 1..result.size { result[at - 1].end - 1 <= result[at].start }
+
+  // None is passed over, unless it begins inside one that was taken, or where a qualifier does.
+  claim every at in 0..text.size {
+    @can_pass_over(text, at) or result.any(found => found.start <= at < found.end - 1)
+  }
+
+  var phrases_found = List<Match>(), from = 0
+  while @next_phrase(text, from) is some(found) {
+    invariant every each in phrases_found { @is_longest_at_its_start(text, each) }
+    invariant every at in 1..phrases_found.size {
+      phrases_found[at - 1].end - 1 <= phrases_found[at].start
+    }
+
+    invariant phrases_found.is_empty() or phrases_found[phrases_found.size - 1].end - 1 == from
+    invariant every at in 0..from {
+      @can_pass_over(text, at) or phrases_found.any(each => each.start <= at < each.end - 1)
+    }
+
+    phrases_found.push(found)
+    from = found.end - 1  // The space that ends one phrase also begins the next.
+  }
+
+  phrases_found
+}
+
+// The match is where its phrase really is, and no longer phrase begins there.
+spec fn Scanner.is_longest_at_its_start(self, text: [u8], found: Match) -> Bool {
+  0 <= found.index < @keys.size
+    and appears_at(text, @keys[found.index], found.start)
+    and found.end == found.start + @keys[found.index].size
+    and every key in @keys {
+      if appears_at(text, key, found.start) { key.size <= @keys[found.index].size }
+    }
+}
+
+spec fn Scanner.can_pass_over(self, text: [u8], at: Int) -> Bool {
+  (every key in @keys { not appears_at(text, key, at) }) or any index, key in @keys {
+    @terms[index] is :token(:qualifier) and appears_at(text, key, at)
+  }
+}
+
 // A qualifier gives way to a listed phrase that begins inside it, so that "on board" doesn't take
 // the first word of a tank called "Board Side".
-fn Scanner.next_phrase(self, text: Str, from: Int) -> multi_search.Match? {
+fn Scanner.next_phrase(self, text: Str, from: Int) -> Match? {
+  claim if result is some(found) {
+    from <= found.start and @is_longest_at_its_start(text, found)
+  }
+
+  claim every at in from..(result?.start else text.size) { @can_pass_over(text, at) }
+
   found = try @searcher.find(text.bytes, from)
   if @terms[found.index] is not :token(:qualifier) { return found }
   next = @searcher.find(text.bytes, found.start + 1) else return found
@@ -233,6 +316,9 @@ fn is_time_of_day(number: Str) -> Bool {
 
 // `previous` is the word just before the term, unless that was part of a known phrase.
 fn add_term(edit tokens: List<Token>, term: Term, previous: Str?) {
+  proved require previous is none or tokens.last() is some(:time | :number | :side | :other)
+  claim tanks_and_verbs(tokens) == tanks_and_verbs(old tokens) + listed_in(term)
+
   number = if previous is some(word) and words.is_number(word) { word } else { "" }
   token: Token = match term {
     :filler => return
@@ -249,6 +335,9 @@ fn add_term(edit tokens: List<Token>, term: Term, previous: Str?) {
 
 // After a stem, a word may be the misspelled rest of the longer alias, as in "No.3 DB Prot".
 fn add_unknown(edit tokens: List<Token>, unknown: [Str], follows_stem: Bool) {
+  claim tanks_and_verbs(tokens) == tanks_and_verbs(old tokens)
+  claim unknown.is_empty() or tokens.last() is some(:time | :number | :side | :other)
+
   for index, word in unknown {
     if words.is_number(word) {
       tokens.push(if is_time(word) { :time } else { :number })
