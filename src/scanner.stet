@@ -98,43 +98,134 @@ fn searcher_for(keys: [Text]) -> multi_search.Searcher? {
 // Fails if a phrase would have two meanings, since either choice could book water to the wrong
 // tank.
 pub fn Scanner.new(tanks: [Tank], verbs: [Verb]) -> Scanner {
-  var vocabulary = Vocabulary {}
-  for (phrases, term) in built_in_terms() {
-    for phrase in phrases.split('|') { vocabulary.define(phrase, term, "a built-in word") }
-  }
-
-  for id, tank in tanks {
-    vocabulary.define(tank.name, :token(:tank(id)), "the name of tank {id + 1} in the list")
-    for alias in tank.aliases {
-      vocabulary.define(alias, :token(:tank(id)), "an alias of {tank.name}")
+  // Every name, alias and verb is searched for, and stands for just what the lists say.
+  claim if succeeds {
+    every id, tank in tanks {
+      every name in [tank.name] + tank.aliases {
+        if words.key(name) returns key { result.reads(key, :token(:tank(id))) }
+      }
     }
   }
 
-  for verb in verbs {
-    vocabulary.define(verb.phrase, :token(:verb(verb.meaning)), "a {verb.meaning.name} verb")
+  claim if succeeds {
+    every verb in verbs {
+      result.reads(words.key(verb.phrase), :token(:verb(verb.meaning)))
+    }
   }
+
+  var vocabulary = Vocabulary.built_in()
+  vocabulary.define_tanks(tanks)
+  spec with_tanks = vocabulary
+  vocabulary.define_verbs(verbs)
 
   // These come last, since the officer's lists may use the same words, such as "started" or "aft".
-  vocabulary.define_unless_taken(denials, :denial)
-  vocabulary.define_unless_taken(qualifiers, :qualifier)
-  vocabulary.define_unless_taken(sides, :side)
-
-  forks = vocabulary.forks()
-  for fork in forks {
-    for key in fork.near_misses() { vocabulary.add_unless_taken(key, :unclear_tank(fork.tank)) }
+  vocabulary.define_doubts()
+  scanner = vocabulary.compile()
+  prove every key: Text {
+    every term: Term {
+      if with_tanks.has(key, term) { scanner.reads(key, term) }
+    }
   }
 
-  keys = vocabulary.definitions.keys()
-  searcher = searcher_for(keys)
-    else fail Mistake { message: "the tank and verb lists are too large to search for" }
-  terms = vocabulary.definitions.map((_, definition) => definition.term)
-  Scanner { searcher, keys, terms, stems: Set.of(forks.map(fork => fork.stem())) }
+  scanner
+}
+
+// The key is searched for, and has no meaning but this one.
+spec fn Scanner.reads(self, key: Str, term: Term) -> Bool {
+  opaque
+  (any known in @keys { known == key }) and every index, known in @keys {
+    if known == key { @terms[index] == term }
+  }
 }
 
 type Vocabulary { definitions: Map<Text, Definition> = Map() }
 type Definition { term: Term, role: Text }
 
+spec fn Vocabulary.has(self, key: Str, term: Term) -> Bool { @definitions.get(key)?.term == term }
+
+spec fn Vocabulary.extends(self, earlier: Vocabulary) -> Bool {
+  every key, definition in earlier.definitions { @has(key, definition.term) }
+}
+
+fn Vocabulary.built_in() -> Vocabulary {
+  var vocabulary = Vocabulary {}
+  for (phrases, term) in built_in_terms() {
+    for phrase in phrases.split('|') { vocabulary.define(phrase, term, "a built-in word") }
+  }
+
+  vocabulary
+}
+
+fn Vocabulary.define_tanks(edit self, tanks: [Tank]) {
+  claim if succeeds {
+    every id, tank in tanks {
+      every name in [tank.name] + tank.aliases {
+        if words.key(name) returns key { @has(key, :token(:tank(id))) }
+      }
+    }
+  }
+
+  for id, tank in tanks {
+    invariant every done, earlier in tanks[..id] {
+      every name in [earlier.name] + earlier.aliases {
+        if words.key(name) returns key { @has(key, :token(:tank(done))) }
+      }
+    }
+
+    @define_tank(id, tank)
+  }
+}
+
+fn Vocabulary.define_tank(edit self, id: TankId, tank: Tank) {
+  claim @extends(old self)
+  claim if succeeds {
+    every name in [tank.name] + tank.aliases {
+      if words.key(name) returns key { @has(key, :token(:tank(id))) }
+    }
+  }
+
+  @define(tank.name, :token(:tank(id)), "the name of tank {id + 1} in the list")
+  for alias in tank.aliases { @define(alias, :token(:tank(id)), "an alias of {tank.name}") }
+}
+
+fn Vocabulary.define_verbs(edit self, verbs: [Verb]) {
+  claim @extends(old self)
+  claim if succeeds {
+    every verb in verbs { @has(words.key(verb.phrase), :token(:verb(verb.meaning))) }
+  }
+
+  for verb in verbs {
+    @define(verb.phrase, :token(:verb(verb.meaning)), "a {verb.meaning.name} verb")
+  }
+}
+
+fn Vocabulary.define_doubts(edit self) {
+  claim @extends(old self)
+
+  @define_unless_taken(denials, :denial)
+  @define_unless_taken(qualifiers, :qualifier)
+  @define_unless_taken(sides, :side)
+  for fork in @forks() {
+    for key in fork.near_misses() { @add_unless_taken(key, :unclear_tank(fork.tank)) }
+  }
+}
+
+fn Vocabulary.compile(self) -> Scanner {
+  claim if succeeds {
+    every key, definition in @definitions { result.reads(key, definition.term) }
+  }
+
+  keys = @definitions.keys()
+  searcher = searcher_for(keys)
+    else fail Mistake { message: "the tank and verb lists are too large to search for" }
+  terms = @definitions.map((_, definition) => definition.term)
+  Scanner { searcher, keys, terms, stems: Set.of(@forks().map(fork => fork.stem())) }
+}
+
 fn Vocabulary.define(edit self, phrase: Str, term: Term, role: Str) {
+  claim @extends(old self)
+  claim if succeeds { @has(words.key(phrase), term) }
+
   key = words.key(phrase)
   if key.is_blank() {
     fail Mistake { message: "'{phrase}' is {role}, but has no word in it" }
@@ -147,10 +238,14 @@ fn Vocabulary.define(edit self, phrase: Str, term: Term, role: Str) {
 }
 
 fn Vocabulary.define_unless_taken(edit self, phrases: Str, token: Token) {
+  claim @extends(old self)
+
   for phrase in phrases.split('|') { @add_unless_taken(words.key(phrase), :token(token)) }
 }
 
 fn Vocabulary.add_unless_taken(edit self, key: Str, term: Term) {
+  claim @extends(old self)
+
   _ = @definitions.get_or_insert(key, Definition { term, role: "a built-in word" })
 }
 
