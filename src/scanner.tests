@@ -85,6 +85,171 @@ test "matches a model that tries every alias at every word" (drawn: [Name], entr
   expect found.map(token => if token is :side { :other } else { token }) == expected
 }
 
+// The same again, but now verbs, built-in words, numbers and punctuation overlap the aliases.
+table Word  | typed: Str | number: Int? {
+  db        | "DB"       | none
+  wing      | "Wing"     | none
+  three     | "3"        | 3
+  fifty     | "50"       | 50
+  no        | "No."      | none
+  port_side | "port"     | none
+  to        | "to"       | none
+  correct   | "correct"  | none
+  out       | "out"      | none
+  of        | "of"       | none
+  on        | "on"       | none
+  board     | "board"    | none
+  tank      | "tank"     | none
+  m3        | "m3"       | none
+  comma     | ","        | none
+}
+
+// None of these may matter. The last makes the entry other than ASCII.
+table Spacing | typed: Str {
+  space       | " "
+  tab         | " \t"
+  dash        | " - "
+  bracket     | " ("
+  no_break    | " \u{a0}"
+}
+
+type Words = List<Word> where 1 <= it.size <= 3
+type Sense = plain(Token) | near_miss(TankId) | cubic_metres | nothing
+data Known { words: List<Word>, sense: Sense }
+
+// A phrase for the lists. It may carry on from the one before, and it's an alias unless it has a
+// meaning.
+data Listing { words: Words, carries_on: Bool, meaning: Meaning? }
+type Listings = List<Listing> where it.size <= 6
+
+// A part of an entry: one word, or all of a known phrase but for perhaps an added word.
+type Part = word(Word) | phrase(u8) | broken(u8, Word)
+
+const reserved: List<Known> = [
+  Known { words: [:to], sense: :plain(:marker(:to)) },
+  Known { words: [:to, :correct], sense: :plain(:other) },
+  Known { words: [:out, :of], sense: :plain(:marker(:from)) },
+  Known { words: [:comma], sense: :plain(:pause) },
+  Known { words: [:tank], sense: :nothing },
+  Known { words: [:m3], sense: :cubic_metres },
+]
+
+fn typed(phrase: [Word]) -> Text { phrase.map(word => word.typed).join(" ") }
+
+// The first phrase that is known with these words is the one that counts.
+fn longest_known(known: [Known], rest: [Word]) -> Known? {
+  var best: Known? = none
+  for candidate in known {
+    size = candidate.words.size
+    if rest.first_items(size) == candidate.words and size > (best?.words.size else 0) {
+      best = candidate
+    }
+  }
+
+  best
+}
+
+fn with_doubts(listed: [Known]) -> List<Known> {
+  var known = listed + [
+    Known { words: [:no], sense: :plain(:qualifier) },
+    Known { words: [:on, :board], sense: :plain(:qualifier) },
+    Known { words: [:port_side], sense: :plain(:side) },
+  ]
+  for longer in listed {
+    for shorter in listed {
+      (:plain(:tank(id)), :plain(:tank(_))) = (shorter.sense, longer.sense) else continue
+      next = longer.words.get(shorter.words.size) else continue
+      if longer.words.first_items(shorter.words.size) != shorter.words { continue }
+      known.push(Known { words: shorter.words + [:tank, next], sense: :near_miss(id) })
+      if next.number is none {
+        known.push(Known { words: shorter.words + [:comma, next], sense: :near_miss(id) })
+      }
+    }
+  }
+
+  known
+}
+
+fn model_scan(known: [Known], entry: [Word]) -> List<Token> {
+  var tokens = List<Token>(), at = 0, number: Int? = none
+  while at < entry.size {
+    found = longest_known(known, entry[at..])
+    gives_way = entry[at..] is [:on, :board, ..]
+      and found?.sense == :plain(:qualifier)
+      and longest_known(known, entry[at + 1..]) is not none
+    if found is none or gives_way {
+      number = entry[at].number
+      tokens.push(if number is none { :other } else { :number })
+      at += 1
+      continue
+    }
+
+    phrase = found else panic("it was found")
+    is_numbering = entry[at] is :no and entry.get(at + 1)?.number is not none
+    match phrase.sense {
+      :plain(:qualifier) if is_numbering => tokens.push(:other)
+      :plain(token) => tokens.push(token)
+      :near_miss(id) => tokens.extend([:tank(id), :side])
+      :nothing => {}
+      :cubic_metres => if number is some(count) {
+        tokens[tokens.size - 1] = :volume(count * 1000)
+      } else {
+        tokens.push(:other)
+      }
+    }
+
+    number = none
+    at += phrase.words.size
+  }
+
+  tokens
+}
+
+fn without_sides(tokens: [Token]) -> List<Token> {
+  tokens.map(token => if token is :side { :other } else { token })
+}
+
+test "matches a model that tries every phrase at every word" (
+  listings: Listings,
+  parts: [(Part, Spacing)],
+) {
+  var listed = copy reserved, tanks = List<Tank>(), verbs = List<Verb>()
+  for listing in listings {
+    start = if listing.carries_on { listed[listed.size - 1].words[..] } else { [] }
+    phrase = start + listing.words
+    if listed.any(other => other.words == phrase) { continue }
+    if listing.meaning is some(meaning) {
+      listed.push(Known { words: phrase, sense: :plain(:verb(meaning)) })
+      verbs.push(Verb { phrase: typed(phrase), meaning })
+    } else {
+      listed.push(Known { words: phrase, sense: :plain(:tank(tanks.size)) })
+      tanks.push(Tank { name: "Z{tanks.size}z", aliases: [typed(phrase)], capacity: 1, opening: 0 })
+    }
+  }
+
+  known = with_doubts(listed)
+  var entry = List<Word>(), text = ""
+  for (part, spacing) in parts {
+    added: List<Word> = match part {
+      :word(word) => [word]
+      :phrase(pick) => known[(reserved.size + pick) % known.size].words
+      :broken(pick, word) => {
+        whole = known[(reserved.size + pick) % known.size].words
+        whole[..whole.size - 1] + [word] + whole[whole.size - 1..]
+      }
+    }
+
+    entry.extend(added)
+    for word in added { text.add("{spacing.typed}{word.typed}") }
+  }
+
+  reader = Scanner.new(tanks, verbs)
+  expected = without_sides(model_scan(known, entry))
+  for variant in [text, text.upper_ascii()] {
+    expect (variant, without_sides(reader.scan(variant))) == (variant, expected)
+  }
+}
+
 // Parts of an entry, with a ~ for the mark of local time.
 table Piece | typed: Str {
   spaced    | "1430 ~"
