@@ -202,6 +202,82 @@ test "litres that can be told from a time are booked" with scenarios {
   ]))
 }
 
+test "each entry is quoted with the reason that fits it" with scenarios {
+  (entry, reason) = each(
+    ("FPT\u{0}", "it isn't plain UTF-8 text"),
+    ("Sounded FPT", "it has no listed verb"),
+    ("Ballasted deballasted FPT 5 m3", "it has both a fill verb and a discharge verb"),
+    (
+      "Ballasted FPT 5 m3 (5 t)",
+      "it gives a weight, which can't be turned into litres without a density",
+    ),
+    ("Ballasted FPT 5 m3, 5 m3", "it gives several quantities for one operation"),
+    ("Pumped 2 L from FPT, 1 L in APT", "its quantities don't balance: 2 L against 1 L"),
+    ("Ballasted 5 m3", "it names no listed tank"),
+    ("Pumped 5 m3 into FPT", "it doesn't say where the water came from"),
+    ("Pumped 5 m3 from FPT", "it doesn't say where the water went"),
+    (
+      "Deballasted FPT 5 m3 to barge",
+      "a 'from' or 'to' isn't followed by a listed tank or the sea",
+    ),
+    ("Ballasted FPT APT 5 m3", "it names more than one source or destination"),
+    ("Ballasted 5 m3, checked FPT", "it names a tank without saying what part that played"),
+    ("Pumped 5 m3 from FPT to FPT", "the source and the destination are the same"),
+    ("Ballasted 5 m3 from FPT to sea", "its direction contradicts its verb"),
+    ("FPT not ballasted 5 m3", "it may deny, plan or correct an operation rather than record one"),
+    ("Ballasted FPT with 1 200 L", "the number just before its quantity may be a part of it"),
+    (
+      "Ballasted FPT stbd 5 m3",
+      "the words beside a tank's name suggest another tank, or a second one",
+    ),
+  )
+  with_tool(() => {
+    expect section_of(run_on_peaks([entry]).stdout, "Unresolved")
+      == ["log:1: {reason}", "\"{entry.replace("\u{0}", "\u{fffd}")}\""]
+  })
+}
+
+// What else a log may hold. Each takes up a line, however the lines end.
+table Filler | typed: Str          | is_entry: Bool {
+  empty      | ""                  | false
+  blank      | " \t"               | false
+  remark     | "Wind NW 5"         | true
+  valve      | " Opened APT valve" | true
+  transfer   | "Ballasted APT 1 L" | true
+}
+
+test "lines are counted from 1 in each log" (logs: [[Filler]; 2], has_crs: Bool) with scenarios {
+  with_tool(() => {
+    var transfers = List<Text>(), valves = List<Text>(), entries = 0
+    for index, log in logs {
+      write_file(
+        "log{index}",
+        log.map(line => line.typed).join(if has_crs { "\r\n" } else { "\n" }),
+      )
+      entries += log.count(line => line.is_entry)
+      for at, line in log {
+        if line is :transfer { transfers.push("log{index}:{at + 1} 1 sea APT") }
+        if line is :valve { valves.push("log{index}:{at + 1}: Opened APT valve") }
+      }
+    }
+
+    report = run_on("log0 log1").stdout
+    expect section_of(report, "Transfers").filter(row => row.starts_with("log")) == transfers
+    expect section_of(report, "Valve") == valves
+    expect report.contains("\n{entries.with_noun("entry", "entries")} read: ")
+  })
+}
+
+test "a tank filled to the brim or emptied is in range" with scenarios {
+  log: List<Text> = ["Ballasted APT 400 m3", "Deballasted APT 500 m3", "Ballasted APT 0 L"]
+  with_tool(() => {
+    run = run_on_peaks(log)
+    expect section_of(run.stdout, "Tank Aft Peak")[2..]
+      == ["log:1 +400,000 500,000 from sea", "log:2 -500,000 0 to sea", "log:3 0 0 with sea"]
+    expect run.exit_code == 0
+  })
+}
+
 // The rest of this file writes a log from known operations, and checks the report against them.
 table End   | name_in_report: Str | typed: Str       | capacity: Int | opening: Int {
   sea       | "sea"               | "the sea"        | 0             | 0
@@ -262,8 +338,29 @@ test "the report matches the operations that were logged" (log: [Operation]) wit
     }
 
     expect section_of(run.stdout, "Levels out of range") == breaches
+    expect section_of(run.stdout, "Water balance") == expected_balance(log)
+
+    counts = [
+      "{log.size.with_noun("entry", "entries")} read: ",
+      "{transfers.size.with_noun("transfer", "transfers")}, ",
+      "{unresolved.size / 2} unresolved, ",
+      "{(breaches.size / 2).with_noun("level", "levels")} out of range.",
+    ]
+    expect run.stdout.ends_with("\n\n{counts.join("")}\n")
     expect run.exit_code == if unresolved.is_empty() and breaches.is_empty() { 0 } else { 1 }
   })
+}
+
+fn expected_balance(log: [Operation]) -> List<Text> {
+  opening = End.all.sum(end => end.opening)
+  taken = log.sum(op => if op.counts() and op.from is :sea { op.litres() } else { 0 })
+  discharged = log.sum(op => if op.counts() and op.to is :sea { op.litres() } else { 0 })
+  [
+    "On board at the start {opening.with_commas()} L",
+    "Taken from the sea {taken.with_commas()} L",
+    "Discharged to the sea {discharged.with_commas()} L",
+    "On board at the end {(opening + taken - discharged).with_commas()} L",
+  ]
 }
 
 // Returns the rows of a tank's history, and its lines under "Levels out of range".

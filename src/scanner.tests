@@ -38,6 +38,22 @@ test "a quantity is a number and its unit" {
   expect scan("No.3 DB m3") == [:tank(2), :other]
 }
 
+test "every unit has its own size, and none is a quantity in a rate" {
+  reader = ship_scanner()
+  units: List<(Text, Token)> = [
+    ("L|ltr|ltrs|litre|litres|liter|liters", :volume(7)),
+    ("m3|m³|m^3|cbm|cum|cu m|cubic metre|cubic metres|cubic meter|cubic meters", :volume(7000)),
+    ("t|MT|ton|tons|tonne|tonnes", :weight),
+  ]
+  rates = "/h|/hr|/hrs|/hour|/min|/s|/day| ph| per hr| per hour| per minute| per day| an hour"
+  for (names, token) in units {
+    for unit in names.split('|') {
+      expect (unit, reader.scan("7 {unit}")) == (unit, [token])
+      for rate in rates.split('|') { expect reader.scan("7 {unit}{rate}") == [:other] }
+    }
+  }
+}
+
 fn tanks_named(names: [Text]) -> List<Tank> {
   names.map(name => Tank { name, aliases: [], capacity: 1, opening: 0 })
 }
