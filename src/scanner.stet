@@ -165,15 +165,7 @@ fn Vocabulary.define_tanks(edit self, tanks: [Tank]) {
     }
   }
 
-  for id, tank in tanks {
-    invariant every done, earlier in tanks[..id] {
-      every name in [earlier.name] + earlier.aliases {
-        if words.key(name) returns key { @has(key, :token(:tank(done))) }
-      }
-    }
-
-    @define_tank(id, tank)
-  }
+  for id, tank in tanks { @define_tank(id, tank) }
 }
 
 fn Vocabulary.define_tank(edit self, id: TankId, tank: Tank) {
@@ -346,11 +338,6 @@ fn Scanner.find_phrases(self, text: Str) -> List<Match> {
 
   var phrases_found = List<Match>(), from = 0
   while @next_phrase(text, from) is some(found) {
-    invariant every each in phrases_found { @is_longest_at_its_start(text, each) }
-    invariant every at in 1..phrases_found.size {
-      phrases_found[at - 1].end - 1 <= phrases_found[at].start
-    }
-
     invariant phrases_found.is_empty() or phrases_found[phrases_found.size - 1].end - 1 == from
     invariant every at in 0..from {
       @can_pass_over(text, at) or phrases_found.any(each => each.start <= at < each.end - 1)

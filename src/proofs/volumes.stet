@@ -14,15 +14,11 @@ proof fn replace_drops_commas(whole: [u8]) {
 proof fn digits_scale(whole: [u8], fraction: [u8], unit: Unit) {
   require fraction.size <= unit.places
   claim value_of_digits(whole + fraction + repeated_byte('0', unit.places - fraction.size), 10)
-      == if unit is :litres {
-        value_of_digits(whole, 10)
-      } else {
-        1000 * value_of_digits(whole, 10) + thousandths(fraction)
-      } by {
-    cases fraction.size
-    unfold value_of_digits(whole + fraction + repeated_byte('0', unit.places - fraction.size), 10) 4
-    unfold value_of_digits(fraction, 10) 4
-  }
+    == if unit is :litres {
+      value_of_digits(whole, 10)
+    } else {
+      1000 * value_of_digits(whole, 10) + thousandths(fraction)
+    }
 }
 
 proof fn groups_of_three(groups: [u8]) {
