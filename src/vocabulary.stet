@@ -1,0 +1,135 @@
+// Gathers the phrases that a Scanner searches for, each with one meaning.
+part of scanner
+
+type Vocabulary { definitions: Map<Text, Definition> = Map() }
+type Definition { term: Term, role: Text }
+
+spec fn Vocabulary.has(self, key: Str, term: Term) -> Bool { @definitions.get(key)?.term == term }
+
+spec fn Vocabulary.extends(self, earlier: Vocabulary) -> Bool {
+  every key, definition in earlier.definitions { @has(key, definition.term) }
+}
+
+fn Vocabulary.built_in() -> Vocabulary {
+  var vocabulary = Vocabulary {}
+  for (phrases, term) in built_in_terms() {
+    for phrase in phrases.split('|') { vocabulary.define(phrase, term, "a built-in word") }
+  }
+
+  vocabulary
+}
+
+fn Vocabulary.define_tanks(edit self, tanks: [Tank]) {
+  claim if succeeds {
+    every id, tank in tanks {
+      every name in [tank.name] + tank.aliases {
+        if words.key(name) returns key { @has(key, :token(:tank(id))) }
+      }
+    }
+  }
+
+  for id, tank in tanks { @define_tank(id, tank) }
+}
+
+fn Vocabulary.define_tank(edit self, id: TankId, tank: Tank) {
+  claim @extends(old self)
+  claim if succeeds {
+    every name in [tank.name] + tank.aliases {
+      if words.key(name) returns key { @has(key, :token(:tank(id))) }
+    }
+  }
+
+  @define(tank.name, :token(:tank(id)), "the name of tank {id + 1} in the list")
+  for alias in tank.aliases { @define(alias, :token(:tank(id)), "an alias of {tank.name}") }
+}
+
+fn Vocabulary.define_verbs(edit self, verbs: [Verb]) {
+  claim @extends(old self)
+  claim if succeeds {
+    every verb in verbs { @has(words.key(verb.phrase), :token(:verb(verb.meaning))) }
+  }
+
+  for verb in verbs {
+    @define(verb.phrase, :token(:verb(verb.meaning)), "a {verb.meaning.name} verb")
+  }
+}
+
+fn Vocabulary.define_doubts(edit self) {
+  claim @extends(old self)
+
+  @define_unless_taken(denials, :denial)
+  @define_unless_taken(qualifiers, :qualifier)
+  @define_unless_taken(sides, :side)
+  for fork in @forks() {
+    for key in fork.near_misses() { @add_unless_taken(key, :unclear_tank(fork.tank)) }
+  }
+}
+
+fn Vocabulary.compile(self) -> Scanner {
+  claim if succeeds {
+    every key, definition in @definitions { result.reads(key, definition.term) }
+  }
+
+  keys = @definitions.keys()
+  searcher = searcher_for(keys)
+    else fail Mistake { message: "the tank and verb lists are too large to search for" }
+  terms = @definitions.map((_, definition) => definition.term)
+  Scanner { searcher, keys, terms, stems: Set.of(@forks().map(fork => fork.stem())) }
+}
+
+fn Vocabulary.define(edit self, phrase: Str, term: Term, role: Str) {
+  claim @extends(old self)
+  claim if succeeds { @has(words.key(phrase), term) }
+
+  key = words.key(phrase)
+  if key.is_blank() {
+    fail Mistake { message: "'{phrase}' is {role}, but has no word in it" }
+  }
+
+  first = @definitions.get_or_insert(key, Definition { term, role })
+  if first.term != term {
+    fail Mistake { message: "'{phrase}' is both {first.role} and {role}" }
+  }
+}
+
+fn Vocabulary.define_unless_taken(edit self, phrases: Str, token: Token) {
+  claim @extends(old self)
+
+  for phrase in phrases.split('|') { @add_unless_taken(words.key(phrase), :token(token)) }
+}
+
+fn Vocabulary.add_unless_taken(edit self, key: Str, term: Term) {
+  claim @extends(old self)
+
+  _ = @definitions.get_or_insert(key, Definition { term, role: "a built-in word" })
+}
+
+// An alias of one tank, which the rest would turn into an alias of another.
+type Fork { tank: TankId, alias: Text, rest: Text }
+
+fn Vocabulary.forks(self) -> List<Fork> {
+  var forks = List<Fork>()
+  for key, longer in @definitions {
+    for end in 1..key.size {
+      if key[end - 1] != ' ' or longer.term is not :token(:tank(_)) { continue }
+      shorter = @definitions.get(key[..end]) else continue
+      if shorter.term is :token(:tank(tank)) and shorter.term != longer.term {
+        forks.push(Fork { tank, alias: key[..end], rest: key[end..] })
+      }
+    }
+  }
+
+  forks
+}
+
+fn Fork.stem(self) -> List<u8> { concat([@alias.bytes, @rest.bytes[..1]]) }
+
+// "No.4 Stbd. Wing" may mean "No.4 Stbd Wing", or the other way round, so neither may pass for
+// "No.4 Stbd".
+fn Fork.near_misses(self) -> List<Text> {
+  next = @rest.trim_prefix(". ").cut(' ').0
+  var gaps: List<Text> = [". ", "tank ", "tk ", "tk . "]
+  if @rest.starts_with(". ") { gaps.push("") }
+  if not words.is_number(next) { gaps.push(", ") }  // "WBT, 2 m3" doesn't mean "WBT 2".
+  gaps.map(gap => "{@alias}{gap}{next} ")
+}
