@@ -20,6 +20,9 @@ test "a quantity that may not be the amount moved" {
     "Ballasted FPT 50 m3, twice",
     "Started, FPT ballasted 50 m3",
     "De-ballasted FPT 50 m3",
+    "Half deballasted, 50 m3 from FPT",
+    "Half pumped, 50 m3 from FPT to APT",
+    "Ballasted 50 m3, into FPT and APT each",
   )
   expect doubt_in(entry) == :qualified
   expect doubt_in("Ballasted FPT {each("1 200", "50 - 60", "1, 200", "1,,200", "12. 5")} m3")
@@ -39,6 +42,7 @@ test "a tank that may be another" {
     "3P/S",
     "FPT and No.9",
     "1 and 3P",
+    "frepeak and 3P",
   )
   expect doubt_in("Ballasted {name} 50 m3") == :unclear_tank
 }
@@ -56,6 +60,7 @@ test "a longer alias that is punctuated differently doesn't pass for the shorter
     "No.5 Stbd. Wing Inner",
     "No.5 Stbd. Wing. Inner",
     "No.5 Stbd tank wing inner",
+    "No.5 Stbd tk wing inner",
     "No.5 Stbd tk. wing inner",
     "WBT. 2",
   )
@@ -71,6 +76,11 @@ test "a shorter alias can end a phrase, and a longer one can have a point" {
     "Ballasted WBT, 2 m3",
   )
   expect doubt_among_wings(entry) is none
+}
+
+test "two aliases of one tank raise no doubt about each other" {
+  tanks = lists.read_tanks("name,capacity_litres,aliases\nWBT,5,WBT Main")
+  expect first_doubt(scanner.Scanner.new(tanks, []).scan("WBT, main pump, WBT manually")) is none
 }
 
 test "ordinary remarks raise no doubt" {

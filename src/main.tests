@@ -43,6 +43,18 @@ test "control characters in an entry don't reach the terminal" with scenarios {
   })
 }
 
+test "nor do those in a valve entry, a tank's name or a log's name" with scenarios {
+  with_tool(() => {
+    write_file("tanks", "name,capacity_litres,aliases\n\"A\u{1b}[2J\nB\",5,APT")
+    write_file("log\u{1b}", "Ballasted APT 6 L\nOpened APT\u{1b}[2J")
+    report = run_on("log\u{1b}").stdout
+    expect not report.has(0x1b)
+    expect section_of(report, "Levels out of range")[0]
+      == "log\u{fffd}:1: leaves A\u{fffd}[2J\u{fffd}B 1 L over capacity"
+    expect section_of(report, "Valve") == ["log\u{fffd}:2: Opened APT\u{fffd}[2J"]
+  })
+}
+
 test "input that can't be used prints no report" with scenarios {
   with_tool(() => {
     expect run_on("").exit_code == 2

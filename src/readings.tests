@@ -64,6 +64,15 @@ test "an entry can hold several operations" {
     ])
 }
 
+test "only a pump verb after a verb and a quantity begins another operation" {
+  expect reading_of(each("5 L, ballasted FPT", "Ballasted FPT 5 L, closed valves"))
+    == moves(:sea, fore, 5)
+  expect reading_of("Ballasted FPT 5 L, deballasted APT, pumped out 1 L") == :resolved([
+    Movement { from: :sea, to: fore, litres: 5 },
+    Movement { from: aft, to: :sea, litres: 1 },
+  ])
+}
+
 test "if one operation is unresolved, the whole entry is" {
   expect reading_of("Ballasted FPT 5 m3, then pumped it out") == :unresolved(:no_quantity)
   expect reading_of("Ballasted No.9 5 m3; ballasted FPT 5 m3") == :unresolved(:no_tank)

@@ -11,8 +11,10 @@ test "from the sea" {
 test "to the sea" {
   entry = each("deballasted FPT in port", "pumped out of FPT", "deballasted FPT to correct trim")
   expect route_of(entry, :discharge) == Route { from: :tank(0), to: :sea }
-  expect route_of(each("pumped FPT overboard", "pumped from FPT to sea"), :transfer)
-    == Route { from: :tank(0), to: :sea }
+  expect route_of(
+    each("pumped FPT overboard", "pumped from FPT to sea", "pumped, FPT to sea"),
+    :transfer,
+  ) == Route { from: :tank(0), to: :sea }
 }
 
 test "from tank to tank" {
@@ -39,6 +41,7 @@ test "a missing end isn't guessed" {
 
 test "a tank that is only mentioned isn't an end" {
   expect route_of("checked FPT, ballasted No.9", :fill) fails :stray_tank
+  expect route_of("opened FPT valve, ballasted No.9", :fill) fails :stray_tank
   expect route_of("pumped to APT by FPT line", :transfer) fails :stray_tank
   expect route_of("pumped FPT APT", :transfer) fails :stray_tank
 }

@@ -54,6 +54,41 @@ test "every unit has its own size, and none is a quantity in a rate" {
   }
 }
 
+// These are written out again, so that a word can't be lost from the scanner unnoticed.
+test "every built-in word is known" {
+  reader = ship_scanner()
+  (phrases, token): (Str, Token) = each(
+    ("from|fm|ex|out of", :marker(:from)),
+    ("to|into|->|→", :marker(:to)),
+    ("via|through", :marker(:via)),
+    ("overboard|overside", :overboard),
+    (",|;|. |then", :pause),
+    ("and|&|+|/", :conjunction),
+    ("to correct|to adjust|to improve|to reduce|due to|prior to|according to", :other),
+    ("not|never|cannot|didn't|wasn't|weren't|couldn't|can't|won't|hasn't|isn't|?", :denial),
+    ("unable|failed|cancelled|canceled|aborted|postponed|correction|disregard|error", :denial),
+    ("will|shall|should|would|if|plan|planned|planning|intend|intended", :denial),
+    ("ordered|requested|scheduled|tomorrow", :denial),
+    ("no|nil|de|un|start|started|starting|commence|commenced|commencing|began", :qualifier),
+    ("level|sounding|sounded|ullage|ROB|remaining|remains|left|leaving|now", :qualifier),
+    ("holds|contains|capacity|until|each|both|per|twice|half|x|×|*", :qualifier),
+    ("or|between|less|than|<|rate", :qualifier),
+    ("P|port|portside|S|stb|stbd|starboard|C|ctr|centre|center", :side),
+    ("fwd|forward|aft|upper|lower", :side),
+  )
+  for phrase in phrases.split('|') { expect (phrase, reader.scan(phrase)) == (phrase, [token]) }
+}
+
+test "only the point of a built-in abbreviation is told from a full stop" {
+  reader = ship_scanner()
+  for short in "qty|qnty|qtty|quant|vol|amt|approx|apprx|appr|abt|ca|est|calc|max".split('|') {
+    expect (short, reader.scan("{short}. 5 L")) == (short, [:other, :point, :volume(5)])
+  }
+
+  expect reader.scan("done. qty, qty FPT. ")
+    == [:other, :pause, :other, :pause, :other, :tank(0), :pause]
+}
+
 fn tanks_named(names: [Text]) -> List<Tank> {
   names.map(name => Tank { name, aliases: [], capacity: 1, opening: 0 })
 }

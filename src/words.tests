@@ -21,6 +21,14 @@ test "stops, commas and other signs are words of their own" {
   expect key("3 Stbd.") == " 3 stbd "
 }
 
+test plain {
+  "#3 DB"               => " 3 db "
+  "FPT \u{200b}5 L"     => " fpt 5 l "
+  "Genoa to Livorno. 3" => " genoa to livorno . 3 "
+  "m35"                 => " m 35 "
+  "(.5) (-5) I50"       => " .5 -5 i50 "
+}
+
 test "every word has exactly one space on each side" (text: Text) {
   words = plain(text)
   expect words.starts_with(" ") and words.ends_with(" ") and not words.contains("  ")
