@@ -28,10 +28,13 @@ awk 'BEGIN {
   print "1 L"
   for (i = 0; i < 100000; i++) printf "at 1430L on board 1430 L.T. "
   print ""
+  printf "ballasted 1P, final "
+  for (i = 0; i < 100000; i++) printf "qty. "
+  print "5 m3"
 }' > deck.log
 
 code=0
 "$PROGRAM" --tanks tanks.csv --verbs verbs.txt deck.log > out || code=$?
 [ "$code" = 1 ] || { echo "expected exit code 1, but got $code"; exit 1; }
-grep -qxF '200,004 entries read: 200,000 transfers, 50,003 unresolved, 0 levels out of range.' out
+grep -qxF '200,005 entries read: 200,000 transfers, 50,004 unresolved, 0 levels out of range.' out
 grep -qx '  On board at the end  *500,000 L' out
