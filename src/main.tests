@@ -214,6 +214,14 @@ test "litres that can be told from a time are booked" with scenarios {
   ]))
 }
 
+test "a word processor's quotes and hyphens don't cut an alias short" with scenarios {
+  name = each("No.3 DB “Port”", "No.3 DB ‘Port’", "No.3 DB\u{2011}Port", "No.3 DB \{Port}")
+  with_tool(() => {
+    write_file("log", "Ballasted {name} 5 m3")
+    expect section_of(run_on("log").stdout, "Transfers")[1..] == ["log:1 5,000 sea No.3 DB Port"]
+  })
+}
+
 test "each entry is quoted with the reason that fits it" with scenarios {
   (entry, reason) = each(
     ("FPT\u{0}", "it isn't plain UTF-8 text"),
