@@ -29,6 +29,32 @@ test plain {
   "(.5) (-5) I50"       => " .5 -5 i50 "
 }
 
+// Every character in one of Unicode's general categories.
+fn chars_in(category: Str) -> List<Char> {
+  ranges = unicode.category_ranges(category) else panic("the category exists")
+  var chars = List<Char>()
+  for range in ranges.chunks(2) {
+    for code in range[0]..=range[1] { chars.push(Char.of(u32(code)) else panic("it's assigned")) }
+  }
+
+  chars
+}
+
+test "every dash, bracket and quote is read as the plain one is" {
+  (simple, marks) = each(
+    ("-", chars_in("Pd") + ['−']),
+    ("(", chars_in("Ps")),
+    (")", chars_in("Pe")),
+    ("'", chars_in("Pi") + chars_in("Pf") + ['`', '´', '′', 'ʼ']),
+  )
+  for mark in marks {
+    for text in ["DB~Port", "DB ~Port~", "50~60 m3", "FPT ~5 m3", "FPT~.5 m3", "wasn~t"] {
+      typed = text.replace("~", "{mark}")
+      expect (typed, plain(typed)) == (typed, plain(text.replace("~", simple)))
+    }
+  }
+}
+
 test "every word has exactly one space on each side" (text: Text) {
   words = plain(text)
   expect words.starts_with(" ") and words.ends_with(" ") and not words.contains("  ")
