@@ -36,7 +36,8 @@ The built-in words that these rules speak of are listed in src/scanner.stet.
   one from it, whether on one line or two.
 - Entries count in the order of their lines. Their times and dates aren't used.
 - Every entry that leaves a tank out of range is reported, even if the tank already was.
-- Aliases and verbs match whole words only.
+- Aliases and verbs match whole words only. Every kind of dash, bracket and quote is read as the
+  keyboard's is.
 - A phrase that would have two meanings, such as an alias of two tanks or a tank called "sea", stops
   the run. So do an unknown column in the tank list, an opening level above capacity, and a log that
   is given twice.

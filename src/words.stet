@@ -4,7 +4,10 @@ import unicode
 // Returns the words, numbers and signs of the text in lower case, each with one space before it
 // and one after. A search for " db port " therefore finds only whole words.
 pub fn plain(text: Str) -> Text {
-  chars = (if text.is_ascii() { text.lower_ascii() } else { unicode.name_key(text) }).char_list()
+  var chars =
+    (if text.is_ascii() { text.lower_ascii() } else { unicode.name_key(text) }).char_list()
+  for edit c in chars { c = plain_mark(c) }
+
   var out = " ", start = 0
   while start < chars.size {
     end = word_end(chars, start)
@@ -26,6 +29,24 @@ pub fn plain(text: Str) -> Text {
 pub fn key(phrase: Str) -> Text { plain(phrase.trim_suffix(".")) }
 
 pub fn is_number(word: Str) -> Bool { word.bytes.any(byte => byte.is_digit()) and word != "m3" }
+
+// A word processor puts in its own dashes and quotes, which mean what the keyboard's do.
+fn plain_mark(c: Char) -> Char {
+  match c {
+    '[' | '{' => '('
+    ']' | '}' => ')'
+    '−' => '-'
+    '`' | '´' | '′' | 'ʼ' => '\''
+    ' '..='~' => c
+    else => match unicode.category(c) {
+      :dash_punctuation => '-'
+      :open_punctuation => '('
+      :close_punctuation => ')'
+      :initial_punctuation | :final_punctuation => '\''
+      else => c
+    }
+  }
+}
 
 fn word_end(chars: [Char], start: Size) -> Size {
   var end = start + 1
@@ -56,7 +77,7 @@ fn starts_number(chars: [Char], at: Size) -> Bool {
   if digit_at(chars, at) { return true }
   follows_space = at == 0 or chars[at - 1].is_space() or chars[at - 1] == '('
   follows_space and match chars[at] {
-    '-' | '−' | '+' | '±' | '.' | ',' => digit_at(chars, at + 1)
+    '-' | '+' | '±' | '.' | ',' => digit_at(chars, at + 1)
     'o' | 'l' | 'i' => digit_at(chars, if chars.get(at + 1) == '.' { at + 2 } else { at + 1 })
     else => false
   }
@@ -64,14 +85,13 @@ fn starts_number(chars: [Char], at: Size) -> Bool {
 
 // 08:30, 50-60, 1/2 and the mistyped 1o5 each stay whole, so that no part passes for a quantity.
 fn joins_digits(c: Char) -> Bool {
-  c is '.' | '·' | ',' | ':' | '/' | '-' | '–' | '—' | '−' | '~' | '+' | '\'' | '’' | '_'
-    or (c is 'a'..='z' and c != 'm')
+  c is '.' | '·' | ',' | ':' | '/' | '-' | '~' | '+' | '\'' | '_' or (c is 'a'..='z' and c != 'm')
 }
 
 fn is_kept_alone(chars: [Char], at: Size) -> Bool {
   match chars[at] {
     '.' => is_full_stop(chars, at)
-    '(' | ')' | '[' | ']' | '-' | '–' | '—' | '_' | '\'' | '’' | '"' | '#' | ':' => false
+    '(' | ')' | '-' | '_' | '\'' | '"' | '#' | ':' => false
     c => not c.is_space() and not unicode.is_default_ignorable(c)
   }
 }
