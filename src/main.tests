@@ -222,6 +222,23 @@ test "a word processor's quotes and hyphens don't cut an alias short" with scena
   })
 }
 
+test "a sign or a small word inside a name doesn't cut it short" with scenarios {
+  name = each(
+    "No.3 DB\\Port",
+    "No.3 DB ballast tank Port",
+    "No.3 DB on the port side",
+    "No.3 DB tks P&S",
+    "No.3 DB | Stbd",
+    "No.3 DB (SB)",
+  )
+  with_tool(() => {
+    write_file("tanks", "name,capacity_litres,aliases\nNo.3 DB,9,\nNo.3 DB Port,9,No.3 DB P")
+    write_file("log", "Ballasted 5 L into {name}")
+    expect section_of(run_on("log").stdout, "Unresolved").first()
+      == "log:1: the words beside a tank's name suggest another tank, or a second one"
+  })
+}
+
 test "each entry is quoted with the reason that fits it" with scenarios {
   (entry, reason) = each(
     ("FPT\u{0}", "it isn't plain UTF-8 text"),
