@@ -67,6 +67,42 @@ test "a longer alias that is punctuated differently doesn't pass for the shorter
   expect doubt_among_wings("Ballasted 5 L into {name}") == :unclear_tank
 }
 
+// What a watchkeeper may put between two words of a name.
+table Insert | typed: Str {
+  comma      | ","
+  stop       | ". "
+  semicolon  | ";"
+  backslash  | "\\"
+  bullet     | " • "
+  tank       | " tank "
+  tks        | " tks "
+  ballast    | " ballast "
+  on_the     | " on the "
+}
+
+type Inserts = List<Insert> where it.size <= 3
+
+fn typed(inserts: Inserts) -> Text { inserts.map(insert => insert.typed).join("") }
+
+test "a longer alias with something put in or left out doesn't pass for the shorter" (
+  listed: Inserts,
+  logged: Inserts,
+) {
+  (shorter, rest) = each(("No.4 Wing", "Outer"), ("No.3 DB", "Port"))
+  tanks = ["{shorter}", "{shorter} {typed(listed)} {rest}"].map(name => {
+    lists.Tank { name, aliases: [], capacity: 9, opening: 0 }
+  })
+
+  entry = "5 L into {shorter} {typed(logged)} {rest}"
+  tokens = scanner.Scanner.new(tanks, []).scan(entry)
+  expect tokens.has(:tank(1)) or (entry, first_doubt(tokens)) == (entry, :unclear_tank)
+}
+
+test "a numbered alias doesn't pass for the one without a number" {
+  expect doubt_among_wings("Ballasted {each("WBT No.2 with 5", "WBT No.9 with 5", "WBT 2,100")} L")
+    == :unclear_tank
+}
+
 test "a shorter alias can end a phrase, and a longer one can have a point" {
   entry = each(
     "Ballasted 5 L into No.4 Stbd. Wing",

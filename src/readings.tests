@@ -83,6 +83,16 @@ test "an entry in doubt moves no water" {
   expect reading_of("Ballasted No.3 DB Stbd, 5 m3") == :unresolved(:unclear_tank)
 }
 
+test "no sign parts a tank from the side that follows it" {
+  reader = ship_scanner()
+  for sign in ship.signs() {
+    for side in ["Stbd", "S", "SB", "PS", "SS"] {
+      entry = "Ballasted 5 m3 into No.3 DB {sign} {side}"
+      expect (entry, interpret(reader.scan(entry))) is (_, :unresolved(_))
+    }
+  }
+}
+
 test "a time, a rate or a mistyped number is never booked as the quantity" {
   expect reading_of("0800 LT Pilot on board") == :unrelated
   expect reading_of("0800 LT Ballasted FPT 1 m3") == moves(:sea, fore, 1000)

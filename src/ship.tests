@@ -24,3 +24,8 @@ pub const verb_list = """
 pub fn ship_scanner() -> Scanner {
   Scanner.new(lists.read_tanks(tank_list), lists.read_verbs(verb_list))
 }
+
+// Every mark and symbol on a keyboard, and some from elsewhere.
+pub fn signs() -> List<Char> {
+  "!\"#$%&'()*+,-./:;<=>?@[\\]^_`\{|}~±×÷·•…°≈‰→，٫".char_list()
+}
