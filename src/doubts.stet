@@ -74,8 +74,11 @@ fn follows_number(before: [Token]) -> Bool {
 
 // If only "No.3 DB" is listed, it mustn't be taken for "No.3 DB Stbd" or "No.3 DB and No.4".
 fn is_name_unclear(before: [Token], after: [Token]) -> Bool {
-  before is [.., :side] | [.., :side | :number | :other, :conjunction]
-    or after is [:side, ..] | [:pause, :side, ..] | [:conjunction, :side | :number | :other, ..]
+  after is [:runs_on, ..]
+    or before.last_where(token => token is not :sign) == :side
+    or after.first_where(token => token is not (:sign | :pause)) == :side
+    or before is [.., :side | :number | :sign | :other, :conjunction]
+    or after is [:conjunction, :side | :number | :sign | :other, ..]
 }
 
 // In "WBT 9" or "No.5 DB Port", the number is likely to belong to a name that isn't listed.

@@ -25,16 +25,12 @@ pub type Token =
   | denial     // Such as "not" or "planned": the entry may not record something that happened.
   | qualifier  // Such as "total" or "each": it changes what the rest of its phrase means.
   | side       // Such as "port", outside any alias: it may be part of a tank's name.
+  | runs_on    // No word, but a mark after a tank: what follows may be the rest of a longer alias.
+  | sign       // Such as "~" or "|", which has no meaning of its own.
   | other
 
 // What a phrase in the vocabulary stands for.
-type Term =
-  | token(Token)
-  | unclear_tank(TankId)  // This tank's alias, with words that may make it another's.
-  | volume_unit(Unit)
-  | weight_unit
-  | rate_unit
-  | filler
+type Term = token(Token) | volume_unit(Unit) | weight_unit | rate_unit | filler
 
 // "lt" is left out, since in a deck log it means local time.
 const litre_names = "l|ltr|ltrs|litre|litres|liter|liters"
@@ -51,7 +47,8 @@ const qualifiers = "no|nil|de|un|start|started|starting|commence|commenced|comme
   + "|until|each|both|per|twice|half|x|×|*|or|between|less|than|<|rate"
   + "|final|initial|content|contents|on board|onboard|aboard|target|so far"
 
-const sides = "p|port|portside|s|stb|stbd|starboard|c|ctr|centre|center|fwd|forward|aft|upper|lower"
+const sides = "p|ps|port|portside|s|sb|ss|stb|stbd|starboard|c|ctr|centre|center|fwd|forward|aft"
+  + "|upper|lower"
 
 // These stand beside a quantity. "ty" is the end of "q'ty".
 const abbreviations = "qty|qnty|qtty|ty|quant|vol|amt|approx|apprx|appr|abt|ca|est|calc|max"
@@ -89,6 +86,8 @@ pub type Scanner {
   terms: List<Term>,  // What each of those stands for.
   // Where an alias begins another tank's, this has it and the next byte, as in " no 3 db p".
   stems: Set<List<u8>>,
+  // For each such alias, the words that would carry it on into the other tank's.
+  next_words: Map<Text, Set<Text>>,
 }
   claim searcher_for(@keys) is some(searcher) and identical(searcher, @searcher)
   claim @terms.size == @keys.size
@@ -174,7 +173,13 @@ pub fn Scanner.scan(self, entry: Str) -> List<Token> {
       add_term(edit tokens, term, unknown.last())
     }
 
-    saw_tank_or_verb = saw_tank_or_verb or term is :token(:tank(_) | :verb(_)) | :unclear_tank(_)
+    if term is :token(:tank(_))
+        and @next_words.get(@keys[found.index]) is some(next_words)
+        and may_carry_on(next_words, text[at..]) {
+      tokens.push(:runs_on)
+    }
+
+    saw_tank_or_verb = saw_tank_or_verb or term is :token(:tank(_) | :verb(_))
   }
 
   add_unknown(edit tokens, text[at..].words().list(), follows_stem)
@@ -187,7 +192,7 @@ spec fn tanks_and_verbs(tokens: [Token]) -> [Token] {
 
 spec fn listed_in(term: Term) -> [Token] {
   match term {
-    :token(:tank(id)) | :unclear_tank(id) => [:tank(id)]
+    :token(:tank(id)) => [:tank(id)]
     :token(:verb(meaning)) => [:verb(meaning)]
     else => []
   }
@@ -250,6 +255,31 @@ fn Scanner.next_phrase(self, text: Str, from: Int) -> Match? {
   if next.start < found.end - 1 { next } else { found }
 }
 
+// Whether the text after an alias may be the rest of a longer one, as in "No.3 DB, ballast tank
+// Port". Only a few words are looked at, so that the work can't grow faster than the text.
+fn may_carry_on(next_words: Set<Text>, after: Str) -> Bool {
+  var previous: Str = "", looked_at = 0
+  for word in after.words() {
+    // "WBT 2,100 m3" may mean "WBT 2", but "WBT, 2 m3" doesn't.
+    if words.is_number(word) {
+      return previous is not ("," | ";") and next_words.has(word.cut(',').0)
+    }
+
+    if next_words.has(word) { return true }
+    looked_at += 1
+    if looked_at > 8 or not is_padding(word) { return false }
+    previous = word
+  }
+
+  false
+}
+
+// Such a word may be put into a tank's name, or left out of it, and the same tank is meant.
+fn is_padding(word: Str) -> Bool {
+  word is "tank" | "tanks" | "tk" | "tks" | "ballast" | "water" | "on" | "the"
+    or (words.is_sign(word) and word is not (">" | "→"))
+}
+
 // The "no" of "No.2 pump" denies nothing.
 fn is_numbering(text: Str) -> Bool {
   text.strip_prefix(" no ") is some(rest) and rest.get(0) is some('0'..='9')
@@ -267,14 +297,13 @@ fn is_time_of_day(number: Str) -> Bool {
 
 // `previous` is the word just before the term, unless that was part of a known phrase.
 fn add_term(edit tokens: List<Token>, term: Term, previous: Str?) {
-  proved require previous is none or tokens.last() is some(:time | :number | :side | :other)
+  proved require previous is none or tokens.last() is some(:time | :number | :side | :sign | :other)
   claim tanks_and_verbs(tokens) == tanks_and_verbs(old tokens) + listed_in(term)
 
   number = if previous is some(word) and words.is_number(word) { word } else { "" }
   token: Token = match term {
     :filler => return
     :token(known) => return tokens.push(known)
-    :unclear_tank(id) => return tokens.extend([:tank(id), :side])
     _ if number.is_empty() => return tokens.push(:other)
     :volume_unit(unit) => :volume(volumes.to_litres(number, unit))
     :weight_unit => :weight
@@ -287,13 +316,15 @@ fn add_term(edit tokens: List<Token>, term: Term, previous: Str?) {
 // After a stem, a word may be the misspelled rest of the longer alias, as in "No.3 DB Prot".
 fn add_unknown(edit tokens: List<Token>, unknown: [Str], follows_stem: Bool) {
   claim tanks_and_verbs(tokens) == tanks_and_verbs(old tokens)
-  claim unknown.is_empty() or tokens.last() is some(:time | :number | :side | :other)
+  claim unknown.is_empty() or tokens.last() is some(:time | :number | :side | :sign | :other)
 
   for index, word in unknown {
     if words.is_number(word) {
       tokens.push(if is_time(word) { :time } else { :number })
+    } else if index == 0 and follows_stem {
+      tokens.push(:side)
     } else {
-      tokens.push(if index == 0 and follows_stem { :side } else { :other })
+      tokens.push(if words.is_sign(word) { :sign } else { :other })
     }
   }
 }

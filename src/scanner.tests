@@ -73,7 +73,7 @@ test "every built-in word is known" {
     ("level|sounding|sounded|ullage|ROB|remaining|remains|left|leaving|now", :qualifier),
     ("holds|contains|capacity|until|each|both|per|twice|half|x|×|*", :qualifier),
     ("or|between|less|than|<|rate", :qualifier),
-    ("P|port|portside|S|stb|stbd|starboard|C|ctr|centre|center", :side),
+    ("P|PS|port|portside|S|SB|SS|stb|stbd|starboard|C|ctr|centre|center", :side),
     ("fwd|forward|aft|upper|lower", :side),
   )
   for phrase in phrases.split('|') { expect (phrase, reader.scan(phrase)) == (phrase, [token]) }
@@ -133,7 +133,7 @@ test "matches a model that tries every alias at every word" (drawn: [Name], entr
   found = Scanner.new(tanks, []).scan(spelled(entry))
 
   // Which of the words outside an alias raise a doubt is for doubts.tests.
-  expect found.map(token => if token is :side { :other } else { token }) == expected
+  expect without_sides(found.filter(token => token is not :runs_on)) == expected
 }
 
 // The same again, but now verbs, built-in words, numbers and punctuation overlap the aliases.
@@ -165,7 +165,7 @@ table Spacing | typed: Str {
 }
 
 type Words = List<Word> where 1 <= it.size <= 3
-type Sense = plain(Token) | near_miss(TankId) | cubic_metres | nothing
+type Sense = plain(Token) | cubic_metres | nothing
 data Known { words: List<Word>, sense: Sense }
 
 // A phrase for the lists. It may carry on from the one before, and it's an alias unless it has a
@@ -201,24 +201,32 @@ fn longest_known(known: [Known], rest: [Word]) -> Known? {
 }
 
 fn with_doubts(listed: [Known]) -> List<Known> {
-  var known = listed + [
+  listed + [
     Known { words: [:no], sense: :plain(:qualifier) },
     Known { words: [:on, :board], sense: :plain(:qualifier) },
     Known { words: [:port_side], sense: :plain(:side) },
   ]
-  for longer in listed {
-    for shorter in listed {
-      (:plain(:tank(id)), :plain(:tank(_))) = (shorter.sense, longer.sense) else continue
-      next = longer.words.get(shorter.words.size) else continue
-      if longer.words.first_items(shorter.words.size) != shorter.words { continue }
-      known.push(Known { words: shorter.words + [:tank, next], sense: :near_miss(id) })
-      if next.number is none {
-        known.push(Known { words: shorter.words + [:comma, next], sense: :near_miss(id) })
-      }
-    }
-  }
+}
 
-  known
+// Whether the words after this tank's alias may carry it on into another's.
+fn is_near_miss(known: [Known], alias: [Word], after: [Word]) -> Bool {
+  known.any(longer => {
+    size = alias.size
+    is_longer = longer.words.size > size and longer.words[..size] == alias
+    if longer.sense is not :plain(:tank(_)) or not is_longer { return false }
+
+    rest = longer.words[size..]
+    next = rest.first_where(word => word is not (:tank | :on | :comma)) else rest[rest.size - 1]
+    List.filled_by(min(after.size, 9), at => at).any(at => {
+      is_next = if next.number is none {
+        after[at] == next
+      } else {
+        after[at] is :no or (after[at] == next and after.get(at - 1) != :comma)
+      }
+
+      is_next and after[..at].all(word => word is :tank | :on | :comma)
+    })
+  })
 }
 
 fn model_scan(known: [Known], entry: [Word]) -> List<Token> {
@@ -240,7 +248,6 @@ fn model_scan(known: [Known], entry: [Word]) -> List<Token> {
     match phrase.sense {
       :plain(:qualifier) if is_numbering => tokens.push(:other)
       :plain(token) => tokens.push(token)
-      :near_miss(id) => tokens.extend([:tank(id), :side])
       :nothing => {}
       :cubic_metres => if number is some(count) {
         tokens[tokens.size - 1] = :volume(count * 1000)
@@ -251,6 +258,9 @@ fn model_scan(known: [Known], entry: [Word]) -> List<Token> {
 
     number = none
     at += phrase.words.size
+    if phrase.sense is :plain(:tank(_)) and is_near_miss(known, phrase.words, entry[at..]) {
+      tokens.push(:runs_on)
+    }
   }
 
   tokens

@@ -60,9 +60,6 @@ fn Vocabulary.define_doubts(edit self) {
   @define_unless_taken(denials, :denial)
   @define_unless_taken(qualifiers, :qualifier)
   @define_unless_taken(sides, :side)
-  for fork in @forks() {
-    for key in fork.near_misses() { @add_unless_taken(key, :unclear_tank(fork.tank)) }
-  }
 }
 
 fn Vocabulary.compile(self) -> Scanner {
@@ -74,7 +71,13 @@ fn Vocabulary.compile(self) -> Scanner {
   searcher = searcher_for(keys)
     else fail Mistake { message: "the tank and verb lists are too large to search for" }
   terms = @definitions.map((_, definition) => definition.term)
-  Scanner { searcher, keys, terms, stems: Set.of(@forks().map(fork => fork.stem())) }
+  var stems = Set<List<u8>>(), next_words = Map<Text, Set<Text>>()
+  for fork in @forks() {
+    stems.add(fork.stem())
+    next_words.get_or_insert(fork.alias, Set()).extend(fork.next_words())
+  }
+
+  Scanner { searcher, keys, terms, stems, next_words }
 }
 
 fn Vocabulary.define(edit self, phrase: Str, term: Term, role: Str) {
@@ -95,17 +98,14 @@ fn Vocabulary.define(edit self, phrase: Str, term: Term, role: Str) {
 fn Vocabulary.define_unless_taken(edit self, phrases: Str, token: Token) {
   claim @extends(old self)
 
-  for phrase in phrases.split('|') { @add_unless_taken(words.key(phrase), :token(token)) }
-}
-
-fn Vocabulary.add_unless_taken(edit self, key: Str, term: Term) {
-  claim @extends(old self)
-
-  _ = @definitions.get_or_insert(key, Definition { term, role: "a built-in word" })
+  definition = Definition { term: :token(token), role: "a built-in word" }
+  for phrase in phrases.split('|') {
+    _ = @definitions.get_or_insert(words.key(phrase), definition)
+  }
 }
 
 // An alias of one tank, which the rest would turn into an alias of another.
-type Fork { tank: TankId, alias: Text, rest: Text }
+type Fork { alias: Text, rest: Text }
 
 fn Vocabulary.forks(self) -> List<Fork> {
   var forks = List<Fork>()
@@ -113,8 +113,8 @@ fn Vocabulary.forks(self) -> List<Fork> {
     for end in 1..key.size {
       if key[end - 1] != ' ' or longer.term is not :token(:tank(_)) { continue }
       shorter = @definitions.get(key[..end]) else continue
-      if shorter.term is :token(:tank(tank)) and shorter.term != longer.term {
-        forks.push(Fork { tank, alias: key[..end], rest: key[end..] })
+      if shorter.term is :token(:tank(_)) and shorter.term != longer.term {
+        forks.push(Fork { alias: key[..end], rest: key[end..] })
       }
     }
   }
@@ -124,12 +124,9 @@ fn Vocabulary.forks(self) -> List<Fork> {
 
 fn Fork.stem(self) -> List<u8> { concat([@alias.bytes, @rest.bytes[..1]]) }
 
-// "No.4 Stbd. Wing" may mean "No.4 Stbd Wing", or the other way round, so neither may pass for
-// "No.4 Stbd".
-fn Fork.near_misses(self) -> List<Text> {
-  next = @rest.trim_prefix(". ").cut(' ').0
-  var gaps: List<Text> = [". ", "tank ", "tk ", "tk . "]
-  if @rest.starts_with(". ") { gaps.push("") }
-  if not words.is_number(next) { gaps.push(", ") }  // "WBT, 2 m3" doesn't mean "WBT 2".
-  gaps.map(gap => "{@alias}{gap}{next} ")
+// The first word of the rest that isn't padding. A number may have "No." put before it.
+fn Fork.next_words(self) -> List<Text> {
+  rest = @rest.words().list()
+  next = rest.first_where(word => not is_padding(word)) else rest[rest.size - 1]
+  if words.is_number(next) { [next, "no"] } else { [next] }
 }

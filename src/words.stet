@@ -30,6 +30,10 @@ pub fn key(phrase: Str) -> Text { plain(phrase.trim_suffix(".")) }
 
 pub fn is_number(word: Str) -> Bool { word.bytes.any(byte => byte.is_digit()) and word != "m3" }
 
+pub fn is_sign(word: Str) -> Bool {
+  not is_number(word) and not word.chars.any(c => unicode.is_letter(c))
+}
+
 // A word processor puts in its own dashes and quotes, which mean what the keyboard's do.
 fn plain_mark(c: Char) -> Char {
   match c {
