@@ -239,6 +239,24 @@ test "a sign or a small word inside a name doesn't cut it short" with scenarios 
   })
 }
 
+test "the end of a sum, a range or a decimal isn't booked by itself" with scenarios {
+  sums: List<Text> = [
+    "Ballasted FPT with 20 + 30 m3",
+    "Ballasted FPT with 50 +/- 5 m3",
+    "Ballasted FPT with 50 ~ 60 m3",
+  ]
+  others: List<Text> = [
+    "Ballasted FPT 1000 - 1200 L",
+    "Ballasted FPT 1000 + 200 L",
+    "5000 - 6000 L pumped from FPT to APT",
+    "Ballasted FPT:.5 m3",
+  ]
+  with_tool(() => {
+    expect_all_unresolved(sums, "the number just before its quantity may be a part of it")
+    expect_all_unresolved(others, "a quantity can't be read as an exact number of litres")
+  })
+}
+
 test "each entry is quoted with the reason that fits it" with scenarios {
   (entry, reason) = each(
     ("FPT\u{0}", "it isn't plain UTF-8 text"),
