@@ -105,6 +105,43 @@ test "no part of a range, a sum, a decimal or a signed number is booked as the q
   expect reading_of("Ballasted FPT with {number} m3") == :unresolved(:unreadable_quantity)
 }
 
+test "the second of two numbers is never booked by itself, whatever sign is between them" {
+  reader = ship_scanner()
+  (first, second) = each(("20", "30"), ("50", "5"), ("1000", "1200"), ("5000", "60"))
+  for sign in ship.signs() {
+    // A time of day can end a phrase, so "1000, 1200 ltrs" is a time and a quantity.
+    if first == "1000" and sign is ',' | ';' | '.' { continue }
+    for gap in ["{sign}", " {sign}", "{sign} ", " {sign} ", " +{sign}- "] {
+      entry = "Ballasted FPT with {first}{gap}{second} ltrs"
+      expect (entry, interpret(reader.scan(entry))) is (_, :unresolved(_))
+    }
+  }
+}
+
+test "no sign before a number makes it lose its start" {
+  reader = ship_scanner()
+  number = each(".5", "·5", "O.5", "l50")
+  for sign in ship.signs() {
+    if sign == '.' { continue }  // In "FPT...5 m3", the points only lead to the number.
+    entry = "Ballasted FPT{sign}{number} m3"
+    expect (entry, interpret(reader.scan(entry))) is (_, :unresolved(_))
+  }
+}
+
+test "a time can stand just before a quantity" {
+  entry = each(
+    "1000 - 1500 ltrs ballasted in FPT",
+    "Ballasted FPT at 1000 - 1500 ltrs",
+    "Ballasted FPT 0800 - 1500 ltrs",
+    "Ballasted FPT 1000, 1500 ltrs",
+    "Ballasted FPT 1630 - 1500 ltrs",
+    "Ballasted FPT from 1400 to 1630 / 1500 ltrs",
+    "2027-01-07 | 1500 ltrs ballasted in FPT",
+    "Ballasted FPT...1500 ltrs",
+  )
+  expect reading_of(entry) == moves(:sea, fore, 1500)
+}
+
 // The words that say that a quantity is a level, a goal or a running sum.
 const level_words: List<Text> = [
   "total", "final", "initial", "content", "contents", "on board", "onboard", "aboard", "target",
