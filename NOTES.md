@@ -43,7 +43,11 @@ The built-in words that these rules speak of are listed in src/scanner.stet.
   is given twice.
 - In a quantity, a point is a decimal point and a comma separates thousands. A decimal comma, a
   range, a sum, a sign, a leading zero, a part of a litre or more than 2^63 - 1 litres leaves the
-  entry unresolved. So does another number, other than a time, just before it, as in "1 200 L".
+  entry unresolved. So does another number, other than a time, with only signs or "and" between it
+  and the quantity, as in "1 200 L" or "20 + 30 m3".
+- A number such as 1000 just before a quantity is a time if it stands before the entry's first tank
+  or verb, after "at", or before a comma or a stop. Elsewhere it's a time unless the two may be a
+  sum or a rising range, as in "Ballasted FPT 1000 - 1200 L".
 - A rate, such as 200 m3/h, isn't a quantity. "LT" is local time and not litres.
 - "L.T.", "L.T" and "L/T" are "LT" in the lists too.
 - A transfer between tanks may give a quantity for each tank, and the two have to be equal. Any

@@ -67,9 +67,9 @@ fn has_qualified_volume(tokens: [Token]) -> Bool {
     .any(phrase => phrase.has(:qualifier) and phrase.any(token => token is :volume(_)))
 }
 
-// As in "1 200 L" or "1, 200 L".
+// As in "1 200 L", "1, 200 L" or "20 + 30 m3".
 fn follows_number(before: [Token]) -> Bool {
-  before.last_where(token => token is not :pause) is some(:number)
+  before.last_where(token => token is not (:pause | :conjunction | :sign)) is some(:number)
 }
 
 // If only "No.3 DB" is listed, it mustn't be taken for "No.3 DB Stbd" or "No.3 DB and No.4".

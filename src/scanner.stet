@@ -164,6 +164,11 @@ pub fn Scanner.scan(self, entry: Str) -> List<Token> {
         and unknown.last() is some(number)
         and may_be_local_time(number, text[..found.start], saw_tank_or_verb) {
       tokens[tokens.size - 1] = :volume(none)
+    } else if term is :volume_unit(unit)
+        and unknown.last() is some(number)
+        and words.is_number(number)
+        and ends_range_or_sum(text[..found.start], unit, saw_tank_or_verb) {
+      tokens[tokens.size - 1] = :volume(none)
     } else if term is :token(:pause)
         and @keys[found.index] == " . "
         and unknown.last() is some(word)
@@ -289,6 +294,19 @@ fn is_numbering(text: Str) -> Bool {
 // written. `text` is the entry as far as the end of the number.
 fn may_be_local_time(number: Str, text: Str, saw_tank_or_verb: Bool) -> Bool {
   is_time_of_day(number) and (not saw_tank_or_verb or text.ends_with(" at {number}"))
+}
+
+// In "1000 - 1200 L" and "1000 + 200 L", the first number only has the look of a time. `text` is
+// the entry as far as the end of the second.
+fn ends_range_or_sum(text: Str, unit: Unit, saw_tank_or_verb: Bool) -> Bool {
+  (before, some(second)) = text.cut_last(' ') else return false
+  (start, signs) = words.cut_last_signs(before)
+  (_, some(first)) = start.cut_last(' ') else return false
+  amount = volumes.to_litres(first, unit) else return false
+  if not is_time_of_day(first) { return is_time(first) }
+  if may_be_local_time(first, start, saw_tank_or_verb) { return false }
+  if signs.chars.any(c => c is ',' | ';' | '.') { return false }
+  signs.chars.any(c => c is '+' | '&' | '±') or amount < (volumes.to_litres(second, unit) else 0)
 }
 
 fn is_time_of_day(number: Str) -> Bool {

@@ -34,6 +34,13 @@ pub fn is_sign(word: Str) -> Bool {
   not is_number(word) and not word.chars.any(c => unicode.is_letter(c))
 }
 
+// Parts plain text, without its last space, into its words and the signs that follow them.
+pub fn cut_last_signs(text: Str) -> (Str, Str) {
+  var start = text
+  while start.cut_last(' ') is (before, some(word)) and is_sign(word) { start = before }
+  (start, text[start.size..])
+}
+
 // A word processor puts in its own dashes and quotes, which mean what the keyboard's do.
 fn plain_mark(c: Char) -> Char {
   match c {
@@ -80,9 +87,12 @@ fn starts_local_time(chars: [Char], at: Size) -> Bool {
 fn starts_number(chars: [Char], at: Size) -> Bool {
   if digit_at(chars, at) { return true }
   follows_space = at == 0 or chars[at - 1].is_space() or chars[at - 1] == '('
-  follows_space and match chars[at] {
-    '-' | '+' | '±' | '.' | ',' => digit_at(chars, at + 1)
-    'o' | 'l' | 'i' => digit_at(chars, if chars.get(at + 1) == '.' { at + 2 } else { at + 1 })
+  follows_word = letter_at(chars, at - 1) or digit_at(chars, at - 1) or chars.get(at - 1) == '.'
+  match chars[at] {
+    '-' | '+' | '±' | ',' if follows_space => digit_at(chars, at + 1)
+    '.' | '·' if not follows_word => digit_at(chars, at + 1)
+    'o' | 'l' | 'i' if not follows_word =>
+      digit_at(chars, if chars.get(at + 1) == '.' { at + 2 } else { at + 1 })
     else => false
   }
 }
