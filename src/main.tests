@@ -257,6 +257,24 @@ test "the end of a sum, a range or a decimal isn't booked by itself" with scenar
   })
 }
 
+test "a rate isn't booked, and a weight isn't passed over, in their usual spellings"
+    with scenarios {
+  rates: List<Text> = [
+    "Ballasting FPT at 200 L/sec",
+    "Ballasting FPT at 200 m3 p/h",
+    "Ballasting FPT at 200 m3h",
+    "Ballasting FPT at 900 ltrs. per minute",
+  ]
+  weights: List<Text> = ["Ballasted FPT 50 m3 + 20 M/T", "Ballasted FPT 50 m3, then 20 metric tons"]
+  with_tool(() => {
+    expect_all_unresolved(rates, "it gives no quantity in litres or cubic metres")
+    expect_all_unresolved(
+      weights,
+      "it gives a weight, which can't be turned into litres without a density",
+    )
+  })
+}
+
 test "each entry is quoted with the reason that fits it" with scenarios {
   (entry, reason) = each(
     ("FPT\u{0}", "it isn't plain UTF-8 text"),
