@@ -43,13 +43,21 @@ test "every unit has its own size, and none is a quantity in a rate" {
   units: List<(Text, Token)> = [
     ("L|ltr|ltrs|litre|litres|liter|liters", :volume(7)),
     ("m3|m³|m^3|cbm|cum|cu m|cubic metre|cubic metres|cubic meter|cubic meters", :volume(7000)),
-    ("t|MT|ton|tons|tonne|tonnes", :weight),
+    ("t|MT|M/T|M.T|ton|tons|tonne|tonnes|kg", :weight),
+    ("metric ton|metric tons|metric tonne|metric tonnes", :weight),
   ]
-  rates = "/h|/hr|/hrs|/hour|/min|/s|/day| ph| per hr| per hour| per minute| per day| an hour"
+  var rates: List<Text> = [" ph", " p/h", " p.h", " h", " hr", " hour", " hourly", " an hour"]
+  for period in "h|hr|hrs|hour|hours|m|min|mins|minute|minutes|s|sec|second|d|day".split('|') {
+    for link in ["/", " / ", "./", " per ", ". per "] { rates.push("{link}{period}") }
+  }
+
+  rates.extend([" a second", " a minute", " a day"])
   for (names, token) in units {
     for unit in names.split('|') {
       expect (unit, reader.scan("7 {unit}")) == (unit, [token])
-      for rate in rates.split('|') { expect reader.scan("7 {unit}{rate}") == [:other] }
+      for rate in rates {
+        expect (unit, rate, reader.scan("7 {unit}{rate}")) == (unit, rate, [:other])
+      }
     }
   }
 }
