@@ -35,8 +35,14 @@ type Term = token(Token) | volume_unit(Unit) | weight_unit | rate_unit | filler
 // "lt" is left out, since in a deck log it means local time.
 const litre_names = "l|ltr|ltrs|litre|litres|liter|liters"
 const cubic_metre_names = "m3|m³|m^3|cbm|cum|cu m|cubic metre|cubic metres|cubic meter|cubic meters"
-const tonne_names = "t|mt|ton|tons|tonne|tonnes"
-const rate_endings = "/h|/hr|/hrs|/hour|/min|/s|/day|ph|per hr|per hour|per minute|per day|an hour"
+
+const weight_names =
+  "t|mt|m/t|m.t|ton|tons|tonne|tonnes|kg" + "|metric ton|metric tons|metric tonne|metric tonnes"
+
+// A rate is a unit, and then either a link and a period, or one of the other endings.
+const rate_links = "/|per|. /|. per"
+const periods = "h|hr|hrs|hour|hours|m|min|mins|minute|minutes|s|sec|second|d|day"
+const other_rate_endings = "h|hr|hour|hourly|ph|p/h|p.h|an hour|a minute|a second|a day"
 
 const denials = "not|never|cannot|didn't|wasn't|weren't|couldn't|unable|failed|cancelled|canceled"
   + "|aborted|postponed|will|shall|should|would|if|plan|planned|planning|intend|intended|ordered"
@@ -55,7 +61,8 @@ const abbreviations = "qty|qnty|qtty|ty|quant|vol|amt|approx|apprx|appr|abt|ca|e
 
 // The phrases that are known without being listed, with a bar between each two. Of two matches the
 // earlier wins, so no phrase here may have a later word that could begin an alias, as "in port"
-// has.
+// has. Rates and weights are let off, since it's safer to lose an entry's quantity than to book
+// one.
 fn built_in_terms() -> List<(Text, Term)> {
   var terms: List<(Text, Term)> = [
     ("from|fm|ex|out of", :token(:marker(:from))),
@@ -70,11 +77,14 @@ fn built_in_terms() -> List<(Text, Term)> {
     ("the|tank|tk", :filler),
     (litre_names, :volume_unit(:litres)),
     (cubic_metre_names, :volume_unit(:cubic_metres)),
-    (tonne_names, :weight_unit),
+    (weight_names, :weight_unit),
   ]
 
-  for unit in "{litre_names}|{cubic_metre_names}|{tonne_names}".split('|') {
-    for ending in rate_endings.split('|') { terms.push(("{unit} {ending}", :rate_unit)) }
+  for unit in "{litre_names}|{cubic_metre_names}|{weight_names}".split('|') {
+    for ending in other_rate_endings.split('|') { terms.push(("{unit} {ending}", :rate_unit)) }
+    for link in rate_links.split('|') {
+      for period in periods.split('|') { terms.push(("{unit} {link} {period}", :rate_unit)) }
+    }
   }
 
   terms
