@@ -275,6 +275,16 @@ test "a rate isn't booked, and a weight isn't passed over, in their usual spelli
   })
 }
 
+test "an operation that is denied or planned in short form isn't booked" with scenarios {
+  log: List<Text> = [
+    "FPT hadn't been ballasted 50 m3",
+    "Ballasting FPT 50 m3 didnt go ahead",
+    "We'll be ballasting FPT 50 m3",
+  ]
+  reason = "it may deny, plan or correct an operation rather than record one"
+  with_tool(() => expect_all_unresolved(log, reason))
+}
+
 test "each entry is quoted with the reason that fits it" with scenarios {
   (entry, reason) = each(
     ("FPT\u{0}", "it isn't plain UTF-8 text"),
