@@ -13,6 +13,20 @@ test "an operation that may not have happened" {
   expect doubt_in(entry) == :denied
 }
 
+test "every contraction of 'not' or 'will' denies, however its apostrophe is typed" {
+  reader = ship_scanner()
+  apostrophe = each("'", "’", "`", "")
+  stems = "is|are|ai|was|were|has|have|had|do|does|did|ca|could|wo|would|sha|should|might|must|need"
+  var contractions = stems.split('|').map(stem => "{stem}n{apostrophe}t")
+  if not apostrophe.is_empty() {
+    contractions.extend("I|we|you|he|she|it|they".split('|').map(who => "{who}{apostrophe}ll"))
+  }
+
+  for word in contractions {
+    expect (word, first_doubt(reader.scan("{word} ballasted FPT 5 m3"))) == (word, :denied)
+  }
+}
+
 test "a quantity that may not be the amount moved" {
   entry = each(
     "Ballasted FPT, now 50 m3",
