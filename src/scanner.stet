@@ -44,9 +44,13 @@ const rate_links = "/|per|. /|. per"
 const periods = "h|hr|hrs|hour|hours|m|min|mins|minute|minutes|s|sec|second|d|day"
 const other_rate_endings = "h|hr|hour|hourly|ph|p/h|p.h|an hour|a minute|a second|a day"
 
-const denials = "not|never|cannot|didn't|wasn't|weren't|couldn't|unable|failed|cancelled|canceled"
-  + "|aborted|postponed|will|shall|should|would|if|plan|planned|planning|intend|intended|ordered"
-  + "|requested|scheduled|tomorrow|correction|disregard|error|can't|won't|hasn't|isn't|?"
+const denials = "not|never|cannot|unable|failed|cancelled|canceled|aborted|postponed|will|shall"
+  + "|should|would|if|plan|planned|planning|intend|intended|ordered|requested|scheduled|tomorrow"
+  + "|correction|disregard|error|?|I'll|we'll|you'll|he'll|she'll|it'll|they'll"
+
+// These are denials too, with or without their apostrophes.
+const contractions = "isn't|aren't|ain't|wasn't|weren't|hasn't|haven't|hadn't|don't|doesn't|didn't"
+  + "|can't|couldn't|won't|wouldn't|shan't|shouldn't|mightn't|mustn't|needn't"
 
 const qualifiers = "no|nil|de|un|start|started|starting|commence|commenced|commencing|began|level"
   + "|sounding|sounded|ullage|rob|remaining|remains|left|leaving|now|holds|contains|capacity|total"

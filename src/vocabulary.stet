@@ -57,7 +57,7 @@ fn Vocabulary.define_verbs(edit self, verbs: [Verb]) {
 fn Vocabulary.define_doubts(edit self) {
   claim @extends(old self)
 
-  @define_unless_taken(denials, :denial)
+  @define_unless_taken("{denials}|{contractions}|{contractions.replace("'", "")}", :denial)
   @define_unless_taken(qualifiers, :qualifier)
   @define_unless_taken(sides, :side)
 }
