@@ -285,6 +285,20 @@ test "an operation that is denied or planned in short form isn't booked" with sc
   with_tool(() => expect_all_unresolved(log, reason))
 }
 
+test "a time of day isn't a tank, and a boat's number isn't litres" with scenarios {
+  entry = each(
+    "Ballasted aft peek 40 m3 at 3 p.m.",
+    "Deballasted FPT 40 m3 up to 3 P.M.",
+    "Completed ballasting, FPT filled, No.2 L/B lowered",
+  )
+  with_tool(() => {
+    write_file("log", entry)
+    report = run_on("log").stdout
+    expect section_of(report, "Transfers").is_empty()
+    expect section_of(report, "Unresolved").last() == "\"{entry}\""
+  })
+}
+
 test "each entry is quoted with the reason that fits it" with scenarios {
   (entry, reason) = each(
     ("FPT\u{0}", "it isn't plain UTF-8 text"),
