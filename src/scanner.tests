@@ -357,6 +357,27 @@ test "every spelling of LT finds an alias that has any other" {
   expect reader.scan("No.1 {each(spellings)} 5 L") == [:tank(0), :volume(5)]
 }
 
+test "no time on the 12-hour clock is a tank" {
+  names = List.filled_by(60, n => "{n}P") + List.filled_by(60, n => "{n}A")
+  reader = Scanner.new(tanks_named(names), [])
+  for hour in 1..=12 {
+    for mark in ["pm", " pm", "p.m.", " P.M.", " p.m", " (p.m.)", "am", " a.m.", "A.M"] {
+      for time in ["{hour}{mark}", "{hour}.30{mark}", "{hour} 30{mark}"] {
+        expect (time, reader.scan("at {time} today").any(token => token is :tank(_)))
+          == (time, false)
+      }
+    }
+  }
+}
+
+test "a number after 'No.' is never read as a volume" (number: u16) {
+  reader = ship_scanner()
+  for name in ["No.{number} L/B", "No. {number} L.O. pump", "NO{number} cum", "no {number} m3"] {
+    expect (name, reader.scan("FPT, {name}").any(token => token is :volume(some(_))))
+      == (name, false)
+  }
+}
+
 test "an L before a word that only begins with T is litres" {
   expect scan("FPT 1500 L.To APT") == [:tank(0), :volume(1500), :marker(:to), :tank(1)]
   expect scan("FPT 1500 L/Tank") == [:tank(0), :volume(1500), :conjunction]
