@@ -173,15 +173,16 @@ pub fn Scanner.scan(self, entry: Str) -> List<Token> {
     term = @terms[found.index]
     if term is :token(:qualifier) and is_numbering(text[found.start..]) {
       tokens.push(:other)
-    } else if term is :volume_unit(_)
-        and @keys[found.index] == " l "
-        and unknown.last() is some(number)
-        and may_be_local_time(number, text[..found.start], saw_tank_or_verb) {
-      tokens[tokens.size - 1] = :volume(none)
     } else if term is :volume_unit(unit)
         and unknown.last() is some(number)
         and words.is_number(number)
-        and ends_range_or_sum(text[..found.start], unit, saw_tank_or_verb) {
+        and is_amount_in_doubt(
+          number,
+          text[..found.start],
+          @keys[found.index],
+          unit,
+          saw_tank_or_verb,
+        ) {
       tokens[tokens.size - 1] = :volume(none)
     } else if term is :token(:pause)
         and @keys[found.index] == " . "
@@ -302,6 +303,20 @@ fn is_padding(word: Str) -> Bool {
 // The "no" of "No.2 pump" denies nothing.
 fn is_numbering(text: Str) -> Bool {
   text.strip_prefix(" no ") is some(rest) and rest.get(0) is some('0'..='9')
+}
+
+// Whether a number before a unit may be something other than the whole amount. `text` is the entry
+// as far as the end of the number, and `key` is the unit as it was written.
+fn is_amount_in_doubt(
+  number: Str,
+  text: Str,
+  key: Str,
+  unit: Unit,
+  saw_tank_or_verb: Bool,
+) -> Bool {
+  text.ends_with(" no {number}")  // As in "No.2 L/B", a lifeboat.
+    or (key == " l " and may_be_local_time(number, text, saw_tank_or_verb))
+    or ends_range_or_sum(text, unit, saw_tank_or_verb)
 }
 
 // The bare L of "1430 L" may mean local time, so it isn't taken for litres where a time is usually

@@ -258,7 +258,8 @@ fn model_scan(known: [Known], entry: [Word]) -> List<Token> {
       :plain(token) => tokens.push(token)
       :nothing => {}
       :cubic_metres => if number is some(count) {
-        tokens[tokens.size - 1] = :volume(count * 1000)
+        is_numbered = entry.get(at - 2) == :no
+        tokens[tokens.size - 1] = :volume(if is_numbered { none } else { count * 1000 })
       } else {
         tokens.push(:other)
       }
