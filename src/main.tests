@@ -299,6 +299,17 @@ test "a time of day isn't a tank, and a boat's number isn't litres" with scenari
   })
 }
 
+test "a remark doesn't decide where the water came from or went" with scenarios {
+  log: List<Text> = [
+    "Deballasted FPT 5 m3, in APT all well",
+    "Deballasted FPT 5 m3, crew working in APT",
+    "Ballasted FPT 5 m3. Sample taken from APT",
+    "Pumped 5 m3 from FPT. Man overboard drill",
+  ]
+  reason = "its source or destination is given only in what may be a remark"
+  with_tool(() => expect_all_unresolved(log, reason))
+}
+
 test "each entry is quoted with the reason that fits it" with scenarios {
   (entry, reason) = each(
     ("FPT\u{0}", "it isn't plain UTF-8 text"),
