@@ -298,3 +298,45 @@ test "clear wordings are booked as they were meant" (first: Logged, others: [Log
       == (entry, :resolved(logged.map(operation => operation.movement())))
   }
 }
+
+// Remarks that name a place, which a ~ stands for if it's a tank.
+table Remark | typed: Str {
+  crew       | "crew working in ~"
+  all_well   | "in ~ all well"
+  sample     | "sample taken from ~"
+  entered    | "bosun went into ~"
+  valve      | "closed valve to ~"
+  line       | "FPT to ~ valve closed"
+  drill      | "man overboard drill"
+  outlet     | "overboard valve closed"
+  rescue     | "buoy recovered from the sea"
+}
+
+test "a remark never adds to what is booked, or changes it" (logged: Logged, tank: ShipTank) {
+  reader = ship_scanner()
+  unclear: List<Text> = ["Ballasted 5 m3", "Pumped 5 m3 from FPT at sea", "Pumped 5 m3 into APT"]
+  for operation in [logged.text()] + unclear {
+    alone = interpret(reader.scan(operation))
+    for remark in Remark.all.map(remark => remark.typed.replace("~", tank_names[tank])) {
+      for entry in ["{operation}, {remark}", "{remark}; {operation}", "{operation} and {remark}"] {
+        reading = interpret(reader.scan(entry))
+        expect reading is :unresolved(_) or (entry, reading) == (entry, alone)
+      }
+    }
+  }
+}
+
+test "an end can have a phrase of its own, and a remark can repeat it" {
+  entry = each(
+    "Pumped 5 m3 from FPT, to APT for trim",
+    "Pumped 5 m3, from FPT to APT by gravity",
+    "Pumped 5 m3, FPT to APT by gravity",
+    "Pumped 5 m3 from FPT, in APT",
+    "Opened valve from FPT to APT, 5 m3",
+    "Opened valve to APT, pumped 5 m3 from FPT to APT, crew standing by in APT",
+  )
+  expect reading_of(entry) == moves(fore, aft, 5000)
+  expect reading_of(
+    each("Pumped FPT 5 L, overboard", "Deballasted FPT 5 L, closed overboard valve")
+  ) == moves(fore, :sea, 5)
+}
