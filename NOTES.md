@@ -58,6 +58,10 @@ The built-in words that these rules speak of are listed in src/scanner.stet.
 - A tank with no "from" or "to" before it counts only in the same phrase as the verb, or as in
   "FPT to APT". Phrases end at a comma, a semicolon, a full stop, "and" or "then". A tank after
   "via" is ignored.
+- An entry is unresolved if a source or destination is given only in a remark, as in "Deballasted
+  FPT 5 m3, crew working in APT". A remark is a phrase with no pump verb and no quantity, unless it
+  begins with "from", "to" or as "FPT to APT" does, or is just "in APT" or "overboard". A phrase
+  with a valve verb is a remark if, and only if, the operation has a pump verb.
 - Once an operation has a verb and a quantity, the next phrase with a pump verb begins another. If
   any operation in an entry is unresolved, none of them counts.
 - A word such as "not", "will" or "cancelled" leaves an entry unresolved. So does one such as

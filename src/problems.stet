@@ -16,6 +16,7 @@ pub type Problem =
   | unknown_place
   | several_places
   | stray_tank
+  | end_in_remark
   | same_place
   | against_verb
   | denied
@@ -40,6 +41,7 @@ pub fn Problem.message(self) -> Text {
     :unknown_place => "a 'from' or 'to' isn't followed by a listed tank or the sea"
     :several_places => "it names more than one source or destination"
     :stray_tank => "it names a tank without saying what part that played"
+    :end_in_remark => "its source or destination is given only in what may be a remark"
     :same_place => "the source and the destination are the same"
     :against_verb => "its direction contradicts its verb"
     :denied => "it may deny, plan or correct an operation rather than record one"

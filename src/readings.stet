@@ -113,6 +113,7 @@ fn read_operation(tokens: [Token]) -> Movement {
   if tokens.has(:weight) { fail Problem.weight }
 
   route = routes.route(tokens, meaning)
+  if not routes.holds_without_remarks(route, tokens, meaning) { fail Problem.end_in_remark }
   Movement { from: route.from, to: route.to, litres: agreed_litres(tokens, route) }
 }
 

@@ -46,6 +46,31 @@ pub fn route(tokens: [Token], meaning: Meaning) -> Route {
   Route { from, to }
 }
 
+// A remark such as "crew working in APT" may repeat an end, but it mustn't be what gives one.
+pub fn holds_without_remarks(found: Route, tokens: [Token], meaning: Meaning) -> Bool {
+  var kept = List<Token>()
+  for phrase in scanner.phrases(tokens) {
+    if not is_remark(phrase, meaning) { kept.extend(phrase) }
+    kept.push(:pause)
+  }
+
+  (route(kept, meaning) == found) catch _ { false }
+}
+
+fn is_remark(phrase: [Token], meaning: Meaning) -> Bool {
+  if phrase.any(token => token is :volume(_) | :verb(:fill | :discharge | :transfer)) {
+    return false
+  }
+
+  if phrase.has(:verb(:valve)) { return meaning is not :valve }
+
+  // These only carry on from the phrase before, as in "Pumped 5 m3, from FPT to APT".
+  phrase is not ([:marker(:from | :to), ..]
+    | [:tank(_) | :sea, :marker(:to), ..]
+    | [:marker(:within), :tank(_)]
+    | [:overboard])
+}
+
 pub spec fn is_as_written(tokens: [Token], from: Place, to: Place) -> Bool {
   // Whatever is marked as the source or the destination is that end.
   obeys_marks = every at in 0..tokens.size {
