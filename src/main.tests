@@ -310,6 +310,15 @@ test "a remark doesn't decide where the water came from or went" with scenarios 
   with_tool(() => expect_all_unresolved(log, reason))
 }
 
+test "two equal runs of a pump aren't booked as one" with scenarios {
+  log: List<Text> = [
+    "Pumped FPT to APT, 50 m3 from FPT at 0800, 50 m3 from FPT at 0900",
+    "Pumped from FPT, 50 m3 into APT, then another 50 m3 into APT",
+    "Pumped 50 m3 from FPT to APT plus 50 m3 by gravity",
+  ]
+  with_tool(() => expect_all_unresolved(log, "it gives several quantities for one operation"))
+}
+
 test "each entry is quoted with the reason that fits it" with scenarios {
   (entry, reason) = each(
     ("FPT\u{0}", "it isn't plain UTF-8 text"),
