@@ -1,6 +1,6 @@
 // Decides what an entry says, from its tokens.
 import ./doubts
-import ./ledger { Movement }
+import ./ledger { Movement, Place }
 import ./lists { Meaning }
 import ./problems { Problem }
 import ./routes { Route }
@@ -118,7 +118,7 @@ fn read_operation(tokens: [Token]) -> Movement {
 }
 
 // The litres that are booked are the ones written, and every quantity written agrees with them.
-// Only a transfer between two tanks may give its quantity twice.
+// Only a transfer between two tanks may give its quantity twice, and then once for each.
 spec fn is_quantity_of(operation: [Token], movement: Movement) -> Bool {
   times_given = operation.count(token => token is :volume(_))
   operation.has(:volume(movement.litres))
@@ -126,7 +126,17 @@ spec fn is_quantity_of(operation: [Token], movement: Movement) -> Bool {
     and (every token in operation {
       if token is :volume(litres) { litres == movement.litres }
     })
-    and times_given <= if movement.from is :tank(_) and movement.to is :tank(_) { 2 } else { 1 }
+    and (times_given == 1
+      or (times_given == 2
+        and is_measured(operation, movement.from)
+        and is_measured(operation, movement.to)))
+}
+
+// The place is a tank, and it shares a phrase with a volume.
+spec fn is_measured(operation: [Token], place: Place) -> Bool {
+  place is :tank(id) and any phrase in scanner.phrases(operation) {
+    phrase.has(:tank(id)) and phrase.any(token => token is :volume(_))
+  }
 }
 
 // The water goes the way that the operation's words say, and no verb says otherwise.

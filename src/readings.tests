@@ -1,4 +1,3 @@
-import ./ledger { Place }
 import ./lists
 import ./scanner { Scanner }
 import ./ship { ship_scanner }
@@ -44,6 +43,20 @@ test "quantities reported at both ends have to balance" {
 test "a second quantity is neither dropped nor added" {
   entry = each("Pumped 5 m3 from FPT to APT, another 5 m3", "Ballasted FPT 5 m3, FPT 5 m3")
   expect reading_of(entry) == :unresolved(:several_quantities)
+}
+
+test "two quantities in one phrase are booked once only if each has its own tank" {
+  reader = ship_scanner()
+  (first, second) = (each(0..3), each(0..3))
+  var parts: List<Text> = ["", "from FPT", "", "into APT", ""]
+  parts[2 * first].add(" 5 L")
+  parts[2 * second].add(" 5 L")
+  expect interpret(reader.scan("Pumped {parts.join(" ")}"))
+    == if (first - second).abs() == 1 {
+      moves(fore, aft, 5)
+    } else {
+      :unresolved(:several_quantities)
+    }
 }
 
 test "quantities and verbs that can't be used" {
