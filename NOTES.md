@@ -51,7 +51,8 @@ The built-in words that these rules speak of are listed in src/scanner.stet.
 - A rate, such as 200 m3/h, isn't a quantity. "LT" is local time and not litres.
 - "L.T.", "L.T" and "L/T" are "LT" in the lists too. "3 p.m." is never tank 3P.
 - A number after "No." is a quantity that can't be read, even if a unit follows ("No.2 L/B").
-- A transfer between tanks may give a quantity for each tank, and the two have to be equal. Any
+- A transfer between tanks may give a quantity for each tank, and the two have to be equal. Each
+  stands in a phrase with its tank, and in a single phrase the tanks and quantities take turns. Any
   other operation with two quantities is unresolved.
 - A "from" or "to" has to be followed by a listed tank, the sea or a time, apart from a few phrases
   such as "to correct". So "Ballasted FPT to 50 m3", which gives a level, is unresolved.

@@ -187,8 +187,22 @@ fn agreed_litres(tokens: [Token], route: Route) -> Litres {
 
 // This tells "5 m3 from FPT, 5 m3 into APT" from "5 m3 from FPT to APT, another 5 m3".
 fn has_quantity_for_each_tank(tokens: [Token], route: Route) -> Bool {
-  route.from is :tank(_) and route.to is :tank(_) and scanner.phrases(tokens).all(phrase => {
-    quantities = phrase.count(token => token is :volume(_))
-    quantities == 0 or quantities == phrase.count(token => token is :tank(_))
-  })
+  claim if result {
+    is_measured(tokens, route.from) and is_measured(tokens, route.to)
+  }
+
+  (:tank(from), :tank(to)) = (route.from, route.to) else return false
+  measured = scanner.phrases(tokens).filter(phrase => phrase.any(token => token is :volume(_)))
+  measured.any(phrase => phrase.has(:tank(from)))
+    and measured.any(phrase => phrase.has(:tank(to)))
+    and measured.all(phrase => is_in_pairs(phrase))
+}
+
+// Whether tanks and volumes take turns, so that it's plain which goes with which.
+fn is_in_pairs(phrase: [Token]) -> Bool {
+  are_tanks = phrase.filter(token => token is :tank(_) | :volume(_)).map(token => token is :tank(_))
+  are_tanks is [true, false]
+    | [false, true]
+    | [true, false, true, false]
+    | [false, true, false, true]
 }
