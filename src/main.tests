@@ -319,6 +319,14 @@ test "two equal runs of a pump aren't booked as one" with scenarios {
   with_tool(() => expect_all_unresolved(log, "it gives several quantities for one operation"))
 }
 
+test "a side before a tank's name isn't passed over" with scenarios {
+  with_tool(() => {
+    write_file("log", "Ballasted port side No.3 DB 5 m3")
+    expect section_of(run_on("log").stdout, "Unresolved").first()
+      == "log:1: the words beside a tank's name suggest another tank, or a second one"
+  })
+}
+
 test "each entry is quoted with the reason that fits it" with scenarios {
   (entry, reason) = each(
     ("FPT\u{0}", "it isn't plain UTF-8 text"),
