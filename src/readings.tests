@@ -106,6 +106,19 @@ test "no sign parts a tank from the side that follows it" {
   }
 }
 
+test "no sign or single word parts a tank from the side before it" {
+  reader = ship_scanner()
+  gaps: List<Text> = ["side", "wing", "side tank", "ballast tk"]
+  for side in ["Port", "Stbd", "P", "SB", "centre", "fwd", "upper"] {
+    for gap in gaps + ["", "~", "|", "= ="] {
+      entry = "Ballasted {side} {gap} No.3 DB 5 m3"
+      expect (entry, interpret(reader.scan(entry))) == (entry, :unresolved(:unclear_tank))
+    }
+  }
+
+  expect reading_of("Ballasted by port pump into FPT 5 m3") == moves(:sea, fore, 5000)
+}
+
 test "a time, a rate or a mistyped number is never booked as the quantity" {
   expect reading_of("0800 LT Pilot on board") == :unrelated
   expect reading_of("0800 LT Ballasted FPT 1 m3") == moves(:sea, fore, 1000)
