@@ -73,7 +73,7 @@ The built-in words that these rules speak of are listed in src/scanner.stet.
 - "On board" and "so far" give way to a listed phrase that overlaps them, such as "took on" or
   "Board Side". A listed "on" or "so" by itself doesn't hide them, as the longer phrase is taken.
 - An entry is unresolved if a tank's name may be part of another: beside a side or a number ("No.3
-  DB Stbd"), joined to an unknown word ("FPT and No.9"), or before a word that starts as a longer
+  DB Stbd", "port side No.3 DB"), joined to an unknown word ("FPT and No.9"), or before a word that starts as a longer
   alias goes on ("No.3 DB Prot"). So it is if the next word of a longer alias follows, with signs,
   "No." or words such as "tank" and "on the" put in or left out ("No.3 DB on the port side").
 - A line that isn't UTF-8, or that holds a NUL or a lone CR, is listed as unresolved.

@@ -77,7 +77,7 @@ fn is_name_unclear(before: [Token], after: [Token]) -> Bool {
   after is [:runs_on, ..]
     or before.last_where(token => token is not :sign) == :side
     or after.first_where(token => token is not (:sign | :pause)) == :side
-    or before is [.., :side | :number | :sign | :other, :conjunction]
+    or before is [.., :side, :other] | [.., :side | :number | :sign | :other, :conjunction]
     or after is [:conjunction, :side | :number | :sign | :other, ..]
 }
 
