@@ -31,10 +31,18 @@ awk 'BEGIN {
   printf "ballasted 1P, final "
   for (i = 0; i < 100000; i++) printf "qty. "
   print "5 m3"
+  printf "ballasted No.1 DB "
+  for (i = 0; i < 100000; i++) printf "~ tank "
+  for (i = 0; i < 100000; i++) printf "1000 + + "
+  for (i = 0; i < 100000; i++) printf "| "
+  print "5 m3"
+  printf "ballasted 1P 0 L"
+  for (i = 0; i < 100000; i++) printf ", crew in 1P"
+  print ""
 }' > deck.log
 
 code=0
 "$PROGRAM" --tanks tanks.csv --verbs verbs.txt deck.log > out || code=$?
 [ "$code" = 1 ] || { echo "expected exit code 1, but got $code"; exit 1; }
-grep -qxF '200,005 entries read: 200,000 transfers, 50,004 unresolved, 0 levels out of range.' out
+grep -qxF '200,007 entries read: 200,001 transfers, 50,005 unresolved, 0 levels out of range.' out
 grep -qx '  On board at the end  *500,000 L' out
