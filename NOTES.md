@@ -1,6 +1,21 @@
 # Notes
 
 ## Open questions
+- **Should a quantity have to share a phrase with a verb or a tank?** It needn't, so that "Ballasted
+  FPT, 50 m3" is booked. But so is "Completed ballasting FPT. FW consumption 12 m3", as 12 m3 into
+  FPT, and so are "Ballasted FPT, final quantity, 500 m3" and "Ballasted FPT, final fig. 500 m3".
+  Refusing a quantity whose phrase has only unknown words would stop the first, and would also leave
+  "Ballasted FPT, quantity 50 m3" unresolved.
+- **Is a discharge ashore one to the sea?** "Discharged FPT 50 m3 ashore", "onto barge" and "in slop
+  tank" are all booked to the sea, while "to barge" is unresolved. The tank's level is right, but
+  the report says that the water went overboard. Such words could leave the entry unresolved.
+- **Should more words raise a doubt?** "FPT must be ballasted 50 m3" is booked, and so are entries
+  with "may", "upto", "till", "over" or "max". Each word that is added also stops entries that use
+  it harmlessly, as "7 May" does.
+- **Should a time with a bare L be refused in more places?** As the owner's rule has it, "Completed
+  ballasting FPT 1430L" books 1,430 L. So do "@ 1430 L", "at about 1430 L" and "1430 L. T.".
+- **Should two logs with the same text be refused?** Only the same file is. A copy of a log under
+  another name books each of its transfers again.
 - **Can the last point of "L.T." also end a sentence?** It never does, since "L.T." is to be read
   exactly as "LT". So "at 1430 L.T. Final checks made" is one phrase, while "at 1430 LT. Final
   checks made" is two. A comma or a second point after "L.T." ends the phrase.
@@ -73,8 +88,9 @@ The built-in words that these rules speak of are listed in src/scanner.stet.
 - "On board" and "so far" give way to a listed phrase that overlaps them, such as "took on" or
   "Board Side". A listed "on" or "so" by itself doesn't hide them, as the longer phrase is taken.
 - An entry is unresolved if a tank's name may be part of another: beside a side or a number ("No.3
-  DB Stbd", "port side No.3 DB"), joined to an unknown word ("FPT and No.9"), or before a word that starts as a longer
-  alias goes on ("No.3 DB Prot"). So it is if the next word of a longer alias follows, with signs,
-  "No." or words such as "tank" and "on the" put in or left out ("No.3 DB on the port side").
+  DB Stbd", "port side No.3 DB"), joined to an unknown word ("FPT and No.9"), or before a word that
+  starts as a longer alias goes on ("No.3 DB Prot"). So it is if the next word of a longer alias
+  follows, with signs, "No." or words such as "tank" and "on the" put in or left out ("No.3 DB on
+  the port side").
 - A line that isn't UTF-8, or that holds a NUL or a lone CR, is listed as unresolved.
 - Quoted entries are trimmed, with tabs shown as spaces and other control characters as U+FFFD.
