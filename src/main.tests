@@ -100,6 +100,7 @@ fn run_on_peaks(log: [Text]) -> CommandResult {
       took on board, fill
       deballasted, discharge
       deballasting, discharge
+      discharged, discharge
       pumped, transfer
       opened, valve
       """,
@@ -325,6 +326,50 @@ test "a side before a tank's name isn't passed over" with scenarios {
     expect section_of(run_on("log").stdout, "Unresolved").first()
       == "log:1: the words beside a tank's name suggest another tank, or a second one"
   })
+}
+
+test "a quantity in a remark isn't booked" with scenarios {
+  log: List<Text> = [
+    "1030 Completed ballasting FPT. FW consumption 12 m3",
+    "1200 Completed deballasting APT, 60 m3 fresh water received",
+    "1300 Bunkered 300 m3 VLSFO, completed ballasting FPT",
+    "1400 Ballasted FPT 50 m3; deballasted APT. Sludge 2 m3 landed",
+    "0800 Completed ballasting FPT, FW cons. 12 m3",
+    "0900 Completed ballasting FPT, final quantity, 500 m3",
+    "1000 Completed ballasting FPT, final fig. 500 m3",
+    "1100 Completed ballasting FPT, 50 m3 taken",
+    "1200 Completed ballasting FPT, tank volume 500 m3",
+    "1300 Discharged FPT, 50 m3 ashore",
+  ]
+  with_tool(() => {
+    expect_all_unresolved(log, "its quantity is given only in what may be a remark")
+    expect_all_unresolved(
+      ["1300 Completed ballasting FPT. FW consumption 12,5 m3"],
+      "a quantity can't be read as an exact number of litres",
+    )
+  })
+}
+
+test "a quantity can follow its operation in a phrase of its own" with scenarios {
+  log: List<Text> = [
+    "0800 Completed ballasting FPT, qty. 50 m3",
+    "0900 Completed ballasting APT, about 20 m3 by gravity. Pilot away",
+    "Completed deballasting FPT, 1030 hrs, quantity: 5 m3",
+    "Pumped APT, 1,500 L overboard at 1130 LT",
+    "1200 Ballasted FPT, 7 m3; deballasted APT, abt. 3 m3",
+    "1300 Stopped deballasting FPT, another 30 m3 discharged",
+    "1400 Pumped 20 m3 from FPT, 20,000 L received in APT",
+  ]
+  with_tool(() => expect_booked(log, [
+    "log:1 50,000 sea Fore Peak",
+    "log:2 20,000 sea Aft Peak",
+    "log:3 5,000 Fore Peak sea",
+    "log:4 1,500 Aft Peak sea",
+    "log:5 7,000 sea Fore Peak",
+    "log:5 3,000 Aft Peak sea",
+    "log:6 30,000 Fore Peak sea",
+    "log:7 20,000 Fore Peak Aft Peak",
+  ]))
 }
 
 test "each entry is quoted with the reason that fits it" with scenarios {
