@@ -23,6 +23,7 @@ pub type Problem =
   | qualified
   | number_before_quantity
   | unclear_tank
+  | quantity_in_remark
 
 pub fn Problem.message(self) -> Text {
   match self {
@@ -48,5 +49,6 @@ pub fn Problem.message(self) -> Text {
     :qualified => "a word such as 'started', 'total' or 'each' leaves in doubt how much was moved"
     :number_before_quantity => "the number just before its quantity may be a part of it"
     :unclear_tank => "the words beside a tank's name suggest another tank, or a second one"
+    :quantity_in_remark => "its quantity is given only in what may be a remark"
   }
 }
