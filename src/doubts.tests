@@ -1,7 +1,7 @@
 import ./ship { ship_scanner }
 import ./lists
 
-fn doubt_in(entry: Str) -> Problem? { first_doubt(ship_scanner().scan(entry)) }
+fn doubt_in(entry: Str) -> Problem? { first_doubt(ship_scanner().scan(entry).tokens) }
 
 test "an operation that may not have happened" {
   entry = each(
@@ -23,7 +23,7 @@ test "every contraction of 'not' or 'will' denies, however its apostrophe is typ
   }
 
   for word in contractions {
-    expect (word, first_doubt(reader.scan("{word} ballasted FPT 5 m3"))) == (word, :denied)
+    expect (word, first_doubt(reader.scan("{word} ballasted FPT 5 m3").tokens)) == (word, :denied)
   }
 }
 
@@ -64,7 +64,7 @@ test "a tank that may be another" {
 fn doubt_among_wings(entry: Str) -> Problem? {
   names = ["No.4 Stbd", "No.4 Stbd. Wing", "No.5 Stbd", "No.5 Stbd Wing Inner", "WBT", "WBT 2"]
   tanks = lists.read_tanks("name,capacity_litres\n" + names.map(name => "{name},9\n").join(""))
-  first_doubt(scanner.Scanner.new(tanks, lists.read_verbs(ship.verb_list)).scan(entry))
+  first_doubt(scanner.Scanner.new(tanks, lists.read_verbs(ship.verb_list)).scan(entry).tokens)
 }
 
 test "a longer alias that is punctuated differently doesn't pass for the shorter" {
@@ -108,7 +108,7 @@ test "a longer alias with something put in or left out doesn't pass for the shor
   })
 
   entry = "5 L into {shorter} {typed(logged)} {rest}"
-  tokens = scanner.Scanner.new(tanks, []).scan(entry)
+  tokens = scanner.Scanner.new(tanks, []).scan(entry).tokens
   expect tokens.has(:tank(1)) or (entry, first_doubt(tokens)) == (entry, :unclear_tank)
 }
 
@@ -130,7 +130,8 @@ test "a shorter alias can end a phrase, and a longer one can have a point" {
 
 test "two aliases of one tank raise no doubt about each other" {
   tanks = lists.read_tanks("name,capacity_litres,aliases\nWBT,5,WBT Main")
-  expect first_doubt(scanner.Scanner.new(tanks, []).scan("WBT, main pump, WBT manually")) is none
+  expect first_doubt(scanner.Scanner.new(tanks, []).scan("WBT, main pump, WBT manually").tokens)
+    is none
 }
 
 test "ordinary remarks raise no doubt" {
@@ -147,6 +148,6 @@ test "ordinary remarks raise no doubt" {
 
 test "the officer's lists may take over a doubtful word" {
   tanks = lists.read_tanks("name,capacity_litres\nAft,5")
-  tokens = scanner.Scanner.new(tanks, lists.read_verbs("started, valve")).scan("started aft")
+  tokens = scanner.Scanner.new(tanks, lists.read_verbs("started, valve")).scan("started aft").tokens
   expect tokens == [:verb(:valve), :tank(0)]
 }

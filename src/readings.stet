@@ -4,7 +4,7 @@ import ./ledger { Movement, Place }
 import ./lists { Meaning }
 import ./problems { Problem }
 import ./routes { Route }
-import ./scanner { Token }
+import ./scanner { Scanned, Token }
 import ./volumes { Litres }
 
 pub type Reading =
@@ -13,47 +13,51 @@ pub type Reading =
   | resolved(List<Movement>)
   | unresolved(Problem)
 
-pub fn interpret(tokens: [Token]) -> Reading {
+pub fn interpret(scanned: Scanned) -> Reading {
   // An entry is passed over only if it has no tank, no verb and no volume.
   claim (result is :unrelated)
-    == every token in tokens { token is not (:tank(_) | :verb(_) | :volume(_)) }
-  claim if result is :resolved(movements) { not movements.is_empty() and not tokens.has(:denial) }
+    == every token in scanned.tokens { token is not (:tank(_) | :verb(_) | :volume(_)) }
+  claim if result is :resolved(movements) {
+    not movements.is_empty() and not scanned.tokens.has(:denial)
+  }
 
   // An entry is only listed if its one kind of verb is a valve's, and it gives no quantity.
   claim (result is :valve_only)
-    == (tokens.has(:verb(:valve)) and every token in tokens {
+    == (scanned.tokens.has(:verb(:valve)) and every token in scanned.tokens {
       token is not (:verb(:fill | :discharge | :transfer) | :volume(_) | :weight)
     })
 
   // Each operation is booked once, in order, with its own quantity and direction.
   claim if result is :resolved(movements) {
-    movements.size == operations(tokens).size and every at, operation in operations(tokens) {
-      is_quantity_of(operation, movements[at]) and is_direction_of(operation, movements[at])
-    }
+    movements.size == operations(scanned.tokens).size
+      and every at, operation in operations(scanned.tokens) {
+        is_quantity_of(operation, movements[at]) and is_direction_of(operation, movements[at])
+      }
   }
 
   // So every quantity in the entry is booked, and nothing is booked that wasn't written.
   claim if result is :resolved(movements) {
-    not tokens.has(:weight) and every token in tokens {
+    not scanned.tokens.has(:weight) and every token in scanned.tokens {
       if token is :volume(litres) { movements.any(movement => litres == movement.litres) }
     }
   }
 
   claim if result is :resolved(movements) {
-    every movement in movements { tokens.has(:volume(movement.litres)) }
+    every movement in movements { scanned.tokens.has(:volume(movement.litres)) }
   }
 
   // No water moves if a volume shares its phrase with a word such as "total" or "on board".
   claim if result is :resolved(_) {
-    every phrase in scanner.phrases(tokens) {
+    every phrase in scanner.phrases(scanned.tokens) {
       not (phrase.has(:qualifier) and phrase.any(token => token is :volume(_)))
     }
   }
 
   // That is, a comma, a stop or a conjunction stands between each such word and each volume. An
   // abbreviation's point isn't enough.
-  claim if result is :resolved(_) { doubts.keeps_qualifiers_from_volumes(tokens) }
+  claim if result is :resolved(_) { doubts.keeps_qualifiers_from_volumes(scanned.tokens) }
 
+  tokens = scanned.tokens
   if not tokens.any(token => token is :tank(_) | :verb(_) | :volume(_)) { return :unrelated }
   if tokens.has(:verb(:valve)) and not has_pump_verb(tokens) and not has_quantity(tokens) {
     return :valve_only

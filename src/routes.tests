@@ -1,6 +1,8 @@
 import ./ship { ship_scanner }
 
-fn route_of(entry: Str, meaning: Meaning) -> Route { route(ship_scanner().scan(entry), meaning) }
+fn route_of(entry: Str, meaning: Meaning) -> Route {
+  route(ship_scanner().scan(entry).tokens, meaning)
+}
 
 test "from the sea" {
   entry = each("ballasted FPT", "FPT filled from sea", "filled in FPT from 0800 to 09:30 at sea")

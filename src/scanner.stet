@@ -1,5 +1,5 @@
 // Finds the tanks, verbs and quantities of an entry in one pass.
-part vocabulary
+part vocabulary, bare_phrases
 
 import extra/multi_search { Match }
 import ./lists { Meaning, Mistake, Tank, TankId, Verb }
@@ -29,8 +29,19 @@ pub type Token =
   | sign       // Such as "~" or "|", which has no meaning of its own.
   | other
 
+pub data Scanned {
+  tokens: List<Token>,
+  // Of the tokens' phrases, those with no words but a volume and ones such as "qty" or "at 0800".
+  // They're only looked for in an entry that has a volume.
+  bare_phrases: Set<Size>,
+}
+
 // What a phrase in the vocabulary stands for.
 type Term = token(Token) | volume_unit(Unit) | weight_unit | rate_unit | filler
+
+const from_words = "from|fm|ex|out of"
+const to_words = "to|into|>|→"
+const overboard_words = "overboard|overside"
 
 // "lt" is left out, since in a deck log it means local time.
 const litre_names = "l|ltr|ltrs|litre|litres|liter|liters"
@@ -69,12 +80,12 @@ const abbreviations = "qty|qnty|qtty|ty|quant|vol|amt|approx|apprx|appr|abt|ca|e
 // one.
 fn built_in_terms() -> List<(Text, Term)> {
   var terms: List<(Text, Term)> = [
-    ("from|fm|ex|out of", :token(:marker(:from))),
-    ("to|into|>|→", :token(:marker(:to))),
+    (from_words, :token(:marker(:from))),
+    (to_words, :token(:marker(:to))),
     ("in", :token(:marker(:within))),
     ("via|through", :token(:marker(:via))),
     ("sea", :token(:sea)),
-    ("overboard|overside", :token(:overboard)),
+    (overboard_words, :token(:overboard)),
     (",|;|. |then", :token(:pause)),  // A point is a full stop only before a space.
     ("and|&|+|/", :token(:conjunction)),
     ("to correct|to adjust|to improve|to reduce|due to|prior to|according to", :token(:other)),
@@ -153,10 +164,10 @@ spec fn Scanner.reads(self, key: Str, term: Term) -> Bool {
   }
 }
 
-pub fn Scanner.scan(self, entry: Str) -> List<Token> {
+pub fn Scanner.scan(self, entry: Str) -> Scanned {
   // The tanks and verbs are those of the phrases that were found, in order, and there are no
   // others.
-  claim tanks_and_verbs(result)
+  claim tanks_and_verbs(result.tokens)
     == @find_phrases(words.plain(entry)).flat_map(found => listed_in(@terms[found.index]))
 
   text = words.plain(entry)
@@ -203,7 +214,11 @@ pub fn Scanner.scan(self, entry: Str) -> List<Token> {
   }
 
   add_unknown(edit tokens, text[at..].words().list(), follows_stem)
-  tokens
+  has_volume = tokens.any(token => token is :volume(_))
+  Scanned {
+    tokens,
+    bare_phrases: if has_volume { @bare_phrases(text, phrases_found) } else { Set() },
+  }
 }
 
 spec fn tanks_and_verbs(tokens: [Token]) -> [Token] {

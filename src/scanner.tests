@@ -1,6 +1,6 @@
 import ./ship { ship_scanner }
 
-fn scan(entry: Str) -> List<Token> { ship_scanner().scan(entry) }
+fn scan(entry: Str) -> List<Token> { ship_scanner().scan(entry).tokens }
 
 test "an entry is scanned into tokens" {
   expect scan("0830 Pumped 12.5 m3 from the Fore Peak tank to sea, pump 2") == [
@@ -54,9 +54,9 @@ test "every unit has its own size, and none is a quantity in a rate" {
   rates.extend([" a second", " a minute", " a day"])
   for (names, token) in units {
     for unit in names.split('|') {
-      expect (unit, reader.scan("7 {unit}")) == (unit, [token])
+      expect (unit, reader.scan("7 {unit}").tokens) == (unit, [token])
       for rate in rates {
-        expect (unit, rate, reader.scan("7 {unit}{rate}")) == (unit, rate, [:other])
+        expect (unit, rate, reader.scan("7 {unit}{rate}").tokens) == (unit, rate, [:other])
       }
     }
   }
@@ -84,17 +84,29 @@ test "every built-in word is known" {
     ("P|PS|port|portside|S|SB|SS|stb|stbd|starboard|C|ctr|centre|center", :side),
     ("fwd|forward|aft|upper|lower", :side),
   )
-  for phrase in phrases.split('|') { expect (phrase, reader.scan(phrase)) == (phrase, [token]) }
+  for phrase in phrases.split('|') {
+    expect (phrase, reader.scan(phrase).tokens) == (phrase, [token])
+  }
 }
 
 test "only the point of a built-in abbreviation is told from a full stop" {
   reader = ship_scanner()
   for short in "qty|qnty|qtty|quant|vol|amt|approx|apprx|appr|abt|ca|est|calc|max".split('|') {
-    expect (short, reader.scan("{short}. 5 L")) == (short, [:other, :point, :volume(5)])
+    expect (short, reader.scan("{short}. 5 L").tokens) == (short, [:other, :point, :volume(5)])
   }
 
-  expect reader.scan("done. qty, qty FPT. ")
+  expect reader.scan("done. qty, qty FPT. ").tokens
     == [:other, :pause, :other, :pause, :other, :tank(0), :pause]
+}
+
+fn bare_phrases_of(entry: Str) -> List<Size> { ship_scanner().scan(entry).bare_phrases.keys() }
+
+test bare_phrases_of {
+  "Ballasted FPT, qty. 5 cu.m at 3 p.m."      => [1, 2]
+  "5 L; FW; 10:30 ~ 11:00 1200/1230;; 5 L FW" => [0, 2, 3]
+  "5 L and 5 L & 5 L then 5 L"                => [0, 2]
+  "tank 5 L, the 5 L, 5 L from the sea"       => [2]
+  "5 L 2027-01-07, 5 L at 9 m3/h, 5 L m3"     => []
 }
 
 fn tanks_named(names: [Text]) -> List<Tank> {
@@ -138,7 +150,7 @@ test "matches a model that tries every alias at every word" (drawn: [Name], entr
   }
 
   tanks = tanks_named(names.map(name => spelled(name)))
-  found = Scanner.new(tanks, []).scan(spelled(entry))
+  found = Scanner.new(tanks, []).scan(spelled(entry)).tokens
 
   // Which of the words outside an alias raise a doubt is for doubts.tests.
   expect without_sides(found.filter(token => token is not :runs_on)) == expected
@@ -316,7 +328,7 @@ test "matches a model that tries every phrase at every word" (
   reader = Scanner.new(tanks, verbs)
   expected = without_sides(model_scan(known, entry))
   for variant in [text, text.upper_ascii()] {
-    expect (variant, without_sides(reader.scan(variant))) == (variant, expected)
+    expect (variant, without_sides(reader.scan(variant).tokens)) == (variant, expected)
   }
 }
 
@@ -355,7 +367,7 @@ test "every spelling of LT is scanned as LT is" (pieces: [(Piece, Gap)]) {
 test "every spelling of LT finds an alias that has any other" {
   spellings: List<Text> = ["LT", "L.T.", "L.T", "L/T"]
   reader = Scanner.new(tanks_named(["No.1 {each(spellings)}"]), [])
-  expect reader.scan("No.1 {each(spellings)} 5 L") == [:tank(0), :volume(5)]
+  expect reader.scan("No.1 {each(spellings)} 5 L").tokens == [:tank(0), :volume(5)]
 }
 
 test "no time on the 12-hour clock is a tank" {
@@ -364,7 +376,7 @@ test "no time on the 12-hour clock is a tank" {
   for hour in 1..=12 {
     for mark in ["pm", " pm", "p.m.", " P.M.", " p.m", " (p.m.)", "am", " a.m.", "A.M"] {
       for time in ["{hour}{mark}", "{hour}.30{mark}", "{hour} 30{mark}"] {
-        expect (time, reader.scan("at {time} today").any(token => token is :tank(_)))
+        expect (time, reader.scan("at {time} today").tokens.any(token => token is :tank(_)))
           == (time, false)
       }
     }
@@ -374,7 +386,7 @@ test "no time on the 12-hour clock is a tank" {
 test "a number after 'No.' is never read as a volume" (number: u16) {
   reader = ship_scanner()
   for name in ["No.{number} L/B", "No. {number} L.O. pump", "NO{number} cum", "no {number} m3"] {
-    expect (name, reader.scan("FPT, {name}").any(token => token is :volume(some(_))))
+    expect (name, reader.scan("FPT, {name}").tokens.any(token => token is :volume(some(_))))
       == (name, false)
   }
 }
@@ -395,7 +407,7 @@ test "before a bare L, exactly the times of day are refused" {
   reader = ship_scanner()
   for number in List.filled_by(1700, i => 900 + i) + [9959, 11_430, 14_300] {
     is_refused = number >= 1000 and times.has(number)
-    expect reader.scan("{number}L") == [:volume(if is_refused { none } else { number })]
+    expect reader.scan("{number}L").tokens == [:volume(if is_refused { none } else { number })]
   }
 }
 
@@ -416,11 +428,11 @@ test "a time with a bare L is refused just where a time is likely" (leads: [Lead
   start = leads.map(lead => "{lead.typed} ").join("")
   is_refused = not leads.any(lead => lead.is_listed) or leads.last() == :at
   for time in ["1430L", "1430 l", "1430 (L)", "1430[L]", "(1430 L)"] {
-    expect volumes_in(reader.scan("{start}{time} ballasted APT"))
+    expect volumes_in(reader.scan("{start}{time} ballasted APT").tokens)
       == [:volume(if is_refused { none } else { 1430 })]
   }
 
   for litres in ["1,430 L", "1430 ltrs", "1430 litres", "1.430 m3"] {
-    expect volumes_in(reader.scan("{start}{litres} ballasted APT")) == [:volume(1430)]
+    expect volumes_in(reader.scan("{start}{litres} ballasted APT").tokens) == [:volume(1430)]
   }
 }

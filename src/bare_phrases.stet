@@ -1,0 +1,76 @@
+// Finds the phrases that have no words but those that may stand with a loose quantity. This goes by
+// the text, since the tokens don't tell "at" from "FW" or a time from a date, and leave out "tank".
+part of scanner
+
+const companions = "at|hrs|lt|quantity|volume|amount|about|approximately|q'ty|by gravity"
+
+const companion_keys: List<Text> = list_companion_keys()
+
+fn list_companion_keys() -> List<Text> {
+  var allowed = "{companions}|{abbreviations}|{overboard_words}"
+  for marker in "{from_words}|{to_words}".split('|') {
+    allowed.add("|{marker} sea|{marker} the sea")
+  }
+
+  allowed.split('|').map(phrase => words.key(phrase))
+}
+
+// Returns their positions among the entry's phrases. The "and" or "then" that ends one phrase
+// counts as a word of the next.
+fn Scanner.bare_phrases(self, text: Str, phrases_found: [Match]) -> Set<Size> {
+  var bare = Set<Size>(), position: Size = 0, is_bare = true, from = 0
+  for found in phrases_found {
+    term = @terms[found.index]
+    if term is :volume_unit(_)
+        and text[from..found.start].cut_last(' ') is (before, some(number))
+        and words.is_number(number) {
+      is_bare = is_bare and has_only_companions(text[from..=from + before.size])
+      from = found.end - 1
+    } else if term is :token(token) and token.ends_phrase() {
+      if is_bare and has_only_companions(text[from..=found.start]) { bare.add(position) }
+      position += 1
+      is_bare = true
+      from = found.start
+    }
+  }
+
+  if is_bare and has_only_companions(text[from..]) { bare.add(position) }
+  bare
+}
+
+// `text` is in the plain form.
+fn has_only_companions(text: Str) -> Bool {
+  var rest = text
+  while rest[1..].cut(' ') is (word, some(after)) {
+    if companion_keys.first_where(key => rest.starts_with(key)) is some(key) {
+      rest = rest[key.size - 1..]
+    } else if words.is_sign(word) or is_clock_time(word, after.cut(' ').0) {
+      rest = rest[word.size + 1..]
+    } else if after.cut(' ').0 is "am" | "pm" and is_twelve_hour_time(word) {
+      rest = rest[word.size + " am".size + 1..]
+    } else {
+      return false
+    }
+  }
+
+  true
+}
+
+// Such as 0830, 8:30, 08:30:15 or 0830-0900. Only the word after it tells 8.30 from a decimal.
+fn is_clock_time(number: Str, next: Str) -> Bool {
+  times: Text = if next is "hrs" | "lt" { number.replace(".", ":") } else { number }
+  times.split_in(ascii_set("-/~")).all(time => match time.split(':').list() {
+    [whole] => is_time_of_day(whole)
+    [hours, minutes] => is_time_of_day(hours.pad_start(2, '0') + minutes) and minutes.size == 2
+    [hours, minutes, seconds] =>
+      is_clock_time("{hours}:{minutes}", "") and is_time_of_day("00{seconds}")
+    else => false
+  })
+}
+
+// The 3, 3.15 or 3:15 before "p.m.".
+fn is_twelve_hour_time(number: Str) -> Bool {
+  time = number.replace(".", ":")
+  (hours, minutes) = time.cut(':')
+  hours.parse_digits(10) is some(1..=12) and (minutes is none or is_clock_time(time, ""))
+}
