@@ -1,11 +1,11 @@
 # Notes
 
 ## Open questions
-- **Should a quantity have to share a phrase with a verb or a tank?** It needn't, so that "Ballasted
-  FPT, 50 m3" is booked. But so is "Completed ballasting FPT. FW consumption 12 m3", as 12 m3 into
-  FPT, and so are "Ballasted FPT, final quantity, 500 m3" and "Ballasted FPT, final fig. 500 m3".
-  Refusing a quantity whose phrase has only unknown words would stop the first, and would also leave
-  "Ballasted FPT, quantity 50 m3" unresolved.
+- **How strictly should the words that may stand with a loose quantity be read?** "From sea", "to
+  sea" and "overboard" are allowed in each spelling that the program knows, such as "from the sea",
+  "fm sea" and "overside". Elsewhere the list is taken to the letter, so "the", "tank", "and", "then"
+  and a date aren't allowed: "Ballasted FPT, tank volume 500 m3" and "Deballasted FPT, then 50 m3
+  overboard" are both listed.
 - **Is a discharge ashore one to the sea?** "Discharged FPT 50 m3 ashore", "onto barge" and "in slop
   tank" are all booked to the sea, while "to barge" is unresolved. The tank's level is right, but
   the report says that the water went overboard. Such words could leave the entry unresolved.
@@ -37,9 +37,13 @@
    "contents", "on board", "onboard", "aboard", "target" or "so far" moves no water, and its entry
    is quoted. The exception is a word that the officer lists as a verb or an alias.
 8. Writing LT as L.T., L.T or L/T never changes what becomes of an entry.
+9. A quantity whose phrase has no listed tank or verb moves water only if it comes after a phrase
+   that has one, with just the words that README.md allows from there to the end of its own phrase.
+   Otherwise its entry is quoted.
 
 ## Other rules
-The built-in words that these rules speak of are listed in src/scanner.stet.
+The built-in words that these rules speak of are listed in src/scanner.stet and
+src/bare_phrases.stet.
 
 - An entry is about ballast if it has a listed tank, a listed verb or a volume. So a sounding or a
   bunkering entry is listed as unresolved, since it can't be told from a misspelled operation.
@@ -69,6 +73,8 @@ The built-in words that these rules speak of are listed in src/scanner.stet.
 - A transfer between tanks may give a quantity for each tank, and the two have to be equal. Each
   stands in a phrase with its tank, and in a single phrase the tanks and quantities take turns. Any
   other operation with two quantities is unresolved.
+- Beside a loose quantity, a time of day is one such as 0830, 8:30, 08:30:15, 0830-0900, 8.30 hrs or
+  3 p.m.
 - A "from" or "to" has to be followed by a listed tank, the sea or a time, apart from a few phrases
   such as "to correct". So "Ballasted FPT to 50 m3", which gives a level, is unresolved.
 - A tank with no "from" or "to" before it counts only in the same phrase as the verb, or as in

@@ -1,6 +1,6 @@
 // Wording that makes an entry unsafe to book, though it has a verb, a route and a quantity.
 import ./problems { Problem }
-import ./scanner { Token }
+import ./scanner { Scanned, Token }
 
 pub fn first_doubt(tokens: [Token]) -> Problem? {
   claim if result is none {
@@ -88,4 +88,42 @@ fn has_number_beside_tank(tokens: [Token]) -> Bool {
   }
 
   false
+}
+
+// A volume is loose if its phrase has no tank and no verb. It may then belong to a remark, as in
+// "Ballasted FPT. FW consumption 12 m3", unless only bare phrases lead to it from one that has.
+pub fn has_volume_in_remark(scanned: Scanned) -> Bool {
+  claim result == not ties_every_volume(scanner.phrases(scanned.tokens), scanned.bare_phrases)
+
+  var is_tied = false
+  phrases = scanner.phrases(scanned.tokens)
+  for at, phrase in phrases {
+    invariant is_tied == is_tied_at(phrases, scanned.bare_phrases, at - 1)
+    invariant every done in 0..at {
+      if phrases[done].any(token => token is :volume(_)) {
+        is_tied_at(phrases, scanned.bare_phrases, done)
+      }
+    }
+
+    is_tied = phrase.any(token => token is :tank(_) | :verb(_))
+      or (is_tied and scanned.bare_phrases.has(at))
+    if not is_tied and phrase.any(token => token is :volume(_)) { return true }
+  }
+
+  false
+}
+
+pub spec fn ties_every_volume(phrases: [[Token]], bare: Set<Size>) -> Bool {
+  every at, phrase in phrases {
+    if phrase.any(token => token is :volume(_)) { is_tied_at(phrases, bare, at) }
+  }
+}
+
+// This phrase or an earlier one has a tank or a verb, and those after it, as far as this, are bare.
+spec fn is_tied_at(phrases: [[Token]], bare: Set<Size>, at: Int) -> Bool {
+  any anchor, phrase in phrases {
+    anchor <= at
+      and phrase.any(token => token is :tank(_) | :verb(_))
+      and every later in anchor + 1..at + 1 { bare.has(later) }
+  }
 }

@@ -57,6 +57,12 @@ pub fn interpret(scanned: Scanned) -> Reading {
   // abbreviation's point isn't enough.
   claim if result is :resolved(_) { doubts.keeps_qualifiers_from_volumes(scanned.tokens) }
 
+  // A volume whose phrase has no tank and no verb follows one that has, with only bare phrases from
+  // there to the end of its own.
+  claim if result is :resolved(_) {
+    doubts.ties_every_volume(scanner.phrases(scanned.tokens), scanned.bare_phrases)
+  }
+
   tokens = scanned.tokens
   if not tokens.any(token => token is :tank(_) | :verb(_) | :volume(_)) { return :unrelated }
   if tokens.has(:verb(:valve)) and not has_pump_verb(tokens) and not has_quantity(tokens) {
@@ -72,6 +78,7 @@ pub fn interpret(scanned: Scanned) -> Reading {
   proof quantities_carry_over(operations(tokens), movements)
 
   if doubts.first_doubt(tokens) is some(problem) { return :unresolved(problem) }
+  if doubts.has_volume_in_remark(scanned) { return :unresolved(:quantity_in_remark) }
   :resolved(movements)
 }
 

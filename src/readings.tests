@@ -78,7 +78,7 @@ test "an entry can hold several operations" {
 }
 
 test "only a pump verb after a verb and a quantity begins another operation" {
-  expect reading_of(each("5 L, ballasted FPT", "Ballasted FPT 5 L, closed valves"))
+  expect reading_of(each("5 L into FPT, ballasted", "Ballasted FPT 5 L, closed valves"))
     == moves(:sea, fore, 5)
   expect reading_of("Ballasted FPT 5 L, deballasted APT, pumped out 1 L") == :resolved([
     Movement { from: :sea, to: fore, litres: 5 },
@@ -177,7 +177,7 @@ const level_words: List<Text> = [
 // Operations that resolve. A ~ marks each gap in the phrase that has the quantity.
 table Sound | gapped: Str {
   fill      | "~ Ballasted ~ FPT ~ 50 m3 ~"
-  discharge | "Deballasted No.3 DB Port. ~ Ballast ~ 1,300 m3 ~"
+  discharge | "Deballasted No.3 DB Port. ~ Quantity ~ 1,300 m3 ~"
   transfer  | "Pumped from FPT to APT, ~ 500 ltrs ~"
   both_ends | "Pumped 5 m3 from FPT, ~ 5,000 L ~ received ~ in APT ~"
 }
