@@ -372,6 +372,46 @@ test "a quantity can follow its operation in a phrase of its own" with scenarios
   ]))
 }
 
+test "water that may have been landed isn't booked to the sea" with scenarios {
+  log: List<Text> = [
+    "0800 Discharged FPT 50 m3 ashore",
+    "0900 Discharged FPT 50 m3 onto barge",
+    "1000 Deballasted APT 10 m3, ashore",
+    "1100 Ballasted FPT 50 m3 by shore hose",
+    "1200 Discharged FPT 50 m3 in slop tank",
+  ]
+  reason = "a word such as 'ashore' or 'barge' leaves in doubt that the other end is the sea"
+  with_tool(() => {
+    expect_all_unresolved(log, reason)
+    expect_all_unresolved(
+      ["1400 Discharged FPT ashore"],
+      "it gives no quantity in litres or cubic metres",
+    )
+  })
+}
+
+test "a word for the shore does no harm in a remark, an alias or a full route" with scenarios {
+  log: List<Text> = [
+    "0800 Deballasted FPT 50 m3, crew ashore",
+    "0900 Pumped out FPT 10 m3 overboard with barge alongside",
+    "1000 Pumped 20 m3 from FPT to APT with barge alongside",
+    "1100 Pumped out FPT 5 m3 in slop tank",
+    "1200 Barge alongside. Master ashore",
+  ]
+  with_tool(() => {
+    write_file("tanks", "{ship.tank_list}\nSlop Tank,100000,0,")
+    write_file("log", log.join("\n"))
+    run = run_on("log")
+    expect section_of(run.stdout, "Transfers")[1..] == [
+      "log:1 50,000 FPT sea",
+      "log:2 10,000 FPT sea",
+      "log:3 20,000 FPT APT",
+      "log:4 5,000 FPT Slop Tank",
+    ]
+    expect run.exit_code == 0
+  })
+}
+
 test "each entry is quoted with the reason that fits it" with scenarios {
   (entry, reason) = each(
     ("FPT\u{0}", "it isn't plain UTF-8 text"),
