@@ -24,6 +24,7 @@ pub type Problem =
   | number_before_quantity
   | unclear_tank
   | quantity_in_remark
+  | sea_in_doubt
 
 pub fn Problem.message(self) -> Text {
   match self {
@@ -50,5 +51,7 @@ pub fn Problem.message(self) -> Text {
     :number_before_quantity => "the number just before its quantity may be a part of it"
     :unclear_tank => "the words beside a tank's name suggest another tank, or a second one"
     :quantity_in_remark => "its quantity is given only in what may be a remark"
+    :sea_in_doubt =>
+      "a word such as 'ashore' or 'barge' leaves in doubt that the other end is the sea"
   }
 }

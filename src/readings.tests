@@ -246,6 +246,18 @@ test "every level word has the reach that 'total' has" {
   }
 }
 
+// Lists the phrase as an alias and then as a verb, and writes it after `lead` in an entry.
+fn expect_listed_meaning(lead: Str, listed: Str) {
+  as_alias = lists.read_tanks("name,capacity_litres\n{listed},9")
+  as_verb = lists.read_verbs("{listed}, fill")
+  tanks = lists.read_tanks(ship.tank_list)
+  verbs = lists.read_verbs(ship.verb_list)
+  expect interpret(Scanner.new(as_alias, verbs).scan("Ballasted 5 L {lead} {listed}"))
+    == moves(:sea, fore, 5)
+  expect interpret(Scanner.new(tanks, as_verb).scan("5 L {lead} {listed} FPT"))
+    == moves(:sea, fore, 5)
+}
+
 test "a listed alias or verb keeps its meaning, though a level word overlaps it" {
   (lead, listed) = each(
     ("", "final"),
@@ -255,14 +267,7 @@ test "a listed alias or verb keeps its meaning, though a level word overlaps it"
     ("on", "board side"),
     ("so", "far end"),
   )
-  as_alias = lists.read_tanks("name,capacity_litres\n{listed},9")
-  as_verb = lists.read_verbs("{listed}, fill")
-  tanks = lists.read_tanks(ship.tank_list)
-  verbs = lists.read_verbs(ship.verb_list)
-  expect interpret(Scanner.new(as_alias, verbs).scan("Ballasted 5 L {lead} {listed}"))
-    == moves(:sea, fore, 5)
-  expect interpret(Scanner.new(tanks, as_verb).scan("5 L {lead} {listed} FPT"))
-    == moves(:sea, fore, 5)
+  expect_listed_meaning(lead, listed)
 }
 
 // The claims about what is booked would hold if nothing ever were. So the rest of this file writes
@@ -440,4 +445,73 @@ test "a loose quantity goes with the last phrase before it that has a tank or a 
   expect reading_of(entry) == moves(:sea, fore, 5000)
   expect reading_of(each("5 m3, ballasted FPT", "0800 qty. 5 m3. Ballasted FPT"))
     == :unresolved(:quantity_in_remark)
+}
+
+const shore_words: List<Text> = ["ashore", "shore", "Barge", "slop", "SLOPS"]
+
+fn Logged.assumes_sea(self) -> Bool { @wording is :fill | :fill_last | :discharge | :discharge_out }
+
+type FewLogged = List<Logged> where it.size <= 2
+
+// Remarks for the end of an entry, so that a word is also tried outside the operations.
+table Tail     | typed: Str {
+  nothing      | ""
+  alone        | ","
+  crew         | ", crew working"
+  valve        | ". Closed valves"
+  abbreviation | " approx. Pilot away"
+}
+
+test "a word for the shore stops an entry just if 'total' would, and the sea is assumed" (
+  first: Logged,
+  others: FewLogged,
+  tail: Tail,
+  pick: u8,
+) {
+  reader = ship_scanner()
+  logged = [first] + others
+  word = shore_words[Int(pick) % shore_words.size]
+  parts = (logged.map(operation => operation.text()).join("; ") + tail.typed).words().list()
+  for gap in 0..=parts.size {
+    gapped = "{parts[..gap].join(" ")} ~ {parts[gap..].join(" ")}"
+    with_unknown = interpret(reader.scan(gapped.replace("~", "quay")))
+    counts = interpret(reader.scan(gapped.replace("~", "total"))) == :unresolved(:qualified)
+    is_stopped =
+      with_unknown is :resolved(_) and counts and logged.any(operation => operation.assumes_sea())
+    expected: Reading = if is_stopped { :unresolved(:sea_in_doubt) } else { with_unknown }
+    entry = gapped.replace("~", word)
+    expect (entry, interpret(reader.scan(entry))) == (entry, expected)
+  }
+}
+
+test "a remark that names the sea doesn't settle where landed water went" {
+  word = each(shore_words)
+  entry = each(
+    "Deballasted FPT 5 m3 {word}, closed overboard valve",
+    "Deballasted FPT 5 m3 {word}. Man overboard drill",
+    "Ballasted FPT 5 m3 by {word} hose, buoy recovered from the sea",
+    "Ballasted FPT 5 m3 at sea by {word} hose",
+  )
+  expect reading_of(entry) == :unresolved(:sea_in_doubt)
+  expect reading_of("Deballasted FPT 5 L clear of {word}, {each("overboard", "to sea")}")
+    == moves(fore, :sea, 5)
+  expect reading_of("Opened FPT to sea, 5 L, {word}") == moves(fore, :sea, 5)
+}
+
+test "a word for the shore leaves the older reasons as they were" {
+  entry = each(
+    "Deballasted ~ and FPT 5 m3",
+    "Deballasted 5 m3 FPT and ~",
+    "Deballasted port ~ FPT 5 m3",
+    "Deballasted FPT 5 m3 to ~",
+    "Deballasted FPT 5 m3 ~; pumped APT",
+    "Deballasted FPT, 5 m3 ~",
+    "Opened FPT ~",
+    "Master ~",
+  )
+  expect reading_of(entry.replace("~", each(shore_words))) == reading_of(entry.replace("~", "quay"))
+}
+
+test "a word for the shore, or one that goes with a quantity, can be listed" {
+  expect_listed_meaning("", each(shore_words + ["shore side", "at", "gravity", "volume", "LT"]))
 }
