@@ -6,9 +6,8 @@
   "fm sea" and "overside". Elsewhere the list is taken to the letter, so "the", "tank", "and", "then"
   and a date aren't allowed: "Ballasted FPT, tank volume 500 m3" and "Deballasted FPT, then 50 m3
   overboard" are both listed.
-- **Is a discharge ashore one to the sea?** "Discharged FPT 50 m3 ashore", "onto barge" and "in slop
-  tank" are all booked to the sea, while "to barge" is unresolved. The tank's level is right, but
-  the report says that the water went overboard. Such words could leave the entry unresolved.
+- **Does a remark that names the sea outweigh "ashore"?** It doesn't, since a remark can't give an
+  end. So "Discharged FPT 50 m3 ashore, closed overboard valve" is listed.
 - **Should more words raise a doubt?** "FPT must be ballasted 50 m3" is booked, and so are entries
   with "may", "upto", "till", "over" or "max". Each word that is added also stops entries that use
   it harmlessly, as "7 May" does.
@@ -40,6 +39,8 @@
 9. A quantity whose phrase has no listed tank or verb moves water only if it comes after a phrase
    that has one, with just the words that README.md allows from there to the end of its own phrase.
    Otherwise its entry is quoted.
+10. The sea is never assumed in an entry where "ashore", "shore", "barge", "slop" or "slops" stands
+    as "total" would count, unless the officer lists the word as a verb or an alias.
 
 ## Other rules
 The built-in words that these rules speak of are listed in src/scanner.stet and

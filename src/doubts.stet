@@ -15,8 +15,7 @@ pub fn first_doubt(tokens: [Token]) -> Problem? {
 
   proof splitting_keeps_apart(tokens)
   if tokens.has(:denial) { return :denied }
-  if scanner.phrases(tokens).any(phrase => is_qualified(phrase)) { return :qualified }
-  if tokens.has(:point) and has_qualified_volume(tokens) { return :qualified }
+  if counts(tokens, :qualifier) { return :qualified }
   for at, token in tokens {
     if token is :volume(_) and follows_number(tokens[..at]) { return :number_before_quantity }
     if token is :tank(_) and is_name_unclear(tokens[..at], tokens[at + 1..]) {
@@ -50,21 +49,56 @@ proof fn splitting_keeps_apart(tokens: [Token]) {
   }
 }
 
-// A qualifier matters in "FPT now 50 m3", but not in a phrase of its own, such as "no leaks".
-fn is_qualified(phrase: [Token]) -> Bool {
-  only_qualifiers = phrase.all(token => token is :qualifier)
-  phrase.has(:qualifier)
-    and (only_qualifiers or phrase.any(token => {
+// Whether a kind of word bears on the entry's operations. A qualifier does in "FPT now 50 m3", but
+// not in a remark, such as "no leaks".
+pub fn counts(tokens: [Token], word: Token) -> Bool {
+  claim result == is_counted(tokens, word)
+
+  proof splitting_adds_nothing(tokens, word)
+  tokens.has(word)
+    and (scanner.phrases(tokens).any(phrase => counts_in_phrase(phrase, word))
+      or reaches_volume(tokens, word))
+}
+
+// It stands alone, or in a phrase with a tank, a volume or a pump verb, or only the points of
+// abbreviations part it from a volume.
+pub spec fn is_counted(tokens: [Token], word: Token) -> Bool {
+  (any phrase in scanner.phrases(tokens) {
+    phrase.has(word)
+      and ((every token in phrase { token == word }) or any token in phrase {
+        token is :tank(_) | :volume(_) | :verb(:fill | :discharge | :transfer)
+      })
+  })
+    or any stretch in tokens.split_where(token => token is :pause | :conjunction) {
+      stretch.has(word) and any token in stretch { token is :volume(_) }
+    }
+}
+
+proof fn splitting_adds_nothing(tokens: [Token], word: Token) {
+  decreases tokens.size
+  claim if not tokens.has(word) {
+    not tokens.split_where(token => token is :pause | :conjunction).any(part => part.has(word))
+  }
+
+  if tokens.find_where(token => token is :pause | :conjunction) is some(end) {
+    splitting_adds_nothing(tokens[end + 1..], word)
+  }
+}
+
+fn counts_in_phrase(phrase: [Token], word: Token) -> Bool {
+  is_alone = phrase.all(token => token == word)
+  phrase.has(word)
+    and (is_alone or phrase.any(token => {
       token is :tank(_) | :volume(_) | :verb(:fill | :discharge | :transfer)
     }))
 }
 
 // An abbreviation's point needn't end a phrase, so "final" reaches across that of "final qty. 5
 // m3".
-fn has_qualified_volume(tokens: [Token]) -> Bool {
+fn reaches_volume(tokens: [Token], word: Token) -> Bool {
   tokens
     .split_where(token => token is :pause | :conjunction)
-    .any(phrase => phrase.has(:qualifier) and phrase.any(token => token is :volume(_)))
+    .any(phrase => phrase.has(word) and phrase.any(token => token is :volume(_)))
 }
 
 // As in "1 200 L", "1, 200 L" or "20 + 30 m3".
@@ -77,8 +111,9 @@ fn is_name_unclear(before: [Token], after: [Token]) -> Bool {
   after is [:runs_on, ..]
     or before.last_where(token => token is not :sign) == :side
     or after.first_where(token => token is not (:sign | :pause)) == :side
-    or before is [.., :side, :other] | [.., :side | :number | :sign | :other, :conjunction]
-    or after is [:conjunction, :side | :number | :sign | :other, ..]
+    or before is [.., :side, :shore | :other]
+    or before is [.., :side | :number | :sign | :shore | :other, :conjunction]
+    or after is [:conjunction, :side | :number | :sign | :shore | :other, ..]
 }
 
 // In "WBT 9" or "No.5 DB Port", the number is likely to belong to a name that isn't listed.

@@ -63,6 +63,12 @@ pub fn interpret(scanned: Scanned) -> Reading {
     doubts.ties_every_volume(scanner.phrases(scanned.tokens), scanned.bare_phrases)
   }
 
+  // Where a word such as "ashore" counts, water only goes to the sea or comes from it if its
+  // operation says so.
+  claim if result is :resolved(movements) and doubts.is_counted(scanned.tokens, :shore) {
+    names_each_sea_end(operations(scanned.tokens), movements)
+  }
+
   tokens = scanned.tokens
   if not tokens.any(token => token is :tank(_) | :verb(_) | :volume(_)) { return :unrelated }
   if tokens.has(:verb(:valve)) and not has_pump_verb(tokens) and not has_quantity(tokens) {
@@ -79,7 +85,31 @@ pub fn interpret(scanned: Scanned) -> Reading {
 
   if doubts.first_doubt(tokens) is some(problem) { return :unresolved(problem) }
   if doubts.has_volume_in_remark(scanned) { return :unresolved(:quantity_in_remark) }
+  if doubts.counts(tokens, :shore) and assumes_sea(operations(tokens), movements) {
+    return :unresolved(:sea_in_doubt)
+  }
+
   :resolved(movements)
+}
+
+fn assumes_sea(parts: [[Token]], movements: [Movement]) -> Bool {
+  require movements.size == parts.size
+  claim if not result { names_each_sea_end(parts, movements) }
+
+  for at, operation in parts {
+    has_sea_end = movements[at].from is :sea or movements[at].to is :sea
+    if has_sea_end and not routes.names_sea(operation, has_pump_verb(operation)) { return true }
+  }
+
+  false
+}
+
+spec fn names_each_sea_end(parts: [[Token]], movements: [Movement]) -> Bool {
+  opaque
+  movements.size == parts.size and every at, operation in parts {
+    (movements[at].from is :tank(_) and movements[at].to is :tank(_))
+      or routes.is_sea_named(operation, has_pump_verb(operation))
+  }
 }
 
 // A phrase with a pump verb begins a new operation, once the one before has a verb and a quantity.

@@ -50,19 +50,44 @@ pub fn route(tokens: [Token], meaning: Meaning) -> Route {
 pub fn holds_without_remarks(found: Route, tokens: [Token], meaning: Meaning) -> Bool {
   var kept = List<Token>()
   for phrase in scanner.phrases(tokens) {
-    if not is_remark(phrase, meaning) { kept.extend(phrase) }
+    if not is_remark(phrase, meaning is not :valve) { kept.extend(phrase) }
     kept.push(:pause)
   }
 
   (route(kept, meaning) == found) catch _ { false }
 }
 
-fn is_remark(phrase: [Token], meaning: Meaning) -> Bool {
+// Whether the operation says "from sea", "to sea" or "overboard", other than in a remark.
+pub fn names_sea(tokens: [Token], has_pump_verb: Bool) -> Bool {
+  claim result == is_sea_named(tokens, has_pump_verb)
+
+  scanner.phrases(tokens).any(phrase => marks_sea(phrase) and not is_remark(phrase, has_pump_verb))
+}
+
+pub spec fn is_sea_named(tokens: [Token], has_pump_verb: Bool) -> Bool {
+  any phrase in scanner.phrases(tokens) {
+    (is_marked_source(phrase, :sea) or is_marked_destination(phrase, :sea))
+      and not is_remark(phrase, has_pump_verb)
+  }
+}
+
+fn marks_sea(phrase: [Token]) -> Bool {
+  claim result == (is_marked_source(phrase, :sea) or is_marked_destination(phrase, :sea))
+
+  for at in 0..phrase.size {
+    if phrase[at..] is [:marker(:from | :to), :sea, ..] | [:overboard, ..] { return true }
+  }
+
+  false
+}
+
+// `has_pump_verb` is about the whole operation.
+fn is_remark(phrase: [Token], has_pump_verb: Bool) -> Bool {
   if phrase.any(token => token is :volume(_) | :verb(:fill | :discharge | :transfer)) {
     return false
   }
 
-  if phrase.has(:verb(:valve)) { return meaning is not :valve }
+  if phrase.has(:verb(:valve)) { return has_pump_verb }
 
   // These only carry on from the phrase before, as in "Pumped 5 m3, from FPT to APT".
   phrase is not ([:marker(:from | :to), ..]

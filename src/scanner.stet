@@ -24,6 +24,7 @@ pub type Token =
   | conjunction
   | denial     // Such as "not" or "planned": the entry may not record something that happened.
   | qualifier  // Such as "total" or "each": it changes what the rest of its phrase means.
+  | shore      // Such as "ashore" or "barge": the water may not have gone to the sea.
   | side       // Such as "port", outside any alias: it may be part of a tank's name.
   | runs_on    // No word, but a mark after a tank: what follows may be the rest of a longer alias.
   | sign       // Such as "~" or "|", which has no meaning of its own.
@@ -70,6 +71,8 @@ const qualifiers = "no|nil|de|un|start|started|starting|commence|commenced|comme
 
 const sides = "p|ps|port|portside|s|sb|ss|stb|stbd|starboard|c|ctr|centre|center|fwd|forward|aft"
   + "|upper|lower"
+
+const shore_words = "ashore|shore|barge|slop|slops"
 
 // These stand beside a quantity. "ty" is the end of "q'ty".
 const abbreviations = "qty|qnty|qtty|ty|quant|vol|amt|approx|apprx|appr|abt|ca|est|calc|max"
@@ -359,7 +362,8 @@ fn is_time_of_day(number: Str) -> Bool {
 
 // `previous` is the word just before the term, unless that was part of a known phrase.
 fn add_term(edit tokens: List<Token>, term: Term, previous: Str?) {
-  proved require previous is none or tokens.last() is some(:time | :number | :side | :sign | :other)
+  proved require previous is none
+    or tokens.last() is some(:time | :number | :side | :sign | :shore | :other)
   claim tanks_and_verbs(tokens) == tanks_and_verbs(old tokens) + listed_in(term)
 
   number = if previous is some(word) and words.is_number(word) { word } else { "" }
@@ -378,13 +382,16 @@ fn add_term(edit tokens: List<Token>, term: Term, previous: Str?) {
 // After a stem, a word may be the misspelled rest of the longer alias, as in "No.3 DB Prot".
 fn add_unknown(edit tokens: List<Token>, unknown: [Str], follows_stem: Bool) {
   claim tanks_and_verbs(tokens) == tanks_and_verbs(old tokens)
-  claim unknown.is_empty() or tokens.last() is some(:time | :number | :side | :sign | :other)
+  claim unknown.is_empty()
+    or tokens.last() is some(:time | :number | :side | :sign | :shore | :other)
 
   for index, word in unknown {
     if words.is_number(word) {
       tokens.push(if is_time(word) { :time } else { :number })
     } else if index == 0 and follows_stem {
       tokens.push(:side)
+    } else if shore_words.split('|').has(word) {
+      tokens.push(:shore)
     } else {
       tokens.push(if words.is_sign(word) { :sign } else { :other })
     }

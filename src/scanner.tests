@@ -81,6 +81,7 @@ test "every built-in word is known" {
     ("level|sounding|sounded|ullage|ROB|remaining|remains|left|leaving|now", :qualifier),
     ("holds|contains|capacity|until|each|both|per|twice|half|x|×|*", :qualifier),
     ("or|between|less|than|<|rate", :qualifier),
+    ("ashore|shore|barge|slop|slops", :shore),
     ("P|PS|port|portside|S|SB|SS|stb|stbd|starboard|C|ctr|centre|center", :side),
     ("fwd|forward|aft|upper|lower", :side),
   )
