@@ -412,6 +412,45 @@ test "a word for the shore does no harm in a remark, an alias or a full route" w
   })
 }
 
+test "an order or a limit isn't booked as done" with scenarios {
+  orders: List<Text> = [
+    "0800 FPT must be ballasted 50 m3",
+    "0900 APT may be deballasted 20 m3",
+    "1000 APT can be ballasted 20 m3",
+  ]
+  limits: List<Text> = [
+    "1100 Ballasted FPT upto 500 m3",
+    "1200 Ballasted FPT till 500 m3",
+    "1300 Ballasted FPT max. 500 m3",
+  ]
+  with_tool(() => {
+    expect_all_unresolved(
+      orders,
+      "it may deny, plan or correct an operation rather than record one",
+    )
+    expect_all_unresolved(
+      limits,
+      "a word such as 'started', 'total' or 'each' leaves in doubt how much was moved",
+    )
+  })
+}
+
+test "a month, or a remark with an order or a limit, does no harm" with scenarios {
+  log: List<Text> = [
+    "7 May 0800 Ballasted FPT 50 m3",
+    "0900 Ballasted APT 20 m3, waiting till daylight",
+    "1000 Deballasted FPT 5 m3, bunker R.O.B. checked",
+    "1100 Pilot must be called",
+    "1200 Ballasted APT 1 m3 over the top",
+  ]
+  with_tool(() => expect_booked(log, [
+    "log:1 50,000 sea Fore Peak",
+    "log:2 20,000 sea Aft Peak",
+    "log:3 5,000 Fore Peak sea",
+    "log:5 1,000 sea Aft Peak",
+  ]))
+}
+
 test "each entry is quoted with the reason that fits it" with scenarios {
   (entry, reason) = each(
     ("FPT\u{0}", "it isn't plain UTF-8 text"),
