@@ -515,3 +515,52 @@ test "a word for the shore leaves the older reasons as they were" {
 test "a word for the shore, or one that goes with a quantity, can be listed" {
   expect_listed_meaning("", each(shore_words + ["shore side", "at", "gravity", "volume", "LT"]))
 }
+
+// Words that are treated just as another is.
+table Synonym | typed: Str | model: Str {
+  obliged     | "must"     | "should"
+  possible    | "might"    | "should"
+  able        | "COULD"    | "should"
+  allowed     | "May be"   | "should"
+  free        | "can-be"   | "should"
+  up_to       | "upto"     | "until"
+  till        | "till"     | "until"
+  at_most     | "Max"      | "until"
+  month       | "May"      | "quay"
+  tin         | "can"      | "quay"
+  above       | "over"     | "quay"
+}
+
+test "a word for an order or a limit is treated as 'should' or 'until' is" (
+  logged: Logged,
+  tail: Tail,
+) {
+  reader = ship_scanner()
+  parts = "{logged.text()}{tail.typed}".words().list()
+  for gap in 0..=parts.size {
+    gapped = "{parts[..gap].join(" ")} ~ {parts[gap..].join(" ")}"
+    for word in Synonym.all {
+      entry = gapped.replace("~", word.typed)
+      expect (entry, interpret(reader.scan(entry)))
+        == (entry, interpret(reader.scan(gapped.replace("~", word.model))))
+    }
+  }
+}
+
+test "'max' is a limit, and its point is still an abbreviation's" {
+  entry = each(
+    "Ballast max. 5 m3 pumped from FPT to APT",
+    "Final qty max. 5 m3 pumped from FPT to APT",
+    "Ballasted FPT, qty max. 5 m3",
+  )
+  expect reading_of(entry) == :unresolved(:qualified)
+  expect reading_of("Ballasted FPT, {each("max", "until")} qty, 5 m3")
+    == :unresolved(:quantity_in_remark)
+}
+
+test "a word for an order or a limit can be listed, and so can a part of one" {
+  expect_listed_meaning("", each(Synonym.all).typed)
+  expect_listed_meaning(each("may", "can"), each("be", "BE side"))
+  tanks = lists.read_tanks("name,capacity_litres\nCan,9")
+  expect Scanner.new(tanks, []).scan("Can be").tokens == [:tank(0), :other]
+}
