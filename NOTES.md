@@ -8,9 +8,9 @@
   overboard" are both listed.
 - **Does a remark that names the sea outweigh "ashore"?** It doesn't, since a remark can't give an
   end. So "Discharged FPT 50 m3 ashore, closed overboard valve" is listed.
-- **Should more words raise a doubt?** "FPT must be ballasted 50 m3" is booked, and so are entries
-  with "may", "upto", "till", "over" or "max". Each word that is added also stops entries that use
-  it harmlessly, as "7 May" does.
+- **Is "max" still a built-in abbreviation?** Only for its point, which doesn't part it from a
+  quantity, so "Ballasted FPT 50 m3, pump at max. Closed valves" is booked, but "Pump at max. 50 m3
+  ballasted in FPT" is listed. Like "until", it isn't allowed beside a loose quantity.
 - **Should a time with a bare L be refused in more places?** As the owner's rule has it, "Completed
   ballasting FPT 1430L" books 1,430 L. So do "@ 1430 L", "at about 1430 L" and "1430 L. T.".
 - **Should two logs with the same text be refused?** Only the same file is. A copy of a log under
@@ -87,9 +87,10 @@ src/bare_phrases.stet.
   with a valve verb is a remark if, and only if, the operation has a pump verb.
 - Once an operation has a verb and a quantity, the next phrase with a pump verb begins another. If
   any operation in an entry is unresolved, none of them counts.
-- A word such as "not", "will" or "cancelled" leaves an entry unresolved. So does one such as
-  "started", "total", "on board" or "each", if it stands alone or in a phrase with a tank, a
-  quantity or a pump verb. A word that the officer lists as a verb or an alias loses this effect.
+- A word such as "not", "will", "must", "may be" or "cancelled" leaves an entry unresolved. So does
+  one such as "started", "total", "on board", "upto" or "each", if it stands alone or in a phrase
+  with a tank, a quantity or a pump verb. A word that the officer lists as a verb or an alias loses
+  this effect, as do "may be" and "can be" if either of their words is in a listed phrase.
 - Such a word reaches a quantity across the point of a built-in abbreviation, such as "qty.", "vol."
   or "approx.". For every other purpose, that point is a full stop.
 - "On board" and "so far" give way to a listed phrase that overlaps them, such as "took on" or

@@ -59,6 +59,7 @@ const other_rate_endings = "h|hr|hour|hourly|ph|p/h|p.h|an hour|a minute|a secon
 const denials = "not|never|cannot|unable|failed|cancelled|canceled|aborted|postponed|will|shall"
   + "|should|would|if|plan|planned|planning|intend|intended|ordered|requested|scheduled|tomorrow"
   + "|correction|disregard|error|?|I'll|we'll|you'll|he'll|she'll|it'll|they'll"
+  + "|must|might|could"
 
 // These are denials too, with or without their apostrophes.
 const contractions = "isn't|aren't|ain't|wasn't|weren't|hasn't|haven't|hadn't|don't|doesn't|didn't"
@@ -67,15 +68,15 @@ const contractions = "isn't|aren't|ain't|wasn't|weren't|hasn't|haven't|hadn't|do
 const qualifiers = "no|nil|de|un|start|started|starting|commence|commenced|commencing|began|level"
   + "|sounding|sounded|ullage|rob|remaining|remains|left|leaving|now|holds|contains|capacity|total"
   + "|until|each|both|per|twice|half|x|×|*|or|between|less|than|<|rate"
-  + "|final|initial|content|contents|on board|onboard|aboard|target|so far"
+  + "|final|initial|content|contents|on board|onboard|aboard|target|so far|upto|till|max"
 
 const sides = "p|ps|port|portside|s|sb|ss|stb|stbd|starboard|c|ctr|centre|center|fwd|forward|aft"
   + "|upper|lower"
 
 const shore_words = "ashore|shore|barge|slop|slops"
 
-// These stand beside a quantity. "ty" is the end of "q'ty".
-const abbreviations = "qty|qnty|qtty|ty|quant|vol|amt|approx|apprx|appr|abt|ca|est|calc|max"
+// These stand beside a quantity. "ty" is the end of "q'ty". "max" is one too, but is a qualifier.
+const abbreviations = "qty|qnty|qtty|ty|quant|vol|amt|approx|apprx|appr|abt|ca|est|calc"
 
 // The phrases that are known without being listed, with a bar between each two. Of two matches the
 // earlier wins, so no phrase here may have a later word that could begin an alias, as "in port"
@@ -200,8 +201,7 @@ pub fn Scanner.scan(self, entry: Str) -> Scanned {
       tokens[tokens.size - 1] = :volume(none)
     } else if term is :token(:pause)
         and @keys[found.index] == " . "
-        and unknown.last() is some(word)
-        and abbreviations.split('|').has(word) {
+        and ends_in_abbreviation(text[..found.start], unknown, tokens) {
       tokens.push(:point)
     } else {
       add_term(edit tokens, term, unknown.last())
@@ -318,6 +318,13 @@ fn is_padding(word: Str) -> Bool {
     or (words.is_sign(word) and word is not (">" | "→"))
 }
 
+// `unknown` has the last words of the text that aren't in a known phrase, and `tokens` has them
+// all.
+fn ends_in_abbreviation(text: Str, unknown: [Str], tokens: [Token]) -> Bool {
+  word = unknown.last() else return tokens.last() == :qualifier and text.ends_with(" max")
+  abbreviations.split('|').has(word)
+}
+
 // The "no" of "No.2 pump" denies nothing.
 fn is_numbering(text: Str) -> Bool {
   text.strip_prefix(" no ") is some(rest) and rest.get(0) is some('0'..='9')
@@ -388,6 +395,8 @@ fn add_unknown(edit tokens: List<Token>, unknown: [Str], follows_stem: Bool) {
   for index, word in unknown {
     if words.is_number(word) {
       tokens.push(if is_time(word) { :time } else { :number })
+    } else if unknown[index..] is ["may" | "can", "be", ..] {
+      tokens.push(:denial)  // As a known phrase, this would hide a listed "Can" or "BE".
     } else if index == 0 and follows_stem {
       tokens.push(:side)
     } else if shore_words.split('|').has(word) {

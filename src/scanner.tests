@@ -76,11 +76,11 @@ test "every built-in word is known" {
     ("not|never|cannot|didn't|wasn't|weren't|couldn't|can't|won't|hasn't|isn't|?", :denial),
     ("unable|failed|cancelled|canceled|aborted|postponed|correction|disregard|error", :denial),
     ("will|shall|should|would|if|plan|planned|planning|intend|intended", :denial),
-    ("ordered|requested|scheduled|tomorrow", :denial),
+    ("ordered|requested|scheduled|tomorrow|must|might|could", :denial),
     ("no|nil|de|un|start|started|starting|commence|commenced|commencing|began", :qualifier),
     ("level|sounding|sounded|ullage|ROB|remaining|remains|left|leaving|now", :qualifier),
     ("holds|contains|capacity|until|each|both|per|twice|half|x|×|*", :qualifier),
-    ("or|between|less|than|<|rate", :qualifier),
+    ("or|between|less|than|<|rate|upto|till|max", :qualifier),
     ("ashore|shore|barge|slop|slops", :shore),
     ("P|PS|port|portside|S|SB|SS|stb|stbd|starboard|C|ctr|centre|center", :side),
     ("fwd|forward|aft|upper|lower", :side),
@@ -92,10 +92,12 @@ test "every built-in word is known" {
 
 test "only the point of a built-in abbreviation is told from a full stop" {
   reader = ship_scanner()
-  for short in "qty|qnty|qtty|quant|vol|amt|approx|apprx|appr|abt|ca|est|calc|max".split('|') {
+  for short in "qty|qnty|qtty|quant|vol|amt|approx|apprx|appr|abt|ca|est|calc".split('|') {
     expect (short, reader.scan("{short}. 5 L").tokens) == (short, [:other, :point, :volume(5)])
   }
 
+  expect reader.scan("max. 5 L until. ").tokens
+    == [:qualifier, :point, :volume(5), :qualifier, :pause]
   expect reader.scan("done. qty, qty FPT. ").tokens
     == [:other, :pause, :other, :pause, :other, :tank(0), :pause]
 }
