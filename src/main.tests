@@ -451,6 +451,15 @@ test "a month, or a remark with an order or a limit, does no harm" with scenario
   ]))
 }
 
+test "what remains on board isn't booked, though it's written with points" with scenarios {
+  log: List<Text> = [
+    "1400 Completed ballasting FPT R.O.B. 500 m3",
+    "1500 Completed ballasting FPT, r.o.b 500 m3",
+  ]
+  reason = "a word such as 'started', 'total' or 'each' leaves in doubt how much was moved"
+  with_tool(() => expect_all_unresolved(log, reason))
+}
+
 test "each entry is quoted with the reason that fits it" with scenarios {
   (entry, reason) = each(
     ("FPT\u{0}", "it isn't plain UTF-8 text"),
