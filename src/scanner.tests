@@ -335,7 +335,7 @@ test "matches a model that tries every phrase at every word" (
   }
 }
 
-// Parts of an entry, with a ~ for the mark of local time.
+// Parts of an entry, with a ~ for initials, such as the mark of local time.
 table Piece | typed: Str {
   spaced    | "1430 ~"
   joined    | "2215~"
@@ -371,6 +371,26 @@ test "every spelling of LT finds an alias that has any other" {
   spellings: List<Text> = ["LT", "L.T.", "L.T", "L/T"]
   reader = Scanner.new(tanks_named(["No.1 {each(spellings)}"]), [])
   expect reader.scan("No.1 {each(spellings)} 5 L").tokens == [:tank(0), :volume(5)]
+}
+
+test "every spelling of ROB is scanned as ROB is" (pieces: [(Piece, Gap)]) {
+  reader = ship_scanner()
+  entry = pieces.map(((piece, gap)) => "{piece.typed}{gap.typed}").join("")
+  for spelling in ["R.O.B.", "r.o.b.", "R.O.B", "R.o.b"] {
+    // R.O.B with a full stop after it is the very same text as R.O.B. without one.
+    meant = if spelling.ends_with(".") { "{entry}" } else { entry.replace("~. ", "~ ") }
+    expect reader.scan(entry.replace("~", spelling)) == reader.scan(meant.replace("~", "ROB"))
+  }
+}
+
+test "every spelling of ROB finds an alias that has any other" {
+  spellings: List<Text> = ["ROB", "R.O.B.", "R.O.B"]
+  reader = Scanner.new(tanks_named([each(spellings)]), [])
+  expect reader.scan("{each(spellings)} 5 L").tokens == [:tank(0), :volume(5)]
+}
+
+test "initials that only begin as R.O.B. does aren't ROB" {
+  expect not scan(each("R.O.Boiler", "for.o.b", "R.O. plant")).has(:qualifier)
 }
 
 test "no time on the 12-hour clock is a tank" {
