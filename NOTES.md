@@ -35,7 +35,8 @@
 7. An operation whose quantity shares a phrase with "total", "final", "initial", "content",
    "contents", "on board", "onboard", "aboard", "target" or "so far" moves no water, and its entry
    is quoted. The exception is a word that the officer lists as a verb or an alias.
-8. Writing LT as L.T., L.T or L/T never changes what becomes of an entry.
+8. Writing LT as L.T., L.T or L/T, or ROB as R.O.B. or R.O.B, never changes what becomes of an
+   entry.
 9. A quantity whose phrase has no listed tank or verb moves water only if it comes after a phrase
    that has one, with just the words that README.md allows from there to the end of its own phrase.
    Otherwise its entry is quoted.
@@ -69,7 +70,8 @@ src/bare_phrases.stet.
   or verb, after "at", or before a comma or a stop. Elsewhere it's a time unless the two may be a
   sum or a rising range, as in "Ballasted FPT 1000 - 1200 L".
 - A rate, such as 200 m3/h, isn't a quantity. "LT" is local time and not litres.
-- "L.T.", "L.T" and "L/T" are "LT" in the lists too. "3 p.m." is never tank 3P.
+- "L.T.", "L.T" and "L/T" are "LT" in the lists too, and "R.O.B." is "ROB". Their last point never
+  ends a sentence, but a comma or a second point after it does. "3 p.m." is never tank 3P.
 - A number after "No." is a quantity that can't be read, even if a unit follows ("No.2 L/B").
 - A transfer between tanks may give a quantity for each tank, and the two have to be equal. Each
   stands in a phrase with its tank, and in a single phrase the tanks and quantities take turns. Any

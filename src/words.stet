@@ -11,8 +11,9 @@ pub fn plain(text: Str) -> Text {
   var out = " ", start = 0
   while start < chars.size {
     end = word_end(chars, start)
-    if starts_time_initials(chars, start) {
-      out.add("{chars[start]}{chars[start + 2]} ")
+    if initials_size(chars, start) is not none {
+      for at in start..end by 2 { out.push_char(chars[at]) }
+      out.push(' ')
     } else if end > start + 1 or is_kept_alone(chars, start) {
       for c in chars[start..end] { out.push_char(c) }
       out.push(' ')
@@ -67,8 +68,8 @@ fn word_end(chars: [Char], start: Size) -> Size {
     }
   } else if chars[start..].first_items(2) == ['m', '3'] and not digit_at(chars, start + 2) {
     end += 1  // This stays one word, so that the 3 is never taken for a tank's number.
-  } else if starts_time_initials(chars, start) {
-    end += 2
+  } else if initials_size(chars, start) is some(size) {
+    end = start + size
   } else if letter_at(chars, start) {
     while letter_at(chars, end) { end += 1 }
   }
@@ -77,10 +78,15 @@ fn word_end(chars: [Char], start: Size) -> Size {
 }
 
 // L.T and L/T are the one word LT, or their L would pass for litres. So is p.m one word, or 3 p.m.
-// would pass for tank 3P. A last point is dropped, as after any initials.
-fn starts_time_initials(chars: [Char], at: Size) -> Bool {
-  chars[at..] is ['l', '.' | '/', 't', ..] | ['a' | 'p', '.', 'm', ..]
-    and not letter_at(chars, at + 3)
+// would pass for tank 3P, and R.O.B is ROB. A last point is dropped, as after any initials.
+fn initials_size(chars: [Char], at: Size) -> Size? {
+  size = match chars[at..] {
+    ['l', '.' | '/', 't', ..] | ['a' | 'p', '.', 'm', ..] => 3
+    ['r', '.', 'o', '.', 'b', ..] => 5
+    else => return none
+  }
+
+  if letter_at(chars, at + size) { none } else { size }
 }
 
 // The sign of -5 and the point of .5 belong to the number, but those of DB-5 and No.5 don't.
