@@ -15,13 +15,28 @@ fn list_companion_keys() -> List<Text> {
   allowed.split('|').map(phrase => words.key(phrase))
 }
 
-// Returns their positions among the entry's phrases. The "and" or "then" that ends one phrase
-// counts as a word of the next.
+// Whether a volume stands in a phrase that has no tank and no verb.
+fn has_loose_volume(tokens: [Token]) -> Bool {
+  var saw_volume = false, saw_tank_or_verb = false
+  for token in tokens {
+    if token.ends_phrase() and saw_volume and not saw_tank_or_verb { return true }
+    saw_volume = token is :volume(_) or (saw_volume and not token.ends_phrase())
+    saw_tank_or_verb =
+      token is :tank(_) | :verb(_) or (saw_tank_or_verb and not token.ends_phrase())
+  }
+
+  saw_volume and not saw_tank_or_verb
+}
+
+// Returns the bare phrases' positions among the entry's phrases. The "and" or "then" that ends one
+// phrase counts as a word of the next.
 fn Scanner.bare_phrases(self, text: Str, phrases_found: [Match]) -> Set<Size> {
   var bare = Set<Size>(), position: Size = 0, is_bare = true, from = 0
   for found in phrases_found {
     term = @terms[found.index]
-    if term is :volume_unit(_)
+    if term is :token(:tank(_) | :verb(_)) {
+      is_bare = false
+    } else if term is :volume_unit(_)
         and text[from..found.start].cut_last(' ') is (before, some(number))
         and words.is_number(number) {
       is_bare = is_bare and has_only_companions(text[from..=from + before.size])
@@ -42,12 +57,13 @@ fn Scanner.bare_phrases(self, text: Str, phrases_found: [Match]) -> Set<Size> {
 fn has_only_companions(text: Str) -> Bool {
   var rest = text
   while rest[1..].cut(' ') is (word, some(after)) {
+    next = after.cut(' ').0
     if companion_keys.first_where(key => rest.starts_with(key)) is some(key) {
       rest = rest[key.size - 1..]
-    } else if words.is_sign(word) or is_clock_time(word, after.cut(' ').0) {
+    } else if next is "am" | "pm" and is_twelve_hour_time(word) {
+      rest = after[next.size..]
+    } else if words.is_sign(word) or (words.is_number(word) and is_clock_time(word, next)) {
       rest = rest[word.size + 1..]
-    } else if after.cut(' ').0 is "am" | "pm" and is_twelve_hour_time(word) {
-      rest = rest[word.size + " am".size + 1..]
     } else {
       return false
     }

@@ -33,7 +33,7 @@ pub type Token =
 pub data Scanned {
   tokens: List<Token>,
   // Of the tokens' phrases, those with no words but a volume and ones such as "qty" or "at 0800".
-  // They're only looked for in an entry that has a volume.
+  // They're only looked for in an entry that has a loose volume.
   bare_phrases: Set<Size>,
 }
 
@@ -72,8 +72,6 @@ const qualifiers = "no|nil|de|un|start|started|starting|commence|commenced|comme
 
 const sides = "p|ps|port|portside|s|sb|ss|stb|stbd|starboard|c|ctr|centre|center|fwd|forward|aft"
   + "|upper|lower"
-
-const shore_words = "ashore|shore|barge|slop|slops"
 
 // These stand beside a quantity. "ty" is the end of "q'ty". "max" is one too, but is a qualifier.
 const abbreviations = "qty|qnty|qtty|ty|quant|vol|amt|approx|apprx|appr|abt|ca|est|calc"
@@ -217,11 +215,13 @@ pub fn Scanner.scan(self, entry: Str) -> Scanned {
   }
 
   add_unknown(edit tokens, text[at..].words().list(), follows_stem)
-  has_volume = tokens.any(token => token is :volume(_))
-  Scanned {
-    tokens,
-    bare_phrases: if has_volume { @bare_phrases(text, phrases_found) } else { Set() },
+  bare_phrases = if has_loose_volume(tokens) {
+    @bare_phrases(text, phrases_found)
+  } else {
+    Set<Size>()
   }
+
+  Scanned { tokens, bare_phrases }
 }
 
 spec fn tanks_and_verbs(tokens: [Token]) -> [Token] {
@@ -399,7 +399,7 @@ fn add_unknown(edit tokens: List<Token>, unknown: [Str], follows_stem: Bool) {
       tokens.push(:denial)  // As a known phrase, this would hide a listed "Can" or "BE".
     } else if index == 0 and follows_stem {
       tokens.push(:side)
-    } else if shore_words.split('|').has(word) {
+    } else if word is "ashore" | "shore" | "barge" | "slop" | "slops" {
       tokens.push(:shore)
     } else {
       tokens.push(if words.is_sign(word) { :sign } else { :other })
