@@ -39,10 +39,18 @@ awk 'BEGIN {
   printf "ballasted 1P 0 L"
   for (i = 0; i < 100000; i++) printf ", crew in 1P"
   print ""
+  printf "ballasted 1P"
+  for (i = 0; i < 100000; i++) printf ", qty. at 3 p.m. by gravity"
+  for (i = 0; i < 100000; i++) printf " 0800-0900"
+  print " 0 L"
+  for (i = 0; i < 100000; i++) printf "pumped 1P 0 L to sea by barge; "
+  print "ballasted 1P 0 L"
+  for (i = 0; i < 100000; i++) printf "R.O.B. may be max. "
+  print "ballasted 1P 0 L"
 }' > deck.log
 
 code=0
 "$PROGRAM" --tanks tanks.csv --verbs verbs.txt deck.log > out || code=$?
 [ "$code" = 1 ] || { echo "expected exit code 1, but got $code"; exit 1; }
-grep -qxF '200,007 entries read: 200,001 transfers, 50,005 unresolved, 0 levels out of range.' out
+grep -qxF '200,010 entries read: 200,002 transfers, 50,007 unresolved, 0 levels out of range.' out
 grep -qx '  On board at the end  *500,000 L' out
