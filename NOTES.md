@@ -3,25 +3,14 @@
 ## Open questions
 - **How strictly should the words that may stand with a loose quantity be read?** "From sea", "to
   sea" and "overboard" are allowed in each spelling that the program knows, such as "from the sea",
-  "fm sea" and "overside". Elsewhere the list is taken to the letter, so "the", "tank", "and", "then"
-  and a date aren't allowed: "Ballasted FPT, tank volume 500 m3" and "Deballasted FPT, then 50 m3
-  overboard" are both listed.
+  "fm sea" and "overside". Elsewhere the list is taken to the letter, so "the", "tank", "and",
+  "then" and a date aren't allowed: "Ballasted FPT, tank volume 500 m3" and "Deballasted FPT, then
+  50 m3 overboard" are both listed.
 - **Does a remark that names the sea outweigh "ashore"?** It doesn't, since a remark can't give an
   end. So "Discharged FPT 50 m3 ashore, closed overboard valve" is listed.
 - **Is "max" still a built-in abbreviation?** Only for its point, which doesn't part it from a
   quantity, so "Ballasted FPT 50 m3, pump at max. Closed valves" is booked, but "Pump at max. 50 m3
   ballasted in FPT" is listed. Like "until", it isn't allowed beside a loose quantity.
-- **Should a time with a bare L be refused in more places?** As the owner's rule has it, "Completed
-  ballasting FPT 1430L" books 1,430 L. So do "@ 1430 L", "at about 1430 L" and "1430 L. T.".
-- **Should two logs with the same text be refused?** Only the same file is. A copy of a log under
-  another name books each of its transfers again.
-- **Can the last point of "L.T." also end a sentence?** It never does, since "L.T." is to be read
-  exactly as "LT". So "at 1430 L.T. Final checks made" is one phrase, while "at 1430 LT. Final
-  checks made" is two. A comma or a second point after "L.T." ends the phrase.
-- **Should "final" or "on board" reach across the point of any other abbreviation?** It reaches
-  across "qty.", "vol.", "approx." and a few like them, at the cost of leaving "Ballasted FPT 50 m3
-  approx. Final checks made" unresolved. "Ltrs." and "tk." often end a sentence, so their points are
-  full stops, and "Ballasted FPT, 500 ltrs. ballast on board" is booked.
 
 ## What must always hold
 1. When two aliases start at the same place, the longer one is taken.
@@ -89,12 +78,15 @@ src/bare_phrases.stet.
   with a valve verb is a remark if, and only if, the operation has a pump verb.
 - Once an operation has a verb and a quantity, the next phrase with a pump verb begins another. If
   any operation in an entry is unresolved, none of them counts.
+- The reason about a quantity in a remark is given only where no other applies, apart from the one
+  about "ashore", which comes last of all.
 - A word such as "not", "will", "must", "may be" or "cancelled" leaves an entry unresolved. So does
   one such as "started", "total", "on board", "upto" or "each", if it stands alone or in a phrase
   with a tank, a quantity or a pump verb. A word that the officer lists as a verb or an alias loses
   this effect, as do "may be" and "can be" if either of their words is in a listed phrase.
 - Such a word reaches a quantity across the point of a built-in abbreviation, such as "qty.", "vol."
-  or "approx.". For every other purpose, that point is a full stop.
+  or "approx.". For every other purpose, that point is a full stop, as those of "ltrs." and "tk."
+  always are. A word such as "ashore" has the same reach.
 - "On board" and "so far" give way to a listed phrase that overlaps them, such as "took on" or
   "Board Side". A listed "on" or "so" by itself doesn't hide them, as the longer phrase is taken.
 - An entry is unresolved if a tank's name may be part of another: beside a side or a number ("No.3
