@@ -449,7 +449,22 @@ test "a loose quantity goes with the last phrase before it that has a tank or a 
 
 const shore_words: List<Text> = ["ashore", "shore", "Barge", "slop", "SLOPS"]
 
-fn Logged.assumes_sea(self) -> Bool { @wording is :fill | :fill_last | :discharge | :discharge_out }
+// Whether a movement has the sea at an end, though its wording doesn't name it. A word between a
+// number and its unit can leave the edited operation without a quantity, and it then joins the
+// next.
+fn is_sea_assumed(logged: [Logged], edited: Size, movements: [Movement]) -> Bool {
+  var are_named = logged.map(operation => operation.wording is :fill_marked | :overboard)
+  if movements.size < logged.size {
+    next = are_named.remove(edited + 1)
+    are_named[edited] = are_named[edited] or next
+  }
+
+  for at, movement in movements {
+    if (movement.from is :sea or movement.to is :sea) and not are_named[at] { return true }
+  }
+
+  false
+}
 
 type FewLogged = List<Logged> where it.size <= 2
 
@@ -476,8 +491,9 @@ test "a word for the shore stops an entry just if 'total' would, and the sea is 
     gapped = "{parts[..gap].join(" ")} ~ {parts[gap..].join(" ")}"
     with_unknown = interpret(reader.scan(gapped.replace("~", "quay")))
     counts = interpret(reader.scan(gapped.replace("~", "total"))) == :unresolved(:qualified)
+    edited = parts[..gap].count(part => part.ends_with(";"))
     is_stopped =
-      with_unknown is :resolved(_) and counts and logged.any(operation => operation.assumes_sea())
+      counts and with_unknown is :resolved(movements) and is_sea_assumed(logged, edited, movements)
     expected: Reading = if is_stopped { :unresolved(:sea_in_doubt) } else { with_unknown }
     entry = gapped.replace("~", word)
     expect (entry, interpret(reader.scan(entry))) == (entry, expected)
