@@ -381,7 +381,7 @@ table Nearby   | is_allowed: Bool | typed: Str {
   abbreviation | true             | "qty|q'ty|qnty|qtty|quant|vol|amt|approx|apprx|appr|abt|ca|est|calc"
   way          | true             | "by gravity|to sea|to the sea|into sea|overboard|overside"
   remark       | false            | "FW|consumption|taken|received|ballast|fig|due to|200 m3/h|7 bar"
-  part_of_way  | false            | "by hose|gravity|at sea|in|via|to 0900|q h|pm"
+  part_of_way  | false            | "by hose|gravity|at sea|in|via|to 0900|q h|at pm"
   filler       | false            | "tank|tk|the amount"
   no_time      | false            | "2027-01-07|2500 hrs|1075 hrs|24:01|1:3|4.20 abt|13 pm|2 hrs"
 }
