@@ -1,16 +1,20 @@
 # Notes
 
 ## Open questions
-- **How strictly should the words that may stand with a loose quantity be read?** "From sea", "to
-  sea" and "overboard" are allowed in each spelling that the program knows, such as "from the sea",
-  "fm sea" and "overside". Elsewhere the list is taken to the letter, so "the", "tank", "and",
-  "then" and a date aren't allowed: "Ballasted FPT, tank volume 500 m3" and "Deballasted FPT, then
-  50 m3 overboard" are both listed.
-- **Does a remark that names the sea outweigh "ashore"?** It doesn't, since a remark can't give an
-  end. So "Discharged FPT 50 m3 ashore, closed overboard valve" is listed.
-- **Is "max" still a built-in abbreviation?** Only for its point, which doesn't part it from a
-  quantity, so "Ballasted FPT 50 m3, pump at max. Closed valves" is booked, but "Pump at max. 50 m3
-  ballasted in FPT" is listed. Like "until", it isn't allowed beside a loose quantity.
+- **May "tank", "the" or "final" stand inside a series?** No, since the ticket's list is taken to
+  the letter. So "Sounded fore peak tank 400 m3" is listed, unless "fore peak tank" is an alias, and
+  so is "Sounded FPT now 400 m3". Quotes, "#", "_" and a point with no space after it are ignored
+  there, as they are everywhere.
+- **Is an "empty" or "nil" outside the series a quantity?** Yes, in a sounding that names a tank,
+  since "Sounded FPT 400 m3, bilges nil" can't be told from "Sounded FPT 400 m3, aft peek nil". Both
+  are listed.
+- **Whose is a series that has a pump verb after it, and another before?** In "Ballasted FPT 5 m3,
+  1P 2 m3, 1S 3 m3 deballasted", 1P may go with either verb, so the entry is listed. If just one
+  semicolon stands between the tanks, the second operation begins there. If there is none, the whole
+  series goes with the later verb, but only if it begins a phrase and the earlier operation already
+  has its quantity.
+- **Can a series follow "via"?** No, since its quantities would be booked to other tanks than its
+  own. "Ballasted 1P via APT 20 m3, 1S 25 m3" is listed.
 
 ## What must always hold
 1. When two aliases start at the same place, the longer one is taken.
@@ -19,7 +23,8 @@
 3. A tank's level is never below zero or above its capacity unless the entry that caused it is
    reported.
 4. Every transfer names the log line that it came from.
-5. No entry about ballast goes missing: it becomes transfers, or it is listed with its text.
+5. No entry about ballast goes missing: it becomes transfers or soundings, or it is listed with its
+   text.
 6. An entry that is unclear, or whose quantities disagree, moves no water.
 7. An operation whose quantity shares a phrase with "total", "final", "initial", "content",
    "contents", "on board", "onboard", "aboard", "target" or "so far" moves no water, and its entry
@@ -28,16 +33,20 @@
    entry.
 9. A quantity whose phrase has no listed tank or verb moves water only if it comes after a phrase
    that has one, with just the words that README.md allows from there to the end of its own phrase.
-   Otherwise its entry is quoted.
+   Otherwise its entry is quoted. The quantities of a series are the exception.
 10. The sea is never assumed in an entry where "ashore", "shore", "barge", "slop" or "slops" stands
     as "total" would count, unless the officer lists the word as a verb or an alias.
+11. A sounding never moves water or changes a level. It names its line, and is marked OFF exactly
+    when it's beyond the tolerance.
+12. A series counts for all of its tanks, each with its own quantity, or for none.
 
 ## Other rules
-The built-in words that these rules speak of are listed in src/scanner.stet and
-src/bare_phrases.stet.
+The built-in words that these rules speak of are listed in src/scanner.stet, src/bare_phrases.stet
+and src/series_parts.stet.
 
-- An entry is about ballast if it has a listed tank, a listed verb or a volume. So a sounding or a
-  bunkering entry is listed as unresolved, since it can't be told from a misspelled operation.
+- An entry is about ballast if it has a listed tank, a pump or valve verb, or a volume. So a
+  bunkering entry, or a sounding whose verb isn't listed, is unresolved, since it can't be told from
+  a misspelled operation.
 - Opening levels come from the tank list, and a tank without a figure there starts empty.
 - A transfer that overfills or overdraws a tank is booked in full, and its entry is reported.
 - Tonnes aren't converted. An operation that gives a weight is unresolved, even if it gives a volume
@@ -64,7 +73,13 @@ src/bare_phrases.stet.
 - A number after "No." is a quantity that can't be read, even if a unit follows ("No.2 L/B").
 - A transfer between tanks may give a quantity for each tank, and the two have to be equal. Each
   stands in a phrase with its tank, and in a single phrase the tanks and quantities take turns. Any
-  other operation with two quantities is unresolved.
+  other operation with two quantities is unresolved, unless they are those of a series.
+- A series takes in every tank that is joined to it, and is no series if it names one twice. An
+  operation can have only one series, and the two forms can't be mixed.
+- An entry that can be booked without reading a series in it is booked that way, as "Ballasted FPT
+  50 m3, APT 20 m3 deballasted" is.
+- Beside a loose quantity, "from sea", "to sea" and "overboard" are allowed in each spelling that
+  the program knows, but "the", "tank", "and", "then", "max" and a date aren't.
 - Beside a loose quantity, a time of day is one such as 0830, 8:30, 08:30:15, 0830-0900, 8.30 hrs or
   3 p.m.
 - A "from" or "to" has to be followed by a listed tank, the sea or a time, apart from a few phrases
@@ -75,7 +90,8 @@ src/bare_phrases.stet.
 - An entry is unresolved if a source or destination is given only in a remark, as in "Deballasted
   FPT 5 m3, crew working in APT". A remark is a phrase with no pump verb and no quantity, unless it
   begins with "from", "to" or as "FPT to APT" does, or is just "in APT" or "overboard". A phrase
-  with a valve verb is a remark if, and only if, the operation has a pump verb.
+  with a valve verb is a remark if, and only if, the operation has a pump verb. A remark that names
+  the sea doesn't outweigh "ashore".
 - Once an operation has a verb and a quantity, the next phrase with a pump verb begins another. If
   any operation in an entry is unresolved, none of them counts.
 - The reason about a quantity in a remark is given only where no other applies, apart from the one
@@ -84,9 +100,9 @@ src/bare_phrases.stet.
   one such as "started", "total", "on board", "upto" or "each", if it stands alone or in a phrase
   with a tank, a quantity or a pump verb. A word that the officer lists as a verb or an alias loses
   this effect, as do "may be" and "can be" if either of their words is in a listed phrase.
-- Such a word reaches a quantity across the point of a built-in abbreviation, such as "qty.", "vol."
-  or "approx.". For every other purpose, that point is a full stop, as those of "ltrs." and "tk."
-  always are. A word such as "ashore" has the same reach.
+- Such a word reaches a quantity across the point of a built-in abbreviation, such as "qty.", "vol.",
+  "max." or "approx.". For every other purpose, that point is a full stop, as those of "ltrs." and
+  "tk." always are. A word such as "ashore" has the same reach.
 - "On board" and "so far" give way to a listed phrase that overlaps them, such as "took on" or
   "Board Side". A listed "on" or "so" by itself doesn't hide them, as the longer phrase is taken.
 - An entry is unresolved if a tank's name may be part of another: beside a side or a number ("No.3
@@ -94,5 +110,7 @@ src/bare_phrases.stet.
   starts as a longer alias goes on ("No.3 DB Prot"). So it is if the next word of a longer alias
   follows, with signs, "No." or words such as "tank" and "on the" put in or left out ("No.3 DB on
   the port side").
+- A sounding that gives a weight is unresolved. One above the tank's capacity is taken as written.
+- A sounding's depth is a number and then "m" or "cm". It may come in parts, as in "4 m 20 cm".
 - A line that isn't UTF-8, or that holds a NUL or a lone CR, is listed as unresolved.
 - Quoted entries are trimmed, with tabs shown as spaces and other control characters as U+FFFD.
