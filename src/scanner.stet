@@ -1,5 +1,5 @@
 // Finds the tanks, verbs and quantities of an entry in one pass.
-part vocabulary, bare_phrases
+part vocabulary, bare_phrases, series_parts
 
 import extra/multi_search { Match }
 import ./lists { Meaning, Mistake, Tank, TankId, Verb }
@@ -35,6 +35,8 @@ pub data Scanned {
   // Of the tokens' phrases, those with no words but a volume and ones such as "qty" or "at 0800".
   // They're only looked for in an entry that has a loose volume.
   bare_phrases: Set<Size>,
+  // Its tanks, its volumes and each "each". They're only looked for where there may be a series.
+  series_parts: List<SeriesPart> = [],
 }
 
 // What a phrase in the vocabulary stands for.
@@ -221,7 +223,13 @@ pub fn Scanner.scan(self, entry: Str) -> Scanned {
     Set<Size>()
   }
 
-  Scanned { tokens, bare_phrases }
+  series_parts = if may_have_series(tokens) {
+    find_series_parts(tokens, @spell(text, phrases_found, tokens))
+  } else {
+    List<SeriesPart>()
+  }
+
+  Scanned { tokens, bare_phrases, series_parts }
 }
 
 spec fn tanks_and_verbs(tokens: [Token]) -> [Token] {

@@ -112,6 +112,37 @@ test bare_phrases_of {
   "5 L 2027-01-07, 5 L at 9 m3/h, 5 L m3"     => []
 }
 
+// Each part's role and position. A bar stands before one that isn't joined to the last.
+fn series_parts_of(entry: Str) -> Text {
+  ship_scanner()
+    .scan(entry).series_parts
+    .map(found => "{if found.joint is :parted { "|" } else { "" }}{found.role.name}@{found.at}")
+    .join(" ")
+}
+
+test series_parts_of {
+  "Filled FPT: 5 m3; APT = 1,5 L"        => "|tank@1 quantity@2 tank@4 quantity@6"
+  "the FPT & APT (5 cu.m each) each"     => "|tank@0 tank@2 quantity@3 each@4 each@5"
+  "FPT tank 5 L then APT 5 t 5 L total"  => "|tank@0 |quantity@1 |tank@3 |quantity@5"
+  "9 m3/h m3 No.3 DB, port FPT 5 L each" => "|tank@2 |tank@6 quantity@7 each@8"
+}
+
+test "only the listed signs, and 'and', join the parts of a series" {
+  reader = ship_scanner()
+  allowed = ",;:/&=()[]\{}-" + "'\"`#_"  // The last few are ignored wherever they stand.
+  for sign in ship.signs() {
+    parts = reader.scan("FPT 5 L {sign} APT {sign} 6 L").series_parts
+    is_allowed = allowed.chars.any(c => c == sign)
+    expect (sign, parts[2].joint is :parted, parts[3].joint is :parted)
+      == (sign, not is_allowed, not is_allowed)
+  }
+
+  for word in ["and", "AND", "then", "the", "tk", "to", "or", "with", "0800", "approx."] {
+    expect (word, reader.scan("FPT 5 L {word} APT 6 L").series_parts[2].joint is :parted)
+      == (word, word.lower_ascii() != "and")
+  }
+}
+
 fn tanks_named(names: [Text]) -> List<Tank> {
   names.map(name => Tank { name, aliases: [], capacity: 1, opening: 0 })
 }
@@ -333,6 +364,11 @@ test "matches a model that tries every phrase at every word" (
   for variant in [text, text.upper_ascii()] {
     expect (variant, without_sides(reader.scan(variant).tokens)) == (variant, expected)
   }
+
+  // Every token is paired with its word, apart from the mark that has none.
+  (plain, tokens) = (words.plain(text), reader.scan(text).tokens)
+  expect reader.spell(plain, reader.find_phrases(plain), tokens).filter_map(item => item.at)
+    == List.filled_by(tokens.size, at => at).filter(at => tokens[at] is not :runs_on)
 }
 
 // Parts of an entry, with a ~ for initials, such as the mark of local time.

@@ -1,0 +1,79 @@
+// Finds the words that a series can be made of, and what stands between them. This goes by the
+// text, since the tokens don't tell a comma from "then" or "each" from "total", and leave out
+// "tank".
+part of scanner
+
+pub type Role = tank | quantity | each
+
+// What stands between a part and the one before it.
+pub type Joint = joined | parted
+
+// `at` is the position of the part's token.
+pub data SeriesPart { at: Size, role: Role, joint: Joint }
+
+// A word of the entry, and the position of its token. A word such as "tank" has none.
+data Spelled { word: Str, at: Size? }
+
+fn may_have_series(tokens: [Token]) -> Bool {
+  tokens.count(token => token is :tank(_)) > 1
+    and tokens.count(token => token is :volume(_) | :qualifier) > 1
+}
+
+fn find_series_parts(tokens: [Token], spelled: [Spelled]) -> List<SeriesPart> {
+  var parts = List<SeriesPart>(), joint: Joint = :parted
+  for item in spelled {
+    if item.at is some(at) and role_of(tokens[at], item.word) is some(role) {
+      parts.push(SeriesPart { at, role, joint })
+      joint = :joined
+    } else if item.at is not some(at) or not is_link(tokens[at], item.word) {
+      joint = :parted
+    }
+  }
+
+  parts
+}
+
+fn role_of(token: Token, word: Str) -> Role? {
+  match token {
+    :tank(_) => :tank
+    :volume(_) => :quantity
+    :qualifier if word == "each" => :each
+    else => none
+  }
+}
+
+// Brackets, dashes and colons may link the parts too, but the plain form has none.
+fn is_link(token: Token, word: Str) -> Bool {
+  token is :pause | :conjunction | :sign and word is "and" | "," | ";" | "/" | "&" | "="
+}
+
+// Pairs the words and known phrases of a plain text with the tokens that they became.
+fn Scanner.spell(self, text: Str, phrases_found: [Match], tokens: [Token]) -> List<Spelled> {
+  var spelled = List<Spelled>(), at: Size = 0, from = 0
+  for found in phrases_found {
+    var follows_number = false
+    for word in text[from..found.start].words() {
+      spelled.push(Spelled { word, at })
+      follows_number = words.is_number(word)
+      at += 1
+    }
+
+    word = text[found.start..found.end].trim()
+    term = @terms[found.index]
+    if term is :filler {
+      spelled.push(Spelled { word, at: none })
+    } else if term is :token(_) or not follows_number {  // A unit shares its number's token.
+      spelled.push(Spelled { word, at })
+      at += if tokens.get(at + 1) == :runs_on { 2 } else { 1 }
+    }
+
+    from = found.end - 1
+  }
+
+  for word in text[from..].words() {
+    spelled.push(Spelled { word, at })
+    at += 1
+  }
+
+  spelled
+}
