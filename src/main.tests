@@ -460,6 +460,107 @@ test "what remains on board isn't booked, though it's written with points" with 
   with_tool(() => expect_all_unresolved(log, reason))
 }
 
+const wing_tanks = """
+  name,capacity_litres,opening_litres,aliases
+  Fore Peak,1000000,400000,FPT
+  Aft Peak,500000,100000,APT
+  No.1 WBT Port,600000,400000,1P
+  No.1 WBT Stbd,600000,400000,1S
+  """
+
+const wing_verbs = """
+  ballasted, fill
+  ballasting, fill
+  deballasted, discharge
+  deballasting, discharge
+  discharged, discharge
+  stripped, discharge
+  pumped, transfer
+  transferred, transfer
+  opened, valve
+  """
+
+// Runs a log for a ship with two peak tanks and a pair of wing tanks.
+fn run_on_wings(log: [Text], verbs: Str = wing_verbs, args: Str = "log") -> CommandResult {
+  write_file("tanks", wing_tanks)
+  write_file("verbs", verbs)
+  write_file("log", log.join("\n"))
+  run_on(args)
+}
+
+fn reasons_in(printed: Str) -> List<Text> {
+  section_of(printed, "Unresolved").filter(row => row.starts_with("log:"))
+}
+
+test "a series is booked once for each of its tanks" with scenarios {
+  log: List<Text> = [
+    "0945 Stopped deballasting 1P and 1S, 350 m3 each",
+    "1130 Stripped 1S 25 m3 and 1P 20 m3",
+    "1400 Ballasted 1P/1S 300 m3 each by gravity",
+    "1500 Completed ballasting FPT: 50 m3; APT: 12,500 L",
+    "1600 Transferred from FPT to 1P and 1S, 20 m3 each",
+    "1700 Ballasted FPT, 1P & 1S 5 m3 each; deballasted APT 10 m3",
+    "1800 Pumped from FPT 20 m3, to APT 20 m3",
+  ]
+  with_tool(() => {
+    run = run_on_wings(log)
+    expect section_of(run.stdout, "Transfers")[1..] == [
+      "log:1 350,000 No.1 WBT Port sea",
+      "log:1 350,000 No.1 WBT Stbd sea",
+      "log:2 25,000 No.1 WBT Stbd sea",
+      "log:2 20,000 No.1 WBT Port sea",
+      "log:3 300,000 sea No.1 WBT Port",
+      "log:3 300,000 sea No.1 WBT Stbd",
+      "log:4 50,000 sea Fore Peak",
+      "log:4 12,500 sea Aft Peak",
+      "log:5 20,000 Fore Peak No.1 WBT Port",
+      "log:5 20,000 Fore Peak No.1 WBT Stbd",
+      "log:6 5,000 sea Fore Peak",
+      "log:6 5,000 sea No.1 WBT Port",
+      "log:6 5,000 sea No.1 WBT Stbd",
+      "log:6 10,000 Aft Peak sea",
+      "log:7 20,000 Fore Peak Aft Peak",
+    ]
+    expect run.stdout.ends_with(
+      "7 entries read: 15 transfers, 0 unresolved, 0 levels out of range.\n"
+    )
+    expect run.exit_code == 0
+  })
+}
+
+test "a series that is in doubt for one tank counts for none" with scenarios {
+  log: List<Text> = [
+    "0800 Commenced deballasting 1P and 1S, 350 m3 each",
+    "0900 Deballasted 1P 20 m3, 1S 20 m3 remaining",
+    "1000 Discharged 1P 20 m3, 1S 25 m3 ashore",
+    "1100 Ballasted 1P 20 m3, 1S 12,5 m3",
+    "1200 Transferred from 1P to 1S and 1P, 20 m3 each",
+    "1300 Ballasted 1P and 1S, 700 m3",
+    "1400 Ballasted 1P and 1P, 350 m3 each",
+    "1500 Ballasted 1P 20 m3, 4S 25 m3",
+    "1600 Ballasted 1P 200 m3, 1S 201 m3",
+  ]
+  qualified = "a word such as 'started', 'total' or 'each' leaves in doubt how much was moved"
+  with_tool(() => {
+    run = run_on_wings(log)
+    expect reasons_in(run.stdout) == [
+      "log:1: {qualified}",
+      "log:2: {qualified}",
+      "log:3: a word such as 'ashore' or 'barge' leaves in doubt that the other end is the sea",
+      "log:4: a quantity can't be read as an exact number of litres",
+      "log:5: the source and the destination are the same",
+      "log:6: it names a tank without saying what part that played",
+      "log:7: {qualified}",
+      "log:8: it gives several quantities for one operation",
+    ]
+    expect section_of(run.stdout, "Transfers")[1..]
+      == ["log:9 200,000 sea No.1 WBT Port", "log:9 201,000 sea No.1 WBT Stbd"]
+    expect section_of(run.stdout, "Levels out of range")
+      == ["log:9: leaves No.1 WBT Stbd 1,000 L over capacity", "\"{log[8]}\""]
+    expect run.exit_code == 1
+  })
+}
+
 test "each entry is quoted with the reason that fits it" with scenarios {
   (entry, reason) = each(
     ("FPT\u{0}", "it isn't plain UTF-8 text"),

@@ -5,6 +5,7 @@ import ./lists { Meaning }
 import ./problems { Problem }
 import ./routes { Route }
 import ./scanner { Scanned, Token }
+import ./series { Operation }
 import ./volumes { Litres }
 
 pub type Reading =
@@ -27,14 +28,6 @@ pub fn interpret(scanned: Scanned) -> Reading {
       token is not (:verb(:fill | :discharge | :transfer) | :volume(_) | :weight)
     })
 
-  // Each operation is booked once, in order, with its own quantity and direction.
-  claim if result is :resolved(movements) {
-    movements.size == operations(scanned.tokens).size
-      and every at, operation in operations(scanned.tokens) {
-        is_quantity_of(operation, movements[at]) and is_direction_of(operation, movements[at])
-      }
-  }
-
   // So every quantity in the entry is booked, and nothing is booked that wasn't written.
   claim if result is :resolved(movements) {
     not scanned.tokens.has(:weight) and every token in scanned.tokens {
@@ -44,6 +37,36 @@ pub fn interpret(scanned: Scanned) -> Reading {
 
   claim if result is :resolved(movements) {
     every movement in movements { scanned.tokens.has(:volume(movement.litres)) }
+  }
+
+  tokens = scanned.tokens
+  if not tokens.any(token => token is :tank(_) | :verb(_) | :volume(_)) { return :unrelated }
+  if tokens.has(:verb(:valve)) and not has_pump_verb(tokens) and not has_quantity(tokens) {
+    return :valve_only
+  }
+
+  parts = operations(tokens)
+  as_written = read_operations(scanned, parts.map(part => Operation.without_series(part)))
+  if as_written is :resolved(_) or scanned.series_parts.is_empty() { return as_written }
+
+  found = series.find_in(scanned, parts)
+  read_operations(
+    series.shortened(found, scanned.bare_phrases),
+    found.flat_map(operation => operation.written_out()),
+  )
+}
+
+// Books the operations, unless the words of the entry that they come from raise a doubt.
+fn read_operations(scanned: Scanned, parts: [Operation]) -> Reading {
+  claim result is :resolved(_) | :unresolved(_)
+  claim if result is :resolved(_) { not scanned.tokens.has(:denial) }
+
+  // Each operation is booked once, in order, with its own quantity and direction.
+  claim if result is :resolved(movements) {
+    movements.size == parts.size and every at, operation in parts {
+      is_quantity_of(operation.tokens(), movements[at])
+        and is_direction_of(operation.tokens(), movements[at])
+    }
   }
 
   // No water moves if a volume shares its phrase with a word such as "total" or "on board".
@@ -66,50 +89,42 @@ pub fn interpret(scanned: Scanned) -> Reading {
   // Where a word such as "ashore" counts, water only goes to the sea or comes from it if its
   // operation says so.
   claim if result is :resolved(movements) and doubts.is_counted(scanned.tokens, :shore) {
-    names_each_sea_end(operations(scanned.tokens), movements)
-  }
-
-  tokens = scanned.tokens
-  if not tokens.any(token => token is :tank(_) | :verb(_) | :volume(_)) { return :unrelated }
-  if tokens.has(:verb(:valve)) and not has_pump_verb(tokens) and not has_quantity(tokens) {
-    return :valve_only
+    every at, operation in parts { names_its_sea_end(operation.tokens(), movements[at]) }
   }
 
   // It's all or nothing, so that the officer never has to work out which part of an entry counted.
-  movements = operations(tokens).map(operation => read_operation(operation)) catch problem {
+  movements = parts.map(operation => read_operation(operation.tokens())) catch problem {
     return :unresolved(problem)
   }
 
-  // Without this step, the search gets lost among the doubts.
-  proof quantities_carry_over(operations(tokens), movements)
-
-  if doubts.first_doubt(tokens) is some(problem) { return :unresolved(problem) }
+  if doubts.first_doubt(scanned.tokens) is some(problem) { return :unresolved(problem) }
   if doubts.has_volume_in_remark(scanned) { return :unresolved(:quantity_in_remark) }
-  if doubts.counts(tokens, :shore) and assumes_sea(operations(tokens), movements) {
+  if doubts.counts(scanned.tokens, :shore) and assumes_sea(parts, movements) {
     return :unresolved(:sea_in_doubt)
   }
 
   :resolved(movements)
 }
 
-fn assumes_sea(parts: [[Token]], movements: [Movement]) -> Bool {
+fn assumes_sea(parts: [Operation], movements: [Movement]) -> Bool {
   require movements.size == parts.size
-  claim if not result { names_each_sea_end(parts, movements) }
+  claim if not result {
+    every at, operation in parts { names_its_sea_end(operation.tokens(), movements[at]) }
+  }
 
   for at, operation in parts {
+    tokens = operation.tokens()
     has_sea_end = movements[at].from is :sea or movements[at].to is :sea
-    if has_sea_end and not routes.names_sea(operation, has_pump_verb(operation)) { return true }
+    if has_sea_end and not routes.names_sea(tokens, has_pump_verb(tokens)) { return true }
   }
 
   false
 }
 
-spec fn names_each_sea_end(parts: [[Token]], movements: [Movement]) -> Bool {
+spec fn names_its_sea_end(operation: [Token], movement: Movement) -> Bool {
   opaque
-  movements.size == parts.size and every at, operation in parts {
-    (movements[at].from is :tank(_) and movements[at].to is :tank(_))
-      or routes.is_sea_named(operation, has_pump_verb(operation))
-  }
+  (movement.from is :tank(_) and movement.to is :tank(_))
+    or routes.is_sea_named(operation, has_pump_verb(operation))
 }
 
 // A phrase with a pump verb begins a new operation, once the one before has a verb and a quantity.

@@ -580,3 +580,112 @@ test "a word for an order or a limit can be listed, and so can a part of one" {
   tanks = lists.read_tanks("name,capacity_litres\nCan,9")
   expect Scanner.new(tanks, []).scan("Can be").tokens == [:tank(0), :other]
 }
+
+// An operation with a ~ in the place of its series, or of one tank and its quantity.
+table Frame      | typed: Str {
+  fill           | "Ballasted ~"
+  verb_last      | "0800 ~ filled by gravity"
+  from_tank      | "Transferred from FPT to ~"
+  to_tank        | "Pumped out ~ into APT, closed valves"
+  both_ends      | "Pumped 2 L from 3P, received in ~"
+  one_end        | "Pumped ~"
+  started        | "Started No.2 pump, deballasted ~ remaining"
+  final_quantity | "Final qty. ~ ballasted"
+  landed         | "Deballasted ~, ashore"
+  overboard      | "Deballasted ~ overboard by barge"
+  side           | "Ballasted stbd ~"
+  planned        | "Will have ballasted ~"
+  extra_quantity | "Ballasted ~, 9 L"
+}
+
+// What else the entry may hold, with a ~ in the place of that operation.
+table Setting | typed: Str {
+  alone       | "~"
+  loose_after | "~. Ballasted APT, at 0900, 5 L"
+  remark      | "~. Ballasted APT, FW, 5 L"
+}
+
+const links: List<Text> = [
+  " ", ", ", "; ", ": ", " / ", " & ", " = ", " and ", " - ", " (", "), and ",
+]
+
+// A tank, and two picks for its quantity and for the links around it.
+type Member = (ShipTank, u8, u8)
+type Members = List<Member> where it.size <= 3
+
+// A few of these can't be read.
+fn quantity_for(pick: u8) -> Text {
+  if pick % 16 == 15 { "1,5 m3" } else { "{pick % 4} L" }
+}
+
+test "a series is read as if its operation were written once for each tank" (
+  first: Member,
+  skip: Skip,
+  others: Members,
+  has_each: Bool,
+) {
+  reader = ship_scanner()
+  var members: List<Member> = [first, ((first.0 + skip) % 4, first.2, first.1)]
+  for other in others {
+    if not members.any(member => member.0 == other.0) { members.push(other) }
+  }
+
+  var written = "", singles = List<Text>()
+  for at, (tank, amount, pick) in members {
+    (name, link) = (tank_names[tank], links[Int(pick) % links.size])
+    quantity = quantity_for(if has_each { first.1 } else { amount })
+    singles.push("{name} {quantity}")
+    written.add(if at == 0 { name } else { "{links[Int(amount) % links.size]}{name}" })
+    if not has_each or at == members.size - 1 { written.add("{link}{quantity}") }
+  }
+
+  if has_each { written.add(" each") }
+  for frame in Frame.all {
+    for setting in Setting.all {
+      entry = setting.typed.replace("~", frame.typed.replace("~", written))
+      spelled_out = singles.map(single => frame.typed.replace("~", single)).join(". ")
+      expect (entry, interpret(reader.scan(entry)))
+        == (entry, interpret(reader.scan(setting.typed.replace("~", spelled_out))))
+    }
+  }
+}
+
+test "a series can follow a valve verb" {
+  expect reading_of("Opened valves from sea to FPT and APT, 5 L each") == :resolved([
+    Movement { from: :sea, to: fore, litres: 5 },
+    Movement { from: :sea, to: aft, litres: 5 },
+  ])
+}
+
+test "no part of a series is booked without the rest" {
+  entry = each(
+    "Ballasted FPT 5 L, APT 6 L, 3P",
+    "Ballasted FPT 5 L, APT 6 L, FPT 7 L",
+    "Ballasted FPT 5 L, APT 6 L each",
+    "Ballasted FPT 5 L, APT 6 L then 3P 7 L",
+    "Ballasted FPT 5 L, APT 6 L, 3P 7 t",
+    "Ballasted FPT 5 L, APT and 3P 6 L each",
+    "Ballasted FPT and APT 5 L each, 3P and No.3 DB 6 L each",
+    "Pumped from FPT and APT 5 L each to 3P and No.3 DB 5 L each",
+    "Ballasted No.9 and FPT and APT, 5 L each",
+    "Ballasted FPT and APT, 5 L each twice",
+    "Ballasted FPT via APT 5 L, 3P 6 L",
+    "Ballasted FPT via FPT 5 L, APT 6 L",
+  )
+  expect reading_of(entry) is :unresolved(_)
+}
+
+test "a doubt about the name of any tank stops its series" {
+  tanks = lists.read_tanks("name,capacity_litres\nFPT,9\nWBT,9\nWBT 2,9")
+  reader = Scanner.new(tanks, lists.read_verbs(ship.verb_list))
+  expect interpret(reader.scan("Ballasted FPT 5 L, WBT 2,100 L")) == :unresolved(:unclear_tank)
+  expect interpret(reader.scan("Ballasted FPT 5 L, WBT 3,100 L")) is :resolved([_, _])
+}
+
+test "an entry that can be booked without a series is" {
+  expect reading_of("Filled from FPT 5 L APT 5 L") == moves(fore, aft, 5)
+  expect reading_of("Ballasted FPT 5 L, APT 6 L deballasted") == :resolved([
+    Movement { from: :sea, to: fore, litres: 5 },
+    Movement { from: aft, to: :sea, litres: 6 },
+  ])
+}

@@ -7,10 +7,13 @@ import ./volumes { Litres }
 // A tank of a series, and its quantity, which is none if it can't be read.
 pub data Share { tank: TankId, litres: Litres? }
 
+// The positions of a series' first token and of the one after its last.
+pub data Span { start: Size, end: Size }
+
 // The series in an entry, from left to right, each as long as it can be. One tank is enough here,
 // and it may be repeated.
-pub fn find(parts: [SeriesPart]) -> List<[SeriesPart]> {
-  var found = List<[SeriesPart]>(), at = 0
+pub fn find(parts: [SeriesPart]) -> List<Span> {
+  var found = List<Span>(), at = 0
   while at < parts.size {
     var end = at + 1
     if parts[at].role is :tank {
@@ -19,12 +22,12 @@ pub fn find(parts: [SeriesPart]) -> List<[SeriesPart]> {
 
     if end - at > 1 and is_joined(parts, end, :quantity) and is_joined(parts, end + 1, :each) {
       end += 2
-      found.push(parts[at..end])
+      found.push(Span { start: parts[at].at, end: parts[end - 1].at + 1 })
     } else if parts[at].role is :tank and is_joined(parts, end, :quantity) {
       first = end - 1
       end += 1
       while is_joined(parts, end, :tank) and is_joined(parts, end + 1, :quantity) { end += 2 }
-      found.push(parts[first..end])
+      found.push(Span { start: parts[first].at, end: parts[end - 1].at + 1 })
     }
 
     at = end
@@ -37,16 +40,115 @@ fn is_joined(parts: [SeriesPart], at: Int, role: scanner.Role) -> Bool {
   parts.get(at) is some(next) and next.role == role and next.joint is not :parted
 }
 
-// Gives each tank of a series its quantity. Returns none if a tank is repeated.
-pub fn shares(series: [Token]) -> List<Share>? {
-  tanks = series.filter_map(token => if token is :tank(id) { id } else { none })
+pub fn are_tanks_different(series: [Token]) -> Bool {
+  tanks = tanks_in(series)
+  Set.of(tanks).size == tanks.size
+}
+
+fn tanks_in(tokens: [Token]) -> List<TankId> {
+  tokens.filter_map(token => if token is :tank(id) { id } else { none })
+}
+
+// Gives each tank of a series its quantity.
+pub fn shares(series: [Token]) -> List<Share> {
+  tanks = tanks_in(series)
   var quantities = List<Litres?>()
   for token in series {
     if token is :volume(litres) { quantities.push(litres) }
   }
 
-  if Set.of(tanks).size < tanks.size { return none }
   List.filled_by(tanks.size, at => {
     Share { tank: tanks[at], litres: quantities[if quantities.size == 1 { 0 } else { at }] }
   })
+}
+
+// An operation's tokens, parted around its series. If it has none, they are all in `before`.
+pub data Operation { before: [Token], series: List<Token>, after: [Token] }
+
+pub fn Operation.without_series(tokens: [Token]) -> Operation {
+  Operation { before: tokens, series: [], after: [] }
+}
+
+pub fn Operation.tokens(self) -> List<Token> { @before + @series + @after }
+
+// The operation once for each tank of its series, with just that tank and its quantity.
+pub fn Operation.written_out(self) -> List<Operation> {
+  if @series.is_empty() { return [self] }
+  shares(@series).map(share => {
+    Operation { before: @before, series: [:tank(share.tank), :volume(share.litres)], after: @after }
+  })
+}
+
+// Finds the series of several tanks in each of an entry's operations.
+pub fn find_in(scanned: Scanned, operations: [[Token]]) -> List<Operation> {
+  spans = find(scanned.series_parts)
+    .filter(span => has_several_tanks(scanned.tokens[span.start..span.end]))
+  var found = List<Operation>(), start = 0
+  for tokens in operations {
+    end = start + tokens.size
+    later = spans[spans.partition_point(span => span.start < start)..]
+    inside = later[..later.partition_point(span => span.end <= end)]
+
+    // After "via", the quantities would be booked to other tanks than their own.
+    if inside is [span] and scanned.tokens.get(span.start - 1) != :marker(:via) {
+      found.push(Operation {
+        before: scanned.tokens[start..span.start],
+        series: scanned.tokens[span.start..span.end],
+        after: scanned.tokens[span.end..end],
+      })
+    } else {
+      found.push(Operation.without_series(tokens))
+    }
+
+    start = end
+  }
+
+  found
+}
+
+fn has_several_tanks(series: [Token]) -> Bool {
+  are_tanks_different(series) and series.count(token => token is :tank(_)) > 1
+}
+
+// The entry with each series cut down to its first tank and quantity. The words around a series
+// raise the same doubts for all its tanks, so they need only be looked at once.
+pub fn shortened(operations: [Operation], bare_phrases: Set<Size>) -> Scanned {
+  Scanned {
+    tokens: operations.flat_map(
+      operation => operation.before + stand_in(operation.series) + operation.after
+    ),
+    bare_phrases: renumbered(operations, bare_phrases),
+  }
+}
+
+// A doubt about the name of any of its tanks is kept.
+pub fn stand_in(series: [Token]) -> List<Token> {
+  first = shares(series).first() else return []
+  if series.has(:runs_on) {
+    [:tank(first.tank), :runs_on, :volume(first.litres)]
+  } else {
+    [:tank(first.tank), :volume(first.litres)]
+  }
+}
+
+// The bare phrases' positions once the phrases of each series have become one.
+fn renumbered(operations: [Operation], bare_phrases: Set<Size>) -> Set<Size> {
+  var bare = Set<Size>(), as_written: Size = 0, position: Size = 0
+  for operation in operations {
+    for (tokens, is_series) in [
+      (operation.before, false),
+      (operation.series[..], true),
+      (operation.after, false),
+    ] {
+      for token in tokens {
+        if not token.ends_phrase() { continue }
+        as_written += 1
+        if is_series { continue }
+        position += 1
+        if bare_phrases.has(as_written) { bare.add(position) }
+      }
+    }
+  }
+
+  bare
 }

@@ -4,10 +4,10 @@ import ./ship { ship_scanner }
 fn series_in(entry: Str) -> Text {
   scanned = ship_scanner().scan(entry)
   find(scanned.series_parts)
-    .map(parts => {
-      tokens = scanned.tokens[parts[0].at..=parts[parts.size - 1].at]
-      found = shares(tokens) else return "repeated"
-      found.map(share => "{share.tank}:{share.litres else -1}").join(" ")
+    .map(span => {
+      tokens = scanned.tokens[span.start..span.end]
+      if not are_tanks_different(tokens) { return "repeated" }
+      shares(tokens).map(share => "{share.tank}:{share.litres else -1}").join(" ")
     })
     .join(" | ")
 }
