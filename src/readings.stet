@@ -49,7 +49,7 @@ pub fn interpret(scanned: Scanned) -> Reading {
   as_written = read_operations(scanned, parts.map(part => Operation.without_series(part)))
   if as_written is :resolved(_) or scanned.series_parts.is_empty() { return as_written }
 
-  found = series.find_in(scanned, parts)
+  found = series.find_in(scanned, parts) else return as_written
   read_operations(
     series.shortened(found, scanned.bare_phrases),
     found.flat_map(operation => operation.written_out()),

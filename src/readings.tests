@@ -584,7 +584,7 @@ test "a word for an order or a limit can be listed, and so can a part of one" {
 // An operation with a ~ in the place of its series, or of one tank and its quantity.
 table Frame      | typed: Str {
   fill           | "Ballasted ~"
-  verb_last      | "0800 ~ filled by gravity"
+  verb_last      | "0800, ~ filled by gravity"
   from_tank      | "Transferred from FPT to ~"
   to_tank        | "Pumped out ~ into APT, closed valves"
   both_ends      | "Pumped 2 L from 3P, received in ~"
@@ -603,6 +603,7 @@ table Setting | typed: Str {
   alone       | "~"
   loose_after | "~. Ballasted APT, at 0900, 5 L"
   remark      | "~. Ballasted APT, FW, 5 L"
+  loose_first | "Ballasted APT, qty. 5 L. Pilot away. ~"
 }
 
 const links: List<Text> = [
@@ -643,6 +644,12 @@ test "a series is read as if its operation were written once for each tank" (
   for frame in Frame.all {
     for setting in Setting.all {
       entry = setting.typed.replace("~", frame.typed.replace("~", written))
+
+      // Before a verb, a semicolon may part two operations, which a later test is about.
+      if setting is :loose_first and frame is :verb_last | :final_quantity and written.has(';') {
+        continue
+      }
+
       spelled_out = singles.map(single => frame.typed.replace("~", single)).join(". ")
       expect (entry, interpret(reader.scan(entry)))
         == (entry, interpret(reader.scan(setting.typed.replace("~", spelled_out))))
@@ -688,4 +695,30 @@ test "an entry that can be booked without a series is" {
     Movement { from: :sea, to: fore, litres: 5 },
     Movement { from: aft, to: :sea, litres: 6 },
   ])
+}
+
+// Each movement as its ends' positions in the tank list, with s for the sea.
+fn ends_in(entry: Str) -> Text {
+  :resolved(movements) = reading_of(entry) else return "unresolved"
+  movements
+    .map(movement => {
+      ends = [movement.from, movement.to].map(end => if end is :tank(id) { "{id}" } else { "s" })
+      ends.join(">")
+    })
+    .join(" ")
+}
+
+// A series is followed by the verb of another operation.
+test ends_in {
+  "Filled FPT 5 L, APT 6 L; 3P 7 L deballasted"                     => "s>0 s>1 3>s"
+  "Filled FPT 5 L; APT 6 L and 3P 7 L deballasted"                  => "s>0 1>s 3>s"
+  "Filled FPT 5 L. APT 6 L, 3P 7 L deballasted"                     => "s>0 1>s 3>s"
+  "Filled FPT 5 L; APT and 3P, 7 L each deballasted"                => "s>0 1>s 3>s"
+  "Deballasted FPT 5 L, 3P 6 L; No.3 DB 7 L pumped to APT"          => "0>s 3>s 2>1"
+  "Pumped 5 L from FPT to APT; 3P and FPT 5 L each deballasted"     => "0>1 3>s 0>s"
+  "Filled FPT 5 L, APT 6 L deballasted, filled 3P/FPT 7 L each"     => "s>0 1>s s>3 s>0"
+  "Filled FPT 5 L, APT 6 L, 3P 7 L deballasted"                     => "unresolved"
+  "Filled FPT 5 L; APT 6 L; 3P 7 L deballasted"                     => "unresolved"
+  "Deballasted FPT 5 L, 3P 6 L, No.3 DB 7 L pumped to APT"          => "unresolved"
+  "Pumped 5 L from FPT to APT, 3P and No.3 DB 5 L each deballasted" => "unresolved"
 }

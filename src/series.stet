@@ -79,31 +79,63 @@ pub fn Operation.written_out(self) -> List<Operation> {
   })
 }
 
-// Finds the series of several tanks in each of an entry's operations.
-pub fn find_in(scanned: Scanned, operations: [[Token]]) -> List<Operation> {
+// Finds the series of several tanks in each of an entry's operations. Returns none if there are
+// none, or if it's unclear which operation a tank belongs to.
+pub fn find_in(scanned: Scanned, operations: [[Token]]) -> List<Operation>? {
   spans = find(scanned.series_parts)
-    .filter(span => has_several_tanks(scanned.tokens[span.start..span.end]))
-  var found = List<Operation>(), start = 0
-  for tokens in operations {
-    end = start + tokens.size
-    later = spans[spans.partition_point(span => span.start < start)..]
-    inside = later[..later.partition_point(span => span.end <= end)]
-
-    // After "via", the quantities would be booked to other tanks than their own.
-    if inside is [span] and scanned.tokens.get(span.start - 1) != :marker(:via) {
-      found.push(Operation {
-        before: scanned.tokens[start..span.start],
-        series: scanned.tokens[span.start..span.end],
-        after: scanned.tokens[span.end..end],
-      })
-    } else {
-      found.push(Operation.without_series(tokens))
+  var found = List<Operation>(), start: Size = 0, next: Size = 0
+  for operation in operations[..operations.size - 1] {
+    next += operation.size
+    end = match spans.get(spans.partition_point(span => span.end <= next)) {
+      some(span) if span.start < next => try settled_end(scanned, start, span, next)
+      else => next
     }
 
+    found.push(operation_in(scanned, Span { start, end }))
     start = end
   }
 
-  found
+  found.push(operation_in(scanned, Span { start, end: scanned.tokens.size }))
+  if found.all(operation => operation.series.is_empty()) { none } else { found }
+}
+
+// Where the operation that begins at `start` ends, if the last phrase of a series has the verb of
+// the next one. That phrase is at `next`. In "Filled FPT 5 L, 1P 6 L, 1S 7 L discharged", 1P could
+// go with either verb.
+fn settled_end(scanned: Scanned, start: Size, series: Span, next: Size) -> Size? {
+  tanks = parts_in(scanned, series).filter(found => found.role is :tank)
+  earlier = scanned.tokens[start..series.start]
+  is_earlier_complete = earlier.last() is some(last)
+    and last.ends_phrase()
+    and earlier.any(token => token is :volume(_))
+  match tanks[1..].filter(tank => tank.joint is :joined_by_semicolon) {
+    [tank] => tank.at
+    [] if is_earlier_complete => series.start
+    else => if tanks.size <= 2 { next } else { none }
+  }
+}
+
+fn operation_in(scanned: Scanned, whole: Span) -> Operation {
+  tokens = scanned.tokens
+  spans =
+    find(parts_in(scanned, whole)).filter(span => has_several_tanks(tokens[span.start..span.end]))
+
+  // After "via", the quantities would be booked to other tanks than their own.
+  if spans is [span] and tokens[whole.start..span.start].last() != :marker(:via) {
+    Operation {
+      before: tokens[whole.start..span.start],
+      series: tokens[span.start..span.end],
+      after: tokens[span.end..whole.end],
+    }
+  } else {
+    Operation.without_series(tokens[whole.start..whole.end])
+  }
+}
+
+fn parts_in(scanned: Scanned, span: Span) -> [SeriesPart] {
+  parts = scanned.series_parts
+  first = parts.partition_point(found => found.at < span.start)
+  scanned.series_parts[first..parts.partition_point(found => found.at < span.end)]
 }
 
 fn has_several_tanks(series: [Token]) -> Bool {

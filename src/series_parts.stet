@@ -6,7 +6,7 @@ part of scanner
 pub type Role = tank | quantity | each
 
 // What stands between a part and the one before it.
-pub type Joint = joined | parted
+pub type Joint = joined | joined_by_semicolon | parted
 
 // `at` is the position of the part's token.
 pub data SeriesPart { at: Size, role: Role, joint: Joint }
@@ -27,6 +27,8 @@ fn find_series_parts(tokens: [Token], spelled: [Spelled]) -> List<SeriesPart> {
       joint = :joined
     } else if item.at is not some(at) or not is_link(tokens[at], item.word) {
       joint = :parted
+    } else if item.word == ";" and joint is :joined {
+      joint = :joined_by_semicolon
     }
   }
 
