@@ -1,4 +1,4 @@
-// The officer's two lists: the tanks, and the pump and valve verbs.
+// The officer's two lists: the tanks, and the pump, valve and sounding verbs.
 import csv
 import ./volumes { Litres }
 
@@ -14,6 +14,7 @@ pub type Meaning =
   | discharge  // out of a tank, to the sea unless the entry names another tank
   | transfer   // the entry has to name both ends
   | valve      // may be logged without any water moving
+  | sounding   // tanks were measured, and no water moved
 
 pub data Verb { phrase: Text, meaning: Meaning }
 
@@ -88,8 +89,10 @@ pub fn read_verbs(text: Str) -> List<Verb> {
     if phrase.is_blank() { fail at_line(index + 1, "there is no verb before the comma") }
 
     word = (after_comma else "transfer").trim()
-    meaning = Meaning.from_name(word.lower_ascii())
-      else fail at_line(index + 1, "'{word}' should be fill, discharge, transfer or valve")
+    meaning = Meaning.from_name(word.lower_ascii()) else fail at_line(
+      index + 1,
+      "'{word}' should be fill, discharge, transfer, valve or sounding",
+    )
     verbs.push(Verb { phrase: phrase.trim(), meaning })
   }
 

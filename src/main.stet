@@ -10,7 +10,7 @@ import ./voyage { Voyage }
 // Rebuilds the ballast transfers in a ship's deck logs, and prints each tank's level history.
 data Options {
   tanks: cli.File,  // a CSV file with the columns name, aliases, capacity_litres, opening_litres
-  verbs: cli.File,  // a verb on each line, then a comma and fill, discharge, transfer or valve
+  verbs: cli.File,  // on each line a verb, a comma and fill, discharge, transfer, valve or sounding
   logs: Logs,       // the deck logs, oldest first, with one entry on each line
 }
 

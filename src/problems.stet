@@ -25,6 +25,7 @@ pub type Problem =
   | unclear_tank
   | quantity_in_remark
   | sea_in_doubt
+  | unclear_sounding
 
 pub fn Problem.message(self) -> Text {
   match self {
@@ -53,5 +54,6 @@ pub fn Problem.message(self) -> Text {
     :quantity_in_remark => "its quantity is given only in what may be a remark"
     :sea_in_doubt =>
       "a word such as 'ashore' or 'barge' leaves in doubt that the other end is the sea"
+    :unclear_sounding => "it can't be read as one sounding for each tank"
   }
 }

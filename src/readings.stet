@@ -15,14 +15,18 @@ pub type Reading =
   | unresolved(Problem)
 
 pub fn interpret(scanned: Scanned) -> Reading {
-  // An entry is passed over only if it has no tank, no verb and no volume.
-  claim (result is :unrelated)
-    == every token in scanned.tokens { token is not (:tank(_) | :verb(_) | :volume(_)) }
+  // An entry is passed over only if it has no tank, no pump or valve verb and no volume.
+  claim (result is :unrelated) == every token in scanned.tokens {
+    token is not (:tank(_) | :verb(:fill | :discharge | :transfer | :valve) | :volume(_))
+  }
+
+  // A sounding never moves water.
+  claim if result is :resolved(_) { not scanned.tokens.has(:verb(:sounding)) }
   claim if result is :resolved(movements) {
     not movements.is_empty() and not scanned.tokens.has(:denial)
   }
 
-  // An entry is only listed if its one kind of verb is a valve's, and it gives no quantity.
+  // An entry is only listed if it has a valve verb and no pump verb, and it gives no quantity.
   claim (result is :valve_only)
     == (scanned.tokens.has(:verb(:valve)) and every token in scanned.tokens {
       token is not (:verb(:fill | :discharge | :transfer) | :volume(_) | :weight)
@@ -40,10 +44,12 @@ pub fn interpret(scanned: Scanned) -> Reading {
   }
 
   tokens = scanned.tokens
-  if not tokens.any(token => token is :tank(_) | :verb(_) | :volume(_)) { return :unrelated }
+  if not tokens.any(token => is_about_ballast(token)) { return :unrelated }
   if tokens.has(:verb(:valve)) and not has_pump_verb(tokens) and not has_quantity(tokens) {
     return :valve_only
   }
+
+  if tokens.has(:verb(:sounding)) { return :unresolved(:unclear_sounding) }
 
   parts = operations(tokens)
   as_written = read_operations(scanned, parts.map(part => Operation.without_series(part)))
@@ -54,6 +60,11 @@ pub fn interpret(scanned: Scanned) -> Reading {
     series.shortened(found, scanned.bare_phrases),
     found.flat_map(operation => operation.written_out()),
   )
+}
+
+// A fog signal can be sounded too.
+fn is_about_ballast(token: Token) -> Bool {
+  token is :tank(_) | :verb(_) | :volume(_) and token is not :verb(:sounding)
 }
 
 // Books the operations, unless the words of the entry that they come from raise a doubt.

@@ -722,3 +722,24 @@ test ends_in {
   "Deballasted FPT 5 L, 3P 6 L, No.3 DB 7 L pumped to APT"          => "unresolved"
   "Pumped 5 L from FPT to APT, 3P and No.3 DB 5 L each deballasted" => "unresolved"
 }
+
+test "beside a pump or valve verb, a sounding verb is read as 'total' is" (
+  logged: Logged,
+  tail: Tail,
+) {
+  reader = ship_scanner()
+  for operation in [logged.text(), "Opened FPT", "Pilot away, 1430 L pumped from FPT to APT"] {
+    parts = "{operation}{tail.typed}".words().list()
+    for gap in 0..=parts.size {
+      gapped = "{parts[..gap].join(" ")} ~ {parts[gap..].join(" ")}"
+      expect (gapped, interpret(reader.scan(gapped.replace("~", "gauged"))))
+        == (gapped, interpret(reader.scan(gapped.replace("~", "total"))))
+    }
+  }
+}
+
+test "a sounding verb is about ballast only with a tank or a volume" {
+  expect reading_of(each("Gauged", "Draught not gauged", "Gauged 5 t", "Gauged bilges, nil"))
+    == :unrelated
+  expect reading_of(each("Gauged FPT", "Gauged fresh water 5 m3")) == :unresolved(:unclear_sounding)
+}

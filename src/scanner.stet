@@ -170,22 +170,25 @@ spec fn Scanner.reads(self, key: Str, term: Term) -> Bool {
 
 pub fn Scanner.scan(self, entry: Str) -> Scanned {
   // The tanks and verbs are those of the phrases that were found, in order, and there are no
-  // others.
+  // others. A sounding verb isn't one of them if the entry has another kind.
+  spec taken = @find_phrases(words.plain(entry))
   claim tanks_and_verbs(result.tokens)
-    == @find_phrases(words.plain(entry)).flat_map(found => listed_in(@terms[found.index]))
+    == taken.flat_map(found => listed_in(in_entry(@terms[found.index], @has_operation_verb(taken))))
 
   text = words.plain(entry)
   var tokens = List<Token>(), at = 0, follows_stem = false, saw_tank_or_verb = false
   phrases_found = @find_phrases(text)
+  has_operation_verb = @has_operation_verb(phrases_found)
   for done, found in phrases_found {
-    invariant tanks_and_verbs(tokens)
-      == phrases_found[..done].flat_map(each => listed_in(@terms[each.index]))
+    invariant tanks_and_verbs(tokens) == phrases_found[..done].flat_map(
+      each => listed_in(in_entry(@terms[each.index], has_operation_verb))
+    )
 
     unknown = text[at..found.start].words().list()
     add_unknown(edit tokens, unknown, follows_stem)
     follows_stem = @stems.has(text.bytes[found.start..].first_items(found.end - found.start + 1))
     at = found.end - 1
-    term = @terms[found.index]
+    term = in_entry(@terms[found.index], has_operation_verb)
     if term is :token(:qualifier) and is_numbering(text[found.start..]) {
       tokens.push(:other)
     } else if term is :volume_unit(unit)
@@ -230,6 +233,17 @@ pub fn Scanner.scan(self, entry: Str) -> Scanned {
   }
 
   Scanned { tokens, bare_phrases, series_parts }
+}
+
+fn Scanner.has_operation_verb(self, phrases_found: [Match]) -> Bool {
+  phrases_found.any(
+    found => @terms[found.index] is :token(:verb(:fill | :discharge | :transfer | :valve))
+  )
+}
+
+// Beside a pump or valve verb, a sounding verb is read just as "total" is.
+fn in_entry(term: Term, has_operation_verb: Bool) -> Term {
+  if has_operation_verb and term is :token(:verb(:sounding)) { :token(:qualifier) } else { term }
 }
 
 spec fn tanks_and_verbs(tokens: [Token]) -> [Token] {

@@ -318,6 +318,11 @@ fn model_scan(known: [Known], entry: [Word]) -> List<Token> {
     }
   }
 
+  // Beside any other verb, a sounding verb is a qualifier.
+  if tokens.any(token => token is :verb(meaning) and meaning != :sounding) {
+    tokens = tokens.map(token => if token is :verb(:sounding) { :qualifier } else { token })
+  }
+
   tokens
 }
 

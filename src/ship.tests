@@ -19,6 +19,7 @@ pub const verb_list = """
   transferred
   opened, valve
   closed, valve
+  gauged, sounding
   """
 
 pub fn ship_scanner() -> Scanner {
