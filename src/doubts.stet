@@ -106,6 +106,14 @@ fn follows_number(before: [Token]) -> Bool {
   before.last_where(token => token is not (:pause | :conjunction | :sign)) is some(:number)
 }
 
+pub fn has_unclear_tank(tokens: [Token]) -> Bool {
+  for at, token in tokens {
+    if token is :tank(_) and is_name_unclear(tokens[..at], tokens[at + 1..]) { return true }
+  }
+
+  has_number_beside_tank(tokens)
+}
+
 // If only "No.3 DB" is listed, it mustn't be taken for "No.3 DB Stbd" or "No.3 DB and No.4".
 fn is_name_unclear(before: [Token], after: [Token]) -> Bool {
   after is [:runs_on, ..]

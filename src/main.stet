@@ -30,7 +30,7 @@ fn read_voyage(options: Options) -> Voyage {
   vocabulary = Scanner.new(tanks, verbs)
 
   refuse_repeats(options.logs)
-  var logged = Voyage.new(tanks)
+  var logged = Voyage.new(tanks, 1)
   for log in options.logs { read_log(edit logged, vocabulary, log) }
   logged
 }

@@ -1,4 +1,5 @@
 // Decides what an entry says, from its tokens.
+import ./checks { Sounding }
 import ./doubts
 import ./ledger { Movement, Place }
 import ./lists { Meaning }
@@ -6,12 +7,14 @@ import ./problems { Problem }
 import ./routes { Route }
 import ./scanner { Scanned, Token }
 import ./series { Operation }
+import ./soundings
 import ./volumes { Litres }
 
 pub type Reading =
   | unrelated   // It isn't about ballast.
   | valve_only  // A valve was worked, and nothing says that water moved.
   | resolved(List<Movement>)
+  | sounded(List<Sounding>)
   | unresolved(Problem)
 
 pub fn interpret(scanned: Scanned) -> Reading {
@@ -49,7 +52,9 @@ pub fn interpret(scanned: Scanned) -> Reading {
     return :valve_only
   }
 
-  if tokens.has(:verb(:sounding)) { return :unresolved(:unclear_sounding) }
+  if tokens.has(:verb(:sounding)) {
+    return :sounded(soundings.read(scanned) else return :unresolved(:unclear_sounding))
+  }
 
   parts = operations(tokens)
   as_written = read_operations(scanned, parts.map(part => Operation.without_series(part)))

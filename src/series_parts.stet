@@ -15,8 +15,9 @@ pub data SeriesPart { at: Size, role: Role, joint: Joint }
 data Spelled { word: Str, at: Size? }
 
 fn may_have_series(tokens: [Token]) -> Bool {
-  tokens.count(token => token is :tank(_)) > 1
-    and tokens.count(token => token is :volume(_) | :qualifier) > 1
+  tanks = tokens.count(token => token is :tank(_))
+  if tokens.has(:verb(:sounding)) { return tanks > 0 }
+  tanks > 1 and tokens.count(token => token is :volume(_) | :qualifier) > 1
 }
 
 fn find_series_parts(tokens: [Token], spelled: [Spelled]) -> List<SeriesPart> {
@@ -46,7 +47,8 @@ fn role_of(token: Token, word: Str) -> Role? {
 
 // Brackets, dashes and colons may link the parts too, but the plain form has none.
 fn is_link(token: Token, word: Str) -> Bool {
-  token is :pause | :conjunction | :sign and word is "and" | "," | ";" | "/" | "&" | "="
+  token is :verb(:sounding)
+    or (token is :pause | :conjunction | :sign and word is "and" | "," | ";" | "/" | "&" | "=")
 }
 
 // Pairs the words and known phrases of a plain text with the tokens that they became.

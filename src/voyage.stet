@@ -1,4 +1,5 @@
 // Takes the lines of the logs one by one, and keeps what became of each.
+import ./checks { Checks, Sounding, Tolerance }
 import ./ledger { Entry, Ledger, Transfer }
 import ./lists { Tank }
 import ./problems { Problem }
@@ -9,17 +10,19 @@ pub data Unresolved { entry: Frozen<Entry>, problem: Problem }
 
 pub type Voyage {
   pub readonly ledger: Ledger,
+  pub readonly checks: Checks,
   pub readonly unresolved: List<Unresolved> = [],
   pub readonly valve_entries: List<Frozen<Entry>> = [],
   pub readonly entry_count: Int = 0,
 }
 
-pub fn Voyage.new(tanks: [Tank]) -> Voyage {
+pub fn Voyage.new(tanks: [Tank], tolerance: Tolerance) -> Voyage {
   claim result.ledger.transfers.is_empty() and result.entry_count == 0
   claim result.unresolved.is_empty() and result.valve_entries.is_empty()
   claim result.ledger.accounts.map(account => account.tank) == tanks
+  claim result.checks.rows.is_empty() and result.checks.tolerance == tolerance
 
-  Voyage { ledger: Ledger.new(tanks) }
+  Voyage { ledger: Ledger.new(tanks), checks: Checks.new(tolerance) }
 }
 
 // The scanner has to come from the same tank list as the voyage.
@@ -63,6 +66,9 @@ fn Voyage.file(edit self, entry: Frozen<Entry>, reading: Reading) {
     :valve_only => @valve_entries.push(entry)
     :unresolved(problem) => @unresolved.push(Unresolved { entry, problem })
     :resolved(movements) => for movement in movements { @ledger.record(entry, movement) }
+    :sounded(soundings) => for sounding in soundings {
+      @checks.record(entry, sounding, @ledger.accounts[sounding.tank])
+    }
   }
 }
 
@@ -84,16 +90,43 @@ spec fn is_filed(before: Voyage, after: Voyage, entry: Frozen<Entry>, reading: R
 
   valve_entries: [Frozen<Entry>] = if reading is :valve_only { [entry] } else { [] }
   is_booked
+    and is_checked(
+      before,
+      after.checks,
+      entry,
+      if reading is :sounded(soundings) { soundings } else { [] },
+    )
     and after.unresolved == before.unresolved + unresolved
     and after.valve_entries == before.valve_entries + valve_entries
+}
+
+// Each sounding gets one row, which compares it with its own tank's level at that line.
+spec fn is_checked(
+  before: Voyage,
+  after: Checks,
+  entry: Frozen<Entry>,
+  soundings: [Sounding],
+) -> Bool {
+  (earlier, tolerance) = (before.checks.rows, before.checks.tolerance)
+  after.tolerance == tolerance
+    and after.rows.size == earlier.size + soundings.size
+    and after.rows[..earlier.size] == earlier
+    and every at, sounding in soundings {
+      before.ledger.accounts.get(sounding.tank) is some(account)
+        and checks.is_check_of(after.rows[earlier.size + at], entry, sounding, account, tolerance)
+    }
 }
 
 // Whether the officer has something to explain.
 pub fn Voyage.has_findings(self) -> Bool {
   claim result
-    == (not @unresolved.is_empty() or any account in @ledger.accounts {
-      any step in account.history { step.level < 0 or step.level > account.tank.capacity }
-    })
+    == (not @unresolved.is_empty()
+      or (any row in @checks.rows { row.is_off })
+      or any account in @ledger.accounts {
+        any step in account.history { step.level < 0 or step.level > account.tank.capacity }
+      })
 
-  not @unresolved.is_empty() or @ledger.accounts.any(account => not account.breaches.is_empty())
+  not @unresolved.is_empty()
+    or @checks.rows.any(row => row.is_off)
+    or @ledger.accounts.any(account => not account.breaches.is_empty())
 }

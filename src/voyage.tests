@@ -1,7 +1,7 @@
 import ./ship
 
 fn voyage_of(log: [u8]) -> Voyage {
-  var voyage = Voyage.new(lists.read_tanks(ship.tank_list))
+  var voyage = Voyage.new(lists.read_tanks(ship.tank_list), 1)
   words = ship.ship_scanner()
   for index, line in log.split('\n').list() { voyage.add_line(words, "log", index + 1, line) }
   voyage
@@ -21,6 +21,14 @@ test "findings are unresolved entries and levels out of range" {
   expect voyage_of("Deballasted APT 1 L\nBallasted APT 1 L").has_findings()
 }
 
+test "a sounding is compared with the level at its line, and doesn't change it" {
+  voyage = voyage_of("Gauged APT 1 L\nBallasted APT 5 m3\nGauged APT 1 L, FPT 100 m3")
+  expect voyage.checks.rows.map(row => (row.entry.line, row.computed, row.is_off))
+    == [(1, 0, false), (3, 5000, true), (3, 100_000, false)]
+  expect voyage.ledger == voyage_of("\nBallasted APT 5 m3").ledger
+  expect voyage.has_findings() and not voyage_of("Gauged APT 1 L").has_findings()
+}
+
 test "a line in another encoding is listed" {
   latin_1 = concat(["Ballasted APT 5 m", [u8(0xb3)]])
   utf_16 = "Ballasted APT 5 m3".bytes.flat_map(byte => [byte, 0])
@@ -33,7 +41,7 @@ test "a damaged entry is still booked or listed" (position: u8, byte: u8, insert
   var entry = copy "08:00 Pumped 1,200.5 m³ from No. 3 DB to FPT; filled APT 5 L".bytes
   at = Int(position) % entry.size
   entry[at] = byte
-  var voyage = Voyage.new(lists.read_tanks(ship.tank_list))
+  var voyage = Voyage.new(lists.read_tanks(ship.tank_list), 1)
   voyage.add_line(ship.ship_scanner(), "log", 1, concat([entry[..at], inserted, entry[at..]]))
   expect voyage.ledger.transfers.is_empty() == (voyage.unresolved.size == 1)
 }

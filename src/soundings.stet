@@ -1,0 +1,28 @@
+// Reads an entry whose only verbs are sounding verbs.
+import ./checks { Sounding }
+import ./doubts
+import ./scanner { Scanned, Token }
+import ./series
+
+// Returns none unless the entry's tanks and quantities form one series.
+pub fn read(scanned: Scanned) -> List<Sounding>? {
+  tokens = scanned.tokens
+  if tokens.has(:denial) or tokens.has(:weight) { return none }
+
+  [span] = series.find(scanned.series_parts) else return none
+  (before, inside, after) = (tokens[..span.start], tokens[span.start..span.end], tokens[span.end..])
+  if has_tank_or_volume(before) or has_tank_or_volume(after) { return none }
+  if not series.are_tanks_different(inside) { return none }
+  if doubts.has_unclear_tank(before + series.stand_in(inside) + after) { return none }
+
+  var soundings = List<Sounding>()
+  for share in series.shares(tokens) {
+    soundings.push(Sounding { tank: share.tank, litres: try share.litres })
+  }
+
+  soundings
+}
+
+fn has_tank_or_volume(tokens: [Token]) -> Bool {
+  tokens.any(token => token is :tank(_) | :volume(_))
+}

@@ -1,0 +1,38 @@
+import ./ship { ship_scanner }
+
+// Each sounding as its tank's position in the list, with its litres.
+fn soundings_in(entry: Str) -> Text {
+  found = read(ship_scanner().scan(entry)) else return "unresolved"
+  found.map(sounding => "{sounding.tank}:{sounding.litres}").join(" ")
+}
+
+test soundings_in {
+  "Gauged FPT 5 L"                           => "0:5"
+  "0800 APT gauged 5 m3. Pilot on board"     => "1:5000"
+  "APT gauged 5 L, FPT gauged 6 L"           => "1:5 0:6"
+  "3P & FPT gauged, 5 L each"                => "3:5 0:5"
+  "Each tank: FPT = 5 L / APT = 6 L, gauged" => "0:5 1:6"
+  "Final levels gauged: FPT 5 L remaining"   => "0:5"
+}
+
+test "an entry that isn't one sounding for each tank is unresolved" {
+  entry = each(
+    "FPT and APT 5 L",
+    "FPT 5 L, APT",
+    "FPT 5 L, 6 L",
+    "5 L in FPT",
+    "FPT 5 L. APT 6 L",
+    "FPT 5 L, APT and 3P 6 L each",
+    "FPT less than 5 L",
+    "FPT with 1 200 L",
+    "FPT 1 200 L",
+    "FPT 5 L (5 t)",
+    "FPT 5 L?",
+    "FPT and forepeak 5 L each",
+    "stbd No.3 DB 5 L",
+    "No.3 DB stbd 5 L",
+    "No.5 FPT 5 L",
+    "No.9 and FPT and APT, 5 L each",
+  )
+  expect soundings_in("Gauged {entry}") == "unresolved"
+}
