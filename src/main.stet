@@ -1,7 +1,8 @@
-// decklog --tanks FILE --verbs FILE LOG...
+// decklog --tanks FILE --verbs FILE [--tolerance N] LOG...
 import cli
 import io
 import system
+import ./checks { Tolerance }
 import ./lists { Mistake }
 import ./report
 import ./scanner { Scanner }
@@ -11,14 +12,18 @@ import ./voyage { Voyage }
 data Options {
   tanks: cli.File,  // a CSV file with the columns name, aliases, capacity_litres, opening_litres
   verbs: cli.File,  // on each line a verb, a comma and fill, discharge, transfer, valve or sounding
-  logs: Logs,       // the deck logs, oldest first, with one entry on each line
+  tolerance: Tolerance = 1,  // the percentage of a tank's capacity by which a sounding may differ
+  logs: Logs,  // the deck logs, oldest first, with one entry on each line
 }
 
 type Logs = List<cli.File> where it.size > 0
 
-Options is cli.Cli { tanks as "-t --tanks", verbs as "-v --verbs", logs as "LOG" }
+Options is cli.Cli {
+  tanks as "-t --tanks", verbs as "-v --verbs", tolerance as "--tolerance N", logs as "LOG"
+}
 
-fn read_voyage(options: Options) -> Voyage {
+// Also returns whether the verb list has a sounding verb.
+fn read_voyage(options: Options) -> (Voyage, Bool) {
   tanks = lists.read_tanks(io.read_text(options.tanks.path())) catch Mistake(mistake) {
     fail in_file(options.tanks, mistake)
   }
@@ -30,9 +35,9 @@ fn read_voyage(options: Options) -> Voyage {
   vocabulary = Scanner.new(tanks, verbs)
 
   refuse_repeats(options.logs)
-  var logged = Voyage.new(tanks, 1)
+  var logged = Voyage.new(tanks, options.tolerance)
   for log in options.logs { read_log(edit logged, vocabulary, log) }
-  logged
+  (logged, verbs.any(verb => verb.meaning is :sounding))
 }
 
 fn read_log(edit logged: Voyage, vocabulary: Scanner, log: cli.File) {
@@ -65,14 +70,14 @@ fn in_file(file: cli.File, mistake: Mistake) -> Mistake {
 
 fn main() -> u8 {
   options = cli.read<Options>("decklog") catch e { return cli.report(e) }
-  logged = read_voyage(options) catch e {
+  (logged, has_sounding_verb) = read_voyage(options) catch e {
     return match e {
       Mistake(mistake) => io.report(2, "decklog: {system.unquoted_line(mistake.message)}")
       io.Error(error) => io.report(2, "decklog: {error}")
     }
   }
 
-  io.with_stdout(add => report.write(logged, add)) catch e {
+  io.with_stdout(add => report.write(logged, has_sounding_verb, add)) catch e {
     return io.report(3, "decklog: the report is incomplete: {e}")
   }
 

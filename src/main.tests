@@ -46,7 +46,7 @@ test "control characters in an entry don't reach the terminal" with scenarios {
 test "nor do those in a valve entry, a tank's name or a log's name" with scenarios {
   with_tool(() => {
     write_file("tanks", "name,capacity_litres,aliases\n\"A\u{1b}[2J\nB\",5,APT")
-    write_file("log\u{1b}", "Ballasted APT 6 L\nOpened APT\u{1b}[2J")
+    write_file("log\u{1b}", "Ballasted APT 6 L\nOpened APT\u{1b}[2J\nGauged APT 6 L")
     report = run_on("log\u{1b}").stdout
     expect not report.has(0x1b)
     expect section_of(report, "Levels out of range")[0]
@@ -561,6 +561,94 @@ test "a series that is in doubt for one tank counts for none" with scenarios {
   })
 }
 
+const sounding_verbs = wing_verbs + "\nsounded, sounding\nsoundings, sounding\ngauged, sounding"
+
+test "soundings follow the histories, and one beyond the tolerance is marked" with scenarios {
+  log: List<Text> = [
+    "0800 Sounded FPT 410 m3, APT 95 m3",
+    "0900 Sounded FPT 410,001 L, APT 94,999 L",
+    "1000 Deballasted FPT 330 m3",
+  ]
+  with_tool(() => {
+    write_file("day2", "0800 Sounded FPT 20 m3\n0900 Ballasted FPT 100 m3\n1000 Sounded FPT 120 m3")
+    run = run_on_wings(log, sounding_verbs, "log day2")
+    expect run.stdout.contains("""
+        opening          400,000
+
+      Soundings
+        Line    Tank       Sounded  Computed  Difference      New
+        log:1   Fore Peak  410,000   400,000     +10,000  +10,000
+        log:1   Aft Peak    95,000   100,000      -5,000   -5,000
+        log:2   Fore Peak  410,001   400,000     +10,001       +1  OFF
+        log:2   Aft Peak    94,999   100,000      -5,001       -1  OFF
+        day2:1  Fore Peak   20,000    70,000     -50,000  -60,001  OFF
+        day2:3  Fore Peak  120,000   170,000     -50,000        0  OFF
+
+      Levels out of range
+      """)
+    expect run.stdout.ends_with("0 unresolved, 0 levels out of range, 6 soundings, 4 off.\n")
+    expect run.exit_code == 1
+  })
+}
+
+test "the tolerance can be set to a whole percentage" with scenarios {
+  log: List<Text> = [
+    "0800 Sounded FPT 350 m3, APT 125,001 L",
+    "0900 Deballasted APT 110 m3",
+    "1000 Sounded APT 15 m3",
+  ]
+  with_tool(() => {
+    expect section_of(
+      run_on_wings(log, sounding_verbs, "--tolerance 5 log").stdout,
+      "Soundings",
+    )[1..]
+      == [
+        "log:1 Fore Peak 350,000 400,000 -50,000 -50,000",
+        "log:1 Aft Peak 125,001 100,000 +25,001 +25,001 OFF",
+        "log:3 Aft Peak 15,000 -10,000 +25,000 -1",
+      ]
+
+    exact = run_on_wings(["0800 Sounded FPT 400,001 L"], sounding_verbs, "--tolerance 0 log")
+    expect exact.exit_code == 1 and exact.stdout.ends_with(", 1 sounding, 1 off.\n")
+    expect run_on("--tolerance 100 log").exit_code == 0
+    for value in ["101", "-1", "1.5", "5%", "many"] {
+      run = run_on("--tolerance {value} log")
+      expect run.exit_code == 2 and run.stdout == "" and run.stderr.contains("tolerance")
+    }
+  })
+}
+
+test "a sounding that can't be read is listed, and none is booked as a transfer" with scenarios {
+  log: List<Text> = [
+    "0800 Sounded FPT",
+    "0810 Sounded FPT 4.2 m, APT 100 m3",
+    "0820 Soundings: FPT 400 m3, APT 100 m3, total 500 m3",
+    "0830 Soundings: FPT 400 m3, APT 12,5 m3",
+    "0840 Soundings: FPT 400 m3, FPT 100 m3",
+    "0850 Sounded FPT 400 m3, reading in error",
+    "0900 Sounded fresh water 120 m3",
+    "1000 Completed ballasting FPT, gauged 450 m3",
+    "1100 Soundings after ballasting: FPT 400 m3, APT 100 m3",
+    "1200 Ballasted FPT 50 m3, sounded all tanks",
+  ]
+  unclear = "it can't be read as one sounding for each tank"
+  qualified = "a word such as 'started', 'total' or 'each' leaves in doubt how much was moved"
+  with_tool(() => {
+    run = run_on_wings(log, sounding_verbs)
+    expect reasons_in(run.stdout)
+      == List.filled_by(9, at => "log:{at + 1}: {if at < 7 { unclear } else { qualified }}")
+    expect section_of(run.stdout, "Transfers")[1..] == ["log:10 50,000 sea Fore Peak"]
+    expect run.stdout.contains("\nSoundings\n  none\n")
+    expect run.stdout.ends_with("9 unresolved, 0 levels out of range, 0 soundings, 0 off.\n")
+  })
+}
+
+test "without a sounding verb, the report doesn't speak of soundings" with scenarios {
+  with_tool(() => {
+    expect not run_on_wings(["Ballasted FPT 5 L"]).stdout.lower_ascii().contains("sounding")
+  })
+}
+
 test "each entry is quoted with the reason that fits it" with scenarios {
   (entry, reason) = each(
     ("FPT\u{0}", "it isn't plain UTF-8 text"),
@@ -703,7 +791,8 @@ test "the report matches the operations that were logged" (log: [Operation]) wit
       "{log.size.with_noun("entry", "entries")} read: ",
       "{transfers.size.with_noun("transfer", "transfers")}, ",
       "{unresolved.size / 2} unresolved, ",
-      "{(breaches.size / 2).with_noun("level", "levels")} out of range.",
+      "{(breaches.size / 2).with_noun("level", "levels")} out of range, ",
+      "0 soundings, 0 off.",
     ]
     expect run.stdout.ends_with("\n\n{counts.join("")}\n")
     expect run.exit_code == if unresolved.is_empty() and breaches.is_empty() { 0 } else { 1 }

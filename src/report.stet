@@ -6,7 +6,7 @@ import ./volumes { grouped }
 import ./voyage { Voyage }
 
 // Passes the report to `add` a section at a time.
-pub fn write<E>(voyage: Voyage, add: fn([u8]) fails E) {
+pub fn write<E>(voyage: Voyage, shows_soundings: Bool, add: fn([u8]) fails E) {
   book = voyage.ledger
   add(section("Transfers", transfers(book)))
   for account in book.accounts {
@@ -14,6 +14,7 @@ pub fn write<E>(voyage: Voyage, add: fn([u8]) fails E) {
     add(section(title, history(book, account)))
   }
 
+  if shows_soundings { add(section("Soundings", soundings(voyage))) }
   add(section("Levels out of range", breaches(book)))
   add(
     section(
@@ -28,7 +29,7 @@ pub fn write<E>(voyage: Voyage, add: fn([u8]) fails E) {
     )
   )
   add(section("Water balance", balance(book)))
-  add(summary(voyage))
+  add(summary(voyage, shows_soundings))
 }
 
 fn section(title: Str, body: Str) -> Text {
@@ -57,10 +58,9 @@ fn history(book: Ledger, account: Account) -> Text {
     ["opening", "", grouped(account.tank.opening)],
   ]
   for step in account.history {
-    sign = if step.change > 0 { "+" } else { "" }
     rows.push([
       line_name(step.entry),
-      "{sign}{grouped(step.change)}",
+      signed(step.change),
       grouped(step.level),
       remark(book, account, step),
     ])
@@ -80,6 +80,26 @@ fn remark(book: Ledger, account: Account, step: Step) -> Text {
   }
 
   "{direction} {place_name(book, step.other)}{warning}"
+}
+
+fn soundings(voyage: Voyage) -> Text {
+  if voyage.checks.rows.is_empty() { return "" }
+
+  var rows: List<List<Text>> = [["Line", "Tank", "Sounded", "Computed", "Difference", "New"]]
+  for check in voyage.checks.rows {
+    var row: List<Text> = [
+      line_name(check.entry),
+      place_name(voyage.ledger, :tank(check.sounding.tank)),
+      grouped(check.sounding.litres),
+      grouped(check.computed),
+      signed(check.difference),
+      signed(check.new),
+    ]
+    if check.is_off { row.push("OFF") }
+    rows.push(row)
+  }
+
+  unicode.format_table(rows, [:left, :left, :right, :right, :right, :right])
 }
 
 fn breaches(book: Ledger) -> Text {
@@ -109,13 +129,20 @@ fn balance(book: Ledger) -> Text {
   unicode.format_table(rows, [:left, :right])
 }
 
-fn summary(voyage: Voyage) -> Text {
+fn summary(voyage: Voyage, shows_soundings: Bool) -> Text {
   breach_count = voyage.ledger.accounts.sum(account => account.breaches.size)
   entries = voyage.entry_count.with_noun("entry", "entries")
   booked = voyage.ledger.transfers.size.with_noun("transfer", "transfers")
   unresolved = voyage.unresolved.size.with_commas()
   levels = breach_count.with_noun("level", "levels")
-  "{entries} read: {booked}, {unresolved} unresolved, {levels} out of range.\n"
+  var text = "{entries} read: {booked}, {unresolved} unresolved, {levels} out of range"
+  if shows_soundings {
+    rows = voyage.checks.rows
+    off = rows.count(row => row.is_off).with_commas()
+    text.add(", {rows.size.with_noun("sounding", "soundings")}, {off} off")
+  }
+
+  text + ".\n"
 }
 
 fn quoted(entry: Entry, reason: Str) -> Text {
@@ -124,6 +151,10 @@ fn quoted(entry: Entry, reason: Str) -> Text {
 
 fn line_name(entry: Entry) -> Text { "{printable(entry.log)}:{entry.line}" }
 fn litres(amount: i128) -> Text { "{grouped(amount)} L" }
+
+fn signed(amount: i128) -> Text {
+  if amount > 0 { "+{grouped(amount)}" } else { grouped(amount) }
+}
 
 fn place_name(book: Ledger, place: Place) -> Text {
   match place {
