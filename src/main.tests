@@ -591,6 +591,40 @@ test "soundings follow the histories, and one beyond the tolerance is marked" wi
   })
 }
 
+test "soundings within the tolerance are no finding" with scenarios {
+  log: List<Text> = [
+    "0630 Soundings: FPT 401 m3, APT 100 m3, 1P 400 m3, 1S 398.5 m3",
+    "0700 Sounded fog signal",
+    "0945 Deballasted 1P and 1S, 350 m3 each",
+    "1000 Sounded 1P & 1S, 50 m3 each",
+    "1100 Deballasted APT 100 m3, 1P 48 m3",
+    "1200 Final soundings: APT empty / 1P nil / 1S = 50,000 L",
+    "1300 FPT gauged 400 m3. Pilot on board",
+    "1400 Sounded FPT 4.2 m (400 m3), 1S 85 cm, 49 m3",
+  ]
+  with_tool(() => {
+    run = run_on_wings(log, sounding_verbs)
+    expect section_of(run.stdout, "Soundings")[1..] == [
+      "log:1 Fore Peak 401,000 400,000 +1,000 +1,000",
+      "log:1 Aft Peak 100,000 100,000 0 0",
+      "log:1 No.1 WBT Port 400,000 400,000 0 0",
+      "log:1 No.1 WBT Stbd 398,500 400,000 -1,500 -1,500",
+      "log:4 No.1 WBT Port 50,000 50,000 0 0",
+      "log:4 No.1 WBT Stbd 50,000 50,000 0 +1,500",
+      "log:6 Aft Peak 0 0 0 0",
+      "log:6 No.1 WBT Port 0 2,000 -2,000 -2,000",
+      "log:6 No.1 WBT Stbd 50,000 50,000 0 0",
+      "log:7 Fore Peak 400,000 400,000 0 -1,000",
+      "log:8 Fore Peak 400,000 400,000 0 0",
+      "log:8 No.1 WBT Stbd 49,000 50,000 -1,000 -1,000",
+    ]
+    expect run.stdout.ends_with(
+      "4 transfers, 0 unresolved, 0 levels out of range, 12 soundings, 0 off.\n"
+    )
+    expect run.exit_code == 0
+  })
+}
+
 test "the tolerance can be set to a whole percentage" with scenarios {
   log: List<Text> = [
     "0800 Sounded FPT 350 m3, APT 125,001 L",

@@ -743,3 +743,13 @@ test "a sounding verb is about ballast only with a tank or a volume" {
     == :unrelated
   expect reading_of(each("Gauged FPT", "Gauged fresh water 5 m3")) == :unresolved(:unclear_sounding)
 }
+
+test "only a sounding can have a depth, or a word for 0 L" {
+  entry = each("FPT 5 L, APT nil", "FPT 5 L, APT empty", "FPT 4 m (5 L), APT 3 m (6 L)")
+  expect reading_of("Ballasted {entry}") is :unresolved(_)
+  expect reading_of("Gauged {entry}") is :sounded([_, _])
+}
+
+test "a word that a series uses can be listed" {
+  expect_listed_meaning("", each("each", "empty", "nil", "m", "cm"))
+}

@@ -35,7 +35,7 @@ pub data Scanned {
   // Of the tokens' phrases, those with no words but a volume and ones such as "qty" or "at 0800".
   // They're only looked for in an entry that has a loose volume.
   bare_phrases: Set<Size>,
-  // Its tanks, its volumes and each "each". They're only looked for where there may be a series.
+  // Its tanks, its quantities and each "each". They're only looked for where there may be a series.
   series_parts: List<SeriesPart> = [],
 }
 

@@ -22,10 +22,13 @@ fn may_have_series(tokens: [Token]) -> Bool {
 
 fn find_series_parts(tokens: [Token], spelled: [Spelled]) -> List<SeriesPart> {
   var parts = List<SeriesPart>(), joint: Joint = :parted
-  for item in spelled {
-    if item.at is some(at) and role_of(tokens[at], item.word) is some(role) {
+  is_sounding = tokens.has(:verb(:sounding))
+  for index, item in spelled {
+    if item.at is some(at) and role_of(tokens[at], item.word, is_sounding) is some(role) {
       parts.push(SeriesPart { at, role, joint })
       joint = :joined
+    } else if is_sounding and parts.last()?.role == :tank and is_in_depth(tokens, spelled, index) {
+      continue
     } else if item.at is not some(at) or not is_link(tokens[at], item.word) {
       joint = :parted
     } else if item.word == ";" and joint is :joined {
@@ -36,13 +39,22 @@ fn find_series_parts(tokens: [Token], spelled: [Spelled]) -> List<SeriesPart> {
   parts
 }
 
-fn role_of(token: Token, word: Str) -> Role? {
+fn role_of(token: Token, word: Str, is_sounding: Bool) -> Role? {
   match token {
     :tank(_) => :tank
     :volume(_) => :quantity
     :qualifier if word == "each" => :each
+    :qualifier | :side | :other if is_sounding and word is "empty" | "nil" => :quantity
     else => none
   }
+}
+
+// Whether a word is the number or the unit of a depth, such as "4.2 m".
+fn is_in_depth(tokens: [Token], spelled: [Spelled], index: Size) -> Bool {
+  [index - 1, index].any(first => {
+    at = spelled.get(first)?.at else return false
+    tokens[at..] is [:number | :time, :other, ..] and spelled[first + 1].word is "m" | "cm"
+  })
 }
 
 // Brackets, dashes and colons may link the parts too, but the plain form has none.

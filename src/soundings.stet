@@ -6,7 +6,7 @@ import ./series
 
 // Returns none unless the entry's tanks and quantities form one series.
 pub fn read(scanned: Scanned) -> List<Sounding>? {
-  tokens = scanned.tokens
+  tokens = with_zeros(scanned)
   if tokens.has(:denial) or tokens.has(:weight) { return none }
 
   [span] = series.find(scanned.series_parts) else return none
@@ -21,6 +21,18 @@ pub fn read(scanned: Scanned) -> List<Sounding>? {
   }
 
   soundings
+}
+
+// The entry's tokens, with 0 L in the place of each "empty" or "nil".
+fn with_zeros(scanned: Scanned) -> List<Token> {
+  var tokens = copy scanned.tokens
+  for found in scanned.series_parts {
+    if found.role is :quantity and tokens[found.at] is :qualifier | :side | :other {
+      tokens[found.at] = :volume(0)
+    }
+  }
+
+  tokens
 }
 
 fn has_tank_or_volume(tokens: [Token]) -> Bool {

@@ -7,12 +7,17 @@ fn soundings_in(entry: Str) -> Text {
 }
 
 test soundings_in {
-  "Gauged FPT 5 L"                           => "0:5"
-  "0800 APT gauged 5 m3. Pilot on board"     => "1:5000"
-  "APT gauged 5 L, FPT gauged 6 L"           => "1:5 0:6"
-  "3P & FPT gauged, 5 L each"                => "3:5 0:5"
-  "Each tank: FPT = 5 L / APT = 6 L, gauged" => "0:5 1:6"
-  "Final levels gauged: FPT 5 L remaining"   => "0:5"
+  "Gauged FPT 5 L"                             => "0:5"
+  "0800 APT gauged 5 m3. Pilot on board"       => "1:5000"
+  "APT gauged 5 L, FPT gauged 6 L"             => "1:5 0:6"
+  "3P & FPT gauged, 5 L each"                  => "3:5 0:5"
+  "Each tank: FPT = 5 L / APT = 6 L, gauged"   => "0:5 1:6"
+  "Final levels gauged: FPT 5 L remaining"     => "0:5"
+  "Gauged FPT and APT, empty each"             => "0:0 1:0"
+  "Gauged FPT Empty and APT NIL"               => "0:0 1:0"
+  "Gauged FPT 4 m 20 cm = 5 L, APT 1020cm/6 L" => "0:5 1:6"
+  "Gauged FPT 0,1 m and APT 0.2 m, 5 L each"   => "0:5 1:5"
+  "Gauged FPT 5 L (4.2 m)"                     => "0:5"
 }
 
 test "an entry that isn't one sounding for each tank is unresolved" {
@@ -28,6 +33,15 @@ test "an entry that isn't one sounding for each tank is unresolved" {
     "FPT 1 200 L",
     "FPT 5 L (5 t)",
     "FPT 5 L?",
+    "FPT 4.2 m",
+    "FPT 4.2 (5 L)",
+    "FPT 4.2 ft (5 L)",
+    "FPT m 5 L",
+    "FPT 5 L (4.2 m), APT 6 L",
+    "FPT nearly empty",
+    "FPT not empty",
+    "FPT empty, 5 L",
+    "FPT 5 L, aft peek empty",
     "FPT and forepeak 5 L each",
     "stbd No.3 DB 5 L",
     "No.3 DB stbd 5 L",
