@@ -876,3 +876,54 @@ fn expected_history(log: [Operation], tank: End) -> (List<Text>, List<Text>) {
 
   (rows, reported)
 }
+
+// A sounding is a whole percentage of the capacity from the level, give or take a litre.
+type Percent = Int where -3 <= it <= 3
+type Nudge = Int where -1 <= it <= 1
+type Event = moved(Operation) | sounded(End, Percent, Nudge)
+
+fn with_sign(litres: Int) -> Text { "{if litres > 0 { "+" } else { "" }}{litres.with_commas()}" }
+
+test "the soundings match a model, and change nothing else" (events: [Event], percent: Percent)
+    with scenarios {
+  tolerance = percent.abs()
+  var levels = End.all.map(end => end.opening), previous = End.all.map(_ => 0)
+  var log = List<Text>(), without = List<Text>(), rows = List<Text>()
+  for event in events {
+    without.push(if event is :moved(op) { op.entry() } else { "Pilot away" })
+    match event {
+      :moved(op) => {
+        log.push(op.entry())
+        if op.counts() {
+          levels[Int(op.from)] -= op.litres()
+          levels[Int(op.to)] += op.litres()
+        }
+      }
+      :sounded(:sea, _, _) => log.push("Gauged the sea")
+      :sounded(tank, away, nudge) => {
+        level = levels[Int(tank)]
+        litres = max(level + tank.capacity / 100 * away + nudge, 0)
+        log.push("Gauged {tank.typed}: {litres} ltrs")
+        figures = "{litres.with_commas()} {level.with_commas()} {with_sign(litres - level)}"
+        new = with_sign(litres - level - replace(edit previous[Int(tank)], litres - level))
+        mark = if (litres - level).abs() > tank.capacity / 100 * tolerance { " OFF" } else { "" }
+        rows.push("log:{log.size} {tank.name_in_report} {figures} {new}{mark}")
+      }
+    }
+  }
+
+  with_tool(() => {
+    write_file("log", without.join("\n"))
+    unsounded = run_on("log")
+    write_file("log", log.join("\n"))
+    run = run_on("--tolerance {tolerance} log")
+    expect section_of(run.stdout, "Soundings").filter(row => row.starts_with("log:")) == rows
+    for title in ["Transfers", "Tank FPT", "Tank No.3 DB Port", "Levels", "Unresolved", "Water"] {
+      expect section_of(run.stdout, title) == section_of(unsounded.stdout, title)
+    }
+
+    off = rows.count(row => row.ends_with("OFF"))
+    expect run.stdout.ends_with(", {rows.size.with_noun("sounding", "soundings")}, {off} off.\n")
+    expect run.exit_code == if off > 0 { 1 } else { unsounded.exit_code }
+  })
+}
