@@ -2,7 +2,7 @@
 import ./checks { Sounding }
 import ./doubts
 import ./ledger { Movement, Place }
-import ./lists { Meaning }
+import ./lists { Meaning, TankId }
 import ./problems { Problem }
 import ./routes { Route }
 import ./scanner { Scanned, Token }
@@ -35,16 +35,27 @@ pub fn interpret(scanned: Scanned) -> Reading {
       token is not (:verb(:fill | :discharge | :transfer) | :volume(_) | :weight)
     })
 
-  // So every quantity in the entry is booked, and nothing is booked that wasn't written.
-  claim if result is :resolved(movements) {
-    not scanned.tokens.has(:weight) and every token in scanned.tokens {
-      if token is :volume(litres) { movements.any(movement => litres == movement.litres) }
-    }
+  // Every quantity in the entry is booked, and nothing is booked that wasn't written.
+  claim if result is :resolved(movements) { books_all(scanned.tokens, movements) }
+
+  // An entry that can be booked as it's written is. Any other can be booked only by its series.
+  // Either way, all that read_operations claims holds of it.
+  spec parts = operations(scanned.tokens)
+  spec plain = read_operations(scanned, series.without_series(parts))
+  claim if result is :resolved(_) | :unresolved(_)
+      and not scanned.tokens.has(:verb(:sounding))
+      and plain is :resolved(_) {
+    result == plain
   }
 
-  claim if result is :resolved(movements) {
-    every movement in movements { scanned.tokens.has(:volume(movement.litres)) }
+  claim if result is :resolved(_) and plain is not :resolved(_) {
+    series.find_in(scanned, parts) is some(found)
+      and result
+        == read_operations(series.shortened(found, scanned.bare_phrases), series.write_out(found))
+      and counts_for_every_tank(found, result)
   }
+
+  claim if result is :sounded(found) { soundings.read(scanned) == found }
 
   tokens = scanned.tokens
   if not tokens.any(token => is_about_ballast(token)) { return :unrelated }
@@ -56,15 +67,72 @@ pub fn interpret(scanned: Scanned) -> Reading {
     return :sounded(soundings.read(scanned) else return :unresolved(:unclear_sounding))
   }
 
-  parts = operations(tokens)
-  as_written = read_operations(scanned, parts.map(part => Operation.without_series(part)))
+  as_written = read_as_written(scanned)
   if as_written is :resolved(_) or scanned.series_parts.is_empty() { return as_written }
 
-  found = series.find_in(scanned, parts) else return as_written
-  read_operations(
-    series.shortened(found, scanned.bare_phrases),
-    found.flat_map(operation => operation.written_out()),
-  )
+  found = series.find_in(scanned, operations(tokens)) else return as_written
+  proof tokens_carry_over(found, tokens)
+  read_with_series(found, scanned.bare_phrases)
+}
+
+fn read_as_written(scanned: Scanned) -> Reading {
+  claim result is :resolved(_) | :unresolved(_)
+  claim if result is :resolved(movements) {
+    not movements.is_empty()
+      and not scanned.tokens.has(:denial)
+      and books_all(scanned.tokens, movements)
+  }
+
+  parts = series.without_series(operations(scanned.tokens))
+  proof tokens_carry_over(parts, scanned.tokens)
+  read_operations(scanned, parts)
+}
+
+fn read_with_series(found: [Operation], bare_phrases: Set<Size>) -> Reading {
+  claim result is :resolved(_) | :unresolved(_)
+
+  claim counts_for_every_tank(found, result)
+  claim if result is :resolved(movements) {
+    (found.is_empty() or not movements.is_empty())
+      and (every operation in found { not operation.has(:denial) })
+      and books_all_of(found, movements)
+  }
+
+  read_operations(series.shortened(found, bare_phrases), series.write_out(found))
+}
+
+// A series counts for all of its tanks, each with its own quantity, or for none.
+spec fn counts_for_every_tank(found: [Operation], reading: Reading) -> Bool {
+  :resolved(movements) = reading else return true
+  every operation in found {
+    every share in series.shares(operation.series) {
+      movements.any(movement => is_for(movement, share.tank, share.litres))
+    }
+  }
+}
+
+spec fn is_for(movement: Movement, tank: TankId, litres: Litres?) -> Bool {
+  litres == movement.litres and (movement.from == :tank(tank) or movement.to == :tank(tank))
+}
+
+spec fn books_all(tokens: [Token], movements: [Movement]) -> Bool {
+  not tokens.has(:weight)
+    and (every token in tokens {
+      if token is :volume(litres) { movements.any(movement => litres == movement.litres) }
+    })
+    and every movement in movements { tokens.has(:volume(movement.litres)) }
+}
+
+spec fn books_all_of(parts: [Operation], movements: [Movement]) -> Bool {
+  not series.any_has(parts, :weight) and every litres: Litres? {
+    series.any_has(parts, :volume(litres)) == movements.any(movement => litres == movement.litres)
+  }
+}
+
+proof fn tokens_carry_over(parts: [Operation], tokens: [Token]) {
+  require parts.flat_map(operation => operation.before + operation.series + operation.after)
+    == tokens
+  claim every token: Token { tokens.has(token) == series.any_has(parts, token) }
 }
 
 // A fog signal can be sounded too.
@@ -83,6 +151,11 @@ fn read_operations(scanned: Scanned, parts: [Operation]) -> Reading {
       is_quantity_of(operation.tokens(), movements[at])
         and is_direction_of(operation.tokens(), movements[at])
     }
+  }
+
+  claim if result is :resolved(movements) { books_all_of(parts, movements) }
+  claim if result is :resolved(movements) {
+    every at, operation in parts { is_for_its_series(operation, movements[at]) }
   }
 
   // No water moves if a volume shares its phrase with a word such as "total" or "on board".
@@ -109,7 +182,7 @@ fn read_operations(scanned: Scanned, parts: [Operation]) -> Reading {
   }
 
   // It's all or nothing, so that the officer never has to work out which part of an entry counted.
-  movements = parts.map(operation => read_operation(operation.tokens())) catch problem {
+  movements = parts.map(operation => read_written_out(operation)) catch problem {
     return :unresolved(problem)
   }
 
@@ -120,6 +193,31 @@ fn read_operations(scanned: Scanned, parts: [Operation]) -> Reading {
   }
 
   :resolved(movements)
+}
+
+fn read_written_out(operation: Operation) -> Movement {
+  claim if succeeds {
+    is_quantity_of(operation.tokens(), result)
+      and is_direction_of(operation.tokens(), result)
+      and is_for_its_series(operation, result)
+  }
+
+  tokens = operation.tokens()
+  movement = read_operation(tokens)
+  prove if operation.series is [:tank(id), :volume(_)] {
+    tokens[operation.before.size] == :tank(id)
+      and tokens.get(operation.before.size - 1) != :marker(:via)
+  }
+
+  prove routes.is_as_written(tokens, movement.from, movement.to) by {
+    unfold is_direction_of(tokens, movement)
+  }
+
+  movement
+}
+
+spec fn is_for_its_series(operation: Operation, movement: Movement) -> Bool {
+  if operation.series is [:tank(id), :volume(litres)] { is_for(movement, id, litres) } else { true }
 }
 
 fn assumes_sea(parts: [Operation], movements: [Movement]) -> Bool {
@@ -220,19 +318,6 @@ spec fn is_direction_of(operation: [Token], movement: Movement) -> Bool {
     and not (fills and discharges)
     and routes.is_as_written(operation, movement.from, movement.to)
     and routes.fits_meaning(operation, meaning, movement.from, movement.to)
-}
-
-proof fn quantities_carry_over(parts: [[Token]], movements: [Movement]) {
-  require movements.size == parts.size
-  require every at, operation in parts { is_quantity_of(operation, movements[at]) }
-
-  spec tokens = parts.flat_map(operation => operation)
-  claim not tokens.has(:weight)
-  claim every token in tokens {
-    if token is :volume(litres) { movements.any(movement => litres == movement.litres) }
-  }
-
-  claim every movement in movements { tokens.has(:volume(movement.litres)) }
 }
 
 // Of an operation's verbs, the one that says most about the direction decides.

@@ -49,42 +49,147 @@ fn tanks_in(tokens: [Token]) -> List<TankId> {
   tokens.filter_map(token => if token is :tank(id) { id } else { none })
 }
 
+fn quantities_in(tokens: [Token]) -> List<Token> { tokens.filter(token => token is :volume(_)) }
+
+// There is a quantity for each tank, or one for them all.
+fn has_matching_counts(series: [Token]) -> Bool {
+  (tanks, quantities) = (tanks_in(series).size, quantities_in(series).size)
+  quantities == tanks or (quantities == 1 and tanks > 1)
+}
+
 // Gives each tank of a series its quantity.
 pub fn shares(series: [Token]) -> List<Share> {
-  tanks = tanks_in(series)
-  var quantities = List<Litres?>()
-  for token in series {
-    if token is :volume(litres) { quantities.push(litres) }
+  require has_matching_counts(series)
+  claim are_shares_of(series, result)
+
+  // No quantity is lost, and none is made up.
+  claim every token in series {
+    if token is :volume(litres) { result.any(share => share.litres == litres) }
   }
 
+  claim every share in result { series.has(:volume(share.litres)) }
+
+  (tanks, quantities) = (tanks_in(series), quantities_in(series))
   List.filled_by(tanks.size, at => {
-    Share { tank: tanks[at], litres: quantities[if quantities.size == 1 { 0 } else { at }] }
+    :volume(litres) =
+      quantities[if quantities.size == 1 { 0 } else { at }] else panic("it's a volume")
+    Share { tank: tanks[at], litres }
   })
+}
+
+// The shares are those of all the tanks, in order. The first has the first quantity, the second has
+// the second, and so on, unless there is only one.
+pub spec fn are_shares_of(series: [Token], found: [Share]) -> Bool {
+  tanks = series.filter_map(token => if token is :tank(id) { id } else { none })
+  quantities = series.filter(token => token is :volume(_))
+  found.size == tanks.size and every at, share in found {
+    share.tank == tanks[at]
+      and quantities.get(if quantities.size == 1 { 0 } else { at }) == :volume(share.litres)
+  }
 }
 
 // An operation's tokens, parted around its series. If it has none, they are all in `before`.
 pub data Operation { before: [Token], series: List<Token>, after: [Token] }
+  where series.is_empty() or (is_series(series) and before.last() != :marker(:via))
 
-pub fn Operation.without_series(tokens: [Token]) -> Operation {
+// Nothing is lost if these tokens are replaced by their shares. The last may be an "each".
+fn is_series(tokens: [Token]) -> Bool {
+  not tanks_in(tokens).is_empty()
+    and has_matching_counts(tokens)
+    and tokens.last() is some(:volume(_) | :qualifier)
+    and tokens[..tokens.size - 1].all(token => {
+      token is :tank(_) | :runs_on | :volume(_) | :pause | :conjunction | :sign
+    })
+}
+
+pub fn without_series(operations: [[Token]]) -> List<Operation> {
+  claim result.size == operations.size
+  claim result.flat_map(operation => operation.before + operation.series + operation.after)
+    == operations.flat_map(tokens => tokens)
+  claim every at, operation in result {
+    operation.before == operations[at]
+      and operation.series.is_empty()
+      and operation.after.is_empty()
+  }
+
+  var found = List<Operation>()
+  for at, tokens in operations {
+    invariant found.flat_map(operation => operation.before + operation.series + operation.after)
+      == operations[..at].flat_map(done => done)
+
+    found.push(Operation.without_series(tokens))
+  }
+
+  found
+}
+
+fn Operation.without_series(tokens: [Token]) -> Operation {
   Operation { before: tokens, series: [], after: [] }
 }
 
 pub fn Operation.tokens(self) -> List<Token> { @before + @series + @after }
 
+pub spec fn Operation.has(self, token: Token) -> Bool {
+  @before.has(token) or @series.has(token) or @after.has(token)
+}
+
+pub spec fn any_has(operations: [Operation], token: Token) -> Bool {
+  any operation in operations { operation.has(token) }
+}
+
 // The operation once for each tank of its series, with just that tank and its quantity.
 pub fn Operation.written_out(self) -> List<Operation> {
+  claim not result.is_empty()
+  claim every single in result { single.before == @before and single.after == @after }
+  claim if @series.is_empty() {
+    result == [self]
+  } else {
+    result.size == shares(@series).size and every at, share in shares(@series) {
+      result[at].series == [:tank(share.tank), :volume(share.litres)]
+    }
+  }
+
+  claim @has(:weight) == any_has(result, :weight)
+  claim every litres: Litres? { @has(:volume(litres)) == any_has(result, :volume(litres)) }
+
   if @series.is_empty() { return [self] }
   shares(@series).map(share => {
     Operation { before: @before, series: [:tank(share.tank), :volume(share.litres)], after: @after }
   })
 }
 
+pub fn write_out(operations: [Operation]) -> List<Operation> {
+  claim result == operations.flat_map(operation => operation.written_out())
+  claim every operation in operations {
+    every share in shares(operation.series) {
+      any single in result { single.series == [:tank(share.tank), :volume(share.litres)] }
+    }
+  }
+
+  claim any_has(operations, :weight) == any_has(result, :weight)
+  claim every litres: Litres? {
+    any_has(operations, :volume(litres)) == any_has(result, :volume(litres))
+  }
+
+  operations.flat_map(operation => operation.written_out())
+}
+
 // Finds the series of several tanks in each of an entry's operations. Returns none if there are
 // none, or if it's unclear which operation a tank belongs to.
 pub fn find_in(scanned: Scanned, operations: [[Token]]) -> List<Operation>? {
+  // No token is dropped, repeated or moved.
+  claim if result is some(found) {
+    not found.is_empty()
+      and found.flat_map(operation => operation.before + operation.series + operation.after)
+        == scanned.tokens
+  }
+
   spans = find(scanned.series_parts)
   var found = List<Operation>(), start: Size = 0, next: Size = 0
   for operation in operations[..operations.size - 1] {
+    invariant start <= scanned.tokens.size
+      and found.flat_map(done => done.before + done.series + done.after) == scanned.tokens[..start]
+
     next += operation.size
     end = match spans.get(spans.partition_point(span => span.end <= next)) {
       some(span) if span.start < next => try settled_end(scanned, start, span, next)
@@ -116,6 +221,9 @@ fn settled_end(scanned: Scanned, start: Size, series: Span, next: Size) -> Size?
 }
 
 fn operation_in(scanned: Scanned, whole: Span) -> Operation {
+  claim whole.start <= whole.end <= scanned.tokens.size
+  claim result.before + result.series + result.after == scanned.tokens[whole.start..whole.end]
+
   tokens = scanned.tokens
   spans =
     find(parts_in(scanned, whole)).filter(span => has_several_tanks(tokens[span.start..span.end]))
@@ -145,6 +253,10 @@ fn has_several_tanks(series: [Token]) -> Bool {
 // The entry with each series cut down to its first tank and quantity. The words around a series
 // raise the same doubts for all its tanks, so they need only be looked at once.
 pub fn shortened(operations: [Operation], bare_phrases: Set<Size>) -> Scanned {
+  claim every operation in operations {
+    if operation.has(:denial) { result.tokens.has(:denial) }
+  }
+
   Scanned {
     tokens: operations.flat_map(
       operation => operation.before + stand_in(operation.series) + operation.after

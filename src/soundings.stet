@@ -2,13 +2,25 @@
 import ./checks { Sounding }
 import ./doubts
 import ./scanner { Scanned, Token }
-import ./series
+import ./series { Share }
 
 // Returns none unless the entry's tanks and quantities form one series.
 pub fn read(scanned: Scanned) -> List<Sounding>? {
-  tokens = with_zeros(scanned)
-  if tokens.has(:denial) or tokens.has(:weight) { return none }
+  // Every tank that is named is sounded, in order, with its own quantity.
+  claim if result is some(found) {
+    series.are_shares_of(
+      with_zeros(scanned),
+      found.map(sounding => Share { tank: sounding.tank, litres: sounding.litres }),
+    )
+  }
 
+  claim if result is not none {
+    not scanned.tokens.has(:denial) and not scanned.tokens.has(:weight)
+  }
+
+  if scanned.tokens.has(:denial) or scanned.tokens.has(:weight) { return none }
+
+  tokens = with_zeros(scanned)
   [span] = series.find(scanned.series_parts) else return none
   (before, inside, after) = (tokens[..span.start], tokens[span.start..span.end], tokens[span.end..])
   if has_tank_or_volume(before) or has_tank_or_volume(after) { return none }
@@ -25,6 +37,10 @@ pub fn read(scanned: Scanned) -> List<Sounding>? {
 
 // The entry's tokens, with 0 L in the place of each "empty" or "nil".
 fn with_zeros(scanned: Scanned) -> List<Token> {
+  claim result.size == scanned.tokens.size and every at, token in scanned.tokens {
+    result[at] == token or (token is :qualifier | :side | :other and result[at] == :volume(0))
+  }
+
   var tokens = copy scanned.tokens
   for found in scanned.series_parts {
     if found.role is :quantity and tokens[found.at] is :qualifier | :side | :other {
