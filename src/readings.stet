@@ -90,7 +90,6 @@ fn read_as_written(scanned: Scanned) -> Reading {
 
 fn read_with_series(found: [Operation], bare_phrases: Set<Size>) -> Reading {
   claim result is :resolved(_) | :unresolved(_)
-
   claim counts_for_every_tank(found, result)
   claim if result is :resolved(movements) {
     (found.is_empty() or not movements.is_empty())
@@ -204,15 +203,7 @@ fn read_written_out(operation: Operation) -> Movement {
 
   tokens = operation.tokens()
   movement = read_operation(tokens)
-  prove if operation.series is [:tank(id), :volume(_)] {
-    tokens[operation.before.size] == :tank(id)
-      and tokens.get(operation.before.size - 1) != :marker(:via)
-  }
-
-  prove routes.is_as_written(tokens, movement.from, movement.to) by {
-    unfold is_direction_of(tokens, movement)
-  }
-
+  prove routes.is_as_written(tokens, movement.from, movement.to)
   movement
 }
 

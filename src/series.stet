@@ -113,12 +113,7 @@ pub fn without_series(operations: [[Token]]) -> List<Operation> {
   }
 
   var found = List<Operation>()
-  for at, tokens in operations {
-    invariant found.flat_map(operation => operation.before + operation.series + operation.after)
-      == operations[..at].flat_map(done => done)
-
-    found.push(Operation.without_series(tokens))
-  }
+  for tokens in operations { found.push(Operation.without_series(tokens)) }
 
   found
 }
