@@ -54,3 +54,45 @@ code=0
 [ "$code" = 1 ] || { echo "expected exit code 1, but got $code"; exit 1; }
 grep -qxF '200,010 entries read: 200,002 transfers, 50,007 unresolved, 0 levels out of range.' out
 grep -qx '  On board at the end  *500,000 L' out
+
+# Series of a thousand tanks, with very long gaps and remarks, and many soundings.
+printf 'sounded, sounding\n' >> verbs.txt
+awk 'function all_tanks(after,  n) {
+  for (n = 1; n <= 500; n++) printf "No.%d DB%s, %dP%s; ", n, after, n, after
+}
+BEGIN {
+  for (i = 0; i < 50000; i++) {
+    n = i % 500 + 1
+    print "0800 Sounded No." n " DB 1.2 m (1 m3), " n "P empty"
+    print "0900 Ballasted No." n " DB and " n "P, 0 L each"
+  }
+  printf "ballasted "
+  all_tanks("")
+  printf "0 L each"
+  for (i = 0; i < 10000; i++) printf " slowly"
+  print ""
+  printf "ballasted 1P 0 L"
+  for (i = 0; i < 500000; i++) printf " ="
+  print " 2P 0 L"
+  for (i = 0; i < 50000; i++) printf "ballasted 1P and 2P, 0 L each; "
+  print ""
+  for (i = 0; i < 50000; i++) printf "ballasted 1P 0 L, 2P 0 L; 3P 0 L pumped to sea. "
+  print ""
+  printf "ballasted "
+  for (i = 0; i < 200000; i++) printf "1P 0 L, "
+  print ""
+  printf "sounded "
+  for (i = 0; i < 200000; i++) printf "1P, "
+  print "0 L each"
+  printf "sounded 1P "
+  for (i = 0; i < 200000; i++) printf "4 m sounded "
+  print "nil"
+  printf "sounded "
+  all_tanks(" nil")
+  print ""
+}' > series.log
+
+code=0
+"$PROGRAM" --tanks tanks.csv --verbs verbs.txt series.log > out || code=$?
+[ "$code" = 1 ] || { echo "expected exit code 1 for the series, but got $code"; exit 1; }
+grep -qxF '100,008 entries read: 351,002 transfers, 2 unresolved, 0 levels out of range, 101,001 soundings, 500 off.' out
