@@ -121,24 +121,24 @@ fn series_parts_of(entry: Str) -> Text {
 }
 
 test series_parts_of {
-  "Filled FPT: 5 m3; APT = 1,5 L"        => "|tank@1 quantity@2 tank@4 quantity@6"
-  "the FPT & APT (5 cu.m each) each"     => "|tank@0 tank@2 quantity@3 each@4 each@5"
-  "FPT tank 5 L then APT 5 t 5 L total"  => "|tank@0 |quantity@1 |tank@3 |quantity@5"
-  "9 m3/h m3 No.3 DB, port FPT 5 L each" => "|tank@2 |tank@6 quantity@7 each@8"
+  "Filled FPT: 5 m3; APT = 1,5 L"       => "|tank@1 quantity@2 tank@4 quantity@6"
+  "the FPT & APT (5 cu.m each) each"    => "|tank@0 tank@2 quantity@3 each@4 each@5"
+  "FPT tank 5 L then APT 5 t 5 L total" => "|tank@0 |quantity@1 |tank@3 |quantity@5"
+  "9 m3/h m3 No.3 DB, port FPT/APT"     => "|tank@2 |tank@6 tank@8"
 }
 
 test "only the listed signs, and 'and', join the parts of a series" {
   reader = ship_scanner()
   allowed = ",;:/&=()[]\{}-" + "'\"`#_"  // The last few are ignored wherever they stand.
   for sign in ship.signs() {
-    parts = reader.scan("FPT 5 L {sign} APT {sign} 6 L").series_parts
+    parts = reader.scan("FPT 5 L {sign} APT {sign} 6 L, 3P/FPT").series_parts
     is_allowed = allowed.chars.any(c => c == sign)
     expect (sign, parts[2].joint is :parted, parts[3].joint is :parted)
       == (sign, not is_allowed, not is_allowed)
   }
 
   for word in ["and", "AND", "then", "the", "tk", "to", "or", "with", "0800", "approx."] {
-    expect (word, reader.scan("FPT 5 L {word} APT 6 L").series_parts[2].joint is :parted)
+    expect (word, reader.scan("FPT 5 L {word} APT 6 L, 3P/FPT").series_parts[2].joint is :parted)
       == (word, word.lower_ascii() != "and")
   }
 }

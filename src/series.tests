@@ -20,7 +20,7 @@ test series_in {
   "FPT, APT 5 L, 3P 6 L, No.3 DB"    => "1:5 3:6"
   "FPT 5 L, APT and 3P 7 L each"     => "0:5 | 1:7 3:7"
   "FPT 5 L. APT 6 L, 3P 7 L each"    => "0:5 | 1:6 3:7"
-  "FPT and APT, 7 L total"           => "1:7"
+  "FPT and APT, 7 L"                 => "1:7"
   "FPT and APT, 7 L in each"         => "1:7"
   "FPT and APT each 7 L"             => ""
   "5 L FPT, 6 L APT"                 => "0:6"

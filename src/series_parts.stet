@@ -14,10 +14,20 @@ pub data SeriesPart { at: Size, role: Role, joint: Joint }
 // A word of the entry, and the position of its token. A word such as "tank" has none.
 data Spelled { word: Str, at: Size? }
 
+// A sounding needs a tank. Any other series needs two, with only signs and a volume between them.
 fn may_have_series(tokens: [Token]) -> Bool {
-  tanks = tokens.count(token => token is :tank(_))
-  if tokens.has(:verb(:sounding)) { return tanks > 0 }
-  tanks > 1 and tokens.count(token => token is :volume(_) | :qualifier) > 1
+  if tokens.has(:verb(:sounding)) { return tokens.any(token => token is :tank(_)) }
+
+  var follows_tank = false
+  for token in tokens {
+    match token {
+      :tank(_) => if follows_tank { return true } else { follows_tank = true }
+      :runs_on | :volume(_) | :pause | :conjunction | :sign => {}
+      else => follows_tank = false
+    }
+  }
+
+  false
 }
 
 fn find_series_parts(tokens: [Token], spelled: [Spelled]) -> List<SeriesPart> {
