@@ -37,6 +37,23 @@ test "a line in another encoding is listed" {
     == [:not_text]
 }
 
+test "a damaged series is still booked, checked or listed" (
+  position: u8,
+  byte: u8,
+  inserted: Text,
+) {
+  var entry = copy each(
+    "Filled FPT 5 L, No.3 DB = 6 L; APT and 3P, 7 L each deballasted",
+    "Gauged FPT 4.2 m (5 L), No.3 DB empty & APT gauged nil",
+  ).bytes
+  at = Int(position) % entry.size
+  entry[at] = byte
+  var voyage = Voyage.new(lists.read_tanks(ship.tank_list), 1)
+  voyage.add_line(ship.ship_scanner(), "log", 1, concat([entry[..at], inserted, entry[at..]]))
+  outcomes = [voyage.ledger.transfers.size, voyage.checks.rows.size, voyage.unresolved.size]
+  expect outcomes.count(size => size > 0) == 1
+}
+
 test "a damaged entry is still booked or listed" (position: u8, byte: u8, inserted: Text) {
   var entry = copy "08:00 Pumped 1,200.5 m³ from No. 3 DB to FPT; filled APT 5 L".bytes
   at = Int(position) % entry.size
