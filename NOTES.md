@@ -99,10 +99,11 @@ and src/series_parts.stet.
 - A word such as "not", "will", "must", "may be" or "cancelled" leaves an entry unresolved. So does
   one such as "started", "total", "on board", "upto" or "each", if it stands alone or in a phrase
   with a tank, a quantity or a pump verb. A word that the officer lists as a verb or an alias loses
-  this effect, as do "may be" and "can be" if either of their words is in a listed phrase.
-- Such a word reaches a quantity across the point of a built-in abbreviation, such as "qty.", "vol.",
-  "max." or "approx.". For every other purpose, that point is a full stop, as those of "ltrs." and
-  "tk." always are. A word such as "ashore" has the same reach.
+  this effect, as do "may be" and "can be" if either of their words is in a listed phrase. The
+  "each" of a series doesn't have it, and in a sounding only the first kind of word does.
+- Such a word reaches a quantity across the point of a built-in abbreviation, such as "qty.",
+  "vol.", "max." or "approx.". For every other purpose, that point is a full stop, as those of
+  "ltrs." and "tk." always are. A word such as "ashore" has the same reach.
 - "On board" and "so far" give way to a listed phrase that overlaps them, such as "took on" or
   "Board Side". A listed "on" or "so" by itself doesn't hide them, as the longer phrase is taken.
 - An entry is unresolved if a tank's name may be part of another: beside a side or a number ("No.3

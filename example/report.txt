@@ -23,6 +23,9 @@ Tank No.3 DB Port (capacity 150,000 L)
   deck.log:6   +60,000  160,000  from Fore Peak, OVER CAPACITY
   deck.log:7   -30,000  130,000  to sea
 
+Soundings
+  none
+
 Levels out of range
   deck.log:6: leaves No.3 DB Port 10,000 L over capacity
     "1315 60,000 ltrs pumped fm FPT into no 3 db (p)"
@@ -42,4 +45,4 @@ Water balance
   Discharged to the sea   30,000 L
   On board at the end    190,000 L
 
-8 entries read: 4 transfers, 2 unresolved, 1 level out of range.
+8 entries read: 4 transfers, 2 unresolved, 1 level out of range, 0 soundings, 0 off.

@@ -1,4 +1,4 @@
-# A verb, and whether it means fill, discharge, transfer or valve.
+# A verb, and whether it means fill, discharge, transfer, valve or sounding.
 ballasted, fill
 ballasting, fill
 filled, fill
@@ -10,3 +10,5 @@ pumped, transfer
 transferred, transfer
 opened, valve
 closed, valve
+sounded, sounding
+soundings, sounding
