@@ -243,6 +243,8 @@ fn Scanner.has_operation_verb(self, phrases_found: [Match]) -> Bool {
 
 // Beside a pump or valve verb, a sounding verb is read just as "total" is.
 fn in_entry(term: Term, has_operation_verb: Bool) -> Term {
+  claim result == term or (term is :token(:verb(:sounding)) and result is :token(:qualifier))
+
   if has_operation_verb and term is :token(:verb(:sounding)) { :token(:qualifier) } else { term }
 }
 
