@@ -1,20 +1,12 @@
 # Notes
 
 ## Open questions
-- **May "tank", "the" or "final" stand inside a series?** No, since the ticket's list is taken to
-  the letter. So "Sounded fore peak tank 400 m3" is listed, unless "fore peak tank" is an alias, and
-  so is "Sounded FPT now 400 m3". Quotes, "#", "_" and a point with no space after it are ignored
-  there, as they are everywhere.
-- **Is an "empty" or "nil" outside the series a quantity?** Yes, in a sounding that names a tank,
-  since "Sounded FPT 400 m3, bilges nil" can't be told from "Sounded FPT 400 m3, aft peek nil". Both
-  are listed.
-- **Whose is a series that has a pump verb after it, and another before?** In "Ballasted FPT 5 m3,
-  1P 2 m3, 1S 3 m3 deballasted", 1P may go with either verb, so the entry is listed. If just one
-  semicolon stands between the tanks, the second operation begins there. If there is none, the whole
-  series goes with the later verb, but only if it begins a phrase and the earlier operation already
-  has its quantity.
-- **Can a series follow "via"?** No, since its quantities would be booked to other tanks than its
-  own. "Ballasted 1P via APT 20 m3, 1S 25 m3" is listed.
+- **Is an entry passed over if it has an ignored word and also a listed tank, or a pump or valve
+  verb?** No. The ticket passes over every entry with such a word, but "Ballasted FPT 50 m3, FW hose
+  connected" would then vanish with exit code 0, against rule 5. So that entry is read as if no word
+  were ignored, and is booked or listed as before. A verb is enough, since "Ballasted aft peek 40 m3
+  fresh water" may have a misspelled tank. The price is that "Transferred 20 m3 FW" is still listed.
+  Should an entry with such a verb and no listed tank be passed over too?
 
 ## What must always hold
 1. When two aliases start at the same place, the longer one is taken.
@@ -24,7 +16,7 @@
    reported.
 4. Every transfer names the log line that it came from.
 5. No entry about ballast goes missing: it becomes transfers or soundings, or it is listed with its
-   text.
+   text. An ignored word never hides an entry that has a listed tank, or a pump or valve verb.
 6. An entry that is unclear, or whose quantities disagree, moves no water.
 7. An operation whose quantity shares a phrase with "total", "final", "initial", "content",
    "contents", "on board", "onboard", "aboard", "target" or "so far" moves no water, and its entry
@@ -39,14 +31,18 @@
 11. A sounding never moves water or changes a level. It names its line, and is marked OFF exactly
     when it's beyond the tolerance.
 12. A series counts for all of its tanks, each with its own quantity, or for none.
+13. An entry that is passed over moves no water, and never makes the exit code 1.
+14. An entry with no ignored word is read exactly as if the verb list had none.
 
 ## Other rules
 The built-in words that these rules speak of are listed in src/scanner.stet, src/bare_phrases.stet
 and src/series_parts.stet.
 
-- An entry is about ballast if it has a listed tank, a pump or valve verb, or a volume. So a
-  bunkering entry, or a sounding whose verb isn't listed, is unresolved, since it can't be told from
-  a misspelled operation.
+- An entry is about ballast if it has a listed tank, a pump or valve verb, or a volume and no
+  ignored word. So a bunkering entry without such a word, or a sounding whose verb isn't listed, is
+  unresolved, since it can't be told from a misspelled operation.
+- A tank or a verb inside an ignored phrase, as in "pumped out bilges", isn't read. If the entry is
+  about ballast all the same, it's unresolved.
 - Opening levels come from the tank list, and a tank without a figure there starts empty.
 - A transfer that overfills or overdraws a tank is booked in full, and its entry is reported.
 - Tonnes aren't converted. An operation that gives a weight is unresolved, even if it gives a volume
@@ -76,6 +72,12 @@ and src/series_parts.stet.
   other operation with two quantities is unresolved, unless they are those of a series.
 - A series takes in every tank that is joined to it, and is no series if it names one twice. An
   operation can have only one series, and the two forms can't be mixed.
+- Quotes, "#", "_" and a point with no space after it are ignored inside a series, as they are
+  everywhere.
+- Where a series has a pump verb after it and another before, the second operation begins at the
+  semicolon, if just one stands between the tanks. If there is none, the whole series goes with the
+  later verb, but only if it begins a phrase and the earlier operation already has its quantity.
+  Otherwise the entry is unresolved.
 - An entry that can be booked without reading a series in it is booked that way, as "Ballasted FPT
   50 m3, APT 20 m3 deballasted" is.
 - Beside a loose quantity, "from sea", "to sea" and "overboard" are allowed in each spelling that
@@ -112,6 +114,8 @@ and src/series_parts.stet.
   follows, with signs, "No." or words such as "tank" and "on the" put in or left out ("No.3 DB on
   the port side").
 - A sounding that gives a weight is unresolved. One above the tank's capacity is taken as written.
+- In a sounding that names a tank, an "empty" or "nil" outside the series is a quantity too, so
+  "Sounded FPT 400 m3, bilges nil" is unresolved.
 - A sounding's depth is a number and then "m" or "cm". It may come in parts, as in "4 m 20 cm".
 - A line that isn't UTF-8, or that holds a NUL or a lone CR, is listed as unresolved.
 - Quoted entries are trimmed, with tabs shown as spaces and other control characters as U+FFFD.
