@@ -1,4 +1,4 @@
-# A verb, and whether it means fill, discharge, transfer, valve or sounding.
+# A verb, and whether it means fill, discharge, transfer, valve, sounding or ignore.
 ballasted, fill
 ballasting, fill
 filled, fill

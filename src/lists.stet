@@ -1,4 +1,4 @@
-// The officer's two lists: the tanks, and the pump, valve and sounding verbs.
+// The officer's two lists: the tanks, and the verbs and ignored words.
 import csv
 import ./volumes { Litres }
 
@@ -15,6 +15,7 @@ pub type Meaning =
   | transfer   // the entry has to name both ends
   | valve      // may be logged without any water moving
   | sounding   // tanks were measured, and no water moved
+  | ignore     // not a verb, but a word that marks another liquid
 
 pub data Verb { phrase: Text, meaning: Meaning }
 
@@ -91,7 +92,7 @@ pub fn read_verbs(text: Str) -> List<Verb> {
     word = (after_comma else "transfer").trim()
     meaning = Meaning.from_name(word.lower_ascii()) else fail at_line(
       index + 1,
-      "'{word}' should be fill, discharge, transfer, valve or sounding",
+      "'{word}' should be fill, discharge, transfer, valve, sounding or ignore",
     )
     verbs.push(Verb { phrase: phrase.trim(), meaning })
   }

@@ -43,6 +43,6 @@ test "mistakes in a verb list" {
   expect read_verbs("# none\n") fails Mistake { message: "there are no verbs" }
   expect read_verbs(",fill") fails Mistake { message: "line 1: there is no verb before the comma" }
   expect read_verbs("\nfilled, in") fails Mistake {
-    message: "line 2: 'in' should be fill, discharge, transfer, valve or sounding",
+    message: "line 2: 'in' should be fill, discharge, transfer, valve, sounding or ignore",
   }
 }

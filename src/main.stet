@@ -4,16 +4,18 @@ import io
 import system
 import ./checks { Tolerance }
 import ./lists { Mistake }
+import ./reader { Reader }
 import ./report
-import ./scanner { Scanner }
 import ./voyage { Voyage }
 
 // Rebuilds the ballast transfers in a ship's deck logs, and prints each tank's level history.
 data Options {
   tanks: cli.File,  // a CSV file with the columns name, aliases, capacity_litres, opening_litres
-  verbs: cli.File,  // on each line a verb, a comma and fill, discharge, transfer, valve or sounding
+  // on each line a verb, a comma and fill, discharge, transfer, valve or sounding, or a word that
+  // marks another liquid, a comma and ignore
+  verbs: cli.File,
   tolerance: Tolerance = 1,  // the percentage of a tank's capacity by which a sounding may differ
-  logs: Logs,  // the deck logs, oldest first, with one entry on each line
+  logs: Logs,                // the deck logs, oldest first, with one entry on each line
 }
 
 type Logs = List<cli.File> where it.size > 0
@@ -32,15 +34,15 @@ fn read_voyage(options: Options) -> (Voyage, Bool) {
     fail in_file(options.verbs, mistake)
   }
 
-  vocabulary = Scanner.new(tanks, verbs)
+  reader = Reader.new(tanks, verbs)
 
   refuse_repeats(options.logs)
   var logged = Voyage.new(tanks, options.tolerance)
-  for log in options.logs { read_log(edit logged, vocabulary, log) }
+  for log in options.logs { read_log(edit logged, reader, log) }
   (logged, verbs.any(verb => verb.meaning is :sounding))
 }
 
-fn read_log(edit logged: Voyage, vocabulary: Scanner, log: cli.File) {
+fn read_log(edit logged: Voyage, reader: Reader, log: cli.File) {
   // The lines that are passed on are numbered 1, 2, 3 and so on, under this log's name.
   claim before Voyage.add_line(log: name, line: number) {
     name == log.text() and number == Voyage.add_line.calls.size + 1
@@ -49,7 +51,7 @@ fn read_log(edit logged: Voyage, vocabulary: Scanner, log: cli.File) {
   var line = 0
   io.reader(log.path()).each_line(bytes => {
     line += 1
-    logged.add_line(vocabulary, log.text(), line, bytes)
+    logged.add_line(reader, log.text(), line, bytes)
   })
 }
 

@@ -26,6 +26,7 @@ pub type Problem =
   | quantity_in_remark
   | sea_in_doubt
   | unclear_sounding
+  | mixed_liquids
 
 pub fn Problem.message(self) -> Text {
   match self {
@@ -55,5 +56,6 @@ pub fn Problem.message(self) -> Text {
     :sea_in_doubt =>
       "a word such as 'ashore' or 'barge' leaves in doubt that the other end is the sea"
     :unclear_sounding => "it can't be read as one sounding for each tank"
+    :mixed_liquids => "it may be about ballast as well as another liquid"
   }
 }

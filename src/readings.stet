@@ -136,7 +136,7 @@ proof fn tokens_carry_over(parts: [Operation], tokens: [Token]) {
 
 // A fog signal can be sounded too.
 fn is_about_ballast(token: Token) -> Bool {
-  token is :tank(_) | :verb(_) | :volume(_) and token is not :verb(:sounding)
+  token is :tank(_) | :verb(_) | :volume(_) and token is not :verb(:sounding | :ignore)
 }
 
 // Books the operations, unless the words of the entry that they come from raise a doubt.

@@ -232,7 +232,7 @@ fn side_of_unmarked(tokens: [Token], tank: TankId, meaning: Meaning, ends: Ends)
   match meaning {
     :fill => :destination
     :discharge => :source
-    :sounding => panic("a sounding is never read as an operation")
+    :sounding | :ignore => panic("only a pump or valve verb decides an operation")
     // In "pumped 5 m3 to APT by FPT line", the later tank isn't the other end.
     :transfer | :valve if tokens[..at].any(token => token is :tank(_)) => fail Problem.stray_tank
     :transfer | :valve => if ends.from is none { :source } else { :destination }

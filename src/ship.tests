@@ -1,5 +1,6 @@
 // The ship that the tests share.
 import ./lists
+import ./reader { Reader }
 import ./scanner { Scanner }
 
 pub const tank_list = """
@@ -24,6 +25,17 @@ pub const verb_list = """
 
 pub fn ship_scanner() -> Scanner {
   Scanner.new(lists.read_tanks(tank_list), lists.read_verbs(verb_list))
+}
+
+pub const ignored_words = """
+  bunkered, ignore
+  fresh water, ignore
+  FW, ignore
+  pumped out bilges, ignore
+  """
+
+pub fn ship_reader(ignored: Str = ignored_words) -> Reader {
+  Reader.new(lists.read_tanks(tank_list), lists.read_verbs("{verb_list}\n{ignored}"))
 }
 
 // Every mark and symbol on a keyboard, and some from elsewhere.

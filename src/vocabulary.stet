@@ -50,7 +50,13 @@ fn Vocabulary.define_verbs(edit self, verbs: [Verb]) {
   }
 
   for verb in verbs {
-    @define(verb.phrase, :token(:verb(verb.meaning)), "a {verb.meaning.name} verb")
+    role: Text = if verb.meaning is :ignore {
+      "an ignored word"
+    } else {
+      "a {verb.meaning.name} verb"
+    }
+
+    @define(verb.phrase, :token(:verb(verb.meaning)), role)
   }
 }
 

@@ -3,8 +3,8 @@ import ./checks { Checks, Sounding, Tolerance }
 import ./ledger { Entry, Ledger, Transfer }
 import ./lists { Tank }
 import ./problems { Problem }
+import ./reader { Reader }
 import ./readings { Reading }
-import ./scanner { Scanner }
 
 pub data Unresolved { entry: Frozen<Entry>, problem: Problem }
 
@@ -25,8 +25,8 @@ pub fn Voyage.new(tanks: [Tank], tolerance: Tolerance) -> Voyage {
   Voyage { ledger: Ledger.new(tanks), checks: Checks.new(tolerance) }
 }
 
-// The scanner has to come from the same tank list as the voyage.
-pub fn Voyage.add_line(edit self, scanner: Scanner, log: Str, line: Int, bytes: [u8]) {
+// The reader has to come from the same tank list as the voyage.
+pub fn Voyage.add_line(edit self, reader: Reader, log: Str, line: Int, bytes: [u8]) {
   // Whatever is booked or listed has this log's name, this line's number and this line's text.
   spec entry = Frozen.of(Entry { log, line, text: bytes.trim().utf8_lossy() })
   claim if bytes.trim().is_empty() {
@@ -34,7 +34,7 @@ pub fn Voyage.add_line(edit self, scanner: Scanner, log: Str, line: Int, bytes: 
   } else if bytes.utf8() is none or bytes.has(0) or bytes.trim().has('\r') {
     is_filed(old self, self, entry, :unresolved(:not_text))
   } else {
-    is_filed(old self, self, entry, readings.interpret(scanner.scan(entry.text)))
+    is_filed(old self, self, entry, reader.read(entry.text))
   }
 
   claim @entry_count == old @entry_count + if bytes.trim().is_empty() { 0 } else { 1 }
@@ -43,11 +43,7 @@ pub fn Voyage.add_line(edit self, scanner: Scanner, log: Str, line: Int, bytes: 
   if text.is_empty() { return }
 
   @entry_count += 1
-  reading = if is_plain_text(bytes) {
-    readings.interpret(scanner.scan(text))
-  } else {
-    :unresolved(:not_text)
-  }
+  reading = if is_plain_text(bytes) { reader.read(text) } else { :unresolved(:not_text) }
 
   @file(Frozen.of(Entry { log, line, text }), reading)
 }

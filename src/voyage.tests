@@ -2,7 +2,7 @@ import ./ship
 
 fn voyage_of(log: [u8]) -> Voyage {
   var voyage = Voyage.new(lists.read_tanks(ship.tank_list), 1)
-  words = ship.ship_scanner()
+  words = ship.ship_reader()
   for index, line in log.split('\n').list() { voyage.add_line(words, "log", index + 1, line) }
   voyage
 }
@@ -49,7 +49,7 @@ test "a damaged series is still booked, checked or listed" (
   at = Int(position) % entry.size
   entry[at] = byte
   var voyage = Voyage.new(lists.read_tanks(ship.tank_list), 1)
-  voyage.add_line(ship.ship_scanner(), "log", 1, concat([entry[..at], inserted, entry[at..]]))
+  voyage.add_line(ship.ship_reader(), "log", 1, concat([entry[..at], inserted, entry[at..]]))
   outcomes = [voyage.ledger.transfers.size, voyage.checks.rows.size, voyage.unresolved.size]
   expect outcomes.count(size => size > 0) == 1
 }
@@ -59,6 +59,6 @@ test "a damaged entry is still booked or listed" (position: u8, byte: u8, insert
   at = Int(position) % entry.size
   entry[at] = byte
   var voyage = Voyage.new(lists.read_tanks(ship.tank_list), 1)
-  voyage.add_line(ship.ship_scanner(), "log", 1, concat([entry[..at], inserted, entry[at..]]))
+  voyage.add_line(ship.ship_reader(), "log", 1, concat([entry[..at], inserted, entry[at..]]))
   expect voyage.ledger.transfers.is_empty() == (voyage.unresolved.size == 1)
 }
