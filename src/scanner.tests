@@ -318,8 +318,8 @@ fn model_scan(known: [Known], entry: [Word]) -> List<Token> {
     }
   }
 
-  // Beside any other verb, a sounding verb is a qualifier.
-  if tokens.any(token => token is :verb(meaning) and meaning != :sounding) {
+  // Beside any other verb, a sounding verb is a qualifier. An ignored word is no verb.
+  if tokens.any(token => token is :verb(meaning) and meaning is not (:sounding | :ignore)) {
     tokens = tokens.map(token => if token is :verb(:sounding) { :qualifier } else { token })
   }
 

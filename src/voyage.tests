@@ -37,6 +37,11 @@ test "a line in another encoding is listed" {
     == [:not_text]
 }
 
+test "an ignored word doesn't hide a line that isn't plain text" {
+  log = copy "Bunkered 300 m3\rBallasted APT 5 m3".bytes
+  expect voyage_of(log).unresolved.map(item => item.problem) == [:not_text]
+}
+
 test "a damaged series is still booked, checked or listed" (
   position: u8,
   byte: u8,

@@ -1,0 +1,110 @@
+import ./lists
+import ./ship { ship_reader, ship_scanner }
+
+// What becomes of an entry if the verb list has no ignored word.
+fn as_before(entry: Str) -> Reading { readings.interpret(ship_scanner().scan(entry)) }
+
+test "a sounding of another liquid is passed over, unless it names a listed tank" {
+  expect ship_reader().read("Gauged FW 120 m3") == :unrelated
+  expect ship_reader().read("Gauged FPT 40 m3 fresh water") is :sounded([_])
+  expect ship_reader().read("Gauged FPT 40 m3, FW 120 m3") == :unresolved(:unclear_sounding)
+}
+
+test "an ignored phrase doesn't cover a doubt about an operation" {
+  (phrase, entry) = each(
+    ("ROB", "Ballasted FPT ROB 500 m3"),
+    ("FW total", "Ballasted FPT FW total 120 m3"),
+    ("slops", "Deballasted FPT 5 m3 slops"),
+    ("to sludge tank", "Deballasted FPT 5 m3, all to sludge tank"),
+    ("will bunker", "Ballasted FPT 5 m3, will bunker"),
+    ("potable", "Ballasted 5 m3 into No.3 DB potable"),
+  )
+  reading = ship_reader("{phrase}, ignore").read(entry)
+  expect reading is :unresolved(_) and reading == as_before(entry)
+}
+
+test "a tank inside an ignored phrase isn't booked" {
+  reader = ship_reader("FW tank 3P, ignore")
+  expect reader.read("FW tank 3P 5 m3") == :unrelated
+  expect reader.read("Filled FW tank 3P 5 m3") == :unresolved(:mixed_liquids)
+}
+
+type Kind = ballast | ignored | ignored_over_verb | neither
+
+// No two of these make a known phrase together.
+table Piece  | typed: Str           | kind: Kind {
+  operation  | "Ballasted FPT 5 m3" | :ballast
+  series     | "APT 5 L, 3P 6 L"    | :ballast
+  tank       | "No.3 DB"            | :ballast
+  pump       | "pumped out"         | :ballast
+  valve      | "opened"             | :ballast
+  bunkered   | "BUNKERED"           | :ignored
+  fresh      | "fresh \t water"     | :ignored
+  fw         | "(fw)"               | :ignored
+  bilges     | "pumped out bilges"  | :ignored_over_verb
+  sounding   | "gauged"             | :neither
+  volume     | "12 m3"              | :neither
+  unreadable | "12,5 m3"            | :neither
+  weight     | "285 MT"             | :neither
+  denial     | "will"               | :neither
+  qualifier  | "total"              | :neither
+  near_miss  | "FWD freshwater"     | :neither
+  comma      | ","                  | :neither
+}
+
+type Pieces = List<Piece> where it.size <= 6
+
+test "an entry is passed over, or else is read as before" (entries: [Pieces]) {
+  (reader, before) = (ship_reader(), ship_scanner())
+  for pieces in entries {
+    entry = pieces.map(piece => piece.typed).join(" ")
+    kinds = pieces.map(piece => piece.kind)
+    expected: Reading = if (kinds.has(:ignored) or kinds.has(:ignored_over_verb))
+        and not kinds.has(:ballast) {
+      :unrelated
+    } else if kinds.has(:ignored_over_verb) {
+      :unresolved(:mixed_liquids)
+    } else {
+      readings.interpret(before.scan(entry))
+    }
+
+    expect (entry, reader.read(entry)) == (entry, expected)
+  }
+}
+
+// These begin or end aliases, verbs and built-in phrases, so that an ignored one may overlap them.
+const overlapping: List<Text> =
+  "No.3|DB|Port|FPT|pumped|out|of|on|board|to|5|m3|each|may|be|,|oil".split('|')
+    .map(word => Text(word))
+
+type Picks = List<u8> where 1 <= it.size <= 3
+
+fn spelled(picks: [u8]) -> Text {
+  picks.map(pick => overlapping[pick % overlapping.size]).join(" ")
+}
+
+test "an entry with no ignored word is scanned as before" (
+  phrases: [Picks; 3],
+  entries: [[Picks]],
+) {
+  tanks = lists.read_tanks(ship.tank_list)
+  ignored = phrases.map(picks => Verb { phrase: spelled(picks), meaning: :ignore })
+  reader = Reader.new(tanks, lists.read_verbs(ship.verb_list) + ignored[..]) catch mistake {
+    expect mistake.message.ends_with(" and an ignored word")
+    return
+  }
+
+  with_ignored = reader.with_ignored else panic("three phrases are ignored")
+  before = ship_scanner()
+  for parts in entries {
+    entry = parts.map(picks => spelled(picks)).join(" ")
+    scanned = with_ignored.scan(entry)
+    if not scanned.tokens.has(:verb(:ignore)) {
+      expect (entry, scanned) == (entry, before.scan(entry))
+    }
+
+    // Whatever is ignored, water only moves as it did before.
+    reading = reader.read(entry)
+    if reading is :resolved(_) { expect reading == readings.interpret(before.scan(entry)) }
+  }
+}
