@@ -9,6 +9,20 @@ pub type Reader {
 }
 
 pub fn Reader.new(tanks: [Tank], verbs: [Verb]) -> Reader {
+  // One scanner has the whole verb list, and the other has all but its ignored words.
+  claim if succeeds {
+    Scanner.new(tanks, verbs.filter(verb => verb.meaning is not :ignore)) returns scanner
+      and identical(scanner, result.without_ignored)
+  }
+
+  claim if succeeds {
+    if result.with_ignored is some(with_ignored) {
+      Scanner.new(tanks, verbs) returns scanner and identical(scanner, with_ignored)
+    } else {
+      every verb in verbs { verb.meaning is not :ignore }
+    }
+  }
+
   others = verbs.filter(verb => verb.meaning is not :ignore)
   Reader {
     without_ignored: Scanner.new(tanks, others),
@@ -17,6 +31,24 @@ pub fn Reader.new(tanks: [Tank], verbs: [Verb]) -> Reader {
 }
 
 pub fn Reader.read(self, entry: Str) -> Reading {
+  claim if @is_about_other_liquid(entry) { result is :unrelated }
+  claim if not @tokens_of(entry).has(:verb(:ignore)) {
+    result == readings.interpret((@with_ignored else @without_ignored).scan(entry))
+  }
+
+  // No entry with a listed tank, or a pump or valve verb, goes missing.
+  claim if result is :unrelated {
+    every token in @tokens_of(entry) {
+      token is not (:tank(_) | :verb(:fill | :discharge | :transfer | :valve))
+    }
+  }
+
+  // An ignored word can keep an entry from being booked, but never changes what is booked.
+  claim if @tokens_of(entry).has(:verb(:ignore)) {
+    result is :unrelated | :unresolved(:mixed_liquids)
+      or result == readings.interpret(@without_ignored.scan(entry))
+  }
+
   with_ignored = @with_ignored else return readings.interpret(@without_ignored.scan(entry))
   scanned = with_ignored.scan(entry)
   if not scanned.tokens.has(:verb(:ignore)) { return readings.interpret(scanned) }
@@ -30,6 +62,19 @@ pub fn Reader.read(self, entry: Str) -> Reading {
   }
 
   readings.interpret(uncovered)
+}
+
+spec fn Reader.tokens_of(self, entry: Str) -> [Token] {
+  (@with_ignored else @without_ignored).scan(entry).tokens
+}
+
+// It has an ignored word, and no tank, pump verb or valve verb.
+pub spec fn Reader.is_about_other_liquid(self, entry: Str) -> Bool {
+  @with_ignored is some(scanner)
+    and scanner.scan(entry).tokens.has(:verb(:ignore))
+    and every token in scanner.scan(entry).tokens {
+      token is not (:tank(_) | :verb(:fill | :discharge | :transfer | :valve))
+    }
 }
 
 // A verb is enough, since its tank may be misspelled. Any liquid has a volume, and can be sounded.

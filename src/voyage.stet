@@ -37,6 +37,11 @@ pub fn Voyage.add_line(edit self, reader: Reader, log: Str, line: Int, bytes: [u
     is_filed(old self, self, entry, reader.read(entry.text))
   }
 
+  // An entry about another liquid moves no water, and gives the officer nothing to explain.
+  claim if is_plain_text(bytes) and reader.is_about_other_liquid(entry.text) {
+    @ledger == old @ledger and @has_findings() == old @has_findings()
+  }
+
   claim @entry_count == old @entry_count + if bytes.trim().is_empty() { 0 } else { 1 }
 
   text = bytes.trim().utf8_lossy()
