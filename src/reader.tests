@@ -83,10 +83,7 @@ fn spelled(picks: [u8]) -> Text {
   picks.map(pick => overlapping[pick % overlapping.size]).join(" ")
 }
 
-test "an entry with no ignored word is scanned as before" (
-  phrases: [Picks; 3],
-  entries: [[Picks]],
-) {
+test "phrases that are ignored don't disturb the others" (phrases: [Picks; 3], entries: [[Picks]]) {
   tanks = lists.read_tanks(ship.tank_list)
   ignored = phrases.map(picks => Verb { phrase: spelled(picks), meaning: :ignore })
   reader = Reader.new(tanks, lists.read_verbs(ship.verb_list) + ignored[..]) catch mistake {
@@ -103,8 +100,10 @@ test "an entry with no ignored word is scanned as before" (
       expect (entry, scanned) == (entry, before.scan(entry))
     }
 
-    // Whatever is ignored, water only moves as it did before.
-    reading = reader.read(entry)
-    if reading is :resolved(_) { expect reading == readings.interpret(before.scan(entry)) }
+    // Whatever is ignored beside it, an operation is booked as before, or else is listed.
+    operation = "Ballasted APT 9 m3 {entry}"
+    reading = reader.read(operation)
+    expect reading == :unresolved(:mixed_liquids)
+      or reading == readings.interpret(before.scan(operation))
   }
 }
