@@ -96,3 +96,24 @@ code=0
 "$PROGRAM" --tanks tanks.csv --verbs verbs.txt series.log > out || code=$?
 [ "$code" = 1 ] || { echo "expected exit code 1 for the series, but got $code"; exit 1; }
 grep -qxF '100,008 entries read: 351,002 transfers, 2 unresolved, 0 levels out of range, 101,001 soundings, 500 off.' out
+
+# Many ignored words, in many entries and in very long ones.
+printf 'FW, ignore\npumped bilges, ignore\n' >> verbs.txt
+awk 'BEGIN { for (n = 1; n <= 1000; n++) print "fuel grade " n ", ignore" }' >> verbs.txt
+awk 'BEGIN {
+  for (i = 0; i < 100000; i++) {
+    print "0800 Received 60 m3 fuel grade " (i % 1000 + 1)
+    print "0900 Ballasted 1P 0 L, FW hose connected"
+  }
+  for (i = 0; i < 200000; i++) printf "FW, 12 m3; pumped bilges "
+  print ""
+  for (i = 0; i < 100000; i++) printf "ballasted 1P 0 L FW; "
+  print ""
+  for (i = 0; i < 200000; i++) printf "pumped bilges 2 m3 "
+  print "1P"
+}' > liquids.log
+
+code=0
+"$PROGRAM" --tanks tanks.csv --verbs verbs.txt liquids.log > out || code=$?
+[ "$code" = 1 ] || { echo "expected exit code 1 for the last entry, but got $code"; exit 1; }
+grep -qxF '200,003 entries read: 200,000 transfers, 1 unresolved, 0 levels out of range, 0 soundings, 0 off.' out
