@@ -12,3 +12,8 @@ opened, valve
 closed, valve
 sounded, sounding
 soundings, sounding
+# Words that mark another liquid.
+bunkered, ignore
+fresh water, ignore
+FW, ignore
+pumped out bilges, ignore
