@@ -87,3 +87,93 @@ All end with exit code 0, unless a sounding is said to be OFF.
 - **`Sounded FPT: nil change`** is a sounding of 0 L, and is marked OFF.
 - **A copy of a log under another name** has each of its transfers counted twice, with no warning
   unless a level goes out of range or a sounding is OFF.
+
+## 2027-01-07, second review, of commit cfc1afe
+The code is as it was above, so those bugs stand. I tried about 140 more entries: series that also
+give the quantity at their other end, verbs that end in "into", "from" or "to", tanks whose aliases
+begin or end with another tank's, and times typed against a tank. I also tried repeated options,
+swapped files, odd CSV rows and file names, control characters in names, closed output, 5,000 logs
+at once, and 40,000 tanks with 20,000 ignored words. Nothing panicked or was slow, and I found no
+fault in the lists, the ledger or the report.
+
+Each entry below was a log by itself, with example/verbs.txt, and example/tanks.csv plus these rows:
+
+    No.3 DB Stbd,150000,0,3S; Stbd No.3 DB
+    Aft Peak,900000,400000,APT
+    No.3 Topside Port,150000,0,3P TST; Topside 3P
+    Deep Tank,900000,400000,
+    Fwd Deep Tank,900000,400000,
+
+### Bugs, worst first
+The numbers go on from those above. All end with exit code 0 and quote nothing, unless it's said
+that they're unresolved.
+
+8. **With a series, unbalanced quantities are booked, and balanced ones are refused.** SPEC.md
+   says that reported quantities must balance, and so does rule 6. The program does follow
+   README.md's "as if written once for each tank", so that sentence is at odds with them here.
+   - `Pumped 20 m3 from FPT, received in 3P 20 m3, 3S 20 m3` should be unresolved, since 20 m3 left
+     and 40 m3 arrived. The program takes 40,000 L from Fore Peak. So it takes 100,000 L for
+     `Pumped 50 m3 from FPT, into 3P and 3S, 50 m3 each`.
+   - `Pumped from FPT 20 m3 and APT 20 m3, 20 m3 received in 3P` should be unresolved, since half
+     of the water is missing. It puts 40,000 L into No.3 DB Port.
+   - `Pumped 40 m3 from FPT, received in 3P 20 m3, 3S 20 m3` balances, so it should be booked, or
+     be unresolved for a true reason. It's unresolved with "its quantities don't balance: 40,000 L
+     against 20,000 L".
+9. **Water is booked the wrong way if a listed verb ends in "into", "from" or "to".** Each line was
+   added to the verb list. README.md says that "from sea", "to sea" and a "to" straight before a
+   tank are obeyed, so each entry should go the way that it says, or be unresolved.
+   - With `pumped into, fill`, `FPT pumped into the sea 50 m3` puts 50,000 L *into* Fore Peak from
+     the sea. Without that line, it's rightly a discharge.
+   - With `pumped from, discharge`, `FPT pumped from sea 50 m3` is booked as a discharge to the sea.
+   - With `discharged to, discharge`, `50 m3 discharged to APT` takes 50,000 L *out of* Aft Peak.
+10. **A point or a small word in a listed name books the water to another tank.** These should go to
+    the tank that was meant, or be unresolved, since NOTES.md leaves a name unresolved if it may be
+    part of another. Unlike those of bug 2, each differs only a little from a listed name.
+    - `Fwd. Deep Tank ballasted 50 m3` fills Deep Tank, and `Stbd. No.3 DB ballasted 100 m3` fills
+      No.3 DB. Both are right without the first point, and README.md says that light punctuation
+      doesn't matter. `Sounded Fwd. Deep Tank 400 m3` is taken for a sounding of Deep Tank.
+    - `Ballasted Topside tank 3P 50 m3` and `Ballasted Topside No.3 P 50 m3` fill No.3 DB Port, and
+      not No.3 Topside Port.
+    - So does `Ballasted 3P T.S.T. 50 m3`, though the misspelled `3P TTS` is unresolved.
+11. **A tank such as 3P is lost if only a dash, a colon or a comma parts it from the time.**
+    - `0800-3P to APT ballasted 50 m3` should move 50,000 L from No.3 DB Port, as it does with a
+      space for the dash, or be unresolved. The water is booked from the sea.
+    - `0800-3P sounded empty` should be a sounding, as `0800-FPT sounded empty` is, or be unresolved
+      (rule 5). It shows nowhere in the report. Nor does it with `0800:3P` or `0800,3P`.
+12. **More that is lost as in bug 1,** though no listed tank is hidden.
+    - `Ballasted No.3 DB Port 50 m3 / S 60 m3` should be unresolved, as it is with "Stbd" for "S".
+      It puts the starboard tank's 60,000 L into No.3 DB Port, and drops the 50 m3.
+      `Ballasted FPT 50 m3 / second run 20 m3` books just 20,000 L.
+    - With `H.F.O., ignore` listed, `Noon ROB 300 m3 H.F.O., 20 m3 MGO` should be passed over, as
+      the ticket says. It's unresolved, with exit code 1.
+13. **The end of a number with an O typed for a 0 is booked.** `Transferred 1.O5 m3 from FPT to APT`
+    books 5,000 L, `Ballasted 1OO5 L into APT` books 5 L, and `Ballasted 1,OO0 L into APT` books
+    0 L. None gives those amounts, so they should be unresolved, as `1O5 L` is.
+
+### For the owner to decide
+README.md or NOTES.md allows these too, and the first review doesn't list them. All end with exit
+code 0.
+
+- **Logs are taken in the order given, whatever their dates.** `day*.log` puts day10.log before
+  day2.log. With 100 m3 taken on day 2 and discharged on day 10, that hid an overfill of Fore Peak.
+- **One transfer that is told from both ends counts twice.**
+  `Pumped 20 m3 from FPT to APT, APT filled 20 m3` also takes 20 m3 from the sea.
+  `Deballasted FPT 20 m3, APT 18 m3 received` discharges both tanks, and the missing 2 m3 isn't
+  reported.
+- **A line about the entry before it is passed over,** and that entry stays booked.
+  `Disregard previous entry` and `Correction: last entry should read 40` show nowhere. Nor does
+  `to barge alongside`, wrapped from `Deballasted FPT 50 m3`, which goes to the sea.
+- **A phrase that begins with "from" joins the operation before it,** even across a full stop.
+  `Ballasted FPT 50 m3. From APT, filled 3P 20 m3` takes the 50 m3 from APT, and the 20 m3 from the
+  sea. `Deballasted FPT 50 m3. From 0900 crew working in APT` goes to APT.
+- **A reason or a remark gives the other end** in `Deballasted FPT 50 m3 due to leak in APT` and
+  `Ballasted APT 50 m3, FPT to APT line isolated`. Both are booked from FPT to APT.
+- **The sea is assumed for water that went elsewhere** in `Deballasted FPT 50 m3 in aft peek`,
+  `Discharged FPT 50 m3 in port reception facility` and `Discharged FPT 50 m3 to 5000 DWT lighter`.
+- **An unknown word can reverse an operation or multiply it.** `D/ballasted FPT 50 m3` and
+  `FPT ballasted out 50 m3` are booked as fills, and `Ballasted FPT in 2 runs of 20 m3` as 20 m3.
+- **Points make an alias an unknown word.** `Sounded F.P.T. empty` and
+  `Sounded No.3 D.B. Port empty` show nowhere, and `F.P.T. to APT ballasted 50 m3` is booked from
+  the sea.
+- **An operation in tonnes shows nowhere if it has no listed tank or verb,** as in
+  `Ballast exchange completed, 500 t`.
