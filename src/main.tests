@@ -561,6 +561,51 @@ test "a series that is in doubt for one tank counts for none" with scenarios {
   })
 }
 
+test "a series that doesn't add up to the quantity at its other end moves no water" with scenarios {
+  log: List<Text> = [
+    "0800 Pumped 20 m3 from FPT, received in 1P 20 m3, 1S 20 m3",
+    "0900 Pumped 50 m3 from FPT, into 1P and 1S, 50 m3 each",
+    "1000 Pumped from FPT 20 m3 and APT 20 m3, 20 m3 received in 1P",
+    "1100 Pumped 45 m3 from FPT, received in 1P 20 m3, 1S 24,999 L",
+    "1200 Pumped 1 L from FPT, into 1P and 1S, 9,000,000,000,000,000,000 L each",
+  ]
+  with_tool(() => {
+    run = run_on_wings(log)
+    expect reasons_in(run.stdout) == [
+      "log:1: its quantities don't balance: 20,000 L against 40,000 L",
+      "log:2: its quantities don't balance: 50,000 L against 100,000 L",
+      "log:3: its quantities don't balance: 40,000 L against 20,000 L",
+      "log:4: its quantities don't balance: 45,000 L against 44,999 L",
+      "log:5: its quantities don't balance: 1 L against 18,000,000,000,000,000,000 L",
+    ]
+    expect section_of(run.stdout, "Transfers").is_empty()
+    expect run.exit_code == 1
+  })
+}
+
+test "a series that adds up to the quantity at its other end is booked" with scenarios {
+  log: List<Text> = [
+    "0800 Pumped 45 m3 from FPT, received in 1P 20 m3, 1S 25 m3",
+    "0900 Pumped 100 m3 from FPT, into 1P and 1S, 50 m3 each",
+    "1000 Pumped from FPT 20 m3 and APT 5 m3, 25,000 L received in 1P",
+    "1100 Transferred from FPT to 1P and 1S, 10 m3 each",
+  ]
+  with_tool(() => {
+    run = run_on_wings(log)
+    expect section_of(run.stdout, "Transfers")[1..] == [
+      "log:1 20,000 Fore Peak No.1 WBT Port",
+      "log:1 25,000 Fore Peak No.1 WBT Stbd",
+      "log:2 50,000 Fore Peak No.1 WBT Port",
+      "log:2 50,000 Fore Peak No.1 WBT Stbd",
+      "log:3 20,000 Fore Peak No.1 WBT Port",
+      "log:3 5,000 Aft Peak No.1 WBT Port",
+      "log:4 10,000 Fore Peak No.1 WBT Port",
+      "log:4 10,000 Fore Peak No.1 WBT Stbd",
+    ]
+    expect run.exit_code == 0
+  })
+}
+
 const sounding_verbs = wing_verbs + "\nsounded, sounding\nsoundings, sounding\ngauged, sounding"
 
 test "soundings follow the histories, and one beyond the tolerance is marked" with scenarios {
