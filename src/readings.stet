@@ -53,6 +53,7 @@ pub fn interpret(scanned: Scanned) -> Reading {
       and result
         == read_operations(series.shortened(found, scanned.bare_phrases), series.write_out(found))
       and counts_for_every_tank(found, result)
+      and every operation in found { is_balanced(operation) }
   }
 
   claim if result is :sounded(found) { soundings.read(scanned) == found }
@@ -91,6 +92,10 @@ fn read_as_written(scanned: Scanned) -> Reading {
 fn read_with_series(found: [Operation], bare_phrases: Set<Size>) -> Reading {
   claim result is :resolved(_) | :unresolved(_)
   claim counts_for_every_tank(found, result)
+  claim if result is :resolved(_) {
+    every operation in found { is_balanced(operation) }
+  }
+
   claim if result is :resolved(movements) {
     (found.is_empty() or not movements.is_empty())
       and (every operation in found { not operation.has(:denial) })
@@ -106,6 +111,16 @@ spec fn counts_for_every_tank(found: [Operation], reading: Reading) -> Bool {
   every operation in found {
     every share in series.shares(operation.series) {
       movements.any(movement => is_for(movement, share.tank, share.litres))
+    }
+  }
+}
+
+// Any quantity that an operation gives outside its series is what the series' tanks add up to.
+spec fn is_balanced(operation: Operation) -> Bool {
+  operation.series.is_empty() or every token in operation.before + operation.after {
+    if token is :volume(litres) {
+      litres is some(whole)
+        and whole == series.shares(operation.series).sum(share => share.litres else 0)
     }
   }
 }

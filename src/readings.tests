@@ -587,7 +587,6 @@ table Frame      | typed: Str {
   verb_last      | "0800, ~ filled by gravity"
   from_tank      | "Transferred from FPT to ~"
   to_tank        | "Pumped out ~ into APT, closed valves"
-  both_ends      | "Pumped 2 L from 3P, received in ~"
   one_end        | "Pumped ~"
   started        | "Started No.2 pump, deballasted ~ remaining"
   final_quantity | "Final qty. ~ ballasted"
@@ -655,6 +654,73 @@ test "a series is read as if its operation were written once for each tank" (
         == (entry, interpret(reader.scan(setting.typed.replace("~", spelled_out))))
     }
   }
+}
+
+// Transfers between APT, whose quantity is Q, and the series that a ~ stands for.
+table BothEnds   | typed: Str                         | is_apt_source: Bool {
+  received       | "Pumped Q from APT, received in ~" | true
+  in_turns       | "Transferred from APT Q to ~"      | true
+  source_last    | "Ballasted ~ from APT Q"           | true
+  gathered       | "Pumped from ~, Q received in APT" | false
+  gathered_first | "Filled APT Q from ~"              | false
+  valve          | "Opened valves from ~; into APT Q" | false
+}
+
+type Amount = Int where 0 <= it <= 3
+type Amounts = List<Amount> where 2 <= it.size <= 3
+
+test "what leaves one end of a transfer is what reaches the other" (
+  amounts: Amounts,
+  has_each: Bool,
+) {
+  reader = ship_scanner()
+  tanks = [0, 3, 2][..amounts.size]
+  parts = amounts.map(amount => if has_each { amounts[0] } else { amount })
+  sum = parts.sum(part => Int(part))
+  written = if has_each {
+    "{tanks.map(tank => tank_names[tank]).join(" and ")}, {parts[0]} L each"
+  } else {
+    List.filled_by(tanks.size, at => "{tank_names[tanks[at]]} {parts[at]} L").join(", ")
+  }
+
+  for wording in BothEnds.all {
+    movements = List.filled_by(tanks.size, at => {
+      other: Place = :tank(tanks[at])
+      (from, to) = if wording.is_apt_source { (aft, other) } else { (other, aft) }
+      Movement { from, to, litres: parts[at] }
+    })
+
+    is_series_first = wording.typed.cut('Q').0.has('~')
+    for whole in 0..10 {
+      expected: Reading = if whole == sum {
+        :resolved(movements)
+      } else {
+        :unresolved(if is_series_first { :unbalanced(sum, whole) } else { :unbalanced(whole, sum) })
+      }
+
+      operation = wording.typed.replace("Q", "{whole} L").replace("~", written)
+      expect (operation, interpret(reader.scan(operation))) == (operation, expected)
+
+      // Another operation's quantity is no part of the sum.
+      entry = "{operation}. Deballasted FPT, qty. 1 L"
+      last = Movement { from: fore, to: :sea, litres: 1 }
+      expect (entry, interpret(reader.scan(entry)))
+        == (entry, if whole == sum { :resolved(movements + [last]) } else { expected })
+    }
+  }
+}
+
+test "a series that adds up can still be unresolved" {
+  (entry, problem): (Str, Problem) = each(
+    ("Pumped 3 L from APT to FPT 1 L, 3P 2 L", :several_quantities),
+    ("Ballasted FPT 1 L, 3P 2 L, 3 L from sea", :several_quantities),
+    ("Pumped 3 L from APT, into FPT 1 L, 3P 2 L, 3 L", :several_quantities),
+    ("Pumped 3 L from APT, into FPT 1 L, 3P 2,0 L", :unreadable_quantity),
+    ("Pumped 3,0 L from APT, into FPT 1 L, 3P 2 L", :unreadable_quantity),
+    ("Pumped 3 L from APT, into FPT 1 L, APT 2 L", :same_place),
+    ("Pumped 3 L total from APT, into FPT 1 L, 3P 2 L", :qualified),
+  )
+  expect reading_of(entry) == :unresolved(problem)
 }
 
 test "a series can follow a valve verb" {
