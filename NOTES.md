@@ -33,6 +33,8 @@
 12. A series counts for all of its tanks, each with its own quantity, or for none.
 13. An entry that is passed over moves no water, and never makes the exit code 1.
 14. An entry with no ignored word is read exactly as if the verb list had none.
+15. If an entry gives quantities for both ends of a transfer, they add up to the same litres, or it
+    moves no water.
 
 ## Other rules
 The built-in words that these rules speak of are listed in src/scanner.stet, src/bare_phrases.stet
@@ -69,7 +71,8 @@ and src/series_parts.stet.
 - A number after "No." is a quantity that can't be read, even if a unit follows ("No.2 L/B").
 - A transfer between tanks may give a quantity for each tank, and the two have to be equal. Each
   stands in a phrase with its tank, and in a single phrase the tanks and quantities take turns. Any
-  other operation with two quantities is unresolved, unless they are those of a series.
+  other operation with two quantities is unresolved, unless they are those of a series. A series
+  may stand for one of the two tanks, and its sum then counts as that tank's quantity.
 - A series takes in every tank that is joined to it, and is no series if it names one twice. An
   operation can have only one series, and the two forms can't be mixed.
 - Quotes, "#", "_" and a point with no space after it are ignored inside a series, as they are

@@ -1,5 +1,5 @@
 // The reasons why an entry can't be resolved.
-import ./volumes { Litres }
+import ./volumes
 
 pub type Problem =
   | not_text
@@ -9,7 +9,7 @@ pub type Problem =
   | unreadable_quantity
   | weight
   | several_quantities
-  | unbalanced(Litres, Litres)
+  | unbalanced(i128, i128)  // One may be the sum of a series, which needn't fit in Litres.
   | no_tank
   | no_source
   | no_destination
@@ -38,7 +38,7 @@ pub fn Problem.message(self) -> Text {
     :weight => "it gives a weight, which can't be turned into litres without a density"
     :several_quantities => "it gives several quantities for one operation"
     :unbalanced(first, second) =>
-      "its quantities don't balance: {first.with_commas()} L against {second.with_commas()} L"
+      "its quantities don't balance: {volumes.grouped(first)} L against {volumes.grouped(second)} L"
     :no_tank => "it names no listed tank"
     :no_source => "it doesn't say where the water came from"
     :no_destination => "it doesn't say where the water went"

@@ -35,24 +35,26 @@ pub fn interpret(scanned: Scanned) -> Reading {
       token is not (:verb(:fill | :discharge | :transfer) | :volume(_) | :weight)
     })
 
-  // Every quantity in the entry is booked, and nothing is booked that wasn't written.
-  claim if result is :resolved(movements) { books_all(scanned.tokens, movements) }
+  // Nothing is booked that wasn't written.
+  claim if result is :resolved(movements) { books_only(scanned.tokens, movements) }
 
   // An entry that can be booked as it's written is. Any other can be booked only by its series.
-  // Either way, all that read_operations claims holds of it.
+  // Either way, all that read_operations claims holds of it, and every quantity is booked, whole or
+  // in the parts of a series.
   spec parts = operations(scanned.tokens)
   spec plain = read_operations(scanned, series.without_series(parts))
   claim if result is :resolved(_) | :unresolved(_)
       and not scanned.tokens.has(:verb(:sounding))
       and plain is :resolved(_) {
-    result == plain
+    result == plain and result is :resolved(movements) and books_all(scanned.tokens, movements)
   }
 
-  claim if result is :resolved(_) and plain is not :resolved(_) {
+  claim if result is :resolved(movements) and plain is not :resolved(_) {
     series.find_in(scanned, parts) is some(found)
       and result
         == read_operations(series.shortened(found, scanned.bare_phrases), series.write_out(found))
       and counts_for_every_tank(found, result)
+      and books_all_of(found, movements)
       and every operation in found { is_balanced(operation) }
   }
 
@@ -81,6 +83,7 @@ fn read_as_written(scanned: Scanned) -> Reading {
   claim if result is :resolved(movements) {
     not movements.is_empty()
       and not scanned.tokens.has(:denial)
+      and books_only(scanned.tokens, movements)
       and books_all(scanned.tokens, movements)
   }
 
@@ -129,18 +132,23 @@ spec fn is_for(movement: Movement, tank: TankId, litres: Litres?) -> Bool {
   litres == movement.litres and (movement.from == :tank(tank) or movement.to == :tank(tank))
 }
 
-spec fn books_all(tokens: [Token], movements: [Movement]) -> Bool {
-  not tokens.has(:weight)
-    and (every token in tokens {
-      if token is :volume(litres) { movements.any(movement => litres == movement.litres) }
-    })
-    and every movement in movements { tokens.has(:volume(movement.litres)) }
+spec fn books_only(tokens: [Token], movements: [Movement]) -> Bool {
+  not tokens.has(:weight) and every movement in movements { tokens.has(:volume(movement.litres)) }
 }
 
-spec fn books_all_of(parts: [Operation], movements: [Movement]) -> Bool {
-  not series.any_has(parts, :weight) and every litres: Litres? {
-    series.any_has(parts, :volume(litres)) == movements.any(movement => litres == movement.litres)
+spec fn books_all(tokens: [Token], movements: [Movement]) -> Bool {
+  every token in tokens {
+    if token is :volume(litres) { movements.any(movement => litres == movement.litres) }
   }
+}
+
+// The quantities of an operation with a series are left to counts_for_every_tank and is_balanced.
+spec fn books_all_of(parts: [Operation], movements: [Movement]) -> Bool {
+  not series.any_has(parts, :weight)
+    and (every movement in movements { series.any_has(parts, :volume(movement.litres)) })
+    and every operation in parts {
+      if operation.series.is_empty() { books_all(operation.before + operation.after, movements) }
+    }
 }
 
 proof fn tokens_carry_over(parts: [Operation], tokens: [Token]) {
@@ -162,7 +170,7 @@ fn read_operations(scanned: Scanned, parts: [Operation]) -> Reading {
   // Each operation is booked once, in order, with its own quantity and direction.
   claim if result is :resolved(movements) {
     movements.size == parts.size and every at, operation in parts {
-      is_quantity_of(operation.tokens(), movements[at])
+      is_quantity_of(operation, movements[at])
         and is_direction_of(operation.tokens(), movements[at])
     }
   }
@@ -196,7 +204,7 @@ fn read_operations(scanned: Scanned, parts: [Operation]) -> Reading {
   }
 
   // It's all or nothing, so that the officer never has to work out which part of an entry counted.
-  movements = parts.map(operation => read_written_out(operation)) catch problem {
+  movements = parts.map(operation => read_operation(operation)) catch problem {
     return :unresolved(problem)
   }
 
@@ -207,19 +215,6 @@ fn read_operations(scanned: Scanned, parts: [Operation]) -> Reading {
   }
 
   :resolved(movements)
-}
-
-fn read_written_out(operation: Operation) -> Movement {
-  claim if succeeds {
-    is_quantity_of(operation.tokens(), result)
-      and is_direction_of(operation.tokens(), result)
-      and is_for_its_series(operation, result)
-  }
-
-  tokens = operation.tokens()
-  movement = read_operation(tokens)
-  prove routes.is_as_written(tokens, movement.from, movement.to)
-  movement
 }
 
 spec fn is_for_its_series(operation: Operation, movement: Movement) -> Bool {
@@ -279,33 +274,51 @@ fn has_pump_verb(tokens: [Token]) -> Bool {
 
 fn has_quantity(tokens: [Token]) -> Bool { tokens.any(token => token is :volume(_) | :weight) }
 
-fn read_operation(tokens: [Token]) -> Movement {
+// The operation has no series, or has been written out for one tank of it.
+fn read_operation(operation: Operation) -> Movement {
   claim if succeeds {
-    is_quantity_of(tokens, result) and is_direction_of(tokens, result)
+    is_quantity_of(operation, result)
+      and is_direction_of(operation.tokens(), result)
+      and is_for_its_series(operation, result)
   }
 
+  tokens = operation.tokens()
   meaning = deciding_meaning(tokens)
   if not has_quantity(tokens) { fail Problem.no_quantity }
   if tokens.has(:weight) { fail Problem.weight }
 
   route = routes.route(tokens, meaning)
   if not routes.holds_without_remarks(route, tokens, meaning) { fail Problem.end_in_remark }
-  Movement { from: route.from, to: route.to, litres: agreed_litres(tokens, route) }
+  reported = reported_litres(tokens, route)
+  litres = if operation.series.is_empty() {
+    agreed_litres(reported)
+  } else {
+    part_of_series(operation)
+  }
+
+  Movement { from: route.from, to: route.to, litres }
 }
 
-// The litres that are booked are the ones written, and every quantity written agrees with them.
-// Only a transfer between two tanks may give its quantity twice, and then once for each.
-spec fn is_quantity_of(operation: [Token], movement: Movement) -> Bool {
-  times_given = operation.count(token => token is :volume(_))
-  operation.has(:volume(movement.litres))
-    and not operation.has(:weight)
-    and (every token in operation {
-      if token is :volume(litres) { litres == movement.litres }
+// The litres that are booked are the ones written, and every other quantity agrees with them, or
+// with the sum of their series. Only a transfer between two tanks may give a second quantity, and
+// then one for each.
+spec fn is_quantity_of(operation: Operation, movement: Movement) -> Bool {
+  tokens = operation.tokens()
+  times_given = tokens.count(token => token is :volume(_))
+  tokens.has(:volume(movement.litres))
+    and not tokens.has(:weight)
+    and not tokens.has(:volume(none))
+    and (if operation.series.is_empty() {
+      every token in tokens {
+        if token is :volume(litres) { litres == movement.litres }
+      }
+    } else {
+      is_sum_at_other_end(operation)
     })
     and (times_given == 1
       or (times_given == 2
-        and is_measured(operation, movement.from)
-        and is_measured(operation, movement.to)))
+        and is_measured(tokens, movement.from)
+        and is_measured(tokens, movement.to)))
 }
 
 // The place is a tank, and it shares a phrase with a volume.
@@ -333,18 +346,55 @@ fn deciding_meaning(tokens: [Token]) -> Meaning {
   by_priority.first_where(meaning => tokens.has(:verb(meaning))) else fail Problem.no_verb
 }
 
-// An operation has one quantity, or one for each of its two tanks, and then they have to balance.
-fn agreed_litres(tokens: [Token], route: Route) -> Litres {
+// An operation has one quantity, or one for each of its two tanks.
+fn reported_litres(tokens: [Token], route: Route) -> List<Litres> {
   if tokens.has(:volume(none)) { fail Problem.unreadable_quantity }
-  reported = tokens.filter_map(token => if token is :volume(litres) { litres } else { none })
-  match reported {
-    [litres] => litres
-    [first, second] if has_quantity_for_each_tank(tokens, route) => if first == second {
-      first
-    } else {
-      fail Problem.unbalanced(first, second)
-    }
-    else => fail Problem.several_quantities
+  reported = litres_in(tokens)
+  if reported.size == 1 or (reported.size == 2 and has_quantity_for_each_tank(tokens, route)) {
+    return reported
+  }
+
+  fail Problem.several_quantities
+}
+
+fn litres_in(tokens: [Token]) -> List<Litres> {
+  claim every token in tokens {
+    if token is :volume(some(litres)) { result.has(litres) }
+  }
+
+  claim every litres in result { tokens.has(:volume(litres)) }
+  claim tokens.has(:volume(none)) or result.size == tokens.count(token => token is :volume(_))
+
+  tokens.filter_map(token => if token is :volume(litres) { litres } else { none })
+}
+
+// Two quantities have to balance.
+fn agreed_litres(reported: [Litres]) -> Litres {
+  if reported is [first, second] and first != second { fail Problem.unbalanced(first, second) }
+  reported[0]
+}
+
+// One tank's part of a series. A quantity at the other end has to be the sum of all the parts.
+fn part_of_series(operation: Operation) -> Litres {
+  claim if succeeds {
+    operation.series is [:tank(_), :volume(part)] and part == result
+  }
+
+  claim if succeeds { is_sum_at_other_end(operation) }
+
+  [:tank(_), :volume(some(part))] = operation.series[..] else panic("it was written out and read")
+  at_other_end = litres_in(operation.before + operation.after)
+  if at_other_end.is_empty() { return part }
+
+  sum = operation.sum else fail Problem.unreadable_quantity
+  whole = at_other_end.first_where(litres => litres != sum) else return part
+  if has_quantity(operation.before) { fail Problem.unbalanced(whole, sum) }
+  fail Problem.unbalanced(sum, whole)
+}
+
+spec fn is_sum_at_other_end(operation: Operation) -> Bool {
+  every token in operation.before + operation.after {
+    if token is :volume(some(whole)) { operation.sum is some(sum) and whole == sum }
   }
 }
 

@@ -89,8 +89,13 @@ pub spec fn are_shares_of(series: [Token], found: [Share]) -> Bool {
 }
 
 // An operation's tokens, parted around its series. If it has none, they are all in `before`.
-pub data Operation { before: [Token], series: List<Token>, after: [Token] }
-  where series.is_empty() or (is_series(series) and before.last() != :marker(:via))
+pub data Operation {
+  before: [Token],
+  series: List<Token>,
+  after: [Token],
+  // Once it's written out for one tank, what the whole series added up to, if that could be read.
+  sum: i128? = none,
+} where series.is_empty() or (is_series(series) and before.last() != :marker(:via))
 
 // Nothing is lost if these tokens are replaced by their shares. The last may be an "each".
 fn is_series(tokens: [Token]) -> Bool {
@@ -135,7 +140,7 @@ pub spec fn any_has(operations: [Operation], token: Token) -> Bool {
 // The operation once for each tank of its series, with just that tank and its quantity.
 pub fn Operation.written_out(self) -> List<Operation> {
   claim not result.is_empty()
-  claim every single in result { single.before == @before and single.after == @after }
+  claim every single in result { is_written_out_from(single, self) }
   claim if @series.is_empty() {
     result == [self]
   } else {
@@ -148,9 +153,34 @@ pub fn Operation.written_out(self) -> List<Operation> {
   claim every litres: Litres? { @has(:volume(litres)) == any_has(result, :volume(litres)) }
 
   if @series.is_empty() { return [self] }
+  sum = sum_of(shares(@series))
   shares(@series).map(share => {
-    Operation { before: @before, series: [:tank(share.tank), :volume(share.litres)], after: @after }
+    Operation {
+      before: @before,
+      series: [:tank(share.tank), :volume(share.litres)],
+      after: @after,
+      sum,
+    }
   })
+}
+
+// It has the same words around its series, and knows what the whole series added up to.
+pub spec fn is_written_out_from(single: Operation, whole: Operation) -> Bool {
+  single.before == whole.before
+    and single.after == whole.after
+    and single.series.is_empty() == whole.series.is_empty()
+    and if single.sum is some(sum) and not whole.series.is_empty() {
+      sum == shares(whole.series).sum(share => share.litres else 0)
+    }
+}
+
+// Returns none if a quantity can't be read.
+fn sum_of(parts: [Share]) -> i128? {
+  claim if result is some(sum) { sum == parts.sum(share => share.litres else 0) }
+
+  var sum: i128 = 0
+  for share in parts { sum += try share.litres }
+  sum
 }
 
 pub fn write_out(operations: [Operation]) -> List<Operation> {
@@ -159,6 +189,10 @@ pub fn write_out(operations: [Operation]) -> List<Operation> {
     every share in shares(operation.series) {
       any single in result { single.series == [:tank(share.tank), :volume(share.litres)] }
     }
+  }
+
+  claim every operation in operations {
+    any single in result { is_written_out_from(single, operation) }
   }
 
   claim any_has(operations, :weight) == any_has(result, :weight)
