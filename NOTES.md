@@ -1,12 +1,7 @@
 # Notes
 
 ## Open questions
-- **Is an entry passed over if it has an ignored word and also a listed tank, or a pump or valve
-  verb?** No. The ticket passes over every entry with such a word, but "Ballasted FPT 50 m3, FW hose
-  connected" would then vanish with exit code 0, against rule 5. So that entry is read as if no word
-  were ignored, and is booked or listed as before. A verb is enough, since "Ballasted aft peek 40 m3
-  fresh water" may have a misspelled tank. The price is that "Transferred 20 m3 FW" is still listed.
-  Should an entry with such a verb and no listed tank be passed over too?
+None.
 
 ## What must always hold
 1. When two aliases start at the same place, the longer one is taken.
