@@ -328,6 +328,47 @@ test "a side before a tank's name isn't passed over" with scenarios {
   })
 }
 
+const double_bottoms = """
+  name,capacity_litres,opening_litres,aliases
+  Fore Peak,1000000,400000,FPT
+  No.3 DB,600000,100000,3C
+  No.3 DB Port,400000,100000,3P
+  No.3 DB Stbd,400000,100000,3S; Stbd No.3 DB
+  """
+
+test "a side tank's water doesn't go to the centre tank" with scenarios {
+  log: List<Text> = [
+    "0800 Ballasted No.3 DB WBT Port 100 m3",
+    "0810 Ballasted No.3 DB on the starboard side 100 m3",
+    "0820 Ballasted port side of No.3 DB 100 m3",
+    "0830 Ballasted No.3 DB 100 m3 (P)",
+    "0840 Stbd. No.3 DB ballasted 100 m3",
+    "0850 Ballasted No.3 DB 100 m3 in port",
+    "0900 Sounded No.3 DB 100 m3, portside",
+    "1000 Ballasted 3C 50 m3 in port",
+    "1100 Ballasted FPT 50 m3. Pilot ladder rigged port side",
+    "1200 Transferred 20 m3 from No.3 DB to No.3 DB Port",
+    "Ballasted No.3 DB 10 m3 at 3 p.m.",
+  ]
+  unclear = "the words beside a tank's name suggest another tank, or a second one"
+  with_tool(() => {
+    write_file("tanks", double_bottoms)
+    write_file("verbs", sounding_verbs)
+    write_file("log", log.join("\n"))
+    run = run_on("log")
+    expect reasons_in(run.stdout)
+      == List.filled_by(6, at => "log:{at + 1}: {unclear}")
+        + ["log:7: it can't be read as one sounding for each tank"]
+    expect section_of(run.stdout, "Transfers")[1..] == [
+      "log:8 50,000 sea No.3 DB",
+      "log:9 50,000 sea Fore Peak",
+      "log:10 20,000 No.3 DB No.3 DB Port",
+      "log:11 10,000 sea No.3 DB",
+    ]
+    expect run.exit_code == 1
+  })
+}
+
 test "a quantity in a remark isn't booked" with scenarios {
   log: List<Text> = [
     "1030 Completed ballasting FPT. FW consumption 12 m3",
