@@ -30,6 +30,8 @@ None.
 14. An entry with no ignored word is read exactly as if the verb list had none.
 15. If an entry gives quantities for both ends of a transfer, they add up to the same litres, or it
     moves no water.
+16. A name that a side would turn into another tank's is never booked or sounded in an entry with a
+    stray word for port or starboard.
 
 ## Other rules
 The built-in words that these rules speak of are listed in src/scanner.stet, src/bare_phrases.stet
@@ -111,6 +113,9 @@ and src/series_parts.stet.
   starts as a longer alias goes on ("No.3 DB Prot"). So it is if the next word of a longer alias
   follows, with signs, "No." or words such as "tank" and "on the" put in or left out ("No.3 DB on
   the port side").
+- The words for port and starboard are P, PS, port, portside, S, SB, SS, stb, stbd and starboard.
+  One is stray even inside a listed verb, but the end of "master's" isn't one. Signs may stand
+  between a name and the side that makes it another tank's, as in a listed "No.3 DB, Port".
 - A sounding that gives a weight is unresolved. One above the tank's capacity is taken as written.
 - In a sounding that names a tank, an "empty" or "nil" outside the series is a quantity too, so
   "Sounded FPT 400 m3, bilges nil" is unresolved.

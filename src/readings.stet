@@ -29,6 +29,9 @@ pub fn interpret(scanned: Scanned) -> Reading {
     not movements.is_empty() and not scanned.tokens.has(:denial)
   }
 
+  // A name that a stray side may belong to is never booked or sounded.
+  claim if result is :resolved(_) | :sounded(_) { not scanned.is_side_in_doubt }
+
   // An entry is only listed if it has a valve verb and no pump verb, and it gives no quantity.
   claim (result is :valve_only)
     == (scanned.tokens.has(:verb(:valve)) and every token in scanned.tokens {
@@ -51,8 +54,7 @@ pub fn interpret(scanned: Scanned) -> Reading {
 
   claim if result is :resolved(movements) and plain is not :resolved(_) {
     series.find_in(scanned, parts) is some(found)
-      and result
-        == read_operations(series.shortened(found, scanned.bare_phrases), series.write_out(found))
+      and result == read_operations(series.shortened(scanned, found), series.write_out(found))
       and counts_for_every_tank(found, result)
       and books_all_of(found, movements)
       and every operation in found { is_balanced(operation) }
@@ -75,7 +77,7 @@ pub fn interpret(scanned: Scanned) -> Reading {
 
   found = series.find_in(scanned, operations(tokens)) else return as_written
   proof tokens_carry_over(found, tokens)
-  read_with_series(found, scanned.bare_phrases)
+  read_with_series(scanned, found)
 }
 
 fn read_as_written(scanned: Scanned) -> Reading {
@@ -92,7 +94,7 @@ fn read_as_written(scanned: Scanned) -> Reading {
   read_operations(scanned, parts)
 }
 
-fn read_with_series(found: [Operation], bare_phrases: Set<Size>) -> Reading {
+fn read_with_series(scanned: Scanned, found: [Operation]) -> Reading {
   claim result is :resolved(_) | :unresolved(_)
   claim counts_for_every_tank(found, result)
   claim if result is :resolved(_) {
@@ -105,7 +107,7 @@ fn read_with_series(found: [Operation], bare_phrases: Set<Size>) -> Reading {
       and books_all_of(found, movements)
   }
 
-  read_operations(series.shortened(found, bare_phrases), series.write_out(found))
+  read_operations(series.shortened(scanned, found), series.write_out(found))
 }
 
 // A series counts for all of its tanks, each with its own quantity, or for none.
@@ -165,7 +167,9 @@ fn is_about_ballast(token: Token) -> Bool {
 // Books the operations, unless the words of the entry that they come from raise a doubt.
 fn read_operations(scanned: Scanned, parts: [Operation]) -> Reading {
   claim result is :resolved(_) | :unresolved(_)
-  claim if result is :resolved(_) { not scanned.tokens.has(:denial) }
+  claim if result is :resolved(_) {
+    not scanned.tokens.has(:denial) and not scanned.is_side_in_doubt
+  }
 
   // Each operation is booked once, in order, with its own quantity and direction.
   claim if result is :resolved(movements) {
@@ -209,6 +213,7 @@ fn read_operations(scanned: Scanned, parts: [Operation]) -> Reading {
   }
 
   if doubts.first_doubt(scanned.tokens) is some(problem) { return :unresolved(problem) }
+  if scanned.is_side_in_doubt { return :unresolved(:unclear_tank) }
   if doubts.has_volume_in_remark(scanned) { return :unresolved(:quantity_in_remark) }
   if doubts.counts(scanned.tokens, :shore) and assumes_sea(parts, movements) {
     return :unresolved(:sea_in_doubt)

@@ -1,5 +1,5 @@
 // Finds the tanks, verbs and quantities of an entry in one pass.
-part vocabulary, bare_phrases, series_parts
+part vocabulary, bare_phrases, series_parts, stray_sides
 
 import extra/multi_search { Match }
 import ./lists { Meaning, Mistake, Tank, TankId, Verb }
@@ -37,6 +37,8 @@ pub data Scanned {
   bare_phrases: Set<Size>,
   // Its tanks, its quantities and each "each". They're only looked for where there may be a series.
   series_parts: List<SeriesPart> = [],
+  // It has a name that a side would turn into another tank's, and a stray word for a side.
+  is_side_in_doubt: Bool,
 }
 
 // What a phrase in the vocabulary stands for.
@@ -72,8 +74,8 @@ const qualifiers = "no|nil|de|un|start|started|starting|commence|commenced|comme
   + "|until|each|both|per|twice|half|x|×|*|or|between|less|than|<|rate"
   + "|final|initial|content|contents|on board|onboard|aboard|target|so far|upto|till|max"
 
-const sides = "p|ps|port|portside|s|sb|ss|stb|stbd|starboard|c|ctr|centre|center|fwd|forward|aft"
-  + "|upper|lower"
+const port_and_starboard = "p|ps|port|portside|s|sb|ss|stb|stbd|starboard"
+const sides = port_and_starboard + "|c|ctr|centre|center|fwd|forward|aft|upper|lower"
 
 // These stand beside a quantity. "ty" is the end of "q'ty". "max" is one too, but is a qualifier.
 const abbreviations = "qty|qnty|qtty|ty|quant|vol|amt|approx|apprx|appr|abt|ca|est|calc"
@@ -117,6 +119,8 @@ pub type Scanner {
   stems: Set<List<u8>>,
   // For each such alias, the words that would carry it on into the other tank's.
   next_words: Map<Text, Set<Text>>,
+  // The aliases that a word for port or starboard would turn into another tank's.
+  sided_names: Set<Text>,
 }
   claim searcher_for(@keys) is some(searcher) and identical(searcher, @searcher)
   claim @terms.size == @keys.size
@@ -232,7 +236,8 @@ pub fn Scanner.scan(self, entry: Str) -> Scanned {
     List<SeriesPart>()
   }
 
-  Scanned { tokens, bare_phrases, series_parts }
+  is_side_in_doubt = @is_side_in_doubt(entry, text, phrases_found)
+  Scanned { tokens, bare_phrases, series_parts, is_side_in_doubt }
 }
 
 fn Scanner.has_operation_verb(self, phrases_found: [Match]) -> Bool {

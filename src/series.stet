@@ -281,7 +281,8 @@ fn has_several_tanks(series: [Token]) -> Bool {
 
 // The entry with each series cut down to its first tank and quantity. The words around a series
 // raise the same doubts for all its tanks, so they need only be looked at once.
-pub fn shortened(operations: [Operation], bare_phrases: Set<Size>) -> Scanned {
+pub fn shortened(scanned: Scanned, operations: [Operation]) -> Scanned {
+  claim result.is_side_in_doubt == scanned.is_side_in_doubt
   claim every operation in operations {
     if operation.has(:denial) { result.tokens.has(:denial) }
   }
@@ -290,7 +291,8 @@ pub fn shortened(operations: [Operation], bare_phrases: Set<Size>) -> Scanned {
     tokens: operations.flat_map(
       operation => operation.before + stand_in(operation.series) + operation.after
     ),
-    bare_phrases: renumbered(operations, bare_phrases),
+    bare_phrases: renumbered(operations, scanned.bare_phrases),
+    is_side_in_doubt: scanned.is_side_in_doubt,
   }
 }
 

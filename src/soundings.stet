@@ -15,10 +15,13 @@ pub fn read(scanned: Scanned) -> List<Sounding>? {
   }
 
   claim if result is not none {
-    not scanned.tokens.has(:denial) and not scanned.tokens.has(:weight)
+    not scanned.tokens.has(:denial)
+      and not scanned.tokens.has(:weight)
+      and not scanned.is_side_in_doubt
   }
 
   if scanned.tokens.has(:denial) or scanned.tokens.has(:weight) { return none }
+  if scanned.is_side_in_doubt { return none }
 
   tokens = with_zeros(scanned)
   [span] = series.find(scanned.series_parts) else return none

@@ -83,7 +83,7 @@ fn Vocabulary.compile(self) -> Scanner {
     next_words.get_or_insert(fork.alias, Set()).extend(fork.next_words())
   }
 
-  Scanner { searcher, keys, terms, stems, next_words }
+  Scanner { searcher, keys, terms, stems, next_words, sided_names: @sided_names() }
 }
 
 fn Vocabulary.define(edit self, phrase: Str, term: Term, role: Str) {

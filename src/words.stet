@@ -3,11 +3,30 @@ import unicode
 
 // Returns the words, numbers and signs of the text in lower case, each with one space before it
 // and one after. A search for " db port " therefore finds only whole words.
-pub fn plain(text: Str) -> Text {
+pub fn plain(text: Str) -> Text { spaced(plain_chars(text)) }
+
+// In the plain form, the end of "master's" is a word, and would pass for the S of starboard. This
+// is the same but for an x in its place, so every word is where it is in the plain form.
+pub fn plain_without_possessives(text: Str) -> Text {
+  var chars = plain_chars(text)
+  for at in 2..chars.size {
+    is_last = not letter_at(chars, at + 1) and chars.get(at + 1) != '\''
+    if letter_at(chars, at - 2) and chars[at - 1..=at] == ['\'', 's'] and is_last {
+      chars[at] = 'x'
+    }
+  }
+
+  spaced(chars)
+}
+
+fn plain_chars(text: Str) -> List<Char> {
   var chars =
     (if text.is_ascii() { text.lower_ascii() } else { unicode.name_key(text) }).char_list()
   for edit c in chars { c = plain_mark(c) }
+  chars
+}
 
+fn spaced(chars: [Char]) -> Text {
   var out = " ", start = 0
   while start < chars.size {
     end = word_end(chars, start)
