@@ -533,6 +533,30 @@ fn reasons_in(printed: Str) -> List<Text> {
   section_of(printed, "Unresolved").filter(row => row.starts_with("log:"))
 }
 
+test "an operation with no quantity doesn't vanish into the next" with scenarios {
+  log: List<Text> = [
+    "0800 Completed ballasting FPT. Transferred 30 m3 from FPT to APT",
+    "0900 Deballasted 40 cubes from FPT; pumped 20 m3 into APT",
+    "1000 Completed deballasting FPT, transferred 30 m3 from FPT to APT",
+    "1100 Stopped deballasting FPT. Discharged 50 m3",
+    "1200 Stopped deballasting 1P. Discharged 40 m3 from 1P",
+    "1300 Stopped deballasting. Discharged 30 m3 from 1S",
+    "1400 Opened FPT valve, pumped 20 m3 from FPT to APT",
+  ]
+  with_tool(() => {
+    run = run_on_wings(log)
+    expect reasons_in(run.stdout)
+      == List.filled_by(3, at => "log:{at + 1}: it gives no quantity in litres or cubic metres")
+    expect section_of(run.stdout, "Transfers")[1..] == [
+      "log:4 50,000 Fore Peak sea",
+      "log:5 40,000 No.1 WBT Port sea",
+      "log:6 30,000 No.1 WBT Stbd sea",
+      "log:7 20,000 Fore Peak Aft Peak",
+    ]
+    expect run.exit_code == 1
+  })
+}
+
 test "a series is booked once for each of its tanks" with scenarios {
   log: List<Text> = [
     "0945 Stopped deballasting 1P and 1S, 350 m3 each",
