@@ -312,6 +312,8 @@ fn Logged.text(self) -> Text {
     .join(" ")
 }
 
+fn Logged.unmeasured(self) -> Text { @text().replace("{@litres.with_commas()} ltrs", "") }
+
 fn Logged.movement(self) -> Movement {
   Movement {
     from: if @wording.from_sea { :sea } else { :tank(@source) },
@@ -328,6 +330,37 @@ test "clear wordings are booked as they were meant" (first: Logged, others: [Log
     expect (entry, interpret(reader.scan(entry)))
       == (entry, :resolved(logged.map(operation => operation.movement())))
   }
+}
+
+fn tanks_moved(logged: [Logged]) -> Set<Place> {
+  ends = logged.flat_map(operation => [operation.movement().from, operation.movement().to])
+  Set.of(ends.filter(end => end is :tank(_)))
+}
+
+test "an operation with no quantity is never lost in one about other tanks" (
+  before: FewLogged,
+  lost: Logged,
+  also_lost: FewLogged,
+  next: Logged,
+) {
+  reader = ship_scanner()
+  run = [lost] + also_lost + [next]
+  has_other_tanks = List
+    .filled_by(run.size - 1, at => at + 1)
+    .any(cut => tanks_moved(run[..cut]) != tanks_moved(run[cut..]))
+  texts = before.map(operation => operation.text())
+    + run[..run.size - 1].map(operation => operation.unmeasured())
+    + [next.text()]
+  for joint in ["; ", ". ", ", then ", " and 0900 "] {
+    entry = texts.join(joint)
+    expect (entry, interpret(reader.scan(entry)) == :unresolved(:no_quantity))
+      == (entry, has_other_tanks)
+  }
+}
+
+test "an operation can be told twice, if its quantity comes last" (logged: Logged) {
+  entry = "{logged.unmeasured()}. {logged.text()}"
+  expect (entry, reading_of(entry)) == (entry, :resolved([logged.movement()]))
 }
 
 // Remarks that name a place, which a ~ stands for if it's a tank.
@@ -426,7 +459,7 @@ test "a loose quantity is booked just if every word around it is allowed" (lead:
 test "a quantity in a remark never completes an operation" (before: [Logged], logged: Logged) {
   reader = ship_scanner()
   start = before.map(operation => "{operation.text()}; ").join("")
-  unmeasured = logged.text().replace("{logged.litres.with_commas()} ltrs", "")
+  unmeasured = logged.unmeasured()
   for remark in ["FW consumption 12 m3", "12 m3 of sludge", "FW, qty. 12 m3", "tank 12 m3"] {
     for entry in ["{start}{unmeasured}, {remark}", "{start}{remark}. {unmeasured}"] {
       expect (entry, interpret(reader.scan(entry))) is (_, :unresolved(_))
@@ -772,6 +805,18 @@ fn ends_in(entry: Str) -> Text {
       ends.join(">")
     })
     .join(" ")
+}
+
+test "the halves of an operation are compared with all the tanks of its series" {
+  expect ends_in("Stopped, deballasted. Pumped out FPT 5 L, APT 6 L") == "0>s 1>s"
+  expect reading_of("Deballasted FPT and APT. Pumped out FPT 5 L, APT 6 L")
+    == :unresolved(:stray_tank)
+  entry = each(
+    "Ballasted FPT. Pumped from FPT to APT and 3P, 5 L each",
+    "Deballasted FPT. Pumped out FPT 5 L, APT 6 L",
+    "Filled FPT 5 L, APT 6 L; deballasted 3P; pumped 1 L into APT",
+  )
+  expect reading_of(entry) == :unresolved(:no_quantity)
 }
 
 // A series is followed by the verb of another operation.
