@@ -96,6 +96,9 @@ and src/series_parts.stet.
   the sea doesn't outweigh "ashore".
 - Once an operation has a verb and a quantity, the next phrase with a pump verb begins another. If
   any operation in an entry is unresolved, none of them counts.
+- Before it has a quantity, such a phrase parts it into two halves. If both name tanks, and not just
+  the same ones, the first half is an operation with no quantity. A tank counts here even after
+  "via" or in a remark.
 - The reason about a quantity in a remark is given only where no other applies, apart from the one
   about "ashore", which comes last of all.
 - A word such as "not", "will", "must", "may be" or "cancelled" leaves an entry unresolved. So does

@@ -258,7 +258,7 @@ fn operations(tokens: [Token]) -> List<[Token]> {
     invariant start <= tokens.size and found.flat_map(operation => operation) == tokens[..start]
 
     if saw_verb and saw_quantity and has_pump_verb(phrase) {
-      found.push(tokens[start..at])
+      found.append(parted_if_two(tokens[start..at]))
       start = at
       saw_verb = false
       saw_quantity = false
@@ -269,8 +269,45 @@ fn operations(tokens: [Token]) -> List<[Token]> {
     at += phrase.size + 1  // One token ends each phrase.
   }
 
-  found.push(tokens[start..])
+  found.append(parted_if_two(tokens[start..]))
   found
+}
+
+// A pump verb with no quantity goes with the next, as in "Stopped deballasting FPT. Discharged 50
+// m3". But if the halves name different tanks, the first is an operation that lacks its quantity.
+fn parted_if_two(tokens: [Token]) -> List<[Token]> {
+  claim not result.is_empty() and result.flat_map(operation => operation) == tokens
+
+  // The first half only gains tanks as the cut moves on, and the second only loses them. So if the
+  // halves agree at the first cut and at the last, they agree at all.
+  cuts = cuts_between_tanks(tokens)
+  [first, ..] = cuts[..] else return [tokens]
+  if do_halves_agree(tokens, first) and do_halves_agree(tokens, cuts[cuts.size - 1]) {
+    return [tokens]
+  }
+
+  [tokens[..first], tokens[first..]]
+}
+
+fn do_halves_agree(tokens: [Token], cut: Size) -> Bool {
+  Set.of(series.tanks_in(tokens[..cut])) == Set.of(series.tanks_in(tokens[cut..]))
+}
+
+// Where a phrase with another pump verb begins, if there is a tank on either side of that.
+fn cuts_between_tanks(tokens: [Token]) -> List<Size> {
+  first_tank = tokens.find_where(token => token is :tank(_)) else return []
+  last_tank = tokens.find_last_where(token => token is :tank(_)) else return []
+  var cuts = List<Size>(), at: Size = 0, saw_pump_verb = false
+  for phrase in scanner.phrases(tokens) {
+    if has_pump_verb(phrase) {
+      if saw_pump_verb and first_tank < at <= last_tank { cuts.push(at) }
+      saw_pump_verb = true
+    }
+
+    at += phrase.size + 1
+  }
+
+  cuts
 }
 
 fn has_pump_verb(tokens: [Token]) -> Bool {

@@ -45,7 +45,7 @@ pub fn are_tanks_different(series: [Token]) -> Bool {
   Set.of(tanks).size == tanks.size
 }
 
-fn tanks_in(tokens: [Token]) -> List<TankId> {
+pub fn tanks_in(tokens: [Token]) -> List<TankId> {
   tokens.filter_map(token => if token is :tank(id) { id } else { none })
 }
 
