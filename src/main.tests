@@ -276,6 +276,43 @@ test "a rate isn't booked, and a weight isn't passed over, in their usual spelli
   })
 }
 
+test "what looks like a rate doesn't swallow a second tank and the first one's quantity"
+    with scenarios {
+  log: List<Text> = [
+    "0800 Ballasted FPT 50 m3 / D.T. 60 m3",
+    "0900 Ballasted FPT 5 m3 - H.T. 6 m3",
+    "1000 Took 60 m3 H.T.",
+    "1100 Ballasted 1P 50 m3 / S 60 m3",
+    "1200 Ballasted FPT 50 m3 / second run 20 m3",
+    "1300 Ballasted D.T. 10 m3 at 200 m3/h",
+    "1400 Ballasted 1P 20 m3 at 60 L/s",
+    "1500 Ballasted 1P at 60 L/s",
+  ]
+  with_tool(() => {
+    write_file(
+      "tanks",
+      "{wing_tanks}\nDeep Tank,500000,100000,D.T.\nHeeling Tank,500000,100000,H.T.",
+    )
+    write_file("log", log.join("\n"))
+    run = run_on("log")
+    expect reasons_in(run.stdout) == [
+      "log:3: it has no listed verb",
+      "log:4: it gives several quantities for one operation",
+      "log:5: it gives several quantities for one operation",
+      "log:8: it gives no quantity in litres or cubic metres",
+    ]
+    expect section_of(run.stdout, "Transfers")[1..] == [
+      "log:1 50,000 sea Fore Peak",
+      "log:1 60,000 sea Deep Tank",
+      "log:2 5,000 sea Fore Peak",
+      "log:2 6,000 sea Heeling Tank",
+      "log:6 10,000 sea Deep Tank",
+      "log:7 20,000 sea No.1 WBT Port",
+    ]
+    expect run.exit_code == 1
+  })
+}
+
 test "an operation that is denied or planned in short form isn't booked" with scenarios {
   log: List<Text> = [
     "FPT hadn't been ballasted 50 m3",
