@@ -126,6 +126,46 @@ test "a time, a rate or a mistyped number is never booked as the quantity" {
   expect reading_of("Ballasted FPT {quantity}") is :unresolved(_)
 }
 
+test "a quantity that may have been taken for a rate per second isn't replaced by the next" {
+  reader = ship_scanner()
+  for rate in ["m3 / S", "L/s", "ltrs./sec", "cbm per second", "m3 a second", "t/s"] {
+    for wording in [
+      "Ballasted 3P 50 ~ 60 m3",
+      "Ballasted 3P at 50 ~ by gravity 60 m3",
+      "Pumped from FPT 60 m3 into 3P 50 ~ 60 m3",
+      "Pumped from FPT 50 ~ into APT 50 m3",
+      "Pumped 60 m3 from FPT, received in 3P 50 ~ 60 m3",
+      "Ballasted at 50 ~ FPT 5 L, APT 6 L",
+      "Deballasted APT 5 L; ballasted 3P 50 ~ 60 m3",
+    ] {
+      entry = wording.replace("~", rate)
+      expect (entry, interpret(reader.scan(entry))) == (entry, :unresolved(:several_quantities))
+    }
+  }
+}
+
+test "any other rate is passed over" {
+  entry = each(
+    "Ballasted FPT 5 L at 60 L/s",
+    "At 60 L/s, ballasted FPT 5 L",
+    "Ballasted FPT at {each("60 L/min", "200 m3/h", "9 t/d")} 5 L",
+  )
+  expect reading_of(entry) == moves(:sea, fore, 5)
+}
+
+test "a rate per second is otherwise read as any rate is" {
+  entry = each(
+    "Gauged at 6 ~ FPT 5 L",
+    "Gauged 3P 5 ~ 6 L",
+    "Ballasted port 6 ~ FPT, 5 L",
+    "Ballasted 5 L into FPT and 6 ~",
+    "Ballasted 6 ~ and FPT 5 L",
+    "Opened FPT, 6 ~",
+    "Pump tested, 6 ~",
+  )
+  expect reading_of(entry.replace("~", "L/s")) == reading_of(entry.replace("~", "L/h"))
+}
+
 test "no part of a range, a sum, a decimal or a signed number is booked as the quantity" {
   number = each("50~60", "1000—1200", "1000−1200", "20+30", "1·5", "+5", "±5")
   expect reading_of("Ballasted FPT with {number} m3") == :unresolved(:unreadable_quantity)

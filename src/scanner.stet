@@ -277,6 +277,11 @@ fn Scanner.find_phrases(self, text: Str) -> List<Match> {
     @can_pass_over(text, at) or result.any(found => found.start <= at < found.end - 1)
   }
 
+  // A rate hides no part of a tank's name, unless it hides all of it.
+  claim every found in result {
+    if @terms[found.index] is :rate_unit { not @cuts_a_name(text, found) }
+  }
+
   var phrases_found = List<Match>(), from = 0
   while @next_phrase(text, from) is some(found) {
     invariant phrases_found.is_empty() or phrases_found[phrases_found.size - 1].end - 1 == from
@@ -299,6 +304,15 @@ spec fn Scanner.is_longest_at_its_start(self, text: [u8], found: Match) -> Bool 
     and every key in @keys {
       if appears_at(text, key, found.start) { key.size <= @keys[found.index].size }
     }
+}
+
+// A tank's name begins inside the match, and goes on past its end.
+spec fn Scanner.cuts_a_name(self, text: [u8], found: Match) -> Bool {
+  any at in found.start + 1..found.end - 1 {
+    any index, key in @keys {
+      @terms[index] is :token(:tank(_)) and appears_at(text, key, at) and at + key.size > found.end
+    }
+  }
 }
 
 spec fn Scanner.can_pass_over(self, text: [u8], at: Int) -> Bool {

@@ -38,6 +38,17 @@ test "a quantity is a number and its unit" {
   expect scan("No.3 DB m3") == [:tank(2), :other]
 }
 
+// All that can follow a unit to make a rate.
+fn rate_endings() -> List<Text> {
+  var rates: List<Text> = [" ph", " p/h", " p.h", " h", " hr", " hour", " hourly", " an hour"]
+  for period in "h|hr|hrs|hour|hours|m|min|mins|minute|minutes|s|sec|second|d|day".split('|') {
+    for link in ["/", " / ", "./", " per ", ". per "] { rates.push("{link}{period}") }
+  }
+
+  rates.extend([" a second", " a minute", " a day"])
+  rates
+}
+
 test "every unit has its own size, and none is a quantity in a rate" {
   reader = ship_scanner()
   units: List<(Text, Token)> = [
@@ -46,12 +57,7 @@ test "every unit has its own size, and none is a quantity in a rate" {
     ("t|MT|M/T|M.T|ton|tons|tonne|tonnes|kg", :weight),
     ("metric ton|metric tons|metric tonne|metric tonnes", :weight),
   ]
-  var rates: List<Text> = [" ph", " p/h", " p.h", " h", " hr", " hour", " hourly", " an hour"]
-  for period in "h|hr|hrs|hour|hours|m|min|mins|minute|minutes|s|sec|second|d|day".split('|') {
-    for link in ["/", " / ", "./", " per ", ". per "] { rates.push("{link}{period}") }
-  }
-
-  rates.extend([" a second", " a minute", " a day"])
+  rates = rate_endings()
   for (names, token) in units {
     for unit in names.split('|') {
       expect (unit, reader.scan("7 {unit}").tokens) == (unit, [token])
@@ -145,6 +151,32 @@ test "only the listed signs, and 'and', join the parts of a series" {
 
 fn tanks_named(names: [Text]) -> List<Tank> {
   names.map(name => Tank { name, aliases: [], capacity: 1, opening: 0 })
+}
+
+test "a name that begins as a rate ends is scanned as any other name is" (pick: u8) {
+  unit = ["m3", "ltrs", "cu m", "M/T"][pick % 4]
+  endings = rate_endings()
+  names = endings.map(ending => "{words.key(ending).words().last() else ""}.Q.")
+  tanks = tanks_named(Set.of(names).keys())
+  reader = Scanner.new(tanks, lists.read_verbs(ship.verb_list))
+  for at, ending in endings {
+    id = tanks.find_where(tank => tank.name == names[at]) else panic("it's listed")
+    link = ending[..ending.size - names[at].size + 3]
+    entry = "Filled 50 {unit}{ending}.Q. 60 m3"
+    expected = scan("Filled 50 {unit}{link}FPT 60 m3")
+      .map(token => if token is :tank(_) { :tank(id) } else { token })
+    expect (entry, reader.scan(entry).tokens) == (entry, expected)
+  }
+}
+
+test "a rate gives way only to a name that goes on past it" {
+  verbs = lists.read_verbs("H.F.O., ignore\nD.T. oil, ignore\nday filled, fill")
+  reader = Scanner.new(tanks_named(["H", "D.T.", "P/H Wing"]), verbs)
+  expect reader.scan(each("5 m3/h", "5 m3 H", "5 m3/d", "5 m3 p/h")).tokens == [:other]
+  expect reader.scan("5 m3 H.F.O.").tokens == [:other, :other, :other]
+  expect reader.scan("5 m3/day filled").tokens == [:other, :other]
+  expect reader.scan("5 m3 p/h wing").tokens == [:volume(5000), :tank(2)]
+  expect reader.scan("5 m3 / D.T. oil").tokens == [:volume(5000), :conjunction, :verb(:ignore)]
 }
 
 test "a phrase can't have two meanings" {
