@@ -63,6 +63,8 @@ and src/series_parts.stet.
   or verb, after "at", or before a comma or a stop. Elsewhere it's a time unless the two may be a
   sum or a rising range, as in "Ballasted FPT 1000 - 1200 L".
 - A rate, such as 200 m3/h, isn't a quantity. "LT" is local time and not litres.
+- A rate per second is a unit and then "/" or "per" with "s", "sec" or "second", or "a second". It
+  counts as one even if no number stands before the unit.
 - "L.T.", "L.T" and "L/T" are "LT" in the lists too, and "R.O.B." is "ROB". Their last point never
   ends a sentence, but a comma or a second point after it does. "3 p.m." is never tank 3P.
 - A number after "No." is a quantity that can't be read, even if a unit follows ("No.2 L/B").

@@ -119,9 +119,9 @@ fn is_name_unclear(before: [Token], after: [Token]) -> Bool {
   after is [:runs_on, ..]
     or before.last_where(token => token is not :sign) == :side
     or after.first_where(token => token is not (:sign | :pause)) == :side
-    or before is [.., :side, :shore | :other]
-    or before is [.., :side | :number | :sign | :shore | :other, :conjunction]
-    or after is [:conjunction, :side | :number | :sign | :shore | :other, ..]
+    or before is [.., :side, :shore | :per_second | :other]
+    or before is [.., :side | :number | :sign | :shore | :per_second | :other, :conjunction]
+    or after is [:conjunction, :side | :number | :sign | :shore | :per_second | :other, ..]
 }
 
 // In "WBT 9" or "No.5 DB Port", the number is likely to belong to a name that isn't listed.

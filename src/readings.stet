@@ -391,12 +391,21 @@ fn deciding_meaning(tokens: [Token]) -> Meaning {
 // An operation has one quantity, or one for each of its two tanks.
 fn reported_litres(tokens: [Token], route: Route) -> List<Litres> {
   if tokens.has(:volume(none)) { fail Problem.unreadable_quantity }
+  if scanner.phrases(tokens).any(phrase => has_quantity_after_rate(phrase)) {
+    fail Problem.several_quantities
+  }
+
   reported = litres_in(tokens)
   if reported.size == 1 or (reported.size == 2 and has_quantity_for_each_tank(tokens, route)) {
     return reported
   }
 
   fail Problem.several_quantities
+}
+
+// In "1P 50 m3 / S 60 m3", what looks like a rate may be the first of two quantities.
+fn has_quantity_after_rate(phrase: [Token]) -> Bool {
+  phrase.find(:per_second) is some(at) and has_quantity(phrase[at..])
 }
 
 fn litres_in(tokens: [Token]) -> List<Litres> {

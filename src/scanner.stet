@@ -1,5 +1,5 @@
 // Finds the tanks, verbs and quantities of an entry in one pass.
-part vocabulary, bare_phrases, series_parts, stray_sides
+part vocabulary, bare_phrases, series_parts, stray_sides, false_rates
 
 import extra/multi_search { Match }
 import ./lists { Meaning, Mistake, Tank, TankId, Verb }
@@ -14,6 +14,7 @@ pub type Token =
   | verb(Meaning)
   | volume(Litres?)  // None if its number can't be read.
   | weight
+  | per_second  // Such as "50 m3 / S", which may be a rate, or a quantity and then a side.
   | sea
   | overboard
   | marker(Marker)
@@ -42,7 +43,7 @@ pub data Scanned {
 }
 
 // What a phrase in the vocabulary stands for.
-type Term = token(Token) | volume_unit(Unit) | weight_unit | rate_unit | filler
+type Term = token(Token) | volume_unit(Unit) | weight_unit | rate_unit(Period) | filler
 
 const from_words = "from|fm|ex|out of"
 const to_words = "to|into|>|→"
@@ -57,8 +58,13 @@ const weight_names =
 
 // A rate is a unit, and then either a link and a period, or one of the other endings.
 const rate_links = "/|per|. /|. per"
-const periods = "h|hr|hrs|hour|hours|m|min|mins|minute|minutes|s|sec|second|d|day"
-const other_rate_endings = "h|hr|hour|hourly|ph|p/h|p.h|an hour|a minute|a second|a day"
+const long_periods = "h|hr|hrs|hour|hours|m|min|mins|minute|minutes|d|day"
+const long_endings = "h|hr|hour|hourly|ph|p/h|p.h|an hour|a minute|a day"
+
+table Period | names: Str     | other_endings: Str {
+  second     | "s|sec|second" | "a second"
+  longer     | long_periods   | long_endings
+}
 
 const denials = "not|never|cannot|unable|failed|cancelled|canceled|aborted|postponed|will|shall"
   + "|should|would|if|plan|planned|planning|intend|intended|ordered|requested|scheduled|tomorrow"
@@ -82,8 +88,7 @@ const abbreviations = "qty|qnty|qtty|ty|quant|vol|amt|approx|apprx|appr|abt|ca|e
 
 // The phrases that are known without being listed, with a bar between each two. Of two matches the
 // earlier wins, so no phrase here may have a later word that could begin an alias, as "in port"
-// has. Rates and weights are let off, since it's safer to lose an entry's quantity than to book
-// one.
+// has. Weights are let off, since they leave an entry unresolved, and a rate gives way to an alias.
 fn built_in_terms() -> List<(Text, Term)> {
   var terms: List<(Text, Term)> = [
     (from_words, :token(:marker(:from))),
@@ -102,9 +107,12 @@ fn built_in_terms() -> List<(Text, Term)> {
   ]
 
   for unit in "{litre_names}|{cubic_metre_names}|{weight_names}".split('|') {
-    for ending in other_rate_endings.split('|') { terms.push(("{unit} {ending}", :rate_unit)) }
-    for link in rate_links.split('|') {
-      for period in periods.split('|') { terms.push(("{unit} {link} {period}", :rate_unit)) }
+    for period in Period.all {
+      rate = Term.rate_unit(period)
+      for ending in period.other_endings.split('|') { terms.push(("{unit} {ending}", rate)) }
+      for link in rate_links.split('|') {
+        for name in period.names.split('|') { terms.push(("{unit} {link} {name}", rate)) }
+      }
     }
   }
 
@@ -124,6 +132,9 @@ pub type Scanner {
 }
   claim searcher_for(@keys) is some(searcher) and identical(searcher, @searcher)
   claim @terms.size == @keys.size
+  claim every one, key in @keys {
+    every other in 0..one { @keys[other] != key }
+  }
 
 fn searcher_for(keys: [Text]) -> multi_search.Searcher? {
   multi_search.compile(keys.map(key => key.bytes), :longest, ignore_case: false)
@@ -278,17 +289,16 @@ fn Scanner.find_phrases(self, text: Str) -> List<Match> {
   }
 
   // A rate hides no part of a tank's name, unless it hides all of it.
-  claim every found in result {
-    if @terms[found.index] is :rate_unit { not @cuts_a_name(text, found) }
-  }
+  claim every found in result { not @is_false_rate(text, found.index, found.start) }
 
   var phrases_found = List<Match>(), from = 0
-  while @next_phrase(text, from) is some(found) {
+  while @next_phrase(text, from) is some(longest) {
     invariant phrases_found.is_empty() or phrases_found[phrases_found.size - 1].end - 1 == from
     invariant every at in 0..from {
       @can_pass_over(text, at) or phrases_found.any(each => each.start <= at < each.end - 1)
     }
 
+    found = if @hides_name(text, longest) { @before_name(text, longest.start) } else { longest }
     phrases_found.push(found)
     from = found.end - 1  // The space that ends one phrase also begins the next.
   }
@@ -296,21 +306,18 @@ fn Scanner.find_phrases(self, text: Str) -> List<Match> {
   phrases_found
 }
 
-// The match is where its phrase really is, and no longer phrase begins there.
-spec fn Scanner.is_longest_at_its_start(self, text: [u8], found: Match) -> Bool {
+// The match is where its phrase really is.
+spec fn Scanner.is_match(self, text: [u8], found: Match) -> Bool {
   0 <= found.index < @keys.size
     and appears_at(text, @keys[found.index], found.start)
     and found.end == found.start + @keys[found.index].size
-    and every key in @keys {
-      if appears_at(text, key, found.start) { key.size <= @keys[found.index].size }
-    }
 }
 
-// A tank's name begins inside the match, and goes on past its end.
-spec fn Scanner.cuts_a_name(self, text: [u8], found: Match) -> Bool {
-  any at in found.start + 1..found.end - 1 {
-    any index, key in @keys {
-      @terms[index] is :token(:tank(_)) and appears_at(text, key, at) and at + key.size > found.end
+// No longer phrase begins where the match does, other than a false rate.
+spec fn Scanner.is_longest_at_its_start(self, text: [u8], found: Match) -> Bool {
+  @is_match(text, found) and every index, key in @keys {
+    if appears_at(text, key, found.start) and key.size > @keys[found.index].size {
+      @is_false_rate(text, index, found.start)
     }
   }
 }
@@ -420,10 +427,12 @@ fn add_term(edit tokens: List<Token>, term: Term, previous: Str?) {
   token: Token = match term {
     :filler => return
     :token(known) => return tokens.push(known)
+    :rate_unit(:second) if number.is_empty() => return tokens.push(:per_second)
     _ if number.is_empty() => return tokens.push(:other)
     :volume_unit(unit) => :volume(volumes.to_litres(number, unit))
     :weight_unit => :weight
-    :rate_unit => :other
+    :rate_unit(:second) => :per_second
+    :rate_unit(:longer) => :other
   }
 
   tokens[tokens.size - 1] = token  // The number and its unit make one token.

@@ -62,7 +62,9 @@ test "every unit has its own size, and none is a quantity in a rate" {
     for unit in names.split('|') {
       expect (unit, reader.scan("7 {unit}").tokens) == (unit, [token])
       for rate in rates {
-        expect (unit, rate, reader.scan("7 {unit}{rate}").tokens) == (unit, rate, [:other])
+        is_per_second = words.key(rate).words().last() is some("s" | "sec" | "second")
+        expect (unit, rate, reader.scan("7 {unit}{rate}").tokens)
+          == (unit, rate, [if is_per_second { :per_second } else { :other }])
       }
     }
   }

@@ -48,7 +48,7 @@ fn Scanner.is_side_in_doubt(self, entry: Str, text: Str, phrases_found: [Match])
 fn Scanner.has_stray_side(self, text: Str, phrases_found: [Match]) -> Bool {
   var from = 0
   for found in phrases_found {
-    if @terms[found.index] is not (:token(:tank(_)) | :rate_unit) { continue }
+    if @terms[found.index] is not (:token(:tank(_)) | :rate_unit(_)) { continue }
     if has_side(text[from..found.start]) { return true }
     from = found.end - 1
   }
