@@ -594,6 +594,36 @@ test "an operation with no quantity doesn't vanish into the next" with scenarios
   })
 }
 
+test "the last word of a listed verb doesn't send water the wrong way" with scenarios {
+  log: List<Text> = [
+    "0800 50 m3 discharged to APT",
+    "0900 FPT pumped into the sea 50 m3",
+    "1000 FPT pumped from sea 50 m3",
+    "1100 FPT discharged to lighter 50 m3",
+    "1200 FPT discharged to APT 40 m3",
+    "1300 FPT discharged to sea 30 m3",
+    "1400 20 m3 pumped into APT",
+    "1500 10 m3 pumped from 1P to 1S",
+  ]
+  verbs = "{wing_verbs}\npumped into, fill\npumped from, discharge\ndischarged to, discharge"
+  with_tool(() => {
+    run = run_on_wings(log, verbs)
+    expect reasons_in(run.stdout) == [
+      "log:1: it doesn't say where the water came from",
+      "log:2: it names more than one source or destination",
+      "log:3: it names more than one source or destination",
+      "log:4: a 'from' or 'to' isn't followed by a listed tank or the sea",
+    ]
+    expect section_of(run.stdout, "Transfers")[1..] == [
+      "log:5 40,000 Fore Peak Aft Peak",
+      "log:6 30,000 Fore Peak sea",
+      "log:7 20,000 sea Aft Peak",
+      "log:8 10,000 No.1 WBT Port No.1 WBT Stbd",
+    ]
+    expect run.exit_code == 1
+  })
+}
+
 test "a series is booked once for each of its tanks" with scenarios {
   log: List<Text> = [
     "0945 Stopped deballasting 1P and 1S, 350 m3 each",
