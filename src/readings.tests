@@ -993,3 +993,57 @@ test "a stray side doesn't unsettle an entry that moves no water anyway" {
   expect reading_of("Opened No.3 DB valve in port") == :valve_only
   expect reading_of("Ballasted No.3 DB in port") == :unresolved(:no_quantity)
 }
+
+// What may stand on either side of a verb and its last word.
+table Around | typed: Str {
+  nothing    | ""
+  fore       | "FPT"
+  aft        | "APT"
+  sea        | "the sea"
+  quantity   | "5 m3"
+  marked     | "from 3P"
+  trim       | "correct trim"
+  time       | "0900"
+  unknown    | "lighter"
+  comma      | ","
+}
+
+type Words = List<Around> where it.size <= 3
+
+test "a 'to', 'into' or 'from' is obeyed, even as the last word of a listed verb" (
+  meaning: Meaning,
+  entries: [(Words, Words)],
+) {
+  if meaning is :ignore { return }  // An ignored word is no verb.
+
+  tanks = lists.read_tanks(ship.tank_list)
+  verb_alone = Scanner.new(tanks, [lists.Verb { phrase: "let run", meaning }])
+  phrases: List<Text> = ["Let run TO", "let-run into.", "let run (from)"]
+  reader = Scanner.new(tanks, phrases.map(phrase => lists.Verb { phrase, meaning }))
+  for (before, after) in entries {
+    (start, end) =
+      (before.map(word => word.typed).join(" "), after.map(word => word.typed).join(" "))
+    for word in ["to", "into", "from"] {
+      for entry in ["{start} let run {word} {end}", "5 m3 {start} let run {word} {end}"] {
+        reading = interpret(reader.scan(entry))
+        expect (entry, reading) == (entry, interpret(verb_alone.scan(entry)))
+
+        place: Place = match after.first() {
+          some(:fore) => fore
+          some(:aft) => aft
+          some(:sea) => :sea
+          else => continue
+        }
+
+        :resolved(movements) = reading else continue
+        expect movements.all(moved => place == if word == "from" { moved.from } else { moved.to })
+      }
+    }
+  }
+}
+
+test "a verb that ends in another word is taken whole" {
+  verb = each("pumped in", "pumped onto", "pumped to sea", "filled ex", "from hose")
+  reader = Scanner.new(lists.read_tanks(ship.tank_list), lists.read_verbs("{verb}, fill"))
+  expect reader.scan("{verb} FPT").tokens == [:verb(:fill), :tank(0)]
+}
