@@ -1,7 +1,9 @@
 # Notes
 
 ## Open questions
-None.
+- **Should a listed verb's last "fm", "ex", "out of" or "in" be obeyed too?** It isn't, since the
+  ticket names only "to", "into" and "from". So with `filled ex, fill` listed, "50 m3 filled ex APT"
+  puts the water into Aft Peak, with nothing quoted. Listing just `filled` avoids that.
 
 ## What must always hold
 1. When two aliases start at the same place, the longer one is taken.
@@ -32,6 +34,7 @@ None.
     moves no water.
 16. A name that a side would turn into another tank's is never booked or sounded in an entry with a
     stray word for port or starboard.
+17. A "to", "into" or "from" is obeyed, even as the last word of a listed verb.
 
 ## Other rules
 The built-in words that these rules speak of are listed in src/scanner.stet, src/bare_phrases.stet

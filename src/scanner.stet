@@ -278,12 +278,14 @@ spec fn listed_in(term: Term) -> [Token] {
 
 // The known phrases of a plain text, from left to right.
 fn Scanner.find_phrases(self, text: Str) -> List<Match> {
-  claim every found in result { @is_longest_at_its_start(text, found) }
+  claim every found in result {
+    @is_longest_at_its_start(text, found) and found.end == found.start + @size_taken(found.index)
+  }
 
   // They share no word.
   claim every at in 1..result.size { result[at - 1].end - 1 <= result[at].start }
 
-  // None is passed over, unless it begins inside one that was taken, or where a qualifier does.
+  // None is passed over, unless it begins inside what was taken, or where a qualifier does.
   claim every at in 0..text.size {
     @can_pass_over(text, at) or result.any(found => found.start <= at < found.end - 1)
   }
@@ -298,12 +300,25 @@ fn Scanner.find_phrases(self, text: Str) -> List<Match> {
       @can_pass_over(text, at) or phrases_found.any(each => each.start <= at < each.end - 1)
     }
 
-    found = if @hides_name(text, longest) { @before_name(text, longest.start) } else { longest }
+    whole = if @hides_name(text, longest) { @before_name(text, longest.start) } else { longest }
+    found = Match { ..whole, end: whole.start + @size_taken(whole.index) }
     phrases_found.push(found)
     from = found.end - 1  // The space that ends one phrase also begins the next.
   }
 
   phrases_found
+}
+
+// How much of a phrase is taken from the text. A verb leaves a last "to", "into" or "from" to be
+// read as that word always is.
+fn Scanner.size_taken(self, phrase: Int) -> Size {
+  key = @keys[phrase][..]
+  if @terms[phrase] is not :token(:verb(meaning)) or meaning is :ignore { return key.size }
+  for ending in [" to ", " into ", " from "] {
+    if key.strip_suffix(ending) is some(verb) { return verb.size + 1 }
+  }
+
+  key.size
 }
 
 // The match is where its phrase really is.
@@ -315,11 +330,13 @@ spec fn Scanner.is_match(self, text: [u8], found: Match) -> Bool {
 
 // No longer phrase begins where the match does, other than a false rate.
 spec fn Scanner.is_longest_at_its_start(self, text: [u8], found: Match) -> Bool {
-  @is_match(text, found) and every index, key in @keys {
-    if appears_at(text, key, found.start) and key.size > @keys[found.index].size {
-      @is_false_rate(text, index, found.start)
+  0 <= found.index < @keys.size
+    and appears_at(text, @keys[found.index], found.start)
+    and every index, key in @keys {
+      if appears_at(text, key, found.start) and key.size > @keys[found.index].size {
+        @is_false_rate(text, index, found.start)
+      }
     }
-  }
 }
 
 spec fn Scanner.can_pass_over(self, text: [u8], at: Int) -> Bool {
@@ -332,7 +349,7 @@ spec fn Scanner.can_pass_over(self, text: [u8], at: Int) -> Bool {
 // the first word of a tank called "Board Side".
 fn Scanner.next_phrase(self, text: Str, from: Int) -> Match? {
   claim if result is some(found) {
-    from <= found.start and @is_longest_at_its_start(text, found)
+    from <= found.start and @is_match(text, found) and @is_longest_at_its_start(text, found)
   }
 
   claim every at in from..(result?.start else text.size) { @can_pass_over(text, at) }

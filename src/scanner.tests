@@ -347,6 +347,14 @@ fn model_scan(known: [Known], entry: [Word]) -> List<Token> {
 
     number = none
     at += phrase.words.size
+
+    // A verb's last "to" is a word of its own. An ignored word is no verb.
+    if phrase.sense is :plain(:verb(meaning))
+        and meaning is not :ignore
+        and phrase.words.last() == :to {
+      at -= 1
+    }
+
     if phrase.sense is :plain(:tank(_)) and is_near_miss(known, phrase.words, entry[at..]) {
       tokens.push(:runs_on)
     }
