@@ -295,6 +295,7 @@ fn do_halves_agree(tokens: [Token], cut: Size) -> Bool {
 
 // Where a phrase with another pump verb begins, if there is a tank on either side of that.
 fn cuts_between_tanks(tokens: [Token]) -> List<Size> {
+  if tokens.count(token => token is :verb(_)) < 2 { return [] }
   first_tank = tokens.find_where(token => token is :tank(_)) else return []
   last_tank = tokens.find_last_where(token => token is :tank(_)) else return []
   var cuts = List<Size>(), at: Size = 0, saw_pump_verb = false
@@ -391,7 +392,8 @@ fn deciding_meaning(tokens: [Token]) -> Meaning {
 // An operation has one quantity, or one for each of its two tanks.
 fn reported_litres(tokens: [Token], route: Route) -> List<Litres> {
   if tokens.has(:volume(none)) { fail Problem.unreadable_quantity }
-  if scanner.phrases(tokens).any(phrase => has_quantity_after_rate(phrase)) {
+  if tokens.has(:per_second)
+      and scanner.phrases(tokens).any(phrase => has_quantity_after_rate(phrase)) {
     fail Problem.several_quantities
   }
 

@@ -39,7 +39,9 @@ fn without_side(key: Str) -> List<Text> {
 // Whether the entry has such a name, and a word for port or starboard outside its names and rates.
 // `text` is its plain form, in which the "p.m." of a time is one word.
 fn Scanner.is_side_in_doubt(self, entry: Str, text: Str, phrases_found: [Match]) -> Bool {
-  phrases_found.any(found => @sided_names.has(@keys[found.index]))
+  phrases_found.any(
+    found => @terms[found.index] is :token(:tank(_)) and @sided_names.has(@keys[found.index])
+  )
     and @has_stray_side(text, phrases_found)
     and @has_stray_side(words.plain_without_possessives(entry), phrases_found)
 }

@@ -117,3 +117,31 @@ code=0
 "$PROGRAM" --tanks tanks.csv --verbs verbs.txt liquids.log > out || code=$?
 [ "$code" = 1 ] || { echo "expected exit code 1 for the last entry, but got $code"; exit 1; }
 grep -qxF '200,003 entries read: 200,000 transfers, 1 unresolved, 0 levels out of range, 0 soundings, 0 off.' out
+
+# Very long entries with series that balance, stray sides, halves, rates and verbs that end in "to".
+printf 'Deep Tank,1000,500,D.T.\n' >> tanks.csv
+printf 'discharged to, discharge\n' >> verbs.txt
+awk 'BEGIN {
+  printf "pumped 500 L from D.T., received in "
+  for (n = 1; n <= 500; n++) printf "%dP 1 L, ", n
+  print ""
+  for (i = 0; i < 100000; i++) printf "ballasted No.1 DB 0 L at 5 L/s; "
+  print "in port"
+  for (i = 0; i < 100000; i++) printf "ballasted 1P. "
+  print "ballasted 1P 0 L"
+  for (i = 0; i < 100000; i++) printf "ballasted %dP. ", i % 500 + 1
+  print "ballasted 1P 0 L"
+  for (i = 0; i < 50000; i++) printf "ballasted 1P 0 L / D.T. 0 L; "
+  print ""
+  printf "ballasted 1P "
+  for (i = 0; i < 200000; i++) printf "5 L/s "
+  for (i = 0; i < 200000; i++) printf "slowly "
+  print "0 L"
+  for (i = 0; i < 100000; i++) printf "1P discharged to sea 0 L; "
+  print ""
+}' > wordings.log
+
+code=0
+"$PROGRAM" --tanks tanks.csv --verbs verbs.txt wordings.log > out || code=$?
+[ "$code" = 1 ] || { echo "expected exit code 1 for the wordings, but got $code"; exit 1; }
+grep -qxF '7 entries read: 200,501 transfers, 3 unresolved, 0 levels out of range, 0 soundings, 0 off.' out
