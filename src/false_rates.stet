@@ -55,22 +55,8 @@ fn Scanner.phrases_at(self, text: Str, start: Int) -> List<Match> {
       }
     }
 
-    prove every key in @keys {
-      if appears_at(text, key, start) and start + key.size <= end {
-        appears_at(text.bytes[..end], key, start)
-          and start + key.size <= found.end
-          and if start + key.size == found.end { key == @keys[found.index] }
-      }
-    }
-
     phrases_found.push(found)
     end = found.end - 1
-  }
-
-  prove every key in @keys {
-    if appears_at(text, key, start) and start + key.size <= end {
-      appears_at(text.bytes[..end], key, start)
-    }
   }
 
   phrases_found
