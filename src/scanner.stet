@@ -88,7 +88,7 @@ const abbreviations = "qty|qnty|qtty|ty|quant|vol|amt|approx|apprx|appr|abt|ca|e
 
 // The phrases that are known without being listed, with a bar between each two. Of two matches the
 // earlier wins, so no phrase here may have a later word that could begin an alias, as "in port"
-// has. Weights are let off, since they leave an entry unresolved, and a rate gives way to an alias.
+// has. Weights are let off, since they leave an entry unresolved. A rate gives way to an alias.
 fn built_in_terms() -> List<(Text, Term)> {
   var terms: List<(Text, Term)> = [
     (from_words, :token(:marker(:from))),
@@ -312,6 +312,14 @@ fn Scanner.find_phrases(self, text: Str) -> List<Match> {
 // How much of a phrase is taken from the text. A verb leaves a last "to", "into" or "from" to be
 // read as that word always is.
 fn Scanner.size_taken(self, phrase: Int) -> Size {
+  spec whole = @keys[phrase][..]
+  spec is_verb = @terms[phrase] is :token(:verb(meaning)) and meaning is not :ignore
+  claim result == whole.size
+    or (is_verb and whole.bytes[result..] is "to " | "into " | "from " and whole[result - 1] == ' ')
+  claim if is_verb and [" to ", " into ", " from "].any(ending => whole.ends_with(ending)) {
+    result < whole.size
+  }
+
   key = @keys[phrase][..]
   if @terms[phrase] is not :token(:verb(meaning)) or meaning is :ignore { return key.size }
   for ending in [" to ", " into ", " from "] {
