@@ -1,6 +1,9 @@
 # Notes
 
 ## Open questions
+- **Is "Deballasted FPT 20 m3, APT 18 m3 received" a transfer whose ends don't balance?** It isn't
+  read as one. Nothing marks APT as the other end, so the two tanks are a series, and both are
+  discharged to the sea. Rule 15 is kept for the ends that an operation's words give.
 - **Should a listed verb's last "fm", "ex", "out of" or "in" be obeyed too?** It isn't, since the
   ticket names only "to", "into" and "from". So with `filled ex, fill` listed, "50 m3 filled ex APT"
   puts the water into Aft Peak, with nothing quoted. Listing just `filled` avoids that.

@@ -1,5 +1,8 @@
 # Reviews
 
+Bugs 1, 2, 4, 8 and 9 have since been fixed, and so have the "Stbd. No.3 DB" of bug 10 and the first
+half of bug 12. The rest stand.
+
 ## 2027-01-07, of commit 0bb1cb6
 I tried about 200 handwritten entries, and the edges of capacity, tolerance and the largest
 quantity. I also tried damaged lists, linked, repeated, cut and wrongly encoded logs, the report as
