@@ -911,15 +911,15 @@ const port_or_starboard: List<Text> = [
 ]
 
 // The name of a tank that is listed beside No.4 DB, with a ~ for a side.
-table Sibling | typed: Str       | is_by_side: Bool {
-  after       | "No.4 DB ~"      | true
-  bracketed   | "No.4 DB (~)"    | true
-  after_comma | "No.4 DB, ~"     | true
-  before      | "~ No.4 DB"      | true
-  abbreviated | "~. No.4 DB"     | true
-  centre      | "No.4 DB Centre" | false
-  further     | "No.4 DB Wing ~" | false
-  other_tank  | "No.9 Wing ~"    | false
+table Sibling | typed: Str        | is_by_side: Bool {
+  after       | "No.4 DB ~"       | true
+  bracketed   | "No.4 DB (~)"     | true
+  after_comma | "No.4 DB, ~"      | true
+  before      | "~ No.4 DB"       | true
+  abbreviated | "~. No.4 DB"      | true
+  centre      | "No.4 DB Centre"  | false
+  further     | "No.4 DB Outer ~" | false
+  other_tank  | "No.9 Wing ~"     | false
 }
 
 // Entries that are booked or sounded, with N for the tank's name. A ~ marks each gap.
@@ -934,12 +934,8 @@ const side_gaps: List<Text> = [
   "~ Gauged FPT empty, N 4 m (5 L), Port Wing nil ~",
 ]
 
-test "a stray side stops just the names that a side would turn into another tank's" (
-  sibling: Sibling,
-  listed: u8,
-  logged: u8,
-) {
-  (listed_side, side) = (port_or_starboard[listed % 10], port_or_starboard[logged % 10])
+test "a stray side stops just the names that a side would turn into another tank's" {
+  (sibling, listed_side) = (each(Sibling.all), each(port_or_starboard))
   names: List<(Text, List<Text>)> = [
     ("FPT", ["FPT {listed_side}"]),
     ("Port Wing", []),
@@ -956,14 +952,16 @@ test "a stray side stops just the names that a side would turn into another tank
 
       // These words keep the side from standing next to a name, which older rules are about.
       for gap in 1..parts.size {
-        entry = "{parts[..gap].join("")} as seen {side} by crew {parts[gap..].join("")}"
         expected: Reading = if not sibling.is_by_side or name == "4C" {
           without_side
         } else {
           :unresolved(if without_side is :sounded(_) { :unclear_sounding } else { :unclear_tank })
         }
 
-        expect (entry, interpret(reader.scan(entry))) == (entry, expected)
+        for side in port_or_starboard {
+          entry = "{parts[..gap].join("")} as seen {side} by crew {parts[gap..].join("")}"
+          expect (entry, interpret(reader.scan(entry))) == (entry, expected)
+        }
       }
     }
   }

@@ -155,8 +155,8 @@ fn tanks_named(names: [Text]) -> List<Tank> {
   names.map(name => Tank { name, aliases: [], capacity: 1, opening: 0 })
 }
 
-test "a name that begins as a rate ends is scanned as any other name is" (pick: u8) {
-  unit = ["m3", "ltrs", "cu m", "M/T"][pick % 4]
+test "a name that begins as a rate ends is scanned as any other name is" {
+  unit = each("m3", "ltrs", "cu m", "M/T")
   endings = rate_endings()
   names = endings.map(ending => "{words.key(ending).words().last() else ""}.Q.")
   tanks = tanks_named(Set.of(names).keys())
