@@ -1,22 +1,20 @@
 // These tests run the real main on a simulated machine.
-import server/scenarios { CommandResult, run_command, start_command, write_file }
+import server/scenarios { run_command, start_command, write_file }
+import ./end_to_end/harness {
+  Ship, common, peaks, sounded_wings, reasons_in, refusal, section_of, transfers_in, wings,
+}
+import ./end_to_end/reasons
 import ./ship
 
-fn with_tool(scene: fn()) {
-  files = [("tanks", ship.tank_list), ("verbs", ship.verb_list), ("log", "Ballasted APT 5 m3\n")]
-  scenarios.run(main, autostart: false, files: files.map(x => (x.0, x.1.bytes)), scene)
-}
+// Runs the scene on a machine that has the tool and no files.
+pub fn with_tool(scene: fn()) { scenarios.run(main, autostart: false, scene: scene) }
 
-fn run_on(logs: Str) -> CommandResult { run_command("--tanks tanks --verbs verbs {logs}") }
-
-fn refusal(message: Str) -> CommandResult {
-  CommandResult { exit_code: 2, stderr: "decklog: {message}\n" }
-}
+const one_transfer: List<Text> = ["Ballasted APT 5 m3\n"]
 
 test "logs are read in the order given, and each counts its own lines" with scenarios {
   with_tool(() => {
     write_file("later", "\u{feff}\r\nDeballasted APT 2 m3")
-    run = run_on("log later")
+    run = common.run(one_transfer, "log later")
     expect run.exit_code == 0 and run.stderr == ""
     expect run.stdout.contains("""
       Tank APT (capacity 150,000 L)
@@ -26,7 +24,7 @@ test "logs are read in the order given, and each counts its own lines" with scen
         later:2  -2,000  3,000  to sea
       """)
 
-    swapped = run_on("later log")
+    swapped = common.run(one_transfer, "later log")
     expect swapped.exit_code == 1
     expect swapped.stdout.contains("""
       Levels out of range
@@ -38,16 +36,15 @@ test "logs are read in the order given, and each counts its own lines" with scen
 
 test "control characters in an entry don't reach the terminal" with scenarios {
   with_tool(() => {
-    write_file("log", "FPT\tleaks\u{1b}[2J")
-    expect run_on("log").stdout.contains("\"FPT leaks\u{fffd}[2J\"")
+    expect common.run(["FPT\tleaks\u{1b}[2J"]).stdout.contains("\"FPT leaks\u{fffd}[2J\"")
   })
 }
 
 test "nor do those in a valve entry, a tank's name or a log's name" with scenarios {
   with_tool(() => {
-    write_file("tanks", "name,capacity_litres,aliases\n\"A\u{1b}[2J\nB\",5,APT")
+    tanks = "name,capacity_litres,aliases\n\"A\u{1b}[2J\nB\",5,APT"
     write_file("log\u{1b}", "Ballasted APT 6 L\nOpened APT\u{1b}[2J\nGauged APT 6 L")
-    report = run_on("log\u{1b}").stdout
+    report = Ship { ..common, tanks }.run([], "log\u{1b}").stdout
     expect not report.has(0x1b)
     expect section_of(report, "Levels out of range")[0]
       == "log\u{fffd}:1: leaves A\u{fffd}[2J\u{fffd}B 1 L over capacity"
@@ -57,71 +54,29 @@ test "nor do those in a valve entry, a tank's name or a log's name" with scenari
 
 test "input that can't be used prints no report" with scenarios {
   with_tool(() => {
-    expect run_on("").exit_code == 2
-    expect run_on("log missing") == refusal("\"missing\": no such file or folder")
-    write_file("verbs", "3p")
-    expect run_on("log") == refusal("'3p' is both an alias of No.3 DB Port and a transfer verb")
-    write_file("verbs", "")
-    expect run_on("log") == refusal("verbs: there are no verbs")
-    write_file("tanks", "name\nFPT")
-    expect run_on("log") == refusal("tanks: line 2: the tank has no capacity_litres")
+    expect common.run(one_transfer, "").exit_code == 2
+    expect common.run(one_transfer, "log missing") == refusal("\"missing\": no such file or folder")
+    expect Ship { ..common, verbs: "3p" }.run(one_transfer)
+      == refusal("'3p' is both an alias of No.3 DB Port and a transfer verb")
+    expect Ship { ..common, verbs: "" }.run(one_transfer) == refusal("verbs: there are no verbs")
+    expect Ship { tanks: "name\nFPT", verbs: "" }.run(one_transfer)
+      == refusal("tanks: line 2: the tank has no capacity_litres")
   })
 }
 
 test "a log can't be counted twice" with scenarios {
   with_tool(() => {
-    expect run_on("log ./log") == refusal("./log: this log is given twice")
+    expect common.run(one_transfer, "log ./log") == refusal("./log: this log is given twice")
   })
 }
 
 test "a reader that goes away ends the tool with 141" with scenarios {
   with_tool(() => {
+    common.write_files(one_transfer)
     process = start_command("--tanks tanks --verbs verbs log")
     process.close_output()
     expect process.wait_for_exit(1m) == 141
   })
-}
-
-// Runs a log for a ship with two peak tanks, which have room for every entry in these tests.
-fn run_on_peaks(log: [Text]) -> CommandResult {
-  write_file(
-    "tanks",
-    """
-      name,capacity_litres,opening_litres,aliases
-      Fore Peak,1000000,400000,FPT
-      Aft Peak,500000,100000,APT
-      """,
-  )
-  write_file(
-    "verbs",
-    """
-      ballasted, fill
-      ballasting, fill
-      took on board, fill
-      deballasted, discharge
-      deballasting, discharge
-      discharged, discharge
-      pumped, transfer
-      opened, valve
-      """,
-  )
-  write_file("log", log.join("\n"))
-  run_on("log")
-}
-
-fn expect_all_unresolved(log: [Text], reason: Str) {
-  run = run_on_peaks(log)
-  var quoted = List<Text>()
-  for index, entry in log { quoted.extend(["log:{index + 1}: {reason}", "\"{entry}\""]) }
-  expect section_of(run.stdout, "Transfers").is_empty()
-  expect section_of(run.stdout, "Unresolved") == quoted
-  expect run.exit_code == 1
-}
-
-fn expect_booked(log: [Text], transfers: [Text]) {
-  run = run_on_peaks(log)
-  expect section_of(run.stdout, "Transfers").filter(row => row.starts_with("log:")) == transfers
-  expect run.exit_code == 0
 }
 
 test "what a tank or the ship holds isn't booked as moved" with scenarios {
@@ -135,8 +90,7 @@ test "what a tank or the ship holds isn't booked as moved" with scenarios {
     "1200 Completed ballasting APT, 900 m3 onboard",
     "1300 Ballasted APT 20 m3; ballasted FPT, 950 m3 aboard",
   ]
-  reason = "a word such as 'started', 'total' or 'each' leaves in doubt how much was moved"
-  with_tool(() => expect_all_unresolved(log, reason))
+  with_tool(() => peaks.expect_all_unresolved(log, reasons.qualified))
 }
 
 test "an abbreviation's point doesn't part a level from its word" with scenarios {
@@ -145,8 +99,7 @@ test "an abbreviation's point doesn't part a level from its word" with scenarios
     "Deballasting FPT, Initial Vol. Approx. 400 m3",
     "Ballasted APT, 50 m3 approx. on board at noon",
   ]
-  reason = "a word such as 'started', 'total' or 'each' leaves in doubt how much was moved"
-  with_tool(() => expect_all_unresolved(log, reason))
+  with_tool(() => peaks.expect_all_unresolved(log, reasons.qualified))
 }
 
 test "a word for what is held does no harm in a remark or a listed verb" with scenarios {
@@ -156,7 +109,7 @@ test "a word for what is held does no harm in a remark or a listed verb" with sc
     "1000 Took on board 30 m3 into APT",
     "1100 Pilot on board",
   ]
-  with_tool(() => expect_booked(log, [
+  with_tool(() => peaks.expect_booked(log, [
     "log:1 50,000 sea Fore Peak",
     "log:2 20,000 Fore Peak Aft Peak",
     "log:3 30,000 sea Aft Peak",
@@ -170,7 +123,7 @@ test "a time in L.T. or L/T isn't booked as litres" with scenarios {
     "Completed ballasting FPT at 1630 l.t.",
     "1700 (L.T) Completed deballasting APT",
   ]
-  with_tool(() => expect_all_unresolved(log, "it gives no quantity in litres or cubic metres"))
+  with_tool(() => peaks.expect_all_unresolved(log, reasons.no_quantity))
 }
 
 test "a time in L.T. or L/T doesn't spoil the rest of its entry" with scenarios {
@@ -181,8 +134,8 @@ test "a time in L.T. or L/T doesn't spoil the rest of its entry" with scenarios 
     "1600 L.T. Pilot away",
   ]
   with_tool(() => {
-    expect_booked(log, ["log:2 50,000 sea Fore Peak", "log:3 1,500 Fore Peak Aft Peak"])
-    expect section_of(run_on("log").stdout, "Valve") == ["log:1: 0830 L.T. Opened FPT valve"]
+    peaks.expect_booked(log, ["log:2 50,000 sea Fore Peak", "log:3 1,500 Fore Peak Aft Peak"])
+    expect section_of(peaks.run(log).stdout, "Valve") == ["log:1: 0830 L.T. Opened FPT valve"]
   })
 }
 
@@ -193,9 +146,7 @@ test "a time with a bare L isn't booked as litres" with scenarios {
     "Completed deballasting FPT at 2400 L",
     "1200 L pumped from FPT to APT",
   ]
-  with_tool(
-    () => expect_all_unresolved(log, "a quantity can't be read as an exact number of litres")
-  )
+  with_tool(() => peaks.expect_all_unresolved(log, reasons.unreadable_quantity))
 }
 
 test "litres that can be told from a time are booked" with scenarios {
@@ -206,7 +157,7 @@ test "litres that can be told from a time are booked" with scenarios {
     "1475 L pumped from FPT to APT",
     "2500 L pumped from sea to APT",
   ]
-  with_tool(() => expect_booked(log, [
+  with_tool(() => peaks.expect_booked(log, [
     "log:1 1,430 sea Fore Peak",
     "log:2 1,430 Fore Peak Aft Peak",
     "log:3 1,430 Aft Peak sea",
@@ -218,8 +169,7 @@ test "litres that can be told from a time are booked" with scenarios {
 test "a word processor's quotes and hyphens don't cut an alias short" with scenarios {
   name = each("No.3 DB “Port”", "No.3 DB ‘Port’", "No.3 DB\u{2011}Port", "No.3 DB \{Port}")
   with_tool(() => {
-    write_file("log", "Ballasted {name} 5 m3")
-    expect section_of(run_on("log").stdout, "Transfers")[1..] == ["log:1 5,000 sea No.3 DB Port"]
+    common.expect_booked(["Ballasted {name} 5 m3"], ["log:1 5,000 sea No.3 DB Port"])
   })
 }
 
@@ -232,11 +182,12 @@ test "a sign or a small word inside a name doesn't cut it short" with scenarios 
     "No.3 DB | Stbd",
     "No.3 DB (SB)",
   )
+  tanks = "name,capacity_litres,aliases\nNo.3 DB,9,\nNo.3 DB Port,9,No.3 DB P"
   with_tool(() => {
-    write_file("tanks", "name,capacity_litres,aliases\nNo.3 DB,9,\nNo.3 DB Port,9,No.3 DB P")
-    write_file("log", "Ballasted 5 L into {name}")
-    expect section_of(run_on("log").stdout, "Unresolved").first()
-      == "log:1: the words beside a tank's name suggest another tank, or a second one"
+    Ship { ..common, tanks }.expect_all_unresolved(
+      ["Ballasted 5 L into {name}"],
+      reasons.unclear_tank,
+    )
   })
 }
 
@@ -253,8 +204,8 @@ test "the end of a sum, a range or a decimal isn't booked by itself" with scenar
     "Ballasted FPT:.5 m3",
   ]
   with_tool(() => {
-    expect_all_unresolved(sums, "the number just before its quantity may be a part of it")
-    expect_all_unresolved(others, "a quantity can't be read as an exact number of litres")
+    peaks.expect_all_unresolved(sums, reasons.number_before_quantity)
+    peaks.expect_all_unresolved(others, reasons.unreadable_quantity)
   })
 }
 
@@ -268,11 +219,8 @@ test "a rate isn't booked, and a weight isn't passed over, in their usual spelli
   ]
   weights: List<Text> = ["Ballasted FPT 50 m3 + 20 M/T", "Ballasted FPT 50 m3, then 20 metric tons"]
   with_tool(() => {
-    expect_all_unresolved(rates, "it gives no quantity in litres or cubic metres")
-    expect_all_unresolved(
-      weights,
-      "it gives a weight, which can't be turned into litres without a density",
-    )
+    peaks.expect_all_unresolved(rates, reasons.no_quantity)
+    peaks.expect_all_unresolved(weights, reasons.weight)
   })
 }
 
@@ -288,20 +236,16 @@ test "what looks like a rate doesn't swallow a second tank and the first one's q
     "1400 Ballasted 1P 20 m3 at 60 L/s",
     "1500 Ballasted 1P at 60 L/s",
   ]
+  tanks = "{wings.tanks}\nDeep Tank,500000,100000,D.T.\nHeeling Tank,500000,100000,H.T."
   with_tool(() => {
-    write_file(
-      "tanks",
-      "{wing_tanks}\nDeep Tank,500000,100000,D.T.\nHeeling Tank,500000,100000,H.T.",
-    )
-    write_file("log", log.join("\n"))
-    run = run_on("log")
+    run = Ship { ..common, tanks }.run(log)
     expect reasons_in(run.stdout) == [
-      "log:3: it has no listed verb",
-      "log:4: it gives several quantities for one operation",
-      "log:5: it gives several quantities for one operation",
-      "log:8: it gives no quantity in litres or cubic metres",
+      "log:3: {reasons.no_verb}",
+      "log:4: {reasons.several_quantities}",
+      "log:5: {reasons.several_quantities}",
+      "log:8: {reasons.no_quantity}",
     ]
-    expect section_of(run.stdout, "Transfers")[1..] == [
+    expect transfers_in(run.stdout) == [
       "log:1 50,000 sea Fore Peak",
       "log:1 60,000 sea Deep Tank",
       "log:2 5,000 sea Fore Peak",
@@ -319,8 +263,7 @@ test "an operation that is denied or planned in short form isn't booked" with sc
     "Ballasting FPT 50 m3 didnt go ahead",
     "We'll be ballasting FPT 50 m3",
   ]
-  reason = "it may deny, plan or correct an operation rather than record one"
-  with_tool(() => expect_all_unresolved(log, reason))
+  with_tool(() => peaks.expect_all_unresolved(log, reasons.denied))
 }
 
 test "a time of day isn't a tank, and a boat's number isn't litres" with scenarios {
@@ -330,8 +273,7 @@ test "a time of day isn't a tank, and a boat's number isn't litres" with scenari
     "Completed ballasting, FPT filled, No.2 L/B lowered",
   )
   with_tool(() => {
-    write_file("log", entry)
-    report = run_on("log").stdout
+    report = common.run([entry]).stdout
     expect section_of(report, "Transfers").is_empty()
     expect section_of(report, "Unresolved").last() == "\"{entry}\""
   })
@@ -344,8 +286,7 @@ test "a remark doesn't decide where the water came from or went" with scenarios 
     "Ballasted FPT 5 m3. Sample taken from APT",
     "Pumped 5 m3 from FPT. Man overboard drill",
   ]
-  reason = "its source or destination is given only in what may be a remark"
-  with_tool(() => expect_all_unresolved(log, reason))
+  with_tool(() => peaks.expect_all_unresolved(log, reasons.end_in_remark))
 }
 
 test "two equal runs of a pump aren't booked as one" with scenarios {
@@ -354,14 +295,12 @@ test "two equal runs of a pump aren't booked as one" with scenarios {
     "Pumped from FPT, 50 m3 into APT, then another 50 m3 into APT",
     "Pumped 50 m3 from FPT to APT plus 50 m3 by gravity",
   ]
-  with_tool(() => expect_all_unresolved(log, "it gives several quantities for one operation"))
+  with_tool(() => peaks.expect_all_unresolved(log, reasons.several_quantities))
 }
 
 test "a side before a tank's name isn't passed over" with scenarios {
   with_tool(() => {
-    write_file("log", "Ballasted port side No.3 DB 5 m3")
-    expect section_of(run_on("log").stdout, "Unresolved").first()
-      == "log:1: the words beside a tank's name suggest another tank, or a second one"
+    common.expect_all_unresolved(["Ballasted port side No.3 DB 5 m3"], reasons.unclear_tank)
   })
 }
 
@@ -387,16 +326,12 @@ test "a side tank's water doesn't go to the centre tank" with scenarios {
     "1200 Transferred 20 m3 from No.3 DB to No.3 DB Port",
     "Ballasted No.3 DB 10 m3 at 3 p.m.",
   ]
-  unclear = "the words beside a tank's name suggest another tank, or a second one"
   with_tool(() => {
-    write_file("tanks", double_bottoms)
-    write_file("verbs", sounding_verbs)
-    write_file("log", log.join("\n"))
-    run = run_on("log")
+    run = Ship { ..sounded_wings, tanks: double_bottoms }.run(log)
     expect reasons_in(run.stdout)
-      == List.filled_by(6, at => "log:{at + 1}: {unclear}")
-        + ["log:7: it can't be read as one sounding for each tank"]
-    expect section_of(run.stdout, "Transfers")[1..] == [
+      == List.filled_by(6, at => "log:{at + 1}: {reasons.unclear_tank}")
+        + ["log:7: {reasons.unclear_sounding}"]
+    expect transfers_in(run.stdout) == [
       "log:8 50,000 sea No.3 DB",
       "log:9 50,000 sea Fore Peak",
       "log:10 20,000 No.3 DB No.3 DB Port",
@@ -420,10 +355,10 @@ test "a quantity in a remark isn't booked" with scenarios {
     "1300 Discharged FPT, 50 m3 ashore",
   ]
   with_tool(() => {
-    expect_all_unresolved(log, "its quantity is given only in what may be a remark")
-    expect_all_unresolved(
+    peaks.expect_all_unresolved(log, reasons.quantity_in_remark)
+    peaks.expect_all_unresolved(
       ["1300 Completed ballasting FPT. FW consumption 12,5 m3"],
-      "a quantity can't be read as an exact number of litres",
+      reasons.unreadable_quantity,
     )
   })
 }
@@ -438,7 +373,7 @@ test "a quantity can follow its operation in a phrase of its own" with scenarios
     "1300 Stopped deballasting FPT, another 30 m3 discharged",
     "1400 Pumped 20 m3 from FPT, 20,000 L received in APT",
   ]
-  with_tool(() => expect_booked(log, [
+  with_tool(() => peaks.expect_booked(log, [
     "log:1 50,000 sea Fore Peak",
     "log:2 20,000 sea Aft Peak",
     "log:3 5,000 Fore Peak sea",
@@ -458,13 +393,9 @@ test "water that may have been landed isn't booked to the sea" with scenarios {
     "1100 Ballasted FPT 50 m3 by shore hose",
     "1200 Discharged FPT 50 m3 in slop tank",
   ]
-  reason = "a word such as 'ashore' or 'barge' leaves in doubt that the other end is the sea"
   with_tool(() => {
-    expect_all_unresolved(log, reason)
-    expect_all_unresolved(
-      ["1400 Discharged FPT ashore"],
-      "it gives no quantity in litres or cubic metres",
-    )
+    peaks.expect_all_unresolved(log, reasons.sea_in_doubt)
+    peaks.expect_all_unresolved(["1400 Discharged FPT ashore"], reasons.no_quantity)
   })
 }
 
@@ -477,16 +408,12 @@ test "a word for the shore does no harm in a remark, an alias or a full route" w
     "1200 Barge alongside. Master ashore",
   ]
   with_tool(() => {
-    write_file("tanks", "{ship.tank_list}\nSlop Tank,100000,0,")
-    write_file("log", log.join("\n"))
-    run = run_on("log")
-    expect section_of(run.stdout, "Transfers")[1..] == [
+    common.with_tanks("Slop Tank,100000,0,").expect_booked(log, [
       "log:1 50,000 FPT sea",
       "log:2 10,000 FPT sea",
       "log:3 20,000 FPT APT",
       "log:4 5,000 FPT Slop Tank",
-    ]
-    expect run.exit_code == 0
+    ])
   })
 }
 
@@ -502,14 +429,8 @@ test "an order or a limit isn't booked as done" with scenarios {
     "1300 Ballasted FPT max. 500 m3",
   ]
   with_tool(() => {
-    expect_all_unresolved(
-      orders,
-      "it may deny, plan or correct an operation rather than record one",
-    )
-    expect_all_unresolved(
-      limits,
-      "a word such as 'started', 'total' or 'each' leaves in doubt how much was moved",
-    )
+    peaks.expect_all_unresolved(orders, reasons.denied)
+    peaks.expect_all_unresolved(limits, reasons.qualified)
   })
 }
 
@@ -521,7 +442,7 @@ test "a month, or a remark with an order or a limit, does no harm" with scenario
     "1100 Pilot must be called",
     "1200 Ballasted APT 1 m3 over the top",
   ]
-  with_tool(() => expect_booked(log, [
+  with_tool(() => peaks.expect_booked(log, [
     "log:1 50,000 sea Fore Peak",
     "log:2 20,000 sea Aft Peak",
     "log:3 5,000 Fore Peak sea",
@@ -534,40 +455,7 @@ test "what remains on board isn't booked, though it's written with points" with 
     "1400 Completed ballasting FPT R.O.B. 500 m3",
     "1500 Completed ballasting FPT, r.o.b 500 m3",
   ]
-  reason = "a word such as 'started', 'total' or 'each' leaves in doubt how much was moved"
-  with_tool(() => expect_all_unresolved(log, reason))
-}
-
-const wing_tanks = """
-  name,capacity_litres,opening_litres,aliases
-  Fore Peak,1000000,400000,FPT
-  Aft Peak,500000,100000,APT
-  No.1 WBT Port,600000,400000,1P
-  No.1 WBT Stbd,600000,400000,1S
-  """
-
-const wing_verbs = """
-  ballasted, fill
-  ballasting, fill
-  deballasted, discharge
-  deballasting, discharge
-  discharged, discharge
-  stripped, discharge
-  pumped, transfer
-  transferred, transfer
-  opened, valve
-  """
-
-// Runs a log for a ship with two peak tanks and a pair of wing tanks.
-fn run_on_wings(log: [Text], verbs: Str = wing_verbs, args: Str = "log") -> CommandResult {
-  write_file("tanks", wing_tanks)
-  write_file("verbs", verbs)
-  write_file("log", log.join("\n"))
-  run_on(args)
-}
-
-fn reasons_in(printed: Str) -> List<Text> {
-  section_of(printed, "Unresolved").filter(row => row.starts_with("log:"))
+  with_tool(() => peaks.expect_all_unresolved(log, reasons.qualified))
 }
 
 test "an operation with no quantity doesn't vanish into the next" with scenarios {
@@ -581,10 +469,9 @@ test "an operation with no quantity doesn't vanish into the next" with scenarios
     "1400 Opened FPT valve, pumped 20 m3 from FPT to APT",
   ]
   with_tool(() => {
-    run = run_on_wings(log)
-    expect reasons_in(run.stdout)
-      == List.filled_by(3, at => "log:{at + 1}: it gives no quantity in litres or cubic metres")
-    expect section_of(run.stdout, "Transfers")[1..] == [
+    run = wings.run(log)
+    expect reasons_in(run.stdout) == List.filled_by(3, at => "log:{at + 1}: {reasons.no_quantity}")
+    expect transfers_in(run.stdout) == [
       "log:4 50,000 Fore Peak sea",
       "log:5 40,000 No.1 WBT Port sea",
       "log:6 30,000 No.1 WBT Stbd sea",
@@ -605,16 +492,16 @@ test "the last word of a listed verb doesn't send water the wrong way" with scen
     "1400 20 m3 pumped into APT",
     "1500 10 m3 pumped from 1P to 1S",
   ]
-  verbs = "{wing_verbs}\npumped into, fill\npumped from, discharge\ndischarged to, discharge"
+  verbs = "pumped into, fill\npumped from, discharge\ndischarged to, discharge"
   with_tool(() => {
-    run = run_on_wings(log, verbs)
+    run = wings.with_verbs(verbs).run(log)
     expect reasons_in(run.stdout) == [
-      "log:1: it doesn't say where the water came from",
-      "log:2: it names more than one source or destination",
-      "log:3: it names more than one source or destination",
-      "log:4: a 'from' or 'to' isn't followed by a listed tank or the sea",
+      "log:1: {reasons.no_source}",
+      "log:2: {reasons.several_places}",
+      "log:3: {reasons.several_places}",
+      "log:4: {reasons.unknown_place}",
     ]
-    expect section_of(run.stdout, "Transfers")[1..] == [
+    expect transfers_in(run.stdout) == [
       "log:5 40,000 Fore Peak Aft Peak",
       "log:6 30,000 Fore Peak sea",
       "log:7 20,000 sea Aft Peak",
@@ -635,8 +522,8 @@ test "a series is booked once for each of its tanks" with scenarios {
     "1800 Pumped from FPT 20 m3, to APT 20 m3",
   ]
   with_tool(() => {
-    run = run_on_wings(log)
-    expect section_of(run.stdout, "Transfers")[1..] == [
+    run = wings.run(log)
+    expect transfers_in(run.stdout) == [
       "log:1 350,000 No.1 WBT Port sea",
       "log:1 350,000 No.1 WBT Stbd sea",
       "log:2 25,000 No.1 WBT Stbd sea",
@@ -672,20 +559,19 @@ test "a series that is in doubt for one tank counts for none" with scenarios {
     "1500 Ballasted 1P 20 m3, 4S 25 m3",
     "1600 Ballasted 1P 200 m3, 1S 201 m3",
   ]
-  qualified = "a word such as 'started', 'total' or 'each' leaves in doubt how much was moved"
   with_tool(() => {
-    run = run_on_wings(log)
+    run = wings.run(log)
     expect reasons_in(run.stdout) == [
-      "log:1: {qualified}",
-      "log:2: {qualified}",
-      "log:3: a word such as 'ashore' or 'barge' leaves in doubt that the other end is the sea",
-      "log:4: a quantity can't be read as an exact number of litres",
-      "log:5: the source and the destination are the same",
-      "log:6: it names a tank without saying what part that played",
-      "log:7: {qualified}",
-      "log:8: it gives several quantities for one operation",
+      "log:1: {reasons.qualified}",
+      "log:2: {reasons.qualified}",
+      "log:3: {reasons.sea_in_doubt}",
+      "log:4: {reasons.unreadable_quantity}",
+      "log:5: {reasons.same_place}",
+      "log:6: {reasons.stray_tank}",
+      "log:7: {reasons.qualified}",
+      "log:8: {reasons.several_quantities}",
     ]
-    expect section_of(run.stdout, "Transfers")[1..]
+    expect transfers_in(run.stdout)
       == ["log:9 200,000 sea No.1 WBT Port", "log:9 201,000 sea No.1 WBT Stbd"]
     expect section_of(run.stdout, "Levels out of range")
       == ["log:9: leaves No.1 WBT Stbd 1,000 L over capacity", "\"{log[8]}\""]
@@ -702,7 +588,7 @@ test "a series that doesn't add up to the quantity at its other end moves no wat
     "1200 Pumped 1 L from FPT, into 1P and 1S, 9,000,000,000,000,000,000 L each",
   ]
   with_tool(() => {
-    run = run_on_wings(log)
+    run = wings.run(log)
     expect reasons_in(run.stdout) == [
       "log:1: its quantities don't balance: 20,000 L against 40,000 L",
       "log:2: its quantities don't balance: 50,000 L against 100,000 L",
@@ -723,8 +609,7 @@ test "a series that adds up to the quantity at its other end is booked" with sce
     "1100 Transferred from FPT to 1P and 1S, 10 m3 each",
   ]
   with_tool(() => {
-    run = run_on_wings(log)
-    expect section_of(run.stdout, "Transfers")[1..] == [
+    wings.expect_booked(log, [
       "log:1 20,000 Fore Peak No.1 WBT Port",
       "log:1 25,000 Fore Peak No.1 WBT Stbd",
       "log:2 50,000 Fore Peak No.1 WBT Port",
@@ -733,12 +618,9 @@ test "a series that adds up to the quantity at its other end is booked" with sce
       "log:3 5,000 Aft Peak No.1 WBT Port",
       "log:4 10,000 Fore Peak No.1 WBT Port",
       "log:4 10,000 Fore Peak No.1 WBT Stbd",
-    ]
-    expect run.exit_code == 0
+    ])
   })
 }
-
-const sounding_verbs = wing_verbs + "\nsounded, sounding\nsoundings, sounding\ngauged, sounding"
 
 test "soundings follow the histories, and one beyond the tolerance is marked" with scenarios {
   log: List<Text> = [
@@ -748,7 +630,7 @@ test "soundings follow the histories, and one beyond the tolerance is marked" wi
   ]
   with_tool(() => {
     write_file("day2", "0800 Sounded FPT 20 m3\n0900 Ballasted FPT 100 m3\n1000 Sounded FPT 120 m3")
-    run = run_on_wings(log, sounding_verbs, "log day2")
+    run = sounded_wings.run(log, "log day2")
     expect run.stdout.contains("""
         opening          400,000
 
@@ -780,7 +662,7 @@ test "soundings within the tolerance are no finding" with scenarios {
     "1400 Sounded FPT 4.2 m (400 m3), 1S 85 cm, 49 m3",
   ]
   with_tool(() => {
-    run = run_on_wings(log, sounding_verbs)
+    run = sounded_wings.run(log)
     expect section_of(run.stdout, "Soundings")[1..] == [
       "log:1 Fore Peak 401,000 400,000 +1,000 +1,000",
       "log:1 Aft Peak 100,000 100,000 0 0",
@@ -809,21 +691,18 @@ test "the tolerance can be set to a whole percentage" with scenarios {
     "1000 Sounded APT 15 m3",
   ]
   with_tool(() => {
-    expect section_of(
-      run_on_wings(log, sounding_verbs, "--tolerance 5 log").stdout,
-      "Soundings",
-    )[1..]
-      == [
-        "log:1 Fore Peak 350,000 400,000 -50,000 -50,000",
-        "log:1 Aft Peak 125,001 100,000 +25,001 +25,001 OFF",
-        "log:3 Aft Peak 15,000 -10,000 +25,000 -1",
-      ]
+    expect section_of(sounded_wings.run(log, "--tolerance 5 log").stdout, "Soundings")[1..] == [
+      "log:1 Fore Peak 350,000 400,000 -50,000 -50,000",
+      "log:1 Aft Peak 125,001 100,000 +25,001 +25,001 OFF",
+      "log:3 Aft Peak 15,000 -10,000 +25,000 -1",
+    ]
 
-    exact = run_on_wings(["0800 Sounded FPT 400,001 L"], sounding_verbs, "--tolerance 0 log")
+    a_litre_over: List<Text> = ["0800 Sounded FPT 400,001 L"]
+    exact = sounded_wings.run(a_litre_over, "--tolerance 0 log")
     expect exact.exit_code == 1 and exact.stdout.ends_with(", 1 sounding, 1 off.\n")
-    expect run_on("--tolerance 100 log").exit_code == 0
+    expect sounded_wings.run(a_litre_over, "--tolerance 100 log").exit_code == 0
     for value in ["101", "-1", "1.5", "5%", "many"] {
-      run = run_on("--tolerance {value} log")
+      run = sounded_wings.run(a_litre_over, "--tolerance {value} log")
       expect run.exit_code == 2 and run.stdout == "" and run.stderr.contains("tolerance")
     }
   })
@@ -842,13 +721,13 @@ test "a sounding that can't be read is listed, and none is booked as a transfer"
     "1100 Soundings after ballasting: FPT 400 m3, APT 100 m3",
     "1200 Ballasted FPT 50 m3, sounded all tanks",
   ]
-  unclear = "it can't be read as one sounding for each tank"
-  qualified = "a word such as 'started', 'total' or 'each' leaves in doubt how much was moved"
   with_tool(() => {
-    run = run_on_wings(log, sounding_verbs)
-    expect reasons_in(run.stdout)
-      == List.filled_by(9, at => "log:{at + 1}: {if at < 7 { unclear } else { qualified }}")
-    expect section_of(run.stdout, "Transfers")[1..] == ["log:10 50,000 sea Fore Peak"]
+    run = sounded_wings.run(log)
+    expect reasons_in(run.stdout) == List.filled_by(9, at => {
+      "log:{at + 1}: {if at < 7 { reasons.unclear_sounding } else { reasons.qualified }}"
+    })
+
+    expect transfers_in(run.stdout) == ["log:10 50,000 sea Fore Peak"]
     expect run.stdout.contains("\nSoundings\n  none\n")
     expect run.stdout.ends_with("9 unresolved, 0 levels out of range, 0 soundings, 0 off.\n")
   })
@@ -856,7 +735,7 @@ test "a sounding that can't be read is listed, and none is booked as a transfer"
 
 test "without a sounding verb, the report doesn't speak of soundings" with scenarios {
   with_tool(() => {
-    expect not run_on_wings(["Ballasted FPT 5 L"]).stdout.lower_ascii().contains("sounding")
+    expect not wings.run(["Ballasted FPT 5 L"]).stdout.lower_ascii().contains("sounding")
   })
 }
 
@@ -869,6 +748,8 @@ const ignoring_verbs = """
   {ship.ignored_words}
   """
 
+const ignoring = Ship { tanks: wings.tanks, verbs: ignoring_verbs }
+
 test "entries about other liquids are counted, and show nowhere else" with scenarios {
   log: List<Text> = [
     "0600 Soundings: FPT 400 m3, APT 100 m3",
@@ -878,10 +759,10 @@ test "entries about other liquids are counted, and show nowhere else" with scena
     "1800 Transferred 40 m3 from FPT to APT",
     "1900 Wind SW 4, overcast",
   ]
-  verbs = ignoring_verbs + "\nsoundings, sounding"
+  sounded = ignoring.with_verbs("soundings, sounding")
   with_tool(() => {
-    run = run_on_wings(log, verbs)
-    expect run == run_on_wings(log[..2] + ["Rain", "Fog"] + log[4..], verbs)
+    run = sounded.run(log)
+    expect run == sounded.run(log[..2] + ["Rain", "Fog"] + log[4..])
     expect run.exit_code == 0
       and run.stdout.ends_with(
         "6 entries read: 3 transfers, 0 unresolved, 0 levels out of range, 2 soundings, 0 off.\n"
@@ -898,8 +779,8 @@ test "an ignored word counts anywhere, whatever the quantity and the doubts" wit
     "1600 Fresh water hose disconnected",
   ]
   with_tool(() => {
-    run = run_on_wings(log, ignoring_verbs)
-    expect run == run_on_wings(log.map(_ => "Rain"), ignoring_verbs)
+    run = ignoring.run(log)
+    expect run == ignoring.run(log.map(_ => "Rain"))
     expect run.exit_code == 0
   })
 }
@@ -913,10 +794,9 @@ test "ignored words match whole words, whatever their case and spacing" with sce
     "1200 Landed 8 m3 sludge",
   ]
   with_tool(() => {
-    run = run_on_wings(log, ignoring_verbs)
-    expect section_of(run.stdout, "Transfers")[1..] == ["log:1 50,000 sea Fore Peak"]
-    expect reasons_in(run.stdout)
-      == ["log:2: it has no listed verb", "log:5: it has no listed verb"]
+    run = ignoring.run(log)
+    expect transfers_in(run.stdout) == ["log:1 50,000 sea Fore Peak"]
+    expect reasons_in(run.stdout) == ["log:2: {reasons.no_verb}", "log:5: {reasons.no_verb}"]
     expect run.exit_code == 1
   })
 }
@@ -929,13 +809,8 @@ test "of an ignored word and a verb or an alias, the longer is taken" with scena
     "1100 FW consumption 10 m3",
   ]
   with_tool(() => {
-    write_file("tanks", "{wing_tanks}\nFW Trim Tank,80000,0,FTT")
-    write_file("verbs", ignoring_verbs)
-    write_file("log", log.join("\n"))
-    run = run_on("log")
-    expect section_of(run.stdout, "Transfers")[1..]
-      == ["log:2 2,000 Aft Peak sea", "log:3 10,000 sea FW Trim Tank"]
-    expect run.exit_code == 0
+    ignoring.with_tanks("FW Trim Tank,80000,0,FTT")
+      .expect_booked(log, ["log:2 2,000 Aft Peak sea", "log:3 10,000 sea FW Trim Tank"])
   })
 }
 
@@ -948,8 +823,8 @@ test "findings about ballast are still reported among ignored entries" with scen
     "1200 Opened FPT suction valve",
   ]
   with_tool(() => {
-    run = run_on_wings(log, ignoring_verbs)
-    expect run == run_on_wings(["Rain", log[1], log[2], "Fog", log[4]])
+    run = ignoring.run(log)
+    expect run == wings.run(["Rain", log[1], log[2], "Fog", log[4]])
     expect run.stdout.ends_with("5 entries read: 1 transfer, 1 unresolved, 1 level out of range.\n")
     expect run.exit_code == 1
   })
@@ -957,7 +832,7 @@ test "findings about ballast are still reported among ignored entries" with scen
 
 test "no word is ignored unless it's listed" with scenarios {
   log: List<Text> = ["1700 Bunkered 300 m3 VLSFO from barge", "1730 Received 60 m3 fresh water"]
-  with_tool(() => expect_all_unresolved(log, "it has no listed verb"))
+  with_tool(() => peaks.expect_all_unresolved(log, reasons.no_verb))
 }
 
 test "an ignored word can't have another meaning" with scenarios {
@@ -967,7 +842,7 @@ test "an ignored word can't have another meaning" with scenarios {
     ("sea", "a built-in word"),
   )
   with_tool(() => {
-    expect run_on_wings(["0800 Ballasted FPT 40 m3"], "{ignoring_verbs}\n{phrase}, ignore")
+    expect ignoring.with_verbs("{phrase}, ignore").run(["0800 Ballasted FPT 40 m3"])
       == refusal("'{phrase}' is both {role} and an ignored word")
   })
 }
@@ -981,12 +856,12 @@ test "an ignored word doesn't hide an entry about ballast" with scenarios {
     "1200 Opened FW valve",
   ]
   with_tool(() => {
-    run = run_on_wings(log, ignoring_verbs)
-    expect section_of(run.stdout, "Transfers")[1..] == ["log:1 50,000 sea Fore Peak"]
+    run = ignoring.run(log)
+    expect transfers_in(run.stdout) == ["log:1 50,000 sea Fore Peak"]
     expect reasons_in(run.stdout) == [
-      "log:2: its quantity is given only in what may be a remark",
-      "log:3: it names no listed tank",
-      "log:4: it may be about ballast as well as another liquid",
+      "log:2: {reasons.quantity_in_remark}",
+      "log:3: {reasons.no_tank}",
+      "log:4: {reasons.mixed_liquids}",
     ]
     expect section_of(run.stdout, "Valve") == ["log:5: 1200 Opened FW valve"]
     expect run.exit_code == 1
@@ -1002,35 +877,26 @@ test "the help gives every meaning" with scenarios {
 
 test "each entry is quoted with the reason that fits it" with scenarios {
   (entry, reason) = each(
-    ("FPT\u{0}", "it isn't plain UTF-8 text"),
-    ("Sounded FPT", "it has no listed verb"),
-    ("Ballasted deballasted FPT 5 m3", "it has both a fill verb and a discharge verb"),
-    (
-      "Ballasted FPT 5 m3 (5 t)",
-      "it gives a weight, which can't be turned into litres without a density",
-    ),
-    ("Ballasted FPT 5 m3, 5 m3", "it gives several quantities for one operation"),
+    ("FPT\u{0}", reasons.not_text),
+    ("Sounded FPT", reasons.no_verb),
+    ("Ballasted deballasted FPT 5 m3", reasons.opposite_verbs),
+    ("Ballasted FPT 5 m3 (5 t)", reasons.weight),
+    ("Ballasted FPT 5 m3, 5 m3", reasons.several_quantities),
     ("Pumped 2 L from FPT, 1 L in APT", "its quantities don't balance: 2 L against 1 L"),
-    ("Ballasted 5 m3", "it names no listed tank"),
-    ("Pumped 5 m3 into FPT", "it doesn't say where the water came from"),
-    ("Pumped 5 m3 from FPT", "it doesn't say where the water went"),
-    (
-      "Deballasted FPT 5 m3 to barge",
-      "a 'from' or 'to' isn't followed by a listed tank or the sea",
-    ),
-    ("Ballasted FPT APT 5 m3", "it names more than one source or destination"),
-    ("Ballasted 5 m3, checked FPT", "it names a tank without saying what part that played"),
-    ("Pumped 5 m3 from FPT to FPT", "the source and the destination are the same"),
-    ("Ballasted 5 m3 from FPT to sea", "its direction contradicts its verb"),
-    ("FPT not ballasted 5 m3", "it may deny, plan or correct an operation rather than record one"),
-    ("Ballasted FPT with 1 200 L", "the number just before its quantity may be a part of it"),
-    (
-      "Ballasted FPT stbd 5 m3",
-      "the words beside a tank's name suggest another tank, or a second one",
-    ),
+    ("Ballasted 5 m3", reasons.no_tank),
+    ("Pumped 5 m3 into FPT", reasons.no_source),
+    ("Pumped 5 m3 from FPT", reasons.no_destination),
+    ("Deballasted FPT 5 m3 to barge", reasons.unknown_place),
+    ("Ballasted FPT APT 5 m3", reasons.several_places),
+    ("Ballasted 5 m3, checked FPT", reasons.stray_tank),
+    ("Pumped 5 m3 from FPT to FPT", reasons.same_place),
+    ("Ballasted 5 m3 from FPT to sea", reasons.against_verb),
+    ("FPT not ballasted 5 m3", reasons.denied),
+    ("Ballasted FPT with 1 200 L", reasons.number_before_quantity),
+    ("Ballasted FPT stbd 5 m3", reasons.unclear_tank),
   )
   with_tool(() => {
-    expect section_of(run_on_peaks([entry]).stdout, "Unresolved")
+    expect section_of(peaks.run([entry]).stdout, "Unresolved")
       == ["log:1: {reason}", "\"{entry.replace("\u{0}", "\u{fffd}")}\""]
   })
 }
@@ -1059,8 +925,8 @@ test "lines are counted from 1 in each log" (logs: [[Filler]; 2], has_crs: Bool)
       }
     }
 
-    report = run_on("log0 log1").stdout
-    expect section_of(report, "Transfers").filter(row => row.starts_with("log")) == transfers
+    report = common.run([], "log0 log1").stdout
+    expect transfers_in(report) == transfers
     expect section_of(report, "Valve") == valves
     expect report.contains("\n{entries.with_noun("entry", "entries")} read: ")
   })
@@ -1069,7 +935,7 @@ test "lines are counted from 1 in each log" (logs: [[Filler]; 2], has_crs: Bool)
 test "a tank filled to the brim or emptied is in range" with scenarios {
   log: List<Text> = ["Ballasted APT 400 m3", "Deballasted APT 500 m3", "Ballasted APT 0 L"]
   with_tool(() => {
-    run = run_on_peaks(log)
+    run = peaks.run(log)
     expect section_of(run.stdout, "Tank Aft Peak")[2..]
       == ["log:1 +400,000 500,000 from sea", "log:2 -500,000 0 to sea", "log:3 0 0 with sea"]
     expect run.exit_code == 0
@@ -1103,13 +969,6 @@ fn Operation.entry(self) -> Text {
 
 fn Operation.counts(self) -> Bool { @from != @to and @wording is not (:cancelled | :no_unit) }
 
-// The lines of a section, with each run of spaces made one.
-fn section_of(printed: Str, title: Str) -> List<Text> {
-  body = printed.split_text("\n\n").first_where(part => part.starts_with(title))
-    else panic("the report has every section")
-  body.lines()[1..].map(line => line.words().list().join(" ")).filter(line => line != "none")
-}
-
 test "the report matches the operations that were logged" (log: [Operation]) with scenarios {
   var transfers = List<Text>(), unresolved = List<Text>()
   for index, op in log {
@@ -1123,9 +982,8 @@ test "the report matches the operations that were logged" (log: [Operation]) wit
   }
 
   with_tool(() => {
-    write_file("log", log.map(op => op.entry()).join("\n"))
-    run = run_on("log")
-    expect section_of(run.stdout, "Transfers").filter(row => row.starts_with("log:")) == transfers
+    run = common.run(log.map(op => op.entry()))
+    expect transfers_in(run.stdout) == transfers
     expect section_of(run.stdout, "Unresolved").map(row => "{row.cut_text(": ").0}") == unresolved
 
     var breaches = List<Text>()
@@ -1230,10 +1088,8 @@ test "the soundings match a model, and change nothing else" (events: [Event], pe
   }
 
   with_tool(() => {
-    write_file("log", without.join("\n"))
-    unsounded = run_on("log")
-    write_file("log", log.join("\n"))
-    run = run_on("--tolerance {tolerance} log")
+    unsounded = common.run(without)
+    run = common.run(log, "--tolerance {tolerance} log")
     expect section_of(run.stdout, "Soundings").filter(row => row.starts_with("log:")) == rows
     for title in ["Transfers", "Tank FPT", "Tank No.3 DB Port", "Levels", "Unresolved", "Water"] {
       expect section_of(run.stdout, title) == section_of(unsounded.stdout, title)
