@@ -1,7 +1,8 @@
 // The command line and the files. These tests run the real main on a simulated machine, as do those
 // in end_to_end/, which are about what the logs say.
 import server/scenarios { run_command, start_command, write_file }
-import ./end_to_end/harness { Ship, common, refusal, section_of, transfers_in }
+import ./end_to_end/harness { Ship, common, refusal, section_of, transfers_in, wings }
+import ./end_to_end/reasons
 
 // Runs the scene on a machine that has the tool and no files.
 pub fn with_tool(scene: fn()) { scenarios.run(main, autostart: false, scene: scene) }
@@ -62,6 +63,31 @@ test "lines are counted from 1 in each log" (logs: [[Filler]; 2], has_crs: Bool)
   })
 }
 
+test "a line may end in CR LF or nothing, but a lone CR doesn't end one" with scenarios {
+  log: List<Text> = [
+    "0800 Ballasted FPT 50 m3\r",
+    "\r",
+    " \t\r",
+    "  0900 FPT\tleaks\u{1b}[2J  \r",
+    "1000 Anchored\r1100 Ballasted APT 5 m3\r",
+    "1200 Deballasted APT 2 m3",
+  ]
+  with_tool(() => {
+    run = wings.run(log)
+    expect transfers_in(run.stdout) == ["log:1 50,000 sea Fore Peak", "log:6 2,000 Aft Peak sea"]
+    expect section_of(run.stdout, "Unresolved") == [
+      "log:4: {reasons.no_verb}",
+      "\"0900 FPT leaks\u{fffd}[2J\"",
+      "log:5: {reasons.not_text}",
+      "\"1000 Anchored\u{fffd}1100 Ballasted APT 5 m3\"",
+    ]
+    expect run.stdout.ends_with(
+      "4 entries read: 2 transfers, 2 unresolved, 0 levels out of range.\n"
+    )
+    expect run.exit_code == 1
+  })
+}
+
 test "input that can't be used prints no report" with scenarios {
   with_tool(() => {
     expect common.run(one_transfer, "").exit_code == 2
@@ -71,6 +97,23 @@ test "input that can't be used prints no report" with scenarios {
     expect Ship { ..common, verbs: "" }.run(one_transfer) == refusal("verbs: there are no verbs")
     expect Ship { tanks: "name\nFPT", verbs: "" }.run(one_transfer)
       == refusal("tanks: line 2: the tank has no capacity_litres")
+  })
+}
+
+test "a misspelled column, or an alias of two tanks, stops the run" with scenarios {
+  (tanks, message) = each(
+    (
+      wings.tanks.replace("opening_litres", "opening_liters"),
+      "tanks: unknown column 'opening_liters'; "
+        + "the columns are name, aliases, capacity_litres, opening_litres",
+    ),
+    (
+      wings.tanks.replace("APT", "APT; fpt"),
+      "'fpt' is both an alias of Fore Peak and an alias of Aft Peak",
+    ),
+  )
+  with_tool(() => {
+    expect Ship { ..wings, tanks }.run(one_transfer) == refusal(message)
   })
 }
 

@@ -1,8 +1,33 @@
 // Which quantity and which ends belong to an operation.
 import server/scenarios
 import /src/main { with_tool }
-import ./harness { common, peaks, reasons_in, transfers_in, wings }
+import ./harness { common, peaks, reasons_in, section_of, transfers_in, wings }
 import ./reasons
+
+test "an operation can be worded in many ways" with scenarios {
+  log: List<Text> = [
+    "0800 Pumped 20 m3 from FPT to APT via 1P",
+    "0900 Pumped 1.5 m³, 1P -> 1S",
+    "1000 Pumped into APT ex FPT, 2,500 litres",
+    "1100 Opened crossover, 3 cbm from 1S to 1P",
+    "1200 Pumped 4 cubic metres out of APT overside",
+    "1300 Ballasted no 1 wbt (port) 0.125 m3",
+    "1400 Closed crossover",
+  ]
+  with_tool(() => {
+    run = wings.with_verbs("closed, valve").run(log)
+    expect transfers_in(run.stdout) == [
+      "log:1 20,000 Fore Peak Aft Peak",
+      "log:2 1,500 No.1 WBT Port No.1 WBT Stbd",
+      "log:3 2,500 Fore Peak Aft Peak",
+      "log:4 3,000 No.1 WBT Stbd No.1 WBT Port",
+      "log:5 4,000 Aft Peak sea",
+      "log:6 125 sea No.1 WBT Port",
+    ]
+    expect section_of(run.stdout, "Valve") == ["log:7: 1400 Closed crossover"]
+    expect run.exit_code == 0
+  })
+}
 
 test "an operation with no quantity doesn't vanish into the next" with scenarios {
   log: List<Text> = [

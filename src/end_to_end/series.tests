@@ -114,3 +114,31 @@ test "a series that adds up to the quantity at its other end is booked" with sce
     ])
   })
 }
+
+test "a series can share its entry with another operation" with scenarios {
+  log: List<Text> = [
+    "0800 Ballasted 1P 20 m3, 1S 25 m3; APT 10 m3 deballasted",
+    "0900 Ballasted FPT 50 m3, APT 20 m3 deballasted",
+    "1000 Ballasted FPT 5 m3. 1P 6 m3, 1S 7 m3 deballasted",
+    "1100 Ballasted 1P and 1S, 8 m3 each. Deballasted APT, at 1130, 9 m3",
+    "1200 Ballasted 1P 1 m3, 1S 2 m3. Deballasted APT, FW, 9 m3",
+  ]
+  with_tool(() => {
+    run = wings.run(log)
+    expect transfers_in(run.stdout) == [
+      "log:1 20,000 sea No.1 WBT Port",
+      "log:1 25,000 sea No.1 WBT Stbd",
+      "log:1 10,000 Aft Peak sea",
+      "log:2 50,000 sea Fore Peak",
+      "log:2 20,000 Aft Peak sea",
+      "log:3 5,000 sea Fore Peak",
+      "log:3 6,000 No.1 WBT Port sea",
+      "log:3 7,000 No.1 WBT Stbd sea",
+      "log:4 8,000 sea No.1 WBT Port",
+      "log:4 8,000 sea No.1 WBT Stbd",
+      "log:4 9,000 Aft Peak sea",
+    ]
+    expect reasons_in(run.stdout) == ["log:5: {reasons.quantity_in_remark}"]
+    expect run.exit_code == 1
+  })
+}
