@@ -3,15 +3,38 @@
 # entries of some megabytes, which would never finish if the work grew faster than the text.
 set -eu
 
-awk 'BEGIN {
-  print "name,capacity_litres,opening_litres,aliases"
-  for (n = 1; n <= 500; n++) {
-    print "No." n " DB,1000,1000,"
-    print "No." n " DB Port,1000,0," n "P"
-  }
-}' > tanks.csv
-printf 'pumped\nballasted, fill\n' > verbs.txt
+# Prints a tank list of 500 centre tanks, which are full, and 500 empty ones beside them.
+double_bottoms() {
+  awk 'BEGIN {
+    print "name,capacity_litres,opening_litres,aliases"
+    for (n = 1; n <= 500; n++) {
+      print "No." n " DB,1000,1000,"
+      print "No." n " DB Port,1000,0," n "P"
+    }
+  }'
+}
 
+# Prints a verb list that has two pump verbs, and a line for each argument.
+verbs_with() { printf '%s\n' 'pumped' 'ballasted, fill' "$@"; }
+
+# Prints a verb list that has a sounding verb and many ignored words too.
+many_verbs_with() {
+  verbs_with 'sounded, sounding' 'FW, ignore' 'pumped bilges, ignore' "$@"
+  awk 'BEGIN { for (n = 1; n <= 1000; n++) print "fuel grade " n ", ignore" }'
+}
+
+# Runs NAME.log with NAME.csv and NAME.txt into NAME.out, and expects findings and this last line.
+check() {
+  code=0
+  "$PROGRAM" --tanks "$1.csv" --verbs "$1.txt" "$1.log" > "$1.out" || code=$?
+  [ "$code" = 1 ] || { echo "$1: expected exit code 1, but got $code"; exit 1; }
+  summary=$(tail -n 1 "$1.out")
+  [ "$summary" = "$2" ] || { echo "$1: expected '$2', but got '$summary'"; exit 1; }
+}
+
+# Many plain entries, and very long ones with numbers, times, remarks and doubtful words.
+double_bottoms > deck.csv
+verbs_with > deck.txt
 awk 'BEGIN {
   for (i = 0; i < 50000; i++) {
     n = i % 500 + 1
@@ -48,15 +71,12 @@ awk 'BEGIN {
   for (i = 0; i < 100000; i++) printf "R.O.B. may be max. "
   print "ballasted 1P 0 L"
 }' > deck.log
-
-code=0
-"$PROGRAM" --tanks tanks.csv --verbs verbs.txt deck.log > out || code=$?
-[ "$code" = 1 ] || { echo "expected exit code 1, but got $code"; exit 1; }
-grep -qxF '200,010 entries read: 200,002 transfers, 50,007 unresolved, 0 levels out of range.' out
-grep -qx '  On board at the end  *500,000 L' out
+check deck '200,010 entries read: 200,002 transfers, 50,007 unresolved, 0 levels out of range.'
+grep -qx '  On board at the end  *500,000 L' deck.out
 
 # Series of a thousand tanks, with very long gaps and remarks, and many soundings.
-printf 'sounded, sounding\n' >> verbs.txt
+double_bottoms > series.csv
+verbs_with 'sounded, sounding' > series.txt
 awk 'function all_tanks(after,  n) {
   for (n = 1; n <= 500; n++) printf "No.%d DB%s, %dP%s; ", n, after, n, after
 }
@@ -91,15 +111,11 @@ BEGIN {
   all_tanks(" nil")
   print ""
 }' > series.log
-
-code=0
-"$PROGRAM" --tanks tanks.csv --verbs verbs.txt series.log > out || code=$?
-[ "$code" = 1 ] || { echo "expected exit code 1 for the series, but got $code"; exit 1; }
-grep -qxF '100,008 entries read: 351,002 transfers, 2 unresolved, 0 levels out of range, 101,001 soundings, 500 off.' out
+check series '100,008 entries read: 351,002 transfers, 2 unresolved, 0 levels out of range, 101,001 soundings, 500 off.'
 
 # Many ignored words, in many entries and in very long ones.
-printf 'FW, ignore\npumped bilges, ignore\n' >> verbs.txt
-awk 'BEGIN { for (n = 1; n <= 1000; n++) print "fuel grade " n ", ignore" }' >> verbs.txt
+double_bottoms > liquids.csv
+many_verbs_with > liquids.txt
 awk 'BEGIN {
   for (i = 0; i < 100000; i++) {
     print "0800 Received 60 m3 fuel grade " (i % 1000 + 1)
@@ -112,15 +128,11 @@ awk 'BEGIN {
   for (i = 0; i < 200000; i++) printf "pumped bilges 2 m3 "
   print "1P"
 }' > liquids.log
-
-code=0
-"$PROGRAM" --tanks tanks.csv --verbs verbs.txt liquids.log > out || code=$?
-[ "$code" = 1 ] || { echo "expected exit code 1 for the last entry, but got $code"; exit 1; }
-grep -qxF '200,003 entries read: 200,000 transfers, 1 unresolved, 0 levels out of range, 0 soundings, 0 off.' out
+check liquids '200,003 entries read: 200,000 transfers, 1 unresolved, 0 levels out of range, 0 soundings, 0 off.'
 
 # Very long entries with series that balance, stray sides, halves, rates and verbs that end in "to".
-printf 'Deep Tank,1000,500,D.T.\n' >> tanks.csv
-printf 'discharged to, discharge\n' >> verbs.txt
+{ double_bottoms; echo 'Deep Tank,1000,500,D.T.'; } > wordings.csv
+many_verbs_with 'discharged to, discharge' > wordings.txt
 awk 'BEGIN {
   printf "pumped 500 L from D.T., received in "
   for (n = 1; n <= 500; n++) printf "%dP 1 L, ", n
@@ -140,8 +152,4 @@ awk 'BEGIN {
   for (i = 0; i < 100000; i++) printf "1P discharged to sea 0 L; "
   print ""
 }' > wordings.log
-
-code=0
-"$PROGRAM" --tanks tanks.csv --verbs verbs.txt wordings.log > out || code=$?
-[ "$code" = 1 ] || { echo "expected exit code 1 for the wordings, but got $code"; exit 1; }
-grep -qxF '7 entries read: 200,501 transfers, 3 unresolved, 0 levels out of range, 0 soundings, 0 off.' out
+check wordings '7 entries read: 200,501 transfers, 3 unresolved, 0 levels out of range, 0 soundings, 0 off.'
