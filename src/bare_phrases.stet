@@ -21,8 +21,7 @@ fn has_loose_volume(tokens: [Token]) -> Bool {
   for token in tokens {
     if token.ends_phrase() and saw_volume and not saw_tank_or_verb { return true }
     saw_volume = token is :volume(_) or (saw_volume and not token.ends_phrase())
-    saw_tank_or_verb =
-      token is :tank(_) | :verb(_) or (saw_tank_or_verb and not token.ends_phrase())
+    saw_tank_or_verb = token.is_tank_or_verb() or (saw_tank_or_verb and not token.ends_phrase())
   }
 
   saw_volume and not saw_tank_or_verb

@@ -1,6 +1,7 @@
 // Wording that makes an entry unsafe to book, though it has a verb, a route and a quantity.
 import ./problems { Problem }
-import ./scanner { Scanned, Token }
+import ./scanner { Scanned }
+import ./tokens { Token, has_pump_verb, has_tank, has_tank_or_verb, has_volume, phrases_in }
 
 pub fn first_doubt(tokens: [Token]) -> Problem? {
   claim if result is none {
@@ -8,7 +9,7 @@ pub fn first_doubt(tokens: [Token]) -> Problem? {
   }
 
   claim if result is none {
-    every phrase in scanner.phrases(tokens) {
+    every phrase in phrases_in(tokens) {
       not (phrase.has(:qualifier) and phrase.any(token => token is :volume(_)))
     }
   }
@@ -56,14 +57,14 @@ pub fn counts(tokens: [Token], word: Token) -> Bool {
 
   proof splitting_adds_nothing(tokens, word)
   tokens.has(word)
-    and (scanner.phrases(tokens).any(phrase => counts_in_phrase(phrase, word))
+    and (phrases_in(tokens).any(phrase => counts_in_phrase(phrase, word))
       or reaches_volume(tokens, word))
 }
 
 // It stands alone, or in a phrase with a tank, a volume or a pump verb, or only the points of
 // abbreviations part it from a volume.
 pub spec fn is_counted(tokens: [Token], word: Token) -> Bool {
-  (any phrase in scanner.phrases(tokens) {
+  (any phrase in phrases_in(tokens) {
     phrase.has(word)
       and ((every token in phrase { token == word }) or any token in phrase {
         token is :tank(_) | :volume(_) | :verb(:fill | :discharge | :transfer)
@@ -87,10 +88,7 @@ proof fn splitting_adds_nothing(tokens: [Token], word: Token) {
 
 fn counts_in_phrase(phrase: [Token], word: Token) -> Bool {
   is_alone = phrase.all(token => token == word)
-  phrase.has(word)
-    and (is_alone or phrase.any(token => {
-      token is :tank(_) | :volume(_) | :verb(:fill | :discharge | :transfer)
-    }))
+  phrase.has(word) and (is_alone or has_tank(phrase) or has_volume(phrase) or has_pump_verb(phrase))
 }
 
 // An abbreviation's point needn't end a phrase, so "final" reaches across that of "final qty. 5
@@ -98,7 +96,7 @@ fn counts_in_phrase(phrase: [Token], word: Token) -> Bool {
 fn reaches_volume(tokens: [Token], word: Token) -> Bool {
   tokens
     .split_where(token => token is :pause | :conjunction)
-    .any(phrase => phrase.has(word) and phrase.any(token => token is :volume(_)))
+    .any(phrase => phrase.has(word) and has_volume(phrase))
 }
 
 // As in "1 200 L", "1, 200 L" or "20 + 30 m3".
@@ -136,10 +134,10 @@ fn has_number_beside_tank(tokens: [Token]) -> Bool {
 // A volume is loose if its phrase has no tank and no verb. It may then belong to a remark, as in
 // "Ballasted FPT. FW consumption 12 m3", unless only bare phrases lead to it from one that has.
 pub fn has_volume_in_remark(scanned: Scanned) -> Bool {
-  claim result == not ties_every_volume(scanner.phrases(scanned.tokens), scanned.bare_phrases)
+  claim result == not ties_every_volume(phrases_in(scanned.tokens), scanned.bare_phrases)
 
   var is_tied = false
-  phrases = scanner.phrases(scanned.tokens)
+  phrases = phrases_in(scanned.tokens)
   for at, phrase in phrases {
     invariant is_tied == is_tied_at(phrases, scanned.bare_phrases, at - 1)
     invariant every done in 0..at {
@@ -148,9 +146,8 @@ pub fn has_volume_in_remark(scanned: Scanned) -> Bool {
       }
     }
 
-    is_tied = phrase.any(token => token is :tank(_) | :verb(_))
-      or (is_tied and scanned.bare_phrases.has(at))
-    if not is_tied and phrase.any(token => token is :volume(_)) { return true }
+    is_tied = has_tank_or_verb(phrase) or (is_tied and scanned.bare_phrases.has(at))
+    if not is_tied and has_volume(phrase) { return true }
   }
 
   false

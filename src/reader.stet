@@ -1,7 +1,8 @@
 // Reads an entry, unless one of the officer's ignored words shows that it's about another liquid.
 import ./lists { Tank, Verb }
 import ./readings { Reading }
-import ./scanner { Scanner, Token }
+import ./scanner { Scanner }
+import ./tokens { Token }
 
 pub type Reader {
   without_ignored: Scanner,
@@ -78,10 +79,8 @@ pub spec fn Reader.is_about_other_liquid(self, entry: Str) -> Bool {
 }
 
 // A verb is enough, since its tank may be misspelled. Any liquid has a volume, and can be sounded.
-fn shows_ballast(token: Token) -> Bool {
-  token is :tank(_) | :verb(:fill | :discharge | :transfer | :valve)
-}
+fn shows_ballast(token: Token) -> Bool { token is :tank(_) or token.is_pump_or_valve_verb() }
 
 fn tanks_and_verbs(tokens: [Token]) -> List<Token> {
-  tokens.filter(token => token is :tank(_) | :verb(_) and token is not :verb(:ignore))
+  tokens.filter(token => token.is_tank_or_verb() and token is not :verb(:ignore))
 }

@@ -5,9 +5,10 @@ import ./ledger { Movement, Place }
 import ./lists { Meaning, TankId }
 import ./problems { Problem }
 import ./routes { Route }
-import ./scanner { Scanned, Token }
+import ./scanner { Scanned }
 import ./series { Operation }
 import ./soundings
+import ./tokens { Token, has_pump_verb, has_quantity, has_volume, phrases_in, tanks_in }
 import ./volumes { Litres }
 
 pub type Reading =
@@ -161,7 +162,7 @@ proof fn tokens_carry_over(parts: [Operation], tokens: [Token]) {
 
 // A fog signal can be sounded too.
 fn is_about_ballast(token: Token) -> Bool {
-  token is :tank(_) | :verb(_) | :volume(_) and token is not :verb(:sounding | :ignore)
+  token is :tank(_) | :volume(_) or token.is_pump_or_valve_verb()
 }
 
 // Books the operations, unless the words of the entry that they come from raise a doubt.
@@ -186,7 +187,7 @@ fn read_operations(scanned: Scanned, parts: [Operation]) -> Reading {
 
   // No water moves if a volume shares its phrase with a word such as "total" or "on board".
   claim if result is :resolved(_) {
-    every phrase in scanner.phrases(scanned.tokens) {
+    every phrase in phrases_in(scanned.tokens) {
       not (phrase.has(:qualifier) and phrase.any(token => token is :volume(_)))
     }
   }
@@ -198,7 +199,7 @@ fn read_operations(scanned: Scanned, parts: [Operation]) -> Reading {
   // A volume whose phrase has no tank and no verb follows one that has, with only bare phrases from
   // there to the end of its own.
   claim if result is :resolved(_) {
-    doubts.ties_every_volume(scanner.phrases(scanned.tokens), scanned.bare_phrases)
+    doubts.ties_every_volume(phrases_in(scanned.tokens), scanned.bare_phrases)
   }
 
   // Where a word such as "ashore" counts, water only goes to the sea or comes from it if its
@@ -254,7 +255,7 @@ fn operations(tokens: [Token]) -> List<[Token]> {
 
   var found = List<[Token]>(), start = 0, at = 0
   var saw_verb = false, saw_quantity = false
-  for phrase in scanner.phrases(tokens) {
+  for phrase in phrases_in(tokens) {
     invariant start <= tokens.size and found.flat_map(operation => operation) == tokens[..start]
 
     if saw_verb and saw_quantity and has_pump_verb(phrase) {
@@ -290,7 +291,7 @@ fn parted_if_two(tokens: [Token]) -> List<[Token]> {
 }
 
 fn do_halves_agree(tokens: [Token], cut: Size) -> Bool {
-  Set.of(series.tanks_in(tokens[..cut])) == Set.of(series.tanks_in(tokens[cut..]))
+  Set.of(tanks_in(tokens[..cut])) == Set.of(tanks_in(tokens[cut..]))
 }
 
 // Where a phrase with another pump verb begins, if there is a tank on either side of that.
@@ -299,7 +300,7 @@ fn cuts_between_tanks(tokens: [Token]) -> List<Size> {
   first_tank = tokens.find_where(token => token is :tank(_)) else return []
   last_tank = tokens.find_last_where(token => token is :tank(_)) else return []
   var cuts = List<Size>(), at: Size = 0, saw_pump_verb = false
-  for phrase in scanner.phrases(tokens) {
+  for phrase in phrases_in(tokens) {
     if has_pump_verb(phrase) {
       if saw_pump_verb and first_tank < at <= last_tank { cuts.push(at) }
       saw_pump_verb = true
@@ -310,12 +311,6 @@ fn cuts_between_tanks(tokens: [Token]) -> List<Size> {
 
   cuts
 }
-
-fn has_pump_verb(tokens: [Token]) -> Bool {
-  tokens.any(token => token is :verb(:fill | :discharge | :transfer))
-}
-
-fn has_quantity(tokens: [Token]) -> Bool { tokens.any(token => token is :volume(_) | :weight) }
 
 // The operation has no series, or has been written out for one tank of it.
 fn read_operation(operation: Operation) -> Movement {
@@ -366,7 +361,7 @@ spec fn is_quantity_of(operation: Operation, movement: Movement) -> Bool {
 
 // The place is a tank, and it shares a phrase with a volume.
 spec fn is_measured(operation: [Token], place: Place) -> Bool {
-  place is :tank(id) and any phrase in scanner.phrases(operation) {
+  place is :tank(id) and any phrase in phrases_in(operation) {
     phrase.has(:tank(id)) and phrase.any(token => token is :volume(_))
   }
 }
@@ -392,8 +387,7 @@ fn deciding_meaning(tokens: [Token]) -> Meaning {
 // An operation has one quantity, or one for each of its two tanks.
 fn reported_litres(tokens: [Token], route: Route) -> List<Litres> {
   if tokens.has(:volume(none)) { fail Problem.unreadable_quantity }
-  if tokens.has(:per_second)
-      and scanner.phrases(tokens).any(phrase => has_quantity_after_rate(phrase)) {
+  if tokens.has(:per_second) and phrases_in(tokens).any(phrase => has_quantity_after_rate(phrase)) {
     fail Problem.several_quantities
   }
 
@@ -458,7 +452,7 @@ fn has_quantity_for_each_tank(tokens: [Token], route: Route) -> Bool {
   }
 
   (:tank(from), :tank(to)) = (route.from, route.to) else return false
-  measured = scanner.phrases(tokens).filter(phrase => phrase.any(token => token is :volume(_)))
+  measured = phrases_in(tokens).filter(phrase => has_volume(phrase))
   measured.any(phrase => phrase.has(:tank(from)))
     and measured.any(phrase => phrase.has(:tank(to)))
     and measured.all(phrase => is_in_pairs(phrase))

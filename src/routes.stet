@@ -2,7 +2,7 @@
 import ./ledger { Place }
 import ./lists { Meaning, TankId }
 import ./problems { Problem }
-import ./scanner { Token }
+import ./tokens { Token, has_pump_verb, has_tank, has_volume, phrases_in }
 
 pub data Route { from: Place, to: Place } where from != to
 
@@ -11,7 +11,7 @@ pub fn route(tokens: [Token], meaning: Meaning) -> Route {
   claim if succeeds { is_as_written(tokens, result.from, result.to) }
   claim if succeeds { fits_meaning(tokens, meaning, result.from, result.to) }
 
-  if not tokens.any(token => token is :tank(_)) { fail Problem.no_tank }
+  if not has_tank(tokens) { fail Problem.no_tank }
 
   var ends = marked_ends(tokens)
   spec marked = ends
@@ -49,7 +49,7 @@ pub fn route(tokens: [Token], meaning: Meaning) -> Route {
 // A remark such as "crew working in APT" may repeat an end, but it mustn't be what gives one.
 pub fn holds_without_remarks(found: Route, tokens: [Token], meaning: Meaning) -> Bool {
   var kept = List<Token>()
-  for phrase in scanner.phrases(tokens) {
+  for phrase in phrases_in(tokens) {
     if not is_remark(phrase, meaning is not :valve) { kept.extend(phrase) }
     kept.push(:pause)
   }
@@ -58,16 +58,16 @@ pub fn holds_without_remarks(found: Route, tokens: [Token], meaning: Meaning) ->
 }
 
 // Whether the operation says "from sea", "to sea" or "overboard", other than in a remark.
-pub fn names_sea(tokens: [Token], has_pump_verb: Bool) -> Bool {
-  claim result == is_sea_named(tokens, has_pump_verb)
+pub fn names_sea(tokens: [Token], is_pumped: Bool) -> Bool {
+  claim result == is_sea_named(tokens, is_pumped)
 
-  scanner.phrases(tokens).any(phrase => marks_sea(phrase) and not is_remark(phrase, has_pump_verb))
+  phrases_in(tokens).any(phrase => marks_sea(phrase) and not is_remark(phrase, is_pumped))
 }
 
-pub spec fn is_sea_named(tokens: [Token], has_pump_verb: Bool) -> Bool {
-  any phrase in scanner.phrases(tokens) {
+pub spec fn is_sea_named(tokens: [Token], is_pumped: Bool) -> Bool {
+  any phrase in phrases_in(tokens) {
     (is_marked_source(phrase, :sea) or is_marked_destination(phrase, :sea))
-      and not is_remark(phrase, has_pump_verb)
+      and not is_remark(phrase, is_pumped)
   }
 }
 
@@ -81,13 +81,10 @@ fn marks_sea(phrase: [Token]) -> Bool {
   false
 }
 
-// `has_pump_verb` is about the whole operation.
-fn is_remark(phrase: [Token], has_pump_verb: Bool) -> Bool {
-  if phrase.any(token => token is :volume(_) | :verb(:fill | :discharge | :transfer)) {
-    return false
-  }
-
-  if phrase.has(:verb(:valve)) { return has_pump_verb }
+// `is_pumped` says whether the whole operation has a pump verb.
+fn is_remark(phrase: [Token], is_pumped: Bool) -> Bool {
+  if has_volume(phrase) or has_pump_verb(phrase) { return false }
+  if phrase.has(:verb(:valve)) { return is_pumped }
 
   // These only carry on from the phrase before, as in "Pumped 5 m3, from FPT to APT".
   phrase is not ([:marker(:from | :to), ..]
@@ -224,8 +221,8 @@ fn unmarked_tanks(tokens: [Token], ends: Ends) -> Set<TankId> {
 // A tank with no "from" or "to" before it takes its part from the words around it.
 fn side_of_unmarked(tokens: [Token], tank: TankId, meaning: Meaning, ends: Ends) -> Side {
   at = tokens.find(:tank(tank)) else panic("the tank was found in these tokens")
-  is_beside_verb = scanner.phrases(tokens)
-    .any(phrase => { phrase.has(:tank(tank)) and phrase.has(:verb(meaning)) })
+  is_beside_verb =
+    phrases_in(tokens).any(phrase => { phrase.has(:tank(tank)) and phrase.has(:verb(meaning)) })
 
   if tokens[at + 1..] is [:marker(:to), :tank(_) | :sea, ..] { return :source }
   if not is_beside_verb { fail Problem.stray_tank }
@@ -234,7 +231,7 @@ fn side_of_unmarked(tokens: [Token], tank: TankId, meaning: Meaning, ends: Ends)
     :discharge => :source
     :sounding | :ignore => panic("only a pump or valve verb decides an operation")
     // In "pumped 5 m3 to APT by FPT line", the later tank isn't the other end.
-    :transfer | :valve if tokens[..at].any(token => token is :tank(_)) => fail Problem.stray_tank
+    :transfer | :valve if has_tank(tokens[..at]) => fail Problem.stray_tank
     :transfer | :valve => if ends.from is none { :source } else { :destination }
   }
 }

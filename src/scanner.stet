@@ -3,33 +3,9 @@ part vocabulary, bare_phrases, series_parts, stray_sides, false_rates
 
 import extra/multi_search { Match }
 import ./lists { Meaning, Mistake, Tank, TankId, Verb }
-import ./volumes { Litres, Unit }
+import ./tokens { Token, has_tank }
+import ./volumes { Unit }
 import ./words
-
-// A word that gives the part played by the place after it.
-pub type Marker = from | to | within | via
-
-pub type Token =
-  | tank(TankId)
-  | verb(Meaning)
-  | volume(Litres?)  // None if its number can't be read.
-  | weight
-  | per_second  // Such as "50 m3 / S", which may be a rate, or a quantity and then a side.
-  | sea
-  | overboard
-  | marker(Marker)
-  | time
-  | number
-  | pause
-  | point  // After an abbreviation such as "qty", where it may or may not end a sentence.
-  | conjunction
-  | denial     // Such as "not" or "planned": the entry may not record something that happened.
-  | qualifier  // Such as "total" or "each": it changes what the rest of its phrase means.
-  | shore      // Such as "ashore" or "barge": the water may not have gone to the sea.
-  | side       // Such as "port", outside any alias: it may be part of a tank's name.
-  | runs_on    // No word, but a mark after a tank: what follows may be the rest of a longer alias.
-  | sign       // Such as "~" or "|", which has no meaning of its own.
-  | other
 
 pub data Scanned {
   tokens: List<Token>,
@@ -252,9 +228,7 @@ pub fn Scanner.scan(self, entry: Str) -> Scanned {
 }
 
 fn Scanner.has_operation_verb(self, phrases_found: [Match]) -> Bool {
-  phrases_found.any(
-    found => @terms[found.index] is :token(:verb(:fill | :discharge | :transfer | :valve))
-  )
+  phrases_found.any(found => @terms[found.index] is :token(token) and token.is_pump_or_valve_verb())
 }
 
 // Beside a pump or valve verb, a sounding verb is read just as "total" is.
@@ -488,12 +462,3 @@ fn add_unknown(edit tokens: List<Token>, unknown: [Str], follows_stem: Bool) {
 fn is_time(number: Str) -> Bool {
   number.has(':') or (number.size >= 4 and number.bytes[..4].all(byte => byte.is_digit()))
 }
-
-// Splits an entry at its commas, stops and conjunctions.
-pub fn phrases(tokens: [Token]) -> List<[Token]> {
-  claim result == tokens.split_where(token => token is :pause | :point | :conjunction)
-
-  tokens.split_where(token => token.ends_phrase())
-}
-
-pub fn Token.ends_phrase(self) -> Bool { self is :pause | :point | :conjunction }

@@ -1,7 +1,8 @@
 // A series gives different tanks a quantity apiece, as "2P 580 m3, 2S 575 m3" and "1P and 1S, 350
 // m3 each" do.
 import ./lists { TankId }
-import ./scanner { Scanned, SeriesPart, Token }
+import ./scanner { Scanned, SeriesPart }
+import ./tokens { Token, has_volume, tanks_in }
 import ./volumes { Litres }
 
 // A tank of a series, and its quantity, which is none if it can't be read.
@@ -43,10 +44,6 @@ fn is_joined(parts: [SeriesPart], at: Int, role: scanner.Role) -> Bool {
 pub fn are_tanks_different(series: [Token]) -> Bool {
   tanks = tanks_in(series)
   Set.of(tanks).size == tanks.size
-}
-
-pub fn tanks_in(tokens: [Token]) -> List<TankId> {
-  tokens.filter_map(token => if token is :tank(id) { id } else { none })
 }
 
 fn quantities_in(tokens: [Token]) -> List<Token> { tokens.filter(token => token is :volume(_)) }
@@ -239,9 +236,7 @@ pub fn find_in(scanned: Scanned, operations: [[Token]]) -> List<Operation>? {
 fn settled_end(scanned: Scanned, start: Size, series: Span, next: Size) -> Size? {
   tanks = parts_in(scanned, series).filter(found => found.role is :tank)
   earlier = scanned.tokens[start..series.start]
-  is_earlier_complete = earlier.last() is some(last)
-    and last.ends_phrase()
-    and earlier.any(token => token is :volume(_))
+  is_earlier_complete = earlier.last() is some(last) and last.ends_phrase() and has_volume(earlier)
   match tanks[1..].filter(tank => tank.joint is :joined_by_semicolon) {
     [tank] => tank.at
     [] if is_earlier_complete => series.start

@@ -16,7 +16,7 @@ data Spelled { word: Str, at: Size? }
 
 // A sounding needs a tank. Any other series needs two, with only signs and a volume between them.
 fn may_have_series(tokens: [Token]) -> Bool {
-  if tokens.has(:verb(:sounding)) { return tokens.any(token => token is :tank(_)) }
+  if tokens.has(:verb(:sounding)) { return has_tank(tokens) }
 
   var follows_tank = false
   for token in tokens {

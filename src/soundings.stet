@@ -1,8 +1,9 @@
 // Reads an entry whose only verbs are sounding verbs.
 import ./checks { Sounding }
 import ./doubts
-import ./scanner { Scanned, Token }
+import ./scanner { Scanned }
 import ./series { Share }
+import ./tokens { Token, has_tank, has_volume }
 
 // Returns none unless the entry's tanks and quantities form one series.
 pub fn read(scanned: Scanned) -> List<Sounding>? {
@@ -54,6 +55,4 @@ fn with_zeros(scanned: Scanned) -> List<Token> {
   tokens
 }
 
-fn has_tank_or_volume(tokens: [Token]) -> Bool {
-  tokens.any(token => token is :tank(_) | :volume(_))
-}
+fn has_tank_or_volume(tokens: [Token]) -> Bool { has_tank(tokens) or has_volume(tokens) }
