@@ -8,23 +8,17 @@ pub fn first_doubt(tokens: [Token]) -> Problem? {
     not tokens.has(:denial) and keeps_qualifiers_from_volumes(tokens)
   }
 
-  claim if result is none {
-    every phrase in phrases_in(tokens) {
-      not (phrase.has(:qualifier) and phrase.any(token => token is :volume(_)))
-    }
-  }
-
   proof splitting_keeps_apart(tokens)
   if tokens.has(:denial) { return :denied }
   if counts(tokens, :qualifier) { return :qualified }
-  for at, token in tokens {
-    if token is :volume(_) and follows_number(tokens[..at]) { return :number_before_quantity }
-    if token is :tank(_) and is_name_unclear(tokens[..at], tokens[at + 1..]) {
-      return :unclear_tank
-    }
+
+  // Of a doubtful quantity and an unclear name, the one that comes first gives the reason.
+  unclear_name = find_unclear_name(tokens)
+  if has_number_before_volume(tokens[..(unclear_name else tokens.size)]) {
+    return :number_before_quantity
   }
 
-  if has_number_beside_tank(tokens) { :unclear_tank } else { none }
+  if unclear_name is not none or has_number_beside_tank(tokens) { :unclear_tank } else { none }
 }
 
 pub spec fn keeps_qualifiers_from_volumes(tokens: [Token]) -> Bool {
@@ -100,16 +94,26 @@ fn reaches_volume(tokens: [Token], word: Token) -> Bool {
 }
 
 // As in "1 200 L", "1, 200 L" or "20 + 30 m3".
-fn follows_number(before: [Token]) -> Bool {
-  before.last_where(token => token is not (:pause | :conjunction | :sign)) is some(:number)
+fn has_number_before_volume(tokens: [Token]) -> Bool {
+  for at, token in tokens {
+    if token is not :volume(_) { continue }
+    previous = tokens[..at].last_where(each => each is not (:pause | :conjunction | :sign))
+    if previous is some(:number) { return true }
+  }
+
+  false
 }
 
 pub fn has_unclear_tank(tokens: [Token]) -> Bool {
+  find_unclear_name(tokens) is not none or has_number_beside_tank(tokens)
+}
+
+fn find_unclear_name(tokens: [Token]) -> Size? {
   for at, token in tokens {
-    if token is :tank(_) and is_name_unclear(tokens[..at], tokens[at + 1..]) { return true }
+    if token is :tank(_) and is_name_unclear(tokens[..at], tokens[at + 1..]) { return at }
   }
 
-  has_number_beside_tank(tokens)
+  none
 }
 
 // If only "No.3 DB" is listed, it mustn't be taken for "No.3 DB Stbd" or "No.3 DB and No.4".

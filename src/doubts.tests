@@ -61,6 +61,14 @@ test "a tank that may be another" {
   expect doubt_in("Ballasted {name} 50 m3") == :unclear_tank
 }
 
+test "of a doubtful quantity and an unclear name, the first gives the reason" {
+  expect doubt_in("Ballasted 1 200 L into FPT stbd") == :number_before_quantity
+  expect doubt_in("Ballasted FPT stbd with 1 200 L") == :unclear_tank
+
+  // A number beside a tank is looked for last.
+  expect doubt_in("Ballasted FPT 1 200 L") == :number_before_quantity
+}
+
 fn doubt_among_wings(entry: Str) -> Problem? {
   names = ["No.4 Stbd", "No.4 Stbd. Wing", "No.5 Stbd", "No.5 Stbd Wing Inner", "WBT", "WBT 2"]
   tanks = lists.read_tanks("name,capacity_litres\n" + names.map(name => "{name},9\n").join(""))

@@ -185,15 +185,8 @@ fn read_operations(scanned: Scanned, parts: [Operation]) -> Reading {
     every at, operation in parts { is_for_its_series(operation, movements[at]) }
   }
 
-  // No water moves if a volume shares its phrase with a word such as "total" or "on board".
-  claim if result is :resolved(_) {
-    every phrase in phrases_in(scanned.tokens) {
-      not (phrase.has(:qualifier) and phrase.any(token => token is :volume(_)))
-    }
-  }
-
-  // That is, a comma, a stop or a conjunction stands between each such word and each volume. An
-  // abbreviation's point isn't enough.
+  // No water moves unless a comma, a stop or a conjunction stands between each volume and each word
+  // such as "total" or "on board". An abbreviation's point isn't enough.
   claim if result is :resolved(_) { doubts.keeps_qualifiers_from_volumes(scanned.tokens) }
 
   // A volume whose phrase has no tank and no verb follows one that has, with only bare phrases from
