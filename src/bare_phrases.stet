@@ -12,7 +12,7 @@ fn list_companion_keys() -> List<Text> {
     allowed.add("|{marker} sea|{marker} the sea")
   }
 
-  allowed.split('|').map(phrase => words.key(phrase))
+  allowed.split('|').map(wording => words.key(wording))
 }
 
 // Whether a volume stands in a phrase that has no tank and no verb.
@@ -29,9 +29,9 @@ fn has_loose_volume(tokens: [Token]) -> Bool {
 
 // Returns the bare phrases' positions among the entry's phrases. The "and" or "then" that ends one
 // phrase counts as a word of the next.
-fn Scanner.bare_phrases(self, text: Str, phrases_found: [Match]) -> Set<Size> {
+fn Scanner.bare_phrases(self, text: Str, matches: [Match]) -> Set<Size> {
   var bare = Set<Size>(), position: Size = 0, is_bare = true, from = 0
-  for found in phrases_found {
+  for found in matches {
     term = @terms[found.index]
     if term is :token(:tank(_) | :verb(_)) {
       is_bare = false

@@ -1,10 +1,10 @@
 // In "50 m3 / D.T.", the words "m3 / D" only look like a rate, and give way to the tank.
 part of scanner
 
-// The phrase is a rate, but a tank's name begins inside it and goes on past its end.
-spec fn Scanner.is_false_rate(self, text: [u8], phrase: Int, start: Int) -> Bool {
-  end = start + @keys[phrase].size
-  @terms[phrase] is :rate_unit(_) and any at in start + 1..end - 1 {
+// The wording is a rate, but a tank's name begins inside it and goes on past its end.
+spec fn Scanner.is_false_rate(self, text: [u8], wording: Int, start: Int) -> Bool {
+  end = start + @keys[wording].size
+  @terms[wording] is :rate_unit(_) and any at in start + 1..end - 1 {
     any index, key in @keys {
       @terms[index] is :token(:tank(_)) and appears_at(text, key, at) and at + key.size > end
     }
@@ -17,7 +17,7 @@ fn Scanner.hides_name(self, text: Str, found: Match) -> Bool {
 
   if @terms[found.index] is not :rate_unit(_) { return false }
   for at in found.start + 1..found.end - 1 {
-    inside = @phrases_at(text, at)
+    inside = @wordings_at(text, at)
     if inside.any(name => @terms[name.index] is :token(:tank(_)) and name.end > found.end) {
       return true
     }
@@ -31,12 +31,12 @@ fn Scanner.before_name(self, text: Str, start: Int) -> Match {
   claim result.start == start and @is_longest_at_its_start(text, result)
   claim not @is_false_rate(text, result.index, start)
 
-  @phrases_at(text, start).first_where(found => not @hides_name(text, found))
-    else panic("a rate begins with its unit, which is a phrase too")
+  @wordings_at(text, start).first_where(found => not @hides_name(text, found))
+    else panic("a rate begins with its unit, which is a wording too")
 }
 
-// Every phrase that begins at this place, longest first.
-fn Scanner.phrases_at(self, text: Str, start: Int) -> List<Match> {
+// Every wording that begins at this place, longest first.
+fn Scanner.wordings_at(self, text: Str, start: Int) -> List<Match> {
   claim every found in result { found.start == start and @is_match(text, found) }
   claim every later, found in result {
     every earlier in 0..later { result[earlier].end > found.end }
@@ -46,20 +46,20 @@ fn Scanner.phrases_at(self, text: Str, start: Int) -> List<Match> {
     if appears_at(text, key, start) { result.any(found => found.index == index) }
   }
 
-  var phrases_found = List<Match>(), end = text.size
+  var matches = List<Match>(), end = text.size
   while @longest_at(text.bytes[..end], start) is some(found) {
-    invariant end <= text.size and every each in phrases_found { each.end > end }
+    invariant end <= text.size and every each in matches { each.end > end }
     invariant every index, key in @keys {
       if appears_at(text, key, start) and start + key.size > end {
-        phrases_found.any(each => each.index == index)
+        matches.any(each => each.index == index)
       }
     }
 
-    phrases_found.push(found)
+    matches.push(found)
     end = found.end - 1
   }
 
-  phrases_found
+  matches
 }
 
 fn Scanner.longest_at(self, text: [u8], start: Int) -> Match? {

@@ -17,7 +17,7 @@ pub type Meaning =
   | sounding   // tanks were measured, and no water moved
   | ignore     // not a verb, but a word that marks another liquid
 
-pub data Verb { phrase: Text, meaning: Meaning }
+pub data Verb { wording: Text, meaning: Meaning }
 
 // What is wrong with a list, in words for the officer.
 pub data Mistake { message: Text }
@@ -86,15 +86,15 @@ pub fn read_verbs(text: Str) -> List<Verb> {
   var verbs = List<Verb>()
   for index, line in text.trim_prefix("\u{feff}").lines() {
     if line.is_blank() or line.trim().starts_with("#") { continue }
-    (phrase, after_comma) = line.cut(',')
-    if phrase.is_blank() { fail at_line(index + 1, "there is no verb before the comma") }
+    (wording, after_comma) = line.cut(',')
+    if wording.is_blank() { fail at_line(index + 1, "there is no verb before the comma") }
 
     word = (after_comma else "transfer").trim()
     meaning = Meaning.from_name(word.lower_ascii()) else fail at_line(
       index + 1,
       "'{word}' should be fill, discharge, transfer, valve, sounding or ignore",
     )
-    verbs.push(Verb { phrase: phrase.trim(), meaning })
+    verbs.push(Verb { wording: wording.trim(), meaning })
   }
 
   if verbs.is_empty() { fail Mistake { message: "there are no verbs" } }

@@ -34,8 +34,8 @@ test "mistakes in a tank list" {
 
 test "a verb without a meaning is a transfer" {
   expect read_verbs("\u{feff}# pumps\r\npumped out , Discharge\r\n\r\nshifted\r\n") == [
-    Verb { phrase: "pumped out", meaning: :discharge },
-    Verb { phrase: "shifted", meaning: :transfer },
+    Verb { wording: "pumped out", meaning: :discharge },
+    Verb { wording: "shifted", meaning: :transfer },
   ]
 }
 

@@ -55,10 +55,10 @@ pub fn Reader.read(self, entry: Str) -> Reading {
   if not scanned.tokens.has(:verb(:ignore)) { return readings.interpret(scanned) }
   if not scanned.tokens.any(token => shows_ballast(token)) { return :unrelated }
 
-  // An entry about ballast mustn't go missing. It's scanned again, since an ignored phrase such as
+  // An entry about ballast mustn't go missing. It's scanned again, since an ignored wording such as
   // "FW ROB" or "to slops" may cover a word that leaves it in doubt.
   uncovered = @without_ignored.scan(entry)
-  if tanks_and_verbs(uncovered.tokens) != tanks_and_verbs(scanned.tokens) {
+  if ballast_tokens(uncovered.tokens) != ballast_tokens(scanned.tokens) {
     return :unresolved(:mixed_liquids)  // "Pumped out bilges" mustn't be read as "pumped out".
   }
 
@@ -81,6 +81,7 @@ pub spec fn Reader.is_about_other_liquid(self, entry: Str) -> Bool {
 // A verb is enough, since its tank may be misspelled. Any liquid has a volume, and can be sounded.
 fn shows_ballast(token: Token) -> Bool { token is :tank(_) or token.is_pump_or_valve_verb() }
 
-fn tanks_and_verbs(tokens: [Token]) -> List<Token> {
+// The tanks and verbs, without the ignored words.
+fn ballast_tokens(tokens: [Token]) -> List<Token> {
   tokens.filter(token => token.is_tank_or_verb() and token is not :verb(:ignore))
 }

@@ -10,8 +10,8 @@ test "a sounding of another liquid is passed over, unless it names a listed tank
   expect ship_reader().read("Gauged FPT 40 m3, FW 120 m3") == :unresolved(:unclear_sounding)
 }
 
-test "an ignored phrase doesn't cover a doubt about an operation" {
-  (phrase, entry) = each(
+test "an ignored wording doesn't cover a doubt about an operation" {
+  (wording, entry) = each(
     ("ROB", "Ballasted FPT ROB 500 m3"),
     ("FW total", "Ballasted FPT FW total 120 m3"),
     ("slops", "Deballasted FPT 5 m3 slops"),
@@ -19,11 +19,11 @@ test "an ignored phrase doesn't cover a doubt about an operation" {
     ("will bunker", "Ballasted FPT 5 m3, will bunker"),
     ("potable", "Ballasted 5 m3 into No.3 DB potable"),
   )
-  reading = ship_reader("{phrase}, ignore").read(entry)
+  reading = ship_reader("{wording}, ignore").read(entry)
   expect reading is :unresolved(_) and reading == as_before(entry)
 }
 
-test "a tank inside an ignored phrase isn't booked" {
+test "a tank inside an ignored wording isn't booked" {
   reader = ship_reader("FW tank 3P, ignore")
   expect reader.read("FW tank 3P 5 m3") == :unrelated
   expect reader.read("Filled FW tank 3P 5 m3") == :unresolved(:mixed_liquids)
@@ -31,7 +31,7 @@ test "a tank inside an ignored phrase isn't booked" {
 
 type Kind = ballast | ignored | ignored_over_verb | neither
 
-// No two of these make a known phrase together.
+// No two of these make a known wording together.
 table Piece  | typed: Str           | kind: Kind {
   operation  | "Ballasted FPT 5 m3" | :ballast
   series     | "APT 5 L, 3P 6 L"    | :ballast
@@ -72,7 +72,7 @@ test "an entry is passed over, or else is read as before" (entries: [Pieces]) {
   }
 }
 
-// These begin or end aliases, verbs and built-in phrases, so that an ignored one may overlap them.
+// These begin or end aliases, verbs and built-in wordings, so that an ignored one may overlap them.
 const overlapping: List<Text> =
   "No.3|DB|Port|FPT|pumped|out|of|on|board|to|5|m3|each|may|be|,|oil".split('|')
     .map(word => Text(word))
@@ -83,15 +83,18 @@ fn spelled(picks: [u8]) -> Text {
   picks.map(pick => overlapping[pick % overlapping.size]).join(" ")
 }
 
-test "phrases that are ignored don't disturb the others" (phrases: [Picks; 3], entries: [[Picks]]) {
+test "wordings that are ignored don't disturb the others" (
+  wordings: [Picks; 3],
+  entries: [[Picks]],
+) {
   tanks = lists.read_tanks(ship.tank_list)
-  ignored = phrases.map(picks => Verb { phrase: spelled(picks), meaning: :ignore })
+  ignored = wordings.map(picks => Verb { wording: spelled(picks), meaning: :ignore })
   reader = Reader.new(tanks, lists.read_verbs(ship.verb_list) + ignored[..]) catch mistake {
     expect mistake.message.ends_with(" and an ignored word")
     return
   }
 
-  with_ignored = reader.with_ignored else panic("three phrases are ignored")
+  with_ignored = reader.with_ignored else panic("three wordings are ignored")
   before = ship_scanner()
   for parts in entries {
     entry = parts.map(picks => spelled(picks)).join(" ")

@@ -286,7 +286,7 @@ test "every level word has the reach that 'total' has" {
   }
 }
 
-// Lists the phrase as an alias and then as a verb, and writes it after `lead` in an entry.
+// Lists the wording as an alias and then as a verb, and writes it after `lead` in an entry.
 fn expect_listed_meaning(lead: Str, listed: Str) {
   as_alias = lists.read_tanks("name,capacity_litres\n{listed},9")
   as_verb = lists.read_verbs("{listed}, fill")
@@ -1015,9 +1015,9 @@ test "a 'to', 'into' or 'from' is obeyed, even as the last word of a listed verb
   if meaning is :ignore { return }  // An ignored word is no verb.
 
   tanks = lists.read_tanks(ship.tank_list)
-  verb_alone = Scanner.new(tanks, [lists.Verb { phrase: "let run", meaning }])
-  phrases: List<Text> = ["Let run TO", "let-run into.", "let run (from)"]
-  reader = Scanner.new(tanks, phrases.map(phrase => lists.Verb { phrase, meaning }))
+  verb_alone = Scanner.new(tanks, [lists.Verb { wording: "let run", meaning }])
+  wordings: List<Text> = ["Let run TO", "let-run into.", "let run (from)"]
+  reader = Scanner.new(tanks, wordings.map(wording => lists.Verb { wording, meaning }))
   for (before, after) in entries {
     (start, end) =
       (before.map(word => word.typed).join(" "), after.map(word => word.typed).join(" "))

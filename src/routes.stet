@@ -31,7 +31,7 @@ pub fn route(tokens: [Token], meaning: Meaning) -> Route {
       else => is_first_tank(ends.from, tokens) and is_first_tank(ends.to, tokens)
     }
 
-    ends.add(side_of_unmarked(tokens, tank, meaning, ends), :tank(tank))
+    ends.add(end_of_unmarked(tokens, tank, meaning, ends), :tank(tank))
   }
 
   if meaning is :fill and ends.from is none { ends.from = :sea }
@@ -161,11 +161,11 @@ spec fn is_first_tank(end: Place?, tokens: [Token]) -> Bool {
     or (end is some(:tank(id)) and tokens.first_where(token => token is :tank(_)) == :tank(id))
 }
 
-type Side = source | destination
+type End = source | destination
 type Ends { from: Place? = none, to: Place? = none }
 
-fn Ends.add(edit self, side: Side, place: Place) {
-  edit end = if side is :source { @from } else { @to }
+fn Ends.add(edit self, which: End, place: Place) {
+  edit end = if which is :source { @from } else { @to }
   if end is some(earlier) and earlier != place { fail Problem.several_places }
   end = place
 }
@@ -219,7 +219,7 @@ fn unmarked_tanks(tokens: [Token], ends: Ends) -> Set<TankId> {
 }
 
 // A tank with no "from" or "to" before it takes its part from the words around it.
-fn side_of_unmarked(tokens: [Token], tank: TankId, meaning: Meaning, ends: Ends) -> Side {
+fn end_of_unmarked(tokens: [Token], tank: TankId, meaning: Meaning, ends: Ends) -> End {
   at = tokens.find(:tank(tank)) else panic("the tank was found in these tokens")
   is_beside_verb =
     phrases_in(tokens).any(phrase => { phrase.has(:tank(tank)) and phrase.has(:verb(meaning)) })

@@ -18,7 +18,8 @@ pub data Scanned {
   is_side_in_doubt: Bool,
 }
 
-// What a phrase in the vocabulary stands for.
+// What a wording stands for. A wording is one or more words that are searched for as a whole, such
+// as an alias, a verb or "out of".
 type Term = token(Token) | volume_unit(Unit) | weight_unit | rate_unit(Period) | filler
 
 const from_words = "from|fm|ex|out of"
@@ -62,8 +63,8 @@ const sides = port_and_starboard + "|c|ctr|centre|center|fwd|forward|aft|upper|l
 // These stand beside a quantity. "ty" is the end of "q'ty". "max" is one too, but is a qualifier.
 const abbreviations = "qty|qnty|qtty|ty|quant|vol|amt|approx|apprx|appr|abt|ca|est|calc"
 
-// The phrases that are known without being listed, with a bar between each two. Of two matches the
-// earlier wins, so no phrase here may have a later word that could begin an alias, as "in port"
+// The wordings that are known without being listed, with a bar between each two. Of two matches the
+// earlier wins, so no wording here may have a later word that could begin an alias, as "in port"
 // has. Weights are let off, since they leave an entry unresolved. A rate gives way to an alias.
 fn built_in_terms() -> List<(Text, Term)> {
   var terms: List<(Text, Term)> = [
@@ -97,7 +98,7 @@ fn built_in_terms() -> List<(Text, Term)> {
 
 pub type Scanner {
   searcher: multi_search.Searcher,
-  keys: List<Text>,   // Every phrase that is searched for, in its plain form.
+  keys: List<Text>,   // Every wording that is searched for, in its plain form.
   terms: List<Term>,  // What each of those stands for.
   // Where an alias begins another tank's, this has it and the next byte, as in " no 3 db p".
   stems: Set<List<u8>>,
@@ -116,7 +117,7 @@ fn searcher_for(keys: [Text]) -> multi_search.Searcher? {
   multi_search.compile(keys.map(key => key.bytes), :longest, ignore_case: false)
 }
 
-// Fails if a phrase would have two meanings, since either choice could book water to the wrong
+// Fails if a wording would have two meanings, since either choice could book water to the wrong
 // tank.
 pub fn Scanner.new(tanks: [Tank], verbs: [Verb]) -> Scanner {
   // Every name, alias and verb is searched for, and stands for just what the lists say.
@@ -130,7 +131,7 @@ pub fn Scanner.new(tanks: [Tank], verbs: [Verb]) -> Scanner {
 
   claim if succeeds {
     every verb in verbs {
-      result.reads(words.key(verb.phrase), :token(:verb(verb.meaning)))
+      result.reads(words.key(verb.wording), :token(:verb(verb.meaning)))
     }
   }
 
@@ -160,18 +161,18 @@ spec fn Scanner.reads(self, key: Str, term: Term) -> Bool {
 }
 
 pub fn Scanner.scan(self, entry: Str) -> Scanned {
-  // The tanks and verbs are those of the phrases that were found, in order, and there are no
+  // The tanks and verbs are those of the wordings that were found, in order, and there are no
   // others. A sounding verb isn't one of them if the entry has another kind.
-  spec taken = @find_phrases(words.plain(entry))
+  spec taken = @find_wordings(words.plain(entry))
   claim tanks_and_verbs(result.tokens)
     == taken.flat_map(found => listed_in(in_entry(@terms[found.index], @has_operation_verb(taken))))
 
   text = words.plain(entry)
   var tokens = List<Token>(), at = 0, follows_stem = false, saw_tank_or_verb = false
-  phrases_found = @find_phrases(text)
-  has_operation_verb = @has_operation_verb(phrases_found)
-  for done, found in phrases_found {
-    invariant tanks_and_verbs(tokens) == phrases_found[..done].flat_map(
+  matches = @find_wordings(text)
+  has_operation_verb = @has_operation_verb(matches)
+  for done, found in matches {
+    invariant tanks_and_verbs(tokens) == matches[..done].flat_map(
       each => listed_in(in_entry(@terms[each.index], has_operation_verb))
     )
 
@@ -211,24 +212,20 @@ pub fn Scanner.scan(self, entry: Str) -> Scanned {
   }
 
   add_unknown(edit tokens, text[at..].words().list(), follows_stem)
-  bare_phrases = if has_loose_volume(tokens) {
-    @bare_phrases(text, phrases_found)
-  } else {
-    Set<Size>()
-  }
+  bare_phrases = if has_loose_volume(tokens) { @bare_phrases(text, matches) } else { Set<Size>() }
 
   series_parts = if may_have_series(tokens) {
-    find_series_parts(tokens, @spell(text, phrases_found, tokens))
+    find_series_parts(tokens, @spell(text, matches, tokens))
   } else {
     List<SeriesPart>()
   }
 
-  is_side_in_doubt = @is_side_in_doubt(entry, text, phrases_found)
+  is_side_in_doubt = @is_side_in_doubt(entry, text, matches)
   Scanned { tokens, bare_phrases, series_parts, is_side_in_doubt }
 }
 
-fn Scanner.has_operation_verb(self, phrases_found: [Match]) -> Bool {
-  phrases_found.any(found => @terms[found.index] is :token(token) and token.is_pump_or_valve_verb())
+fn Scanner.has_operation_verb(self, matches: [Match]) -> Bool {
+  matches.any(found => @terms[found.index] is :token(token) and token.is_pump_or_valve_verb())
 }
 
 // Beside a pump or valve verb, a sounding verb is read just as "total" is.
@@ -250,8 +247,8 @@ spec fn listed_in(term: Term) -> [Token] {
   }
 }
 
-// The known phrases of a plain text, from left to right.
-fn Scanner.find_phrases(self, text: Str) -> List<Match> {
+// The known wordings of a plain text, from left to right.
+fn Scanner.find_wordings(self, text: Str) -> List<Match> {
   claim every found in result {
     @is_longest_at_its_start(text, found) and found.end == found.start + @size_taken(found.index)
   }
@@ -267,35 +264,35 @@ fn Scanner.find_phrases(self, text: Str) -> List<Match> {
   // A rate hides no part of a tank's name, unless it hides all of it.
   claim every found in result { not @is_false_rate(text, found.index, found.start) }
 
-  var phrases_found = List<Match>(), from = 0
-  while @next_phrase(text, from) is some(longest) {
-    invariant phrases_found.is_empty() or phrases_found[phrases_found.size - 1].end - 1 == from
+  var matches = List<Match>(), from = 0
+  while @next_wording(text, from) is some(longest) {
+    invariant matches.is_empty() or matches[matches.size - 1].end - 1 == from
     invariant every at in 0..from {
-      @can_pass_over(text, at) or phrases_found.any(each => each.start <= at < each.end - 1)
+      @can_pass_over(text, at) or matches.any(each => each.start <= at < each.end - 1)
     }
 
     whole = if @hides_name(text, longest) { @before_name(text, longest.start) } else { longest }
     found = Match { ..whole, end: whole.start + @size_taken(whole.index) }
-    phrases_found.push(found)
-    from = found.end - 1  // The space that ends one phrase also begins the next.
+    matches.push(found)
+    from = found.end - 1  // The space that ends one wording also begins the next.
   }
 
-  phrases_found
+  matches
 }
 
-// How much of a phrase is taken from the text. A verb leaves a last "to", "into" or "from" to be
+// How much of a wording is taken from the text. A verb leaves a last "to", "into" or "from" to be
 // read as that word always is.
-fn Scanner.size_taken(self, phrase: Int) -> Size {
-  spec whole = @keys[phrase][..]
-  spec is_verb = @terms[phrase] is :token(:verb(meaning)) and meaning is not :ignore
+fn Scanner.size_taken(self, index: Int) -> Size {
+  spec whole = @keys[index][..]
+  spec is_verb = @terms[index] is :token(:verb(meaning)) and meaning is not :ignore
   claim result == whole.size
     or (is_verb and whole.bytes[result..] is "to " | "into " | "from " and whole[result - 1] == ' ')
   claim if is_verb and [" to ", " into ", " from "].any(ending => whole.ends_with(ending)) {
     result < whole.size
   }
 
-  key = @keys[phrase][..]
-  if @terms[phrase] is not :token(:verb(meaning)) or meaning is :ignore { return key.size }
+  key = @keys[index][..]
+  if @terms[index] is not :token(:verb(meaning)) or meaning is :ignore { return key.size }
   for ending in [" to ", " into ", " from "] {
     if key.strip_suffix(ending) is some(verb) { return verb.size + 1 }
   }
@@ -303,14 +300,14 @@ fn Scanner.size_taken(self, phrase: Int) -> Size {
   key.size
 }
 
-// The match is where its phrase really is.
+// The match is where its wording really is.
 spec fn Scanner.is_match(self, text: [u8], found: Match) -> Bool {
   0 <= found.index < @keys.size
     and appears_at(text, @keys[found.index], found.start)
     and found.end == found.start + @keys[found.index].size
 }
 
-// No longer phrase begins where the match does, other than a false rate.
+// No longer wording begins where the match does, other than a false rate.
 spec fn Scanner.is_longest_at_its_start(self, text: [u8], found: Match) -> Bool {
   0 <= found.index < @keys.size
     and appears_at(text, @keys[found.index], found.start)
@@ -327,9 +324,9 @@ spec fn Scanner.can_pass_over(self, text: [u8], at: Int) -> Bool {
   }
 }
 
-// A qualifier gives way to a listed phrase that begins inside it, so that "on board" doesn't take
+// A qualifier gives way to a listed wording that begins inside it, so that "on board" doesn't take
 // the first word of a tank called "Board Side".
-fn Scanner.next_phrase(self, text: Str, from: Int) -> Match? {
+fn Scanner.next_wording(self, text: Str, from: Int) -> Match? {
   claim if result is some(found) {
     from <= found.start and @is_match(text, found) and @is_longest_at_its_start(text, found)
   }
@@ -367,7 +364,7 @@ fn is_padding(word: Str) -> Bool {
     or (words.is_sign(word) and word is not (">" | "→"))
 }
 
-// `unknown` has the last words of the text that aren't in a known phrase, and `tokens` has them
+// `unknown` has the last words of the text that aren't in a known wording, and `tokens` has them
 // all.
 fn ends_in_abbreviation(text: Str, unknown: [Str], tokens: [Token]) -> Bool {
   word = unknown.last() else return tokens.last() == :qualifier and text.ends_with(" max")
@@ -416,7 +413,7 @@ fn is_time_of_day(number: Str) -> Bool {
   number.size == 4 and number.parse_digits(10) is some(time) and time <= 2400 and time % 100 <= 59
 }
 
-// `previous` is the word just before the term, unless that was part of a known phrase.
+// `previous` is the word just before the term, unless that was part of a known wording.
 fn add_term(edit tokens: List<Token>, term: Term, previous: Str?) {
   proved require previous is none
     or tokens.last() is some(:time | :number | :side | :sign | :shore | :other)
@@ -447,7 +444,7 @@ fn add_unknown(edit tokens: List<Token>, unknown: [Str], follows_stem: Bool) {
     if words.is_number(word) {
       tokens.push(if is_time(word) { :time } else { :number })
     } else if unknown[index..] is ["may" | "can", "be", ..] {
-      tokens.push(:denial)  // As a known phrase, this would hide a listed "Can" or "BE".
+      tokens.push(:denial)  // As a known wording, this would hide a listed "Can" or "BE".
     } else if index == 0 and follows_stem {
       tokens.push(:side)
     } else if word is "ashore" | "shore" | "barge" | "slop" | "slops" {

@@ -73,7 +73,7 @@ test "every unit has its own size, and none is a quantity in a rate" {
 // These are written out again, so that a word can't be lost from the scanner unnoticed.
 test "every built-in word is known" {
   reader = ship_scanner()
-  (phrases, token): (Str, Token) = each(
+  (wordings, token): (Str, Token) = each(
     ("from|fm|ex|out of", :marker(:from)),
     ("to|into|->|→", :marker(:to)),
     ("via|through", :marker(:via)),
@@ -93,8 +93,8 @@ test "every built-in word is known" {
     ("P|PS|port|portside|S|SB|SS|stb|stbd|starboard|C|ctr|centre|center", :side),
     ("fwd|forward|aft|upper|lower", :side),
   )
-  for phrase in phrases.split('|') {
-    expect (phrase, reader.scan(phrase).tokens) == (phrase, [token])
+  for wording in wordings.split('|') {
+    expect (wording, reader.scan(wording).tokens) == (wording, [token])
   }
 }
 
@@ -181,7 +181,7 @@ test "a rate gives way only to a name that goes on past it" {
   expect reader.scan("5 m3 / D.T. oil").tokens == [:volume(5000), :conjunction, :verb(:ignore)]
 }
 
-test "a phrase can't have two meanings" {
+test "a wording can't have two meanings" {
   expect Scanner.new(tanks_named(["3P", "3 p"]), []) fails Mistake {
     message: "'3 p' is both the name of tank 1 in the list and the name of tank 2 in the list",
   }
@@ -256,13 +256,13 @@ type Words = List<Word> where 1 <= it.size <= 3
 type Sense = plain(Token) | cubic_metres | nothing
 data Known { words: List<Word>, sense: Sense }
 
-// A phrase for the lists. It may carry on from the one before, and it's an alias unless it has a
+// A wording for the lists. It may carry on from the one before, and it's an alias unless it has a
 // meaning.
 data Listing { words: Words, carries_on: Bool, meaning: Meaning? }
 type Listings = List<Listing> where it.size <= 6
 
-// A part of an entry: one word, or all of a known phrase but for perhaps an added word.
-type Part = word(Word) | phrase(u8) | broken(u8, Word)
+// A part of an entry: one word, or all of a known wording but for perhaps an added word.
+type Part = word(Word) | wording(u8) | broken(u8, Word)
 
 const reserved: List<Known> = [
   Known { words: [:to], sense: :plain(:marker(:to)) },
@@ -273,9 +273,9 @@ const reserved: List<Known> = [
   Known { words: [:m3], sense: :cubic_metres },
 ]
 
-fn typed(phrase: [Word]) -> Text { phrase.map(word => word.typed).join(" ") }
+fn typed(wording: [Word]) -> Text { wording.map(word => word.typed).join(" ") }
 
-// The first phrase that is known with these words is the one that counts.
+// The first wording that is known with these words is the one that counts.
 fn longest_known(known: [Known], rest: [Word]) -> Known? {
   var best: Known? = none
   for candidate in known {
@@ -331,9 +331,9 @@ fn model_scan(known: [Known], entry: [Word]) -> List<Token> {
       continue
     }
 
-    phrase = found else panic("it was found")
+    wording = found else panic("it was found")
     is_numbering = entry[at] is :no and entry.get(at + 1)?.number is not none
-    match phrase.sense {
+    match wording.sense {
       :plain(:qualifier) if is_numbering => tokens.push(:other)
       :plain(token) => tokens.push(token)
       :nothing => {}
@@ -346,16 +346,16 @@ fn model_scan(known: [Known], entry: [Word]) -> List<Token> {
     }
 
     number = none
-    at += phrase.words.size
+    at += wording.words.size
 
     // A verb's last "to" is a word of its own. An ignored word is no verb.
-    if phrase.sense is :plain(:verb(meaning))
+    if wording.sense is :plain(:verb(meaning))
         and meaning is not :ignore
-        and phrase.words.last() == :to {
+        and wording.words.last() == :to {
       at -= 1
     }
 
-    if phrase.sense is :plain(:tank(_)) and is_near_miss(known, phrase.words, entry[at..]) {
+    if wording.sense is :plain(:tank(_)) and is_near_miss(known, wording.words, entry[at..]) {
       tokens.push(:runs_on)
     }
   }
@@ -372,21 +372,26 @@ fn without_sides(tokens: [Token]) -> List<Token> {
   tokens.map(token => if token is :side { :other } else { token })
 }
 
-test "matches a model that tries every phrase at every word" (
+test "matches a model that tries every wording at every word" (
   listings: Listings,
   parts: [(Part, Spacing)],
 ) {
   var listed = copy reserved, tanks = List<Tank>(), verbs = List<Verb>()
   for listing in listings {
     start = if listing.carries_on { listed[listed.size - 1].words[..] } else { [] }
-    phrase = start + listing.words
-    if listed.any(other => other.words == phrase) { continue }
+    wording = start + listing.words
+    if listed.any(other => other.words == wording) { continue }
     if listing.meaning is some(meaning) {
-      listed.push(Known { words: phrase, sense: :plain(:verb(meaning)) })
-      verbs.push(Verb { phrase: typed(phrase), meaning })
+      listed.push(Known { words: wording, sense: :plain(:verb(meaning)) })
+      verbs.push(Verb { wording: typed(wording), meaning })
     } else {
-      listed.push(Known { words: phrase, sense: :plain(:tank(tanks.size)) })
-      tanks.push(Tank { name: "Z{tanks.size}z", aliases: [typed(phrase)], capacity: 1, opening: 0 })
+      listed.push(Known { words: wording, sense: :plain(:tank(tanks.size)) })
+      tanks.push(Tank {
+        name: "Z{tanks.size}z",
+        aliases: [typed(wording)],
+        capacity: 1,
+        opening: 0,
+      })
     }
   }
 
@@ -395,7 +400,7 @@ test "matches a model that tries every phrase at every word" (
   for (part, spacing) in parts {
     added: List<Word> = match part {
       :word(word) => [word]
-      :phrase(pick) => known[(reserved.size + pick) % known.size].words
+      :wording(pick) => known[(reserved.size + pick) % known.size].words
       :broken(pick, word) => {
         whole = known[(reserved.size + pick) % known.size].words
         whole[..whole.size - 1] + [word] + whole[whole.size - 1..]
@@ -414,7 +419,7 @@ test "matches a model that tries every phrase at every word" (
 
   // Every token is paired with its word, apart from the mark that has none.
   (plain, tokens) = (words.plain(text), reader.scan(text).tokens)
-  expect reader.spell(plain, reader.find_phrases(plain), tokens).filter_map(item => item.at)
+  expect reader.spell(plain, reader.find_wordings(plain), tokens).filter_map(item => item.at)
     == List.filled_by(tokens.size, at => at).filter(at => tokens[at] is not :runs_on)
 }
 

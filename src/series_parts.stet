@@ -73,10 +73,10 @@ fn is_link(token: Token, word: Str) -> Bool {
     or (token is :pause | :conjunction | :sign and word is "and" | "," | ";" | "/" | "&" | "=")
 }
 
-// Pairs the words and known phrases of a plain text with the tokens that they became.
-fn Scanner.spell(self, text: Str, phrases_found: [Match], tokens: [Token]) -> List<Spelled> {
+// Pairs the words and known wordings of a plain text with the tokens that they became.
+fn Scanner.spell(self, text: Str, matches: [Match], tokens: [Token]) -> List<Spelled> {
   var spelled = List<Spelled>(), at: Size = 0, from = 0
-  for found in phrases_found {
+  for found in matches {
     var follows_number = false
     for word in text[from..found.start].words() {
       spelled.push(Spelled { word, at })

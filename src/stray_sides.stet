@@ -38,18 +38,18 @@ fn without_side(key: Str) -> List<Text> {
 
 // Whether the entry has such a name, and a word for port or starboard outside its names and rates.
 // `text` is its plain form, in which the "p.m." of a time is one word.
-fn Scanner.is_side_in_doubt(self, entry: Str, text: Str, phrases_found: [Match]) -> Bool {
-  phrases_found.any(
+fn Scanner.is_side_in_doubt(self, entry: Str, text: Str, matches: [Match]) -> Bool {
+  matches.any(
     found => @terms[found.index] is :token(:tank(_)) and @sided_names.has(@keys[found.index])
   )
-    and @has_stray_side(text, phrases_found)
-    and @has_stray_side(words.plain_without_possessives(entry), phrases_found)
+    and @has_stray_side(text, matches)
+    and @has_stray_side(words.plain_without_possessives(entry), matches)
 }
 
 // This goes by the text, since the tokens don't tell "port" from "aft", or show it inside a verb.
-fn Scanner.has_stray_side(self, text: Str, phrases_found: [Match]) -> Bool {
+fn Scanner.has_stray_side(self, text: Str, matches: [Match]) -> Bool {
   var from = 0
-  for found in phrases_found {
+  for found in matches {
     if @terms[found.index] is not (:token(:tank(_)) | :rate_unit(_)) { continue }
     if has_side(text[from..found.start]) { return true }
     from = found.end - 1

@@ -1,4 +1,4 @@
-// Gathers the phrases that a Scanner searches for, each with one meaning.
+// Gathers the wordings that a Scanner searches for, each with one meaning.
 part of scanner
 
 type Vocabulary { definitions: Map<Text, Definition> = Map() }
@@ -12,8 +12,8 @@ spec fn Vocabulary.extends(self, earlier: Vocabulary) -> Bool {
 
 fn Vocabulary.built_in() -> Vocabulary {
   var vocabulary = Vocabulary {}
-  for (phrases, term) in built_in_terms() {
-    for phrase in phrases.split('|') { vocabulary.define(phrase, term, "a built-in word") }
+  for (wordings, term) in built_in_terms() {
+    for wording in wordings.split('|') { vocabulary.define(wording, term, "a built-in word") }
   }
 
   vocabulary
@@ -46,7 +46,7 @@ fn Vocabulary.define_tank(edit self, id: TankId, tank: Tank) {
 fn Vocabulary.define_verbs(edit self, verbs: [Verb]) {
   claim @extends(old self)
   claim if succeeds {
-    every verb in verbs { @has(words.key(verb.phrase), :token(:verb(verb.meaning))) }
+    every verb in verbs { @has(words.key(verb.wording), :token(:verb(verb.meaning))) }
   }
 
   for verb in verbs {
@@ -56,7 +56,7 @@ fn Vocabulary.define_verbs(edit self, verbs: [Verb]) {
       "a {verb.meaning.name} verb"
     }
 
-    @define(verb.phrase, :token(:verb(verb.meaning)), role)
+    @define(verb.wording, :token(:verb(verb.meaning)), role)
   }
 }
 
@@ -86,27 +86,27 @@ fn Vocabulary.compile(self) -> Scanner {
   Scanner { searcher, keys, terms, stems, next_words, sided_names: @sided_names() }
 }
 
-fn Vocabulary.define(edit self, phrase: Str, term: Term, role: Str) {
+fn Vocabulary.define(edit self, wording: Str, term: Term, role: Str) {
   claim @extends(old self)
-  claim if succeeds { @has(words.key(phrase), term) }
+  claim if succeeds { @has(words.key(wording), term) }
 
-  key = words.key(phrase)
+  key = words.key(wording)
   if key.is_blank() {
-    fail Mistake { message: "'{phrase}' is {role}, but has no word in it" }
+    fail Mistake { message: "'{wording}' is {role}, but has no word in it" }
   }
 
   first = @definitions.get_or_insert(key, Definition { term, role })
   if first.term != term {
-    fail Mistake { message: "'{phrase}' is both {first.role} and {role}" }
+    fail Mistake { message: "'{wording}' is both {first.role} and {role}" }
   }
 }
 
-fn Vocabulary.define_unless_taken(edit self, phrases: Str, token: Token) {
+fn Vocabulary.define_unless_taken(edit self, wordings: Str, token: Token) {
   claim @extends(old self)
 
   definition = Definition { term: :token(token), role: "a built-in word" }
-  for phrase in phrases.split('|') {
-    _ = @definitions.get_or_insert(words.key(phrase), definition)
+  for wording in wordings.split('|') {
+    _ = @definitions.get_or_insert(words.key(wording), definition)
   }
 }
 

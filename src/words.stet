@@ -46,7 +46,7 @@ fn spaced(chars: [Char]) -> Text {
 
 // Returns the plain form of an alias or a verb. The stop that may end it, as in "Stbd.", is left
 // out, since a log needn't have it.
-pub fn key(phrase: Str) -> Text { plain(phrase.trim_suffix(".")) }
+pub fn key(wording: Str) -> Text { plain(wording.trim_suffix(".")) }
 
 pub fn is_number(word: Str) -> Bool { word.bytes.any(byte => byte.is_digit()) and word != "m3" }
 

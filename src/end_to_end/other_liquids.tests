@@ -102,14 +102,14 @@ test "no word is ignored unless it's listed" with scenarios {
 }
 
 test "an ignored word can't have another meaning" with scenarios {
-  (phrase, role) = each(
+  (wording, role) = each(
     ("pumped out", "a discharge verb"),
     ("fpt", "an alias of Fore Peak"),
     ("sea", "a built-in word"),
   )
   with_tool(() => {
-    expect ignoring.with_verbs("{phrase}, ignore").run(["0800 Ballasted FPT 40 m3"])
-      == refusal("'{phrase}' is both {role} and an ignored word")
+    expect ignoring.with_verbs("{wording}, ignore").run(["0800 Ballasted FPT 40 m3"])
+      == refusal("'{wording}' is both {role} and an ignored word")
   })
 }
 
