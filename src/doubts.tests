@@ -1,5 +1,6 @@
-import ./ship { ship_scanner }
 import ./lists
+import ./scanner { Scanner }
+import ./ship { ship_scanner }
 
 fn doubt_in(entry: Str) -> Problem? { first_doubt(ship_scanner().scan(entry).tokens) }
 
@@ -14,7 +15,7 @@ test "an operation that may not have happened" {
 }
 
 test "every contraction of 'not' or 'will' denies, however its apostrophe is typed" {
-  reader = ship_scanner()
+  scanner = ship_scanner()
   apostrophe = each("'", "’", "`", "")
   stems = "is|are|ai|was|were|has|have|had|do|does|did|ca|could|wo|would|sha|should|might|must|need"
   var contractions = stems.split('|').map(stem => "{stem}n{apostrophe}t")
@@ -23,7 +24,7 @@ test "every contraction of 'not' or 'will' denies, however its apostrophe is typ
   }
 
   for word in contractions {
-    expect (word, first_doubt(reader.scan("{word} ballasted FPT 5 m3").tokens)) == (word, :denied)
+    expect (word, first_doubt(scanner.scan("{word} ballasted FPT 5 m3").tokens)) == (word, :denied)
   }
 }
 
@@ -72,7 +73,7 @@ test "of a doubtful quantity and an unclear name, the first gives the reason" {
 fn doubt_among_wings(entry: Str) -> Problem? {
   names = ["No.4 Stbd", "No.4 Stbd. Wing", "No.5 Stbd", "No.5 Stbd Wing Inner", "WBT", "WBT 2"]
   tanks = lists.read_tanks("name,capacity_litres\n" + names.map(name => "{name},9\n").join(""))
-  first_doubt(scanner.Scanner.new(tanks, lists.read_verbs(ship.verb_list)).scan(entry).tokens)
+  first_doubt(Scanner.new(tanks, lists.read_verbs(ship.verb_list)).scan(entry).tokens)
 }
 
 test "a longer alias that is punctuated differently doesn't pass for the shorter" {
@@ -116,7 +117,7 @@ test "a longer alias with something put in or left out doesn't pass for the shor
   })
 
   entry = "5 L into {shorter} {typed(logged)} {rest}"
-  tokens = scanner.Scanner.new(tanks, []).scan(entry).tokens
+  tokens = Scanner.new(tanks, []).scan(entry).tokens
   expect tokens.has(:tank(1)) or (entry, first_doubt(tokens)) == (entry, :unclear_tank)
 }
 
@@ -138,8 +139,7 @@ test "a shorter alias can end a phrase, and a longer one can have a point" {
 
 test "two aliases of one tank raise no doubt about each other" {
   tanks = lists.read_tanks("name,capacity_litres,aliases\nWBT,5,WBT Main")
-  expect first_doubt(scanner.Scanner.new(tanks, []).scan("WBT, main pump, WBT manually").tokens)
-    is none
+  expect first_doubt(Scanner.new(tanks, []).scan("WBT, main pump, WBT manually").tokens) is none
 }
 
 test "ordinary remarks raise no doubt" {
@@ -156,6 +156,6 @@ test "ordinary remarks raise no doubt" {
 
 test "the officer's lists may take over a doubtful word" {
   tanks = lists.read_tanks("name,capacity_litres\nAft,5")
-  tokens = scanner.Scanner.new(tanks, lists.read_verbs("started, valve")).scan("started aft").tokens
+  tokens = Scanner.new(tanks, lists.read_verbs("started, valve")).scan("started aft").tokens
   expect tokens == [:verb(:valve), :tank(0)]
 }

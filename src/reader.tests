@@ -2,7 +2,7 @@ import ./lists
 import ./ship { ship_reader, ship_scanner }
 
 // What becomes of an entry if the verb list has no ignored word.
-fn as_before(entry: Str) -> Reading { readings.interpret(ship_scanner().scan(entry)) }
+fn read_without_ignored(entry: Str) -> Reading { readings.interpret(ship_scanner().scan(entry)) }
 
 test "a sounding of another liquid is passed over, unless it names a listed tank" {
   expect ship_reader().read("Gauged FW 120 m3") == :unrelated
@@ -20,7 +20,7 @@ test "an ignored wording doesn't cover a doubt about an operation" {
     ("potable", "Ballasted 5 m3 into No.3 DB potable"),
   )
   reading = ship_reader("{wording}, ignore").read(entry)
-  expect reading is :unresolved(_) and reading == as_before(entry)
+  expect reading is :unresolved(_) and reading == read_without_ignored(entry)
 }
 
 test "a tank inside an ignored wording isn't booked" {
@@ -54,8 +54,8 @@ table Piece  | typed: Str           | kind: Kind {
 
 type Pieces = List<Piece> where it.size <= 6
 
-test "an entry is passed over, or else is read as before" (entries: [Pieces]) {
-  (reader, before) = (ship_reader(), ship_scanner())
+test "an entry is passed over, or else is read as if no word were ignored" (entries: [Pieces]) {
+  (reader, without_ignored) = (ship_reader(), ship_scanner())
   for pieces in entries {
     entry = pieces.map(piece => piece.typed).join(" ")
     kinds = pieces.map(piece => piece.kind)
@@ -65,7 +65,7 @@ test "an entry is passed over, or else is read as before" (entries: [Pieces]) {
     } else if kinds.has(:ignored_over_verb) {
       :unresolved(:mixed_liquids)
     } else {
-      readings.interpret(before.scan(entry))
+      readings.interpret(without_ignored.scan(entry))
     }
 
     expect (entry, reader.read(entry)) == (entry, expected)
@@ -95,18 +95,18 @@ test "wordings that are ignored don't disturb the others" (
   }
 
   with_ignored = reader.with_ignored else panic("three wordings are ignored")
-  before = ship_scanner()
+  without_ignored = ship_scanner()
   for parts in entries {
     entry = parts.map(picks => spelled(picks)).join(" ")
     scanned = with_ignored.scan(entry)
     if not scanned.tokens.has(:verb(:ignore)) {
-      expect (entry, scanned) == (entry, before.scan(entry))
+      expect (entry, scanned) == (entry, without_ignored.scan(entry))
     }
 
-    // Whatever is ignored beside it, an operation is booked as before, or else is listed.
+    // Whatever is ignored beside it, an operation is read as if nothing were, or else is listed.
     operation = "Ballasted APT 9 m3 {entry}"
     reading = reader.read(operation)
     expect reading == :unresolved(:mixed_liquids)
-      or reading == readings.interpret(before.scan(operation))
+      or reading == readings.interpret(without_ignored.scan(operation))
   }
 }

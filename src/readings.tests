@@ -46,12 +46,12 @@ test "a second quantity is neither dropped nor added" {
 }
 
 test "two quantities in one phrase are booked once only if each has its own tank" {
-  reader = ship_scanner()
+  scanner = ship_scanner()
   (first, second) = (each(0..3), each(0..3))
   var parts: List<Text> = ["", "from FPT", "", "into APT", ""]
   parts[2 * first].add(" 5 L")
   parts[2 * second].add(" 5 L")
-  expect interpret(reader.scan("Pumped {parts.join(" ")}"))
+  expect interpret(scanner.scan("Pumped {parts.join(" ")}"))
     == if (first - second).abs() == 1 {
       moves(fore, aft, 5)
     } else {
@@ -97,22 +97,22 @@ test "an entry in doubt moves no water" {
 }
 
 test "no sign parts a tank from the side that follows it" {
-  reader = ship_scanner()
+  scanner = ship_scanner()
   for sign in ship.signs() {
     for side in ["Stbd", "S", "SB", "PS", "SS"] {
       entry = "Ballasted 5 m3 into No.3 DB {sign} {side}"
-      expect (entry, interpret(reader.scan(entry))) is (_, :unresolved(_))
+      expect (entry, interpret(scanner.scan(entry))) is (_, :unresolved(_))
     }
   }
 }
 
 test "no sign or single word parts a tank from the side before it" {
-  reader = ship_scanner()
+  scanner = ship_scanner()
   gaps: List<Text> = ["side", "wing", "side tank", "ballast tk"]
   for side in ["Port", "Stbd", "P", "SB", "centre", "fwd", "upper"] {
     for gap in gaps + ["", "~", "|", "= ="] {
       entry = "Ballasted {side} {gap} No.3 DB 5 m3"
-      expect (entry, interpret(reader.scan(entry))) == (entry, :unresolved(:unclear_tank))
+      expect (entry, interpret(scanner.scan(entry))) == (entry, :unresolved(:unclear_tank))
     }
   }
 
@@ -127,7 +127,7 @@ test "a time, a rate or a mistyped number is never booked as the quantity" {
 }
 
 test "a quantity that may have been taken for a rate per second isn't replaced by the next" {
-  reader = ship_scanner()
+  scanner = ship_scanner()
   for rate in ["m3 / S", "L/s", "ltrs./sec", "cbm per second", "m3 a second", "t/s"] {
     for wording in [
       "Ballasted 3P 50 ~ 60 m3",
@@ -139,7 +139,7 @@ test "a quantity that may have been taken for a rate per second isn't replaced b
       "Deballasted APT 5 L; ballasted 3P 50 ~ 60 m3",
     ] {
       entry = wording.replace("~", rate)
-      expect (entry, interpret(reader.scan(entry))) == (entry, :unresolved(:several_quantities))
+      expect (entry, interpret(scanner.scan(entry))) == (entry, :unresolved(:several_quantities))
     }
   }
 }
@@ -172,25 +172,25 @@ test "no part of a range, a sum, a decimal or a signed number is booked as the q
 }
 
 test "the second of two numbers is never booked by itself, whatever sign is between them" {
-  reader = ship_scanner()
+  scanner = ship_scanner()
   (first, second) = each(("20", "30"), ("50", "5"), ("1000", "1200"), ("5000", "60"))
   for sign in ship.signs() {
     // A time of day can end a phrase, so "1000, 1200 ltrs" is a time and a quantity.
     if first == "1000" and sign is ',' | ';' | '.' { continue }
     for gap in ["{sign}", " {sign}", "{sign} ", " {sign} ", " +{sign}- "] {
       entry = "Ballasted FPT with {first}{gap}{second} ltrs"
-      expect (entry, interpret(reader.scan(entry))) is (_, :unresolved(_))
+      expect (entry, interpret(scanner.scan(entry))) is (_, :unresolved(_))
     }
   }
 }
 
 test "no sign before a number makes it lose its start" {
-  reader = ship_scanner()
+  scanner = ship_scanner()
   number = each(".5", "·5", "O.5", "l50")
   for sign in ship.signs() {
     if sign == '.' { continue }  // In "FPT...5 m3", the points only lead to the number.
     entry = "Ballasted FPT{sign}{number} m3"
-    expect (entry, interpret(reader.scan(entry))) is (_, :unresolved(_))
+    expect (entry, interpret(scanner.scan(entry))) is (_, :unresolved(_))
   }
 }
 
@@ -224,39 +224,46 @@ table Sound | gapped: Str {
 
 fn Sound.entry(self) -> Text { @gapped.replace("~", "") }
 
-// The entry with the word in each of its gaps in turn.
-fn Sound.entries_with(self, word: Str) -> List<Text> {
-  parts = @gapped.split('~').list()
-  var entries = List<Text>()
-  for gap in 1..parts.size {
-    entries.push(parts[..gap].join("") + word + parts[gap..].join(""))
-  }
-
-  entries
+// The text once for each ~ in it, with the word in that gap and nothing in the others.
+fn with_word_in_each_gap(gapped: Str, word: Str) -> List<Text> {
+  stretches = gapped.split('~').list()
+  List.filled_by(stretches.size - 1, gap => {
+    stretches[..=gap].join("") + word + stretches[gap + 1..].join("")
+  })
 }
+
+// The text once for each place before, between or after its words, with a ~ in that place.
+fn with_each_place_marked(text: Str) -> List<Text> {
+  with_word_in_each_gap("~{text.words().map(word => " {word} ~").join("")}", "~")
+}
+
+expect with_word_in_each_gap("~a ~b~", "X") == ["Xa b", "a Xb", "a bX"]
+
+expect with_each_place_marked("a b").map(text => text.words().list().join(" "))
+  == ["~ a b", "a ~ b", "a b ~"]
 
 type Few = List<Sound> where it.size <= 2
 
 test "a quantity beside a level word moves no water" (before: Few, sound: Sound, after: Few) {
-  reader = ship_scanner()
+  scanner = ship_scanner()
   start = before.map(other => "{other.entry()}; ").join("")
   end = after.map(other => "; {other.entry()}").join("")
-  expect interpret(reader.scan("{start}{sound.entry()}{end}")) is :resolved(_)
+  expect interpret(scanner.scan("{start}{sound.entry()}{end}")) is :resolved(_)
   for word in level_words {
-    for entry in sound.entries_with(word) {
-      expect (entry, interpret(reader.scan("{start}{entry}{end}")))
+    for entry in with_word_in_each_gap(sound.gapped, word) {
+      expect (entry, interpret(scanner.scan("{start}{entry}{end}")))
         == (entry, :unresolved(:qualified))
     }
   }
 }
 
 test "a level word reaches across an abbreviation's point, in either direction" {
-  reader = ship_scanner()
+  scanner = ship_scanner()
   short = each("qty.", "QTY.", "q'ty.", "Vol.", "amt.", "approx.", "abt.", "est. qty. abt.")
-  expect interpret(reader.scan("Ballasted FPT, {short} 5 m3")) == moves(:sea, fore, 5000)
+  expect interpret(scanner.scan("Ballasted FPT, {short} 5 m3")) == moves(:sea, fore, 5000)
   for word in level_words {
     for phrase in ["{word} {short} 5 m3", "5 m3 {short} ballast {word}"] {
-      expect (phrase, interpret(reader.scan("Ballasted FPT, {phrase}")))
+      expect (phrase, interpret(scanner.scan("Ballasted FPT, {phrase}")))
         == (phrase, :unresolved(:qualified))
     }
   }
@@ -310,9 +317,7 @@ test "a listed alias or verb keeps its meaning, though a level word overlaps it"
   expect_listed_meaning(lead, listed)
 }
 
-// The claims about what is booked would hold if nothing ever were. So the rest of this file writes
-// entries from known movements, and expects to get those back. A is the source, B the destination
-// and Q the quantity.
+// Clear ways to log an operation. A is the source, B the destination and Q the quantity.
 table Wording    | typed: Str                            | from_sea: Bool | to_sea: Bool {
   fill           | "Ballasted B Q"                       | true           | false
   fill_last      | "Q filled in B at 200 m3/h"           | true           | false
@@ -362,12 +367,14 @@ fn Logged.movement(self) -> Movement {
   }
 }
 
+// The claims about what is booked would hold if nothing ever were. So this writes entries from
+// known movements, and expects to get those back.
 test "clear wordings are booked as they were meant" (first: Logged, others: [Logged]) {
-  reader = ship_scanner()
+  scanner = ship_scanner()
   logged = [first] + others
   for joint in ["; ", ", then ", " and 0900 "] {
     entry = "0800 " + logged.map(operation => operation.text()).join(joint)
-    expect (entry, interpret(reader.scan(entry)))
+    expect (entry, interpret(scanner.scan(entry)))
       == (entry, :resolved(logged.map(operation => operation.movement())))
   }
 }
@@ -383,7 +390,7 @@ test "an operation with no quantity is never lost in one about other tanks" (
   also_lost: FewLogged,
   next: Logged,
 ) {
-  reader = ship_scanner()
+  scanner = ship_scanner()
   run = [lost] + also_lost + [next]
   has_other_tanks = List
     .filled_by(run.size - 1, at => at + 1)
@@ -393,7 +400,7 @@ test "an operation with no quantity is never lost in one about other tanks" (
     + [next.text()]
   for joint in ["; ", ". ", ", then ", " and 0900 "] {
     entry = texts.join(joint)
-    expect (entry, interpret(reader.scan(entry)) == :unresolved(:no_quantity))
+    expect (entry, interpret(scanner.scan(entry)) == :unresolved(:no_quantity))
       == (entry, has_other_tanks)
   }
 }
@@ -417,13 +424,13 @@ table Remark | typed: Str {
 }
 
 test "a remark never adds to what is booked, or changes it" (logged: Logged, tank: ShipTank) {
-  reader = ship_scanner()
+  scanner = ship_scanner()
   unclear: List<Text> = ["Ballasted 5 m3", "Pumped 5 m3 from FPT at sea", "Pumped 5 m3 into APT"]
   for operation in [logged.text()] + unclear {
-    alone = interpret(reader.scan(operation))
+    alone = interpret(scanner.scan(operation))
     for remark in Remark.all.map(remark => remark.typed.replace("~", tank_names[tank])) {
       for entry in ["{operation}, {remark}", "{remark}; {operation}", "{operation} and {remark}"] {
-        reading = interpret(reader.scan(entry))
+        reading = interpret(scanner.scan(entry))
         expect reading is :unresolved(_) or (entry, reading) == (entry, alone)
       }
     }
@@ -478,14 +485,14 @@ table Break | is_allowed: Bool | typed: Str {
 type Lead = List<(Nearby, u8, Break)> where it.size <= 3
 
 test "a loose quantity is booked just if every word around it is allowed" (lead: Lead) {
-  reader = ship_scanner()
+  scanner = ship_scanner()
   start = lead.map(((word, pick, gap)) => "{word.choice(pick)}{gap.typed}").join("")
   is_lead_allowed = lead.all(((word, _, gap)) => word.is_allowed and gap.is_allowed)
   for nearby in Nearby.all {
     for word in nearby.typed.split('|') {
       for end in ["{word}, 5 m3", "5 m3 {word}", "5 m3 {word}. FW checked"] {
         entry = "Deballasted FPT at dawn, {start}{end}"
-        expect (entry, interpret(reader.scan(entry)))
+        expect (entry, interpret(scanner.scan(entry)))
           == if is_lead_allowed and nearby.is_allowed {
             (entry, moves(fore, :sea, 5000))
           } else {
@@ -497,12 +504,12 @@ test "a loose quantity is booked just if every word around it is allowed" (lead:
 }
 
 test "a quantity in a remark never completes an operation" (before: [Logged], logged: Logged) {
-  reader = ship_scanner()
+  scanner = ship_scanner()
   start = before.map(operation => "{operation.text()}; ").join("")
   unmeasured = logged.unmeasured()
   for remark in ["FW consumption 12 m3", "12 m3 of sludge", "FW, qty. 12 m3", "tank 12 m3"] {
     for entry in ["{start}{unmeasured}, {remark}", "{start}{remark}. {unmeasured}"] {
-      expect (entry, interpret(reader.scan(entry))) is (_, :unresolved(_))
+      expect (entry, interpret(scanner.scan(entry))) is (_, :unresolved(_))
     }
   }
 }
@@ -556,20 +563,19 @@ test "a word for the shore stops an entry just if 'total' would, and the sea is 
   tail: Tail,
   pick: u8,
 ) {
-  reader = ship_scanner()
+  scanner = ship_scanner()
   logged = [first] + others
   word = shore_words[Int(pick) % shore_words.size]
-  parts = (logged.map(operation => operation.text()).join("; ") + tail.typed).words().list()
-  for gap in 0..=parts.size {
-    gapped = "{parts[..gap].join(" ")} ~ {parts[gap..].join(" ")}"
-    with_unknown = interpret(reader.scan(gapped.replace("~", "quay")))
-    counts = interpret(reader.scan(gapped.replace("~", "total"))) == :unresolved(:qualified)
-    edited = parts[..gap].count(part => part.ends_with(";"))
+  text = logged.map(operation => operation.text()).join("; ") + tail.typed
+  for gapped in with_each_place_marked(text) {
+    with_unknown = interpret(scanner.scan(gapped.replace("~", "quay")))
+    counts = interpret(scanner.scan(gapped.replace("~", "total"))) == :unresolved(:qualified)
+    edited = gapped.cut('~').0.count(";")
     is_stopped =
       counts and with_unknown is :resolved(movements) and is_sea_assumed(logged, edited, movements)
     expected: Reading = if is_stopped { :unresolved(:sea_in_doubt) } else { with_unknown }
     entry = gapped.replace("~", word)
-    expect (entry, interpret(reader.scan(entry))) == (entry, expected)
+    expect (entry, interpret(scanner.scan(entry))) == (entry, expected)
   }
 }
 
@@ -587,7 +593,7 @@ test "a remark that names the sea doesn't settle where landed water went" {
   expect reading_of("Opened FPT to sea, 5 L, {word}") == moves(fore, :sea, 5)
 }
 
-test "a word for the shore leaves the older reasons as they were" {
+test "where an unknown word would stop an entry, a word for the shore gives the same reason" {
   entry = each(
     "Deballasted ~ and FPT 5 m3",
     "Deballasted 5 m3 FPT and ~",
@@ -624,14 +630,12 @@ test "a word for an order or a limit is treated as 'should' or 'until' is" (
   logged: Logged,
   tail: Tail,
 ) {
-  reader = ship_scanner()
-  parts = "{logged.text()}{tail.typed}".words().list()
-  for gap in 0..=parts.size {
-    gapped = "{parts[..gap].join(" ")} ~ {parts[gap..].join(" ")}"
+  scanner = ship_scanner()
+  for gapped in with_each_place_marked("{logged.text()}{tail.typed}") {
     for word in Synonym.all {
       entry = gapped.replace("~", word.typed)
-      expect (entry, interpret(reader.scan(entry)))
-        == (entry, interpret(reader.scan(gapped.replace("~", word.model))))
+      expect (entry, interpret(scanner.scan(entry)))
+        == (entry, interpret(scanner.scan(gapped.replace("~", word.model))))
     }
   }
 }
@@ -697,7 +701,7 @@ test "a series is read as if its operation were written once for each tank" (
   others: Members,
   has_each: Bool,
 ) {
-  reader = ship_scanner()
+  scanner = ship_scanner()
   var members: List<Member> = [first, ((first.0 + skip) % 4, first.2, first.1)]
   for other in others {
     if not members.any(member => member.0 == other.0) { members.push(other) }
@@ -717,14 +721,14 @@ test "a series is read as if its operation were written once for each tank" (
     for setting in Setting.all {
       entry = setting.typed.replace("~", frame.typed.replace("~", written))
 
-      // Before a verb, a semicolon may part two operations, which a later test is about.
+      // Before a verb, a semicolon may part two operations, which `ends_in` is tested on.
       if setting is :loose_first and frame is :verb_last | :final_quantity and written.has(';') {
         continue
       }
 
       spelled_out = singles.map(single => frame.typed.replace("~", single)).join(". ")
-      expect (entry, interpret(reader.scan(entry)))
-        == (entry, interpret(reader.scan(setting.typed.replace("~", spelled_out))))
+      expect (entry, interpret(scanner.scan(entry)))
+        == (entry, interpret(scanner.scan(setting.typed.replace("~", spelled_out))))
     }
   }
 }
@@ -746,7 +750,7 @@ test "what leaves one end of a transfer is what reaches the other" (
   amounts: Amounts,
   has_each: Bool,
 ) {
-  reader = ship_scanner()
+  scanner = ship_scanner()
   tanks = [0, 3, 2][..amounts.size]
   parts = amounts.map(amount => if has_each { amounts[0] } else { amount })
   sum = parts.sum(part => Int(part))
@@ -772,12 +776,12 @@ test "what leaves one end of a transfer is what reaches the other" (
       }
 
       operation = wording.typed.replace("Q", "{whole} L").replace("~", written)
-      expect (operation, interpret(reader.scan(operation))) == (operation, expected)
+      expect (operation, interpret(scanner.scan(operation))) == (operation, expected)
 
       // Another operation's quantity is no part of the sum.
       entry = "{operation}. Deballasted FPT, qty. 1 L"
       last = Movement { from: fore, to: :sea, litres: 1 }
-      expect (entry, interpret(reader.scan(entry)))
+      expect (entry, interpret(scanner.scan(entry)))
         == (entry, if whole == sum { :resolved(movements + [last]) } else { expected })
     }
   }
@@ -823,9 +827,9 @@ test "no part of a series is booked without the rest" {
 
 test "a doubt about the name of any tank stops its series" {
   tanks = lists.read_tanks("name,capacity_litres\nFPT,9\nWBT,9\nWBT 2,9")
-  reader = Scanner.new(tanks, lists.read_verbs(ship.verb_list))
-  expect interpret(reader.scan("Ballasted FPT 5 L, WBT 2,100 L")) == :unresolved(:unclear_tank)
-  expect interpret(reader.scan("Ballasted FPT 5 L, WBT 3,100 L")) is :resolved([_, _])
+  scanner = Scanner.new(tanks, lists.read_verbs(ship.verb_list))
+  expect interpret(scanner.scan("Ballasted FPT 5 L, WBT 2,100 L")) == :unresolved(:unclear_tank)
+  expect interpret(scanner.scan("Ballasted FPT 5 L, WBT 3,100 L")) is :resolved([_, _])
 }
 
 test "an entry that can be booked without a series is" {
@@ -878,13 +882,11 @@ test "beside a pump or valve verb, a sounding verb is read as 'total' is" (
   logged: Logged,
   tail: Tail,
 ) {
-  reader = ship_scanner()
+  scanner = ship_scanner()
   for operation in [logged.text(), "Opened FPT", "Pilot away, 1430 L pumped from FPT to APT"] {
-    parts = "{operation}{tail.typed}".words().list()
-    for gap in 0..=parts.size {
-      gapped = "{parts[..gap].join(" ")} ~ {parts[gap..].join(" ")}"
-      expect (gapped, interpret(reader.scan(gapped.replace("~", "gauged"))))
-        == (gapped, interpret(reader.scan(gapped.replace("~", "total"))))
+    for gapped in with_each_place_marked("{operation}{tail.typed}") {
+      expect (gapped, interpret(scanner.scan(gapped.replace("~", "gauged"))))
+        == (gapped, interpret(scanner.scan(gapped.replace("~", "total"))))
     }
   }
 }
@@ -943,24 +945,23 @@ test "a stray side stops just the names that a side would turn into another tank
     (sibling.typed.replace("~", listed_side), []),
   ]
   tanks = names.map(((name, aliases)) => lists.Tank { name, aliases, capacity: 9, opening: 0 })
-  reader = Scanner.new(tanks, lists.read_verbs(ship.verb_list))
+  scanner = Scanner.new(tanks, lists.read_verbs(ship.verb_list))
   for gapped in side_gaps {
     for name in ["No.4 DB", "4C"] {
-      parts = gapped.replace("N", name).split('~').map(part => Text(part))
-      without_side = interpret(reader.scan(parts.join("")))
-      expect (parts, without_side) is (_, :resolved(_) | :sounded(_))
+      named = gapped.replace("N", name)
+      without_side = interpret(scanner.scan(named.replace("~", "")))
+      expect (named, without_side) is (_, :resolved(_) | :sounded(_))
 
-      // These words keep the side from standing next to a name, which older rules are about.
-      for gap in 1..parts.size {
-        expected: Reading = if not sibling.is_by_side or name == "4C" {
-          without_side
-        } else {
-          :unresolved(if without_side is :sounded(_) { :unclear_sounding } else { :unclear_tank })
-        }
+      expected: Reading = if not sibling.is_by_side or name == "4C" {
+        without_side
+      } else {
+        :unresolved(if without_side is :sounded(_) { :unclear_sounding } else { :unclear_tank })
+      }
 
-        for side in port_or_starboard {
-          entry = "{parts[..gap].join("")} as seen {side} by crew {parts[gap..].join("")}"
-          expect (entry, interpret(reader.scan(entry))) == (entry, expected)
+      // These words keep the side from standing next to a name, where another rule would catch it.
+      for side in port_or_starboard {
+        for entry in with_word_in_each_gap(named, " as seen {side} by crew ") {
+          expect (entry, interpret(scanner.scan(entry))) == (entry, expected)
         }
       }
     }
@@ -969,7 +970,7 @@ test "a stray side stops just the names that a side would turn into another tank
 
 test "a side is stray wherever it's outside a name, a time or a rate" {
   verbs = lists.read_verbs("{ship.verb_list}\nballasted port, fill")
-  reader = Scanner.new(lists.read_tanks(ship.tank_list), verbs)
+  scanner = Scanner.new(lists.read_tanks(ship.tank_list), verbs)
   entry = each(
     "Ballasted port No.3 DB 5 L",
     "Ballasted No.3 DB 5 L 'S'",
@@ -979,7 +980,7 @@ test "a side is stray wherever it's outside a name, a time or a rate" {
     "Ballasted No.3 DB, FW, 5 L in port",
     "Ballasted No.3 DB 5 L ashore in port",
   )
-  expect interpret(reader.scan(entry)) == :unresolved(:unclear_tank)
+  expect interpret(scanner.scan(entry)) == :unresolved(:unclear_tank)
 }
 
 test "another side, or a possessive, raises no doubt from afar" {
@@ -1017,13 +1018,13 @@ test "a 'to', 'into' or 'from' is obeyed, even as the last word of a listed verb
   tanks = lists.read_tanks(ship.tank_list)
   verb_alone = Scanner.new(tanks, [lists.Verb { wording: "let run", meaning }])
   wordings: List<Text> = ["Let run TO", "let-run into.", "let run (from)"]
-  reader = Scanner.new(tanks, wordings.map(wording => lists.Verb { wording, meaning }))
+  scanner = Scanner.new(tanks, wordings.map(wording => lists.Verb { wording, meaning }))
   for (before, after) in entries {
     (start, end) =
       (before.map(word => word.typed).join(" "), after.map(word => word.typed).join(" "))
     for word in ["to", "into", "from"] {
       for entry in ["{start} let run {word} {end}", "5 m3 {start} let run {word} {end}"] {
-        reading = interpret(reader.scan(entry))
+        reading = interpret(scanner.scan(entry))
         expect (entry, reading) == (entry, interpret(verb_alone.scan(entry)))
 
         place: Place = match after.first() {
@@ -1042,6 +1043,6 @@ test "a 'to', 'into' or 'from' is obeyed, even as the last word of a listed verb
 
 test "a verb that ends in another word is taken whole" {
   verb = each("pumped in", "pumped onto", "pumped to sea", "filled ex", "from hose")
-  reader = Scanner.new(lists.read_tanks(ship.tank_list), lists.read_verbs("{verb}, fill"))
-  expect reader.scan("{verb} FPT").tokens == [:verb(:fill), :tank(0)]
+  scanner = Scanner.new(lists.read_tanks(ship.tank_list), lists.read_verbs("{verb}, fill"))
+  expect scanner.scan("{verb} FPT").tokens == [:verb(:fill), :tank(0)]
 }

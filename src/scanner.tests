@@ -50,7 +50,7 @@ fn rate_endings() -> List<Text> {
 }
 
 test "every unit has its own size, and none is a quantity in a rate" {
-  reader = ship_scanner()
+  scanner = ship_scanner()
   units: List<(Text, Token)> = [
     ("L|ltr|ltrs|litre|litres|liter|liters", :volume(7)),
     ("m3|m³|m^3|cbm|cum|cu m|cubic metre|cubic metres|cubic meter|cubic meters", :volume(7000)),
@@ -60,10 +60,10 @@ test "every unit has its own size, and none is a quantity in a rate" {
   rates = rate_endings()
   for (names, token) in units {
     for unit in names.split('|') {
-      expect (unit, reader.scan("7 {unit}").tokens) == (unit, [token])
+      expect (unit, scanner.scan("7 {unit}").tokens) == (unit, [token])
       for rate in rates {
         is_per_second = words.key(rate).words().last() is some("s" | "sec" | "second")
-        expect (unit, rate, reader.scan("7 {unit}{rate}").tokens)
+        expect (unit, rate, scanner.scan("7 {unit}{rate}").tokens)
           == (unit, rate, [if is_per_second { :per_second } else { :other }])
       }
     }
@@ -72,7 +72,7 @@ test "every unit has its own size, and none is a quantity in a rate" {
 
 // These are written out again, so that a word can't be lost from the scanner unnoticed.
 test "every built-in word is known" {
-  reader = ship_scanner()
+  scanner = ship_scanner()
   (wordings, token): (Str, Token) = each(
     ("from|fm|ex|out of", :marker(:from)),
     ("to|into|->|→", :marker(:to)),
@@ -94,19 +94,19 @@ test "every built-in word is known" {
     ("fwd|forward|aft|upper|lower", :side),
   )
   for wording in wordings.split('|') {
-    expect (wording, reader.scan(wording).tokens) == (wording, [token])
+    expect (wording, scanner.scan(wording).tokens) == (wording, [token])
   }
 }
 
 test "only the point of a built-in abbreviation is told from a full stop" {
-  reader = ship_scanner()
+  scanner = ship_scanner()
   for short in "qty|qnty|qtty|quant|vol|amt|approx|apprx|appr|abt|ca|est|calc".split('|') {
-    expect (short, reader.scan("{short}. 5 L").tokens) == (short, [:other, :point, :volume(5)])
+    expect (short, scanner.scan("{short}. 5 L").tokens) == (short, [:other, :point, :volume(5)])
   }
 
-  expect reader.scan("max. 5 L until. ").tokens
+  expect scanner.scan("max. 5 L until. ").tokens
     == [:qualifier, :point, :volume(5), :qualifier, :pause]
-  expect reader.scan("done. qty, qty FPT. ").tokens
+  expect scanner.scan("done. qty, qty FPT. ").tokens
     == [:other, :pause, :other, :pause, :other, :tank(0), :pause]
 }
 
@@ -136,17 +136,17 @@ test series_parts_of {
 }
 
 test "only the listed signs, and 'and', join the parts of a series" {
-  reader = ship_scanner()
+  scanner = ship_scanner()
   allowed = ",;:/&=()[]\{}-" + "'\"`#_"  // The last few are ignored wherever they stand.
   for sign in ship.signs() {
-    parts = reader.scan("FPT 5 L {sign} APT {sign} 6 L, 3P/FPT").series_parts
+    parts = scanner.scan("FPT 5 L {sign} APT {sign} 6 L, 3P/FPT").series_parts
     is_allowed = allowed.chars.any(c => c == sign)
     expect (sign, parts[2].joint is :parted, parts[3].joint is :parted)
       == (sign, not is_allowed, not is_allowed)
   }
 
   for word in ["and", "AND", "then", "the", "tk", "to", "or", "with", "0800", "approx."] {
-    expect (word, reader.scan("FPT 5 L {word} APT 6 L, 3P/FPT").series_parts[2].joint is :parted)
+    expect (word, scanner.scan("FPT 5 L {word} APT 6 L, 3P/FPT").series_parts[2].joint is :parted)
       == (word, word.lower_ascii() != "and")
   }
 }
@@ -160,25 +160,25 @@ test "a name that begins as a rate ends is scanned as any other name is" {
   endings = rate_endings()
   names = endings.map(ending => "{words.key(ending).words().last() else ""}.Q.")
   tanks = tanks_named(Set.of(names).keys())
-  reader = Scanner.new(tanks, lists.read_verbs(ship.verb_list))
+  scanner = Scanner.new(tanks, lists.read_verbs(ship.verb_list))
   for at, ending in endings {
     id = tanks.find_where(tank => tank.name == names[at]) else panic("it's listed")
     link = ending[..ending.size - names[at].size + 3]
     entry = "Filled 50 {unit}{ending}.Q. 60 m3"
     expected = scan("Filled 50 {unit}{link}FPT 60 m3")
       .map(token => if token is :tank(_) { :tank(id) } else { token })
-    expect (entry, reader.scan(entry).tokens) == (entry, expected)
+    expect (entry, scanner.scan(entry).tokens) == (entry, expected)
   }
 }
 
 test "a rate gives way only to a name that goes on past it" {
   verbs = lists.read_verbs("H.F.O., ignore\nD.T. oil, ignore\nday filled, fill")
-  reader = Scanner.new(tanks_named(["H", "D.T.", "P/H Wing"]), verbs)
-  expect reader.scan(each("5 m3/h", "5 m3 H", "5 m3/d", "5 m3 p/h")).tokens == [:other]
-  expect reader.scan("5 m3 H.F.O.").tokens == [:other, :other, :other]
-  expect reader.scan("5 m3/day filled").tokens == [:other, :other]
-  expect reader.scan("5 m3 p/h wing").tokens == [:volume(5000), :tank(2)]
-  expect reader.scan("5 m3 / D.T. oil").tokens == [:volume(5000), :conjunction, :verb(:ignore)]
+  scanner = Scanner.new(tanks_named(["H", "D.T.", "P/H Wing"]), verbs)
+  expect scanner.scan(each("5 m3/h", "5 m3 H", "5 m3/d", "5 m3 p/h")).tokens == [:other]
+  expect scanner.scan("5 m3 H.F.O.").tokens == [:other, :other, :other]
+  expect scanner.scan("5 m3/day filled").tokens == [:other, :other]
+  expect scanner.scan("5 m3 p/h wing").tokens == [:volume(5000), :tank(2)]
+  expect scanner.scan("5 m3 / D.T. oil").tokens == [:volume(5000), :conjunction, :verb(:ignore)]
 }
 
 test "a wording can't have two meanings" {
@@ -411,15 +411,15 @@ test "matches a model that tries every wording at every word" (
     for word in added { text.add("{spacing.typed}{word.typed}") }
   }
 
-  reader = Scanner.new(tanks, verbs)
+  scanner = Scanner.new(tanks, verbs)
   expected = without_sides(model_scan(known, entry))
   for variant in [text, text.upper_ascii()] {
-    expect (variant, without_sides(reader.scan(variant).tokens)) == (variant, expected)
+    expect (variant, without_sides(scanner.scan(variant).tokens)) == (variant, expected)
   }
 
   // Every token is paired with its word, apart from the mark that has none.
-  (plain, tokens) = (words.plain(text), reader.scan(text).tokens)
-  expect reader.spell(plain, reader.find_wordings(plain), tokens).filter_map(item => item.at)
+  (plain, tokens) = (words.plain(text), scanner.scan(text).tokens)
+  expect scanner.spell(plain, scanner.find_wordings(plain), tokens).filter_map(item => item.at)
     == List.filled_by(tokens.size, at => at).filter(at => tokens[at] is not :runs_on)
 }
 
@@ -446,35 +446,35 @@ table Gap | typed: Str {
 }
 
 test "every spelling of LT is scanned as LT is" (pieces: [(Piece, Gap)]) {
-  reader = ship_scanner()
+  scanner = ship_scanner()
   entry = pieces.map(((piece, gap)) => "{piece.typed}{gap.typed}").join("")
   for spelling in ["L.T.", "l.t.", "L.T", "l.T", "L/T", "l/t"] {
     // L.T with a full stop after it is the very same text as L.T. without one.
     meant = if spelling.lower_ascii() == "l.t" { entry.replace("~. ", "~ ") } else { "{entry}" }
-    expect reader.scan(entry.replace("~", spelling)) == reader.scan(meant.replace("~", "LT"))
+    expect scanner.scan(entry.replace("~", spelling)) == scanner.scan(meant.replace("~", "LT"))
   }
 }
 
 test "every spelling of LT finds an alias that has any other" {
   spellings: List<Text> = ["LT", "L.T.", "L.T", "L/T"]
-  reader = Scanner.new(tanks_named(["No.1 {each(spellings)}"]), [])
-  expect reader.scan("No.1 {each(spellings)} 5 L").tokens == [:tank(0), :volume(5)]
+  scanner = Scanner.new(tanks_named(["No.1 {each(spellings)}"]), [])
+  expect scanner.scan("No.1 {each(spellings)} 5 L").tokens == [:tank(0), :volume(5)]
 }
 
 test "every spelling of ROB is scanned as ROB is" (pieces: [(Piece, Gap)]) {
-  reader = ship_scanner()
+  scanner = ship_scanner()
   entry = pieces.map(((piece, gap)) => "{piece.typed}{gap.typed}").join("")
   for spelling in ["R.O.B.", "r.o.b.", "R.O.B", "R.o.b"] {
     // R.O.B with a full stop after it is the very same text as R.O.B. without one.
     meant = if spelling.ends_with(".") { "{entry}" } else { entry.replace("~. ", "~ ") }
-    expect reader.scan(entry.replace("~", spelling)) == reader.scan(meant.replace("~", "ROB"))
+    expect scanner.scan(entry.replace("~", spelling)) == scanner.scan(meant.replace("~", "ROB"))
   }
 }
 
 test "every spelling of ROB finds an alias that has any other" {
   spellings: List<Text> = ["ROB", "R.O.B.", "R.O.B"]
-  reader = Scanner.new(tanks_named([each(spellings)]), [])
-  expect reader.scan("{each(spellings)} 5 L").tokens == [:tank(0), :volume(5)]
+  scanner = Scanner.new(tanks_named([each(spellings)]), [])
+  expect scanner.scan("{each(spellings)} 5 L").tokens == [:tank(0), :volume(5)]
 }
 
 test "initials that only begin as R.O.B. does aren't ROB" {
@@ -483,11 +483,11 @@ test "initials that only begin as R.O.B. does aren't ROB" {
 
 test "no time on the 12-hour clock is a tank" {
   names = List.filled_by(60, n => "{n}P") + List.filled_by(60, n => "{n}A")
-  reader = Scanner.new(tanks_named(names), [])
+  scanner = Scanner.new(tanks_named(names), [])
   for hour in 1..=12 {
     for mark in ["pm", " pm", "p.m.", " P.M.", " p.m", " (p.m.)", "am", " a.m.", "A.M"] {
       for time in ["{hour}{mark}", "{hour}.30{mark}", "{hour} 30{mark}"] {
-        expect (time, reader.scan("at {time} today").tokens.any(token => token is :tank(_)))
+        expect (time, scanner.scan("at {time} today").tokens.any(token => token is :tank(_)))
           == (time, false)
       }
     }
@@ -495,9 +495,9 @@ test "no time on the 12-hour clock is a tank" {
 }
 
 test "a number after 'No.' is never read as a volume" (number: u16) {
-  reader = ship_scanner()
+  scanner = ship_scanner()
   for name in ["No.{number} L/B", "No. {number} L.O. pump", "NO{number} cum", "no {number} m3"] {
-    expect (name, reader.scan("FPT, {name}").tokens.any(token => token is :volume(some(_))))
+    expect (name, scanner.scan("FPT, {name}").tokens.any(token => token is :volume(some(_))))
       == (name, false)
   }
 }
@@ -515,10 +515,10 @@ test "before a bare L, exactly the times of day are refused" {
     for minute in 0..60 { times.add(hour * 100 + minute) }
   }
 
-  reader = ship_scanner()
+  scanner = ship_scanner()
   for number in List.filled_by(1700, i => 900 + i) + [9959, 11_430, 14_300] {
     is_refused = number >= 1000 and times.has(number)
-    expect reader.scan("{number}L").tokens == [:volume(if is_refused { none } else { number })]
+    expect scanner.scan("{number}L").tokens == [:volume(if is_refused { none } else { number })]
   }
 }
 
@@ -535,15 +535,15 @@ table Lead | typed: Str   | is_listed: Bool {
 }
 
 test "a time with a bare L is refused just where a time is likely" (leads: [Lead]) {
-  reader = ship_scanner()
+  scanner = ship_scanner()
   start = leads.map(lead => "{lead.typed} ").join("")
   is_refused = not leads.any(lead => lead.is_listed) or leads.last() == :at
   for time in ["1430L", "1430 l", "1430 (L)", "1430[L]", "(1430 L)"] {
-    expect volumes_in(reader.scan("{start}{time} ballasted APT").tokens)
+    expect volumes_in(scanner.scan("{start}{time} ballasted APT").tokens)
       == [:volume(if is_refused { none } else { 1430 })]
   }
 
   for litres in ["1,430 L", "1430 ltrs", "1430 litres", "1.430 m3"] {
-    expect volumes_in(reader.scan("{start}{litres} ballasted APT").tokens) == [:volume(1430)]
+    expect volumes_in(scanner.scan("{start}{litres} ballasted APT").tokens) == [:volume(1430)]
   }
 }

@@ -2,8 +2,8 @@ import ./ship
 
 fn voyage_of(log: [u8]) -> Voyage {
   var voyage = Voyage.new(lists.read_tanks(ship.tank_list), 1)
-  words = ship.ship_reader()
-  for index, line in log.split('\n').list() { voyage.add_line(words, "log", index + 1, line) }
+  reader = ship.ship_reader()
+  for index, line in log.split('\n').list() { voyage.add_line(reader, "log", index + 1, line) }
   voyage
 }
 
