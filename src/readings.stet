@@ -3,12 +3,13 @@ import ./checks { Sounding }
 import ./doubts
 import ./ledger { Movement, Place }
 import ./lists { Meaning, TankId }
+import ./operations { Operation }
 import ./problems { Problem }
 import ./routes { Route }
 import ./scanner { Scanned }
-import ./series { Operation }
+import ./series
 import ./soundings
-import ./tokens { Token, has_pump_verb, has_quantity, has_volume, phrases_in, tanks_in }
+import ./tokens { Token, has_pump_verb, has_quantity, has_volume, phrases_in }
 import ./volumes { Litres }
 
 pub type Reading =
@@ -44,9 +45,8 @@ pub fn interpret(scanned: Scanned) -> Reading {
 
   // An entry that can be booked as it's written is. Any other can be booked only by its series.
   // Either way, all that read_operations claims holds of it, and every quantity is booked, whole or
-  // in the parts of a series.
-  spec parts = operations(scanned.tokens)
-  spec plain = read_operations(scanned, series.without_series(parts))
+  // in the shares of a series.
+  spec plain = read_operations(scanned, operations.cut(scanned.tokens))
   claim if result is :resolved(_) | :unresolved(_)
       and not scanned.tokens.has(:verb(:sounding))
       and plain is :resolved(_) {
@@ -54,8 +54,9 @@ pub fn interpret(scanned: Scanned) -> Reading {
   }
 
   claim if result is :resolved(movements) and plain is not :resolved(_) {
-    series.find_in(scanned, parts) is some(found)
-      and result == read_operations(series.shortened(scanned, found), series.write_out(found))
+    operations.cut_with_series(scanned) is some(found)
+      and result
+        == read_operations(operations.shortened(scanned, found), operations.write_out(found))
       and counts_for_every_tank(found, result)
       and books_all_of(found, movements)
       and every operation in found { is_balanced(operation) }
@@ -76,7 +77,7 @@ pub fn interpret(scanned: Scanned) -> Reading {
   as_written = read_as_written(scanned)
   if as_written is :resolved(_) or scanned.series_parts.is_empty() { return as_written }
 
-  found = series.find_in(scanned, operations(tokens)) else return as_written
+  found = operations.cut_with_series(scanned) else return as_written
   proof tokens_carry_over(found, tokens)
   read_with_series(scanned, found)
 }
@@ -90,9 +91,9 @@ fn read_as_written(scanned: Scanned) -> Reading {
       and books_all(scanned.tokens, movements)
   }
 
-  parts = series.without_series(operations(scanned.tokens))
-  proof tokens_carry_over(parts, scanned.tokens)
-  read_operations(scanned, parts)
+  found = operations.cut(scanned.tokens)
+  proof tokens_carry_over(found, scanned.tokens)
+  read_operations(scanned, found)
 }
 
 fn read_with_series(scanned: Scanned, found: [Operation]) -> Reading {
@@ -108,7 +109,7 @@ fn read_with_series(scanned: Scanned, found: [Operation]) -> Reading {
       and books_all_of(found, movements)
   }
 
-  read_operations(series.shortened(scanned, found), series.write_out(found))
+  read_operations(operations.shortened(scanned, found), operations.write_out(found))
 }
 
 // A series counts for all of its tanks, each with its own quantity, or for none.
@@ -146,18 +147,17 @@ spec fn books_all(tokens: [Token], movements: [Movement]) -> Bool {
 }
 
 // The quantities of an operation with a series are left to counts_for_every_tank and is_balanced.
-spec fn books_all_of(parts: [Operation], movements: [Movement]) -> Bool {
-  not series.any_has(parts, :weight)
-    and (every movement in movements { series.any_has(parts, :volume(movement.litres)) })
-    and every operation in parts {
+spec fn books_all_of(found: [Operation], movements: [Movement]) -> Bool {
+  not operations.any_has(found, :weight)
+    and (every movement in movements { operations.any_has(found, :volume(movement.litres)) })
+    and every operation in found {
       if operation.series.is_empty() { books_all(operation.before + operation.after, movements) }
     }
 }
 
-proof fn tokens_carry_over(parts: [Operation], tokens: [Token]) {
-  require parts.flat_map(operation => operation.before + operation.series + operation.after)
-    == tokens
-  claim every token: Token { tokens.has(token) == series.any_has(parts, token) }
+proof fn tokens_carry_over(found: [Operation], tokens: [Token]) {
+  require operations.joined(found) == tokens
+  claim every token: Token { tokens.has(token) == operations.any_has(found, token) }
 }
 
 // A fog signal can be sounded too.
@@ -166,7 +166,7 @@ fn is_about_ballast(token: Token) -> Bool {
 }
 
 // Books the operations, unless the words of the entry that they come from raise a doubt.
-fn read_operations(scanned: Scanned, parts: [Operation]) -> Reading {
+fn read_operations(scanned: Scanned, found: [Operation]) -> Reading {
   claim result is :resolved(_) | :unresolved(_)
   claim if result is :resolved(_) {
     not scanned.tokens.has(:denial) and not scanned.is_side_in_doubt
@@ -174,15 +174,15 @@ fn read_operations(scanned: Scanned, parts: [Operation]) -> Reading {
 
   // Each operation is booked once, in order, with its own quantity and direction.
   claim if result is :resolved(movements) {
-    movements.size == parts.size and every at, operation in parts {
+    movements.size == found.size and every at, operation in found {
       is_quantity_of(operation, movements[at])
         and is_direction_of(operation.tokens(), movements[at])
     }
   }
 
-  claim if result is :resolved(movements) { books_all_of(parts, movements) }
+  claim if result is :resolved(movements) { books_all_of(found, movements) }
   claim if result is :resolved(movements) {
-    every at, operation in parts { is_for_its_series(operation, movements[at]) }
+    every at, operation in found { is_for_its_series(operation, movements[at]) }
   }
 
   // No water moves unless a comma, a stop or a conjunction stands between each volume and each word
@@ -198,18 +198,18 @@ fn read_operations(scanned: Scanned, parts: [Operation]) -> Reading {
   // Where a word such as "ashore" counts, water only goes to the sea or comes from it if its
   // operation says so.
   claim if result is :resolved(movements) and doubts.is_counted(scanned.tokens, :shore) {
-    every at, operation in parts { names_its_sea_end(operation.tokens(), movements[at]) }
+    every at, operation in found { names_its_sea_end(operation.tokens(), movements[at]) }
   }
 
   // It's all or nothing, so that the officer never has to work out which part of an entry counted.
-  movements = parts.map(operation => read_operation(operation)) catch problem {
+  movements = found.map(operation => read_operation(operation)) catch problem {
     return :unresolved(problem)
   }
 
   if doubts.first_doubt(scanned.tokens) is some(problem) { return :unresolved(problem) }
   if scanned.is_side_in_doubt { return :unresolved(:unclear_tank) }
   if doubts.has_volume_in_remark(scanned) { return :unresolved(:quantity_in_remark) }
-  if doubts.counts(scanned.tokens, :shore) and assumes_sea(parts, movements) {
+  if doubts.counts(scanned.tokens, :shore) and assumes_sea(found, movements) {
     return :unresolved(:sea_in_doubt)
   }
 
@@ -220,13 +220,13 @@ spec fn is_for_its_series(operation: Operation, movement: Movement) -> Bool {
   if operation.series is [:tank(id), :volume(litres)] { is_for(movement, id, litres) } else { true }
 }
 
-fn assumes_sea(parts: [Operation], movements: [Movement]) -> Bool {
-  require movements.size == parts.size
+fn assumes_sea(found: [Operation], movements: [Movement]) -> Bool {
+  require movements.size == found.size
   claim if not result {
-    every at, operation in parts { names_its_sea_end(operation.tokens(), movements[at]) }
+    every at, operation in found { names_its_sea_end(operation.tokens(), movements[at]) }
   }
 
-  for at, operation in parts {
+  for at, operation in found {
     tokens = operation.tokens()
     has_sea_end = movements[at].from is :sea or movements[at].to is :sea
     if has_sea_end and not routes.names_sea(tokens, has_pump_verb(tokens)) { return true }
@@ -239,70 +239,6 @@ spec fn names_its_sea_end(operation: [Token], movement: Movement) -> Bool {
   opaque
   (movement.from is :tank(_) and movement.to is :tank(_))
     or routes.is_sea_named(operation, has_pump_verb(operation))
-}
-
-// A phrase with a pump verb begins a new operation, once the one before has a verb and a quantity.
-fn operations(tokens: [Token]) -> List<[Token]> {
-  // No token is dropped, repeated or moved.
-  claim not result.is_empty() and result.flat_map(operation => operation) == tokens
-
-  var found = List<[Token]>(), start = 0, at = 0
-  var saw_verb = false, saw_quantity = false
-  for phrase in phrases_in(tokens) {
-    invariant start <= tokens.size and found.flat_map(operation => operation) == tokens[..start]
-
-    if saw_verb and saw_quantity and has_pump_verb(phrase) {
-      found.append(parted_if_two(tokens[start..at]))
-      start = at
-      saw_verb = false
-      saw_quantity = false
-    }
-
-    saw_verb = saw_verb or phrase.any(token => token is :verb(_))
-    saw_quantity = saw_quantity or has_quantity(phrase)
-    at += phrase.size + 1  // One token ends each phrase.
-  }
-
-  found.append(parted_if_two(tokens[start..]))
-  found
-}
-
-// A pump verb with no quantity goes with the next, as in "Stopped deballasting FPT. Discharged 50
-// m3". But if the halves name different tanks, the first is an operation that lacks its quantity.
-fn parted_if_two(tokens: [Token]) -> List<[Token]> {
-  claim not result.is_empty() and result.flat_map(operation => operation) == tokens
-
-  // The first half only gains tanks as the cut moves on, and the second only loses them. So if the
-  // halves agree at the first cut and at the last, they agree at all.
-  cuts = cuts_between_tanks(tokens)
-  [first, ..] = cuts[..] else return [tokens]
-  if do_halves_agree(tokens, first) and do_halves_agree(tokens, cuts[cuts.size - 1]) {
-    return [tokens]
-  }
-
-  [tokens[..first], tokens[first..]]
-}
-
-fn do_halves_agree(tokens: [Token], cut: Size) -> Bool {
-  Set.of(tanks_in(tokens[..cut])) == Set.of(tanks_in(tokens[cut..]))
-}
-
-// Where a phrase with another pump verb begins, if there is a tank on either side of that.
-fn cuts_between_tanks(tokens: [Token]) -> List<Size> {
-  if tokens.count(token => token is :verb(_)) < 2 { return [] }
-  first_tank = tokens.find_where(token => token is :tank(_)) else return []
-  last_tank = tokens.find_last_where(token => token is :tank(_)) else return []
-  var cuts = List<Size>(), at: Size = 0, saw_pump_verb = false
-  for phrase in phrases_in(tokens) {
-    if has_pump_verb(phrase) {
-      if saw_pump_verb and first_tank < at <= last_tank { cuts.push(at) }
-      saw_pump_verb = true
-    }
-
-    at += phrase.size + 1
-  }
-
-  cuts
 }
 
 // The operation has no series, or has been written out for one tank of it.
@@ -414,7 +350,7 @@ fn agreed_litres(reported: [Litres]) -> Litres {
   reported[0]
 }
 
-// One tank's part of a series. A quantity at the other end has to be the sum of all the parts.
+// One tank's part of a series. A quantity at the other end has to be the sum of all the shares.
 fn part_of_series(operation: Operation) -> Litres {
   claim if succeeds {
     operation.series is [:tank(_), :volume(part)] and part == result

@@ -1,8 +1,8 @@
 // A series gives different tanks a quantity apiece, as "2P 580 m3, 2S 575 m3" and "1P and 1S, 350
 // m3 each" do.
 import ./lists { TankId }
-import ./scanner { Scanned, SeriesPart }
-import ./tokens { Token, has_volume, tanks_in }
+import ./scanner { SeriesPart }
+import ./tokens { Token, tanks_in }
 import ./volumes { Litres }
 
 // A tank of a series, and its quantity, which is none if it can't be read.
@@ -85,17 +85,8 @@ pub spec fn are_shares_of(series: [Token], found: [Share]) -> Bool {
   }
 }
 
-// An operation's tokens, parted around its series. If it has none, they are all in `before`.
-pub data Operation {
-  before: [Token],
-  series: List<Token>,
-  after: [Token],
-  // Once it's written out for one tank, what the whole series added up to, if that could be read.
-  sum: i128? = none,
-} where series.is_empty() or (is_series(series) and before.last() != :marker(:via))
-
 // Nothing is lost if these tokens are replaced by their shares. The last may be an "each".
-fn is_series(tokens: [Token]) -> Bool {
+pub fn is_series(tokens: [Token]) -> Bool {
   not tanks_in(tokens).is_empty()
     and has_matching_counts(tokens)
     and tokens.last() is some(:volume(_) | :qualifier)
@@ -104,191 +95,8 @@ fn is_series(tokens: [Token]) -> Bool {
     })
 }
 
-pub fn without_series(operations: [[Token]]) -> List<Operation> {
-  claim result.size == operations.size
-  claim result.flat_map(operation => operation.before + operation.series + operation.after)
-    == operations.flat_map(tokens => tokens)
-  claim every at, operation in result {
-    operation.before == operations[at]
-      and operation.series.is_empty()
-      and operation.after.is_empty()
-  }
-
-  var found = List<Operation>()
-  for tokens in operations { found.push(Operation.without_series(tokens)) }
-
-  found
-}
-
-fn Operation.without_series(tokens: [Token]) -> Operation {
-  Operation { before: tokens, series: [], after: [] }
-}
-
-pub fn Operation.tokens(self) -> List<Token> { @before + @series + @after }
-
-pub spec fn Operation.has(self, token: Token) -> Bool {
-  @before.has(token) or @series.has(token) or @after.has(token)
-}
-
-pub spec fn any_has(operations: [Operation], token: Token) -> Bool {
-  any operation in operations { operation.has(token) }
-}
-
-// The operation once for each tank of its series, with just that tank and its quantity.
-pub fn Operation.written_out(self) -> List<Operation> {
-  claim not result.is_empty()
-  claim every single in result { is_written_out_from(single, self) }
-  claim if @series.is_empty() {
-    result == [self]
-  } else {
-    result.size == shares(@series).size and every at, share in shares(@series) {
-      result[at].series == [:tank(share.tank), :volume(share.litres)]
-    }
-  }
-
-  claim @has(:weight) == any_has(result, :weight)
-  claim every litres: Litres? { @has(:volume(litres)) == any_has(result, :volume(litres)) }
-
-  if @series.is_empty() { return [self] }
-  sum = sum_of(shares(@series))
-  shares(@series).map(share => {
-    Operation {
-      before: @before,
-      series: [:tank(share.tank), :volume(share.litres)],
-      after: @after,
-      sum,
-    }
-  })
-}
-
-// It has the same words around its series, and knows what the whole series added up to.
-pub spec fn is_written_out_from(single: Operation, whole: Operation) -> Bool {
-  single.before == whole.before
-    and single.after == whole.after
-    and single.series.is_empty() == whole.series.is_empty()
-    and if single.sum is some(sum) and not whole.series.is_empty() {
-      sum == shares(whole.series).sum(share => share.litres else 0)
-    }
-}
-
-// Returns none if a quantity can't be read.
-fn sum_of(parts: [Share]) -> i128? {
-  claim if result is some(sum) { sum == parts.sum(share => share.litres else 0) }
-
-  var sum: i128 = 0
-  for share in parts { sum += try share.litres }
-  sum
-}
-
-pub fn write_out(operations: [Operation]) -> List<Operation> {
-  claim result == operations.flat_map(operation => operation.written_out())
-  claim every operation in operations {
-    every share in shares(operation.series) {
-      any single in result { single.series == [:tank(share.tank), :volume(share.litres)] }
-    }
-  }
-
-  claim every operation in operations {
-    any single in result { is_written_out_from(single, operation) }
-  }
-
-  claim any_has(operations, :weight) == any_has(result, :weight)
-  claim every litres: Litres? {
-    any_has(operations, :volume(litres)) == any_has(result, :volume(litres))
-  }
-
-  operations.flat_map(operation => operation.written_out())
-}
-
-// Finds the series of several tanks in each of an entry's operations. Returns none if there are
-// none, or if it's unclear which operation a tank belongs to.
-pub fn find_in(scanned: Scanned, operations: [[Token]]) -> List<Operation>? {
-  // No token is dropped, repeated or moved.
-  claim if result is some(found) {
-    not found.is_empty()
-      and found.flat_map(operation => operation.before + operation.series + operation.after)
-        == scanned.tokens
-  }
-
-  spans = find(scanned.series_parts)
-  var found = List<Operation>(), start: Size = 0, next: Size = 0
-  for operation in operations[..operations.size - 1] {
-    invariant start <= scanned.tokens.size
-      and found.flat_map(done => done.before + done.series + done.after) == scanned.tokens[..start]
-
-    next += operation.size
-    end = match spans.get(spans.partition_point(span => span.end <= next)) {
-      some(span) if span.start < next => try settled_end(scanned, start, span, next)
-      else => next
-    }
-
-    found.push(operation_in(scanned, Span { start, end }))
-    start = end
-  }
-
-  found.push(operation_in(scanned, Span { start, end: scanned.tokens.size }))
-  if found.all(operation => operation.series.is_empty()) { none } else { found }
-}
-
-// Where the operation that begins at `start` ends, if the last phrase of a series has the verb of
-// the next one. That phrase is at `next`. In "Filled FPT 5 L, 1P 6 L, 1S 7 L discharged", 1P could
-// go with either verb.
-fn settled_end(scanned: Scanned, start: Size, series: Span, next: Size) -> Size? {
-  tanks = parts_in(scanned, series).filter(found => found.role is :tank)
-  earlier = scanned.tokens[start..series.start]
-  is_earlier_complete = earlier.last() is some(last) and last.ends_phrase() and has_volume(earlier)
-  match tanks[1..].filter(tank => tank.joint is :joined_by_semicolon) {
-    [tank] => tank.at
-    [] if is_earlier_complete => series.start
-    else => if tanks.size <= 2 { next } else { none }
-  }
-}
-
-fn operation_in(scanned: Scanned, whole: Span) -> Operation {
-  claim whole.start <= whole.end <= scanned.tokens.size
-  claim result.before + result.series + result.after == scanned.tokens[whole.start..whole.end]
-
-  tokens = scanned.tokens
-  spans =
-    find(parts_in(scanned, whole)).filter(span => has_several_tanks(tokens[span.start..span.end]))
-
-  // After "via", the quantities would be booked to other tanks than their own.
-  if spans is [span] and tokens[whole.start..span.start].last() != :marker(:via) {
-    Operation {
-      before: tokens[whole.start..span.start],
-      series: tokens[span.start..span.end],
-      after: tokens[span.end..whole.end],
-    }
-  } else {
-    Operation.without_series(tokens[whole.start..whole.end])
-  }
-}
-
-fn parts_in(scanned: Scanned, span: Span) -> [SeriesPart] {
-  parts = scanned.series_parts
-  first = parts.partition_point(found => found.at < span.start)
-  scanned.series_parts[first..parts.partition_point(found => found.at < span.end)]
-}
-
-fn has_several_tanks(series: [Token]) -> Bool {
+pub fn has_several_tanks(series: [Token]) -> Bool {
   are_tanks_different(series) and series.count(token => token is :tank(_)) > 1
-}
-
-// The entry with each series cut down to its first tank and quantity. The words around a series
-// raise the same doubts for all its tanks, so they need only be looked at once.
-pub fn shortened(scanned: Scanned, operations: [Operation]) -> Scanned {
-  claim result.is_side_in_doubt == scanned.is_side_in_doubt
-  claim every operation in operations {
-    if operation.has(:denial) { result.tokens.has(:denial) }
-  }
-
-  Scanned {
-    tokens: operations.flat_map(
-      operation => operation.before + stand_in(operation.series) + operation.after
-    ),
-    bare_phrases: renumbered(operations, scanned.bare_phrases),
-    is_side_in_doubt: scanned.is_side_in_doubt,
-  }
 }
 
 // A doubt about the name of any of its tanks is kept.
@@ -299,26 +107,4 @@ pub fn stand_in(series: [Token]) -> List<Token> {
   } else {
     [:tank(first.tank), :volume(first.litres)]
   }
-}
-
-// The bare phrases' positions once the phrases of each series have become one.
-fn renumbered(operations: [Operation], bare_phrases: Set<Size>) -> Set<Size> {
-  var bare = Set<Size>(), as_written: Size = 0, position: Size = 0
-  for operation in operations {
-    for (tokens, is_series) in [
-      (operation.before, false),
-      (operation.series[..], true),
-      (operation.after, false),
-    ] {
-      for token in tokens {
-        if not token.ends_phrase() { continue }
-        as_written += 1
-        if is_series { continue }
-        position += 1
-        if bare_phrases.has(as_written) { bare.add(position) }
-      }
-    }
-  }
-
-  bare
 }
