@@ -1,28 +1,16 @@
 // Cuts an entry into its operations.
 import ./scanner { Scanned, SeriesPart }
-import ./series { Share, Span, is_series }
+import ./series { Span, is_series }
 import ./tokens { Token, has_pump_verb, has_quantity, has_volume, phrases_in, tanks_in }
-import ./volumes { Litres }
 
 // An operation's tokens, parted around its series. If it has none, they are all in `before`.
-pub data Operation {
-  before: [Token],
-  series: List<Token>,
-  after: [Token],
-  // Once it's written out for one tank, what the whole series added up to, if that could be read.
-  sum: i128? = none,
-}
-  where if series.is_empty() {
-    after.is_empty()
-  } else {
-    is_series(series) and before.last() != :marker(:via)
-  }
+pub data Operation { before: [Token], series: List<Token>, after: [Token] }
+  where not series.is_empty() or after.is_empty(),
+    series.is_empty() or (is_series(series) and before.last() != :marker(:via))
 
 fn Operation.without_series(tokens: [Token]) -> Operation {
   Operation { before: tokens, series: [], after: [] }
 }
-
-pub fn Operation.tokens(self) -> List<Token> { @before + @series + @after }
 
 pub spec fn Operation.has(self, token: Token) -> Bool {
   @before.has(token) or @series.has(token) or @after.has(token)
@@ -208,70 +196,4 @@ fn renumbered(operations: [Operation], bare_phrases: Set<Size>) -> Set<Size> {
   }
 
   bare
-}
-
-// The operation once for each tank of its series, with just that tank and its quantity.
-pub fn Operation.written_out(self) -> List<Operation> {
-  claim not result.is_empty()
-  claim every single in result { is_written_out_from(single, self) }
-  claim if @series.is_empty() {
-    result == [self]
-  } else {
-    result.size == series.shares(@series).size and every at, share in series.shares(@series) {
-      result[at].series == [:tank(share.tank), :volume(share.litres)]
-    }
-  }
-
-  claim @has(:weight) == any_has(result, :weight)
-  claim every litres: Litres? { @has(:volume(litres)) == any_has(result, :volume(litres)) }
-
-  if @series.is_empty() { return [self] }
-  sum = sum_of(series.shares(@series))
-  series.shares(@series).map(share => {
-    Operation {
-      before: @before,
-      series: [:tank(share.tank), :volume(share.litres)],
-      after: @after,
-      sum,
-    }
-  })
-}
-
-// It has the same words around its series, and knows what the whole series added up to.
-pub spec fn is_written_out_from(single: Operation, whole: Operation) -> Bool {
-  single.before == whole.before
-    and single.after == whole.after
-    and single.series.is_empty() == whole.series.is_empty()
-    and if single.sum is some(sum) and not whole.series.is_empty() {
-      sum == series.shares(whole.series).sum(share => share.litres else 0)
-    }
-}
-
-// Returns none if a quantity can't be read.
-fn sum_of(shares: [Share]) -> i128? {
-  claim if result is some(sum) { sum == shares.sum(share => share.litres else 0) }
-
-  var sum: i128 = 0
-  for share in shares { sum += try share.litres }
-  sum
-}
-
-pub fn write_out(operations: [Operation]) -> List<Operation> {
-  claim result == operations.flat_map(operation => operation.written_out())
-  claim every operation in operations {
-    every share in series.shares(operation.series) {
-      any single in result { single.series == [:tank(share.tank), :volume(share.litres)] }
-    }
-  }
-
-  claim every operation in operations {
-    any single in result { is_written_out_from(single, operation) }
-  }
-
-  claim any_has(operations, :weight) == any_has(result, :weight)
-  claim every litres: Litres? {
-    any_has(operations, :volume(litres)) == any_has(result, :volume(litres))
-  }
-
-  operations.flat_map(operation => operation.written_out())
 }

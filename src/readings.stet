@@ -2,6 +2,7 @@
 import ./checks { Sounding }
 import ./doubts
 import ./ledger { Movement, Place }
+import ./legs { Leg, Portion }
 import ./lists { Meaning, TankId }
 import ./operations { Operation }
 import ./problems { Problem }
@@ -44,9 +45,9 @@ pub fn interpret(scanned: Scanned) -> Reading {
   claim if result is :resolved(movements) { books_only(scanned.tokens, movements) }
 
   // An entry that can be booked as it's written is. Any other can be booked only by its series.
-  // Either way, all that read_operations claims holds of it, and every quantity is booked, whole or
+  // Either way, all that read_legs claims holds of it, and every quantity is booked, whole or
   // in the shares of a series.
-  spec plain = read_operations(scanned, operations.cut(scanned.tokens))
+  spec plain = read_legs(scanned, legs.of(operations.cut(scanned.tokens)))
   claim if result is :resolved(_) | :unresolved(_)
       and not scanned.tokens.has(:verb(:sounding))
       and plain is :resolved(_) {
@@ -55,8 +56,7 @@ pub fn interpret(scanned: Scanned) -> Reading {
 
   claim if result is :resolved(movements) and plain is not :resolved(_) {
     operations.cut_with_series(scanned) is some(found)
-      and result
-        == read_operations(operations.shortened(scanned, found), operations.write_out(found))
+      and result == read_legs(operations.shortened(scanned, found), legs.of(found))
       and counts_for_every_tank(found, result)
       and books_all_of(found, movements)
       and every operation in found { is_balanced(operation) }
@@ -93,7 +93,7 @@ fn read_as_written(scanned: Scanned) -> Reading {
 
   found = operations.cut(scanned.tokens)
   proof tokens_carry_over(found, scanned.tokens)
-  read_operations(scanned, found)
+  read_legs(scanned, legs.of(found))
 }
 
 fn read_with_series(scanned: Scanned, found: [Operation]) -> Reading {
@@ -109,7 +109,7 @@ fn read_with_series(scanned: Scanned, found: [Operation]) -> Reading {
       and books_all_of(found, movements)
   }
 
-  read_operations(operations.shortened(scanned, found), operations.write_out(found))
+  read_legs(operations.shortened(scanned, found), legs.of(found))
 }
 
 // A series counts for all of its tanks, each with its own quantity, or for none.
@@ -165,24 +165,23 @@ fn is_about_ballast(token: Token) -> Bool {
   token is :tank(_) | :volume(_) or token.is_pump_or_valve_verb()
 }
 
-// Books the operations, unless the words of the entry that they come from raise a doubt.
-fn read_operations(scanned: Scanned, found: [Operation]) -> Reading {
+// Books the legs, unless the words of the entry that they come from raise a doubt.
+fn read_legs(scanned: Scanned, found: [Leg]) -> Reading {
   claim result is :resolved(_) | :unresolved(_)
   claim if result is :resolved(_) {
     not scanned.tokens.has(:denial) and not scanned.is_side_in_doubt
   }
 
-  // Each operation is booked once, in order, with its own quantity and direction.
+  // Each leg is booked once, in order, with its own quantity and direction.
   claim if result is :resolved(movements) {
-    movements.size == found.size and every at, operation in found {
-      is_quantity_of(operation, movements[at])
-        and is_direction_of(operation.tokens(), movements[at])
+    movements.size == found.size and every at, leg in found {
+      is_quantity_of(leg, movements[at]) and is_direction_of(leg.tokens(), movements[at])
     }
   }
 
-  claim if result is :resolved(movements) { books_all_of(found, movements) }
+  claim if result is :resolved(movements) { books_every_leg(found, movements) }
   claim if result is :resolved(movements) {
-    every at, operation in found { is_for_its_series(operation, movements[at]) }
+    every at, leg in found { is_for_its_share(leg, movements[at]) }
   }
 
   // No water moves unless a comma, a stop or a conjunction stands between each volume and each word
@@ -198,13 +197,11 @@ fn read_operations(scanned: Scanned, found: [Operation]) -> Reading {
   // Where a word such as "ashore" counts, water only goes to the sea or comes from it if its
   // operation says so.
   claim if result is :resolved(movements) and doubts.is_counted(scanned.tokens, :shore) {
-    every at, operation in found { names_its_sea_end(operation.tokens(), movements[at]) }
+    every at, leg in found { names_its_sea_end(leg.tokens(), movements[at]) }
   }
 
   // It's all or nothing, so that the officer never has to work out which part of an entry counted.
-  movements = found.map(operation => read_operation(operation)) catch problem {
-    return :unresolved(problem)
-  }
+  movements = found.map(leg => read_leg(leg)) catch problem { return :unresolved(problem) }
 
   if doubts.first_doubt(scanned.tokens) is some(problem) { return :unresolved(problem) }
   if scanned.is_side_in_doubt { return :unresolved(:unclear_tank) }
@@ -216,18 +213,31 @@ fn read_operations(scanned: Scanned, found: [Operation]) -> Reading {
   :resolved(movements)
 }
 
-spec fn is_for_its_series(operation: Operation, movement: Movement) -> Bool {
-  if operation.series is [:tank(id), :volume(litres)] { is_for(movement, id, litres) } else { true }
+// The quantities of a portion are left to is_for_its_share and is_quantity_of.
+spec fn books_every_leg(found: [Leg], movements: [Movement]) -> Bool {
+  not legs.any_has(found, :weight)
+    and (every movement in movements { legs.any_has(found, :volume(movement.litres)) })
+    and every leg in found {
+      if leg is :whole(tokens) { books_all(tokens, movements) }
+    }
 }
 
-fn assumes_sea(found: [Operation], movements: [Movement]) -> Bool {
+spec fn is_for_its_share(leg: Leg, movement: Movement) -> Bool {
+  if leg is :portion(portion) {
+    is_for(movement, portion.share.tank, portion.share.litres)
+  } else {
+    true
+  }
+}
+
+fn assumes_sea(found: [Leg], movements: [Movement]) -> Bool {
   require movements.size == found.size
   claim if not result {
-    every at, operation in found { names_its_sea_end(operation.tokens(), movements[at]) }
+    every at, leg in found { names_its_sea_end(leg.tokens(), movements[at]) }
   }
 
-  for at, operation in found {
-    tokens = operation.tokens()
+  for at, leg in found {
+    tokens = leg.tokens()
     has_sea_end = movements[at].from is :sea or movements[at].to is :sea
     if has_sea_end and not routes.names_sea(tokens, has_pump_verb(tokens)) { return true }
   }
@@ -241,15 +251,14 @@ spec fn names_its_sea_end(operation: [Token], movement: Movement) -> Bool {
     or routes.is_sea_named(operation, has_pump_verb(operation))
 }
 
-// The operation has no series, or has been written out for one tank of it.
-fn read_operation(operation: Operation) -> Movement {
+fn read_leg(leg: Leg) -> Movement {
   claim if succeeds {
-    is_quantity_of(operation, result)
-      and is_direction_of(operation.tokens(), result)
-      and is_for_its_series(operation, result)
+    is_quantity_of(leg, result)
+      and is_direction_of(leg.tokens(), result)
+      and is_for_its_share(leg, result)
   }
 
-  tokens = operation.tokens()
+  tokens = leg.tokens()
   meaning = deciding_meaning(tokens)
   if not has_quantity(tokens) { fail Problem.no_quantity }
   if tokens.has(:weight) { fail Problem.weight }
@@ -257,10 +266,9 @@ fn read_operation(operation: Operation) -> Movement {
   route = routes.route(tokens, meaning)
   if not routes.holds_without_remarks(route, tokens, meaning) { fail Problem.end_in_remark }
   reported = reported_litres(tokens, route)
-  litres = if operation.series.is_empty() {
-    agreed_litres(reported)
-  } else {
-    part_of_series(operation)
+  litres = match leg {
+    :whole(_) => agreed_litres(reported)
+    :portion(portion) => litres_of_portion(portion)
   }
 
   Movement { from: route.from, to: route.to, litres }
@@ -269,18 +277,17 @@ fn read_operation(operation: Operation) -> Movement {
 // The litres that are booked are the ones written, and every other quantity agrees with them, or
 // with the sum of their series. Only a transfer between two tanks may give a second quantity, and
 // then one for each.
-spec fn is_quantity_of(operation: Operation, movement: Movement) -> Bool {
-  tokens = operation.tokens()
+spec fn is_quantity_of(leg: Leg, movement: Movement) -> Bool {
+  tokens = leg.tokens()
   times_given = tokens.count(token => token is :volume(_))
   tokens.has(:volume(movement.litres))
     and not tokens.has(:weight)
     and not tokens.has(:volume(none))
-    and (if operation.series.is_empty() {
-      every token in tokens {
+    and (match leg {
+      :whole(_) => every token in tokens {
         if token is :volume(litres) { litres == movement.litres }
       }
-    } else {
-      is_sum_at_other_end(operation)
+      :portion(portion) => is_sum_at_other_end(portion)
     })
     and (times_given == 1
       or (times_given == 2
@@ -350,27 +357,25 @@ fn agreed_litres(reported: [Litres]) -> Litres {
   reported[0]
 }
 
-// One tank's part of a series. A quantity at the other end has to be the sum of all the shares.
-fn part_of_series(operation: Operation) -> Litres {
+// One tank's share of a series. A quantity at the other end has to be the sum of all the shares.
+fn litres_of_portion(portion: Portion) -> Litres {
   claim if succeeds {
-    operation.series is [:tank(_), :volume(part)] and part == result
+    portion.share.litres == result and is_sum_at_other_end(portion)
   }
 
-  claim if succeeds { is_sum_at_other_end(operation) }
+  share = portion.share.litres else fail Problem.unreadable_quantity
+  at_other_end = litres_in(portion.before + portion.after)
+  if at_other_end.is_empty() { return share }
 
-  [:tank(_), :volume(some(part))] = operation.series[..] else panic("it was written out and read")
-  at_other_end = litres_in(operation.before + operation.after)
-  if at_other_end.is_empty() { return part }
-
-  sum = operation.sum else fail Problem.unreadable_quantity
-  whole = at_other_end.first_where(litres => litres != sum) else return part
-  if has_quantity(operation.before) { fail Problem.unbalanced(whole, sum) }
+  sum = portion.sum else fail Problem.unreadable_quantity
+  whole = at_other_end.first_where(litres => litres != sum) else return share
+  if has_quantity(portion.before) { fail Problem.unbalanced(whole, sum) }
   fail Problem.unbalanced(sum, whole)
 }
 
-spec fn is_sum_at_other_end(operation: Operation) -> Bool {
-  every token in operation.before + operation.after {
-    if token is :volume(some(whole)) { operation.sum is some(sum) and whole == sum }
+spec fn is_sum_at_other_end(portion: Portion) -> Bool {
+  every token in portion.before + portion.after {
+    if token is :volume(some(whole)) { portion.sum is some(sum) and whole == sum }
   }
 }
 
