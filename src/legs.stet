@@ -13,7 +13,7 @@ pub data Portion {
   share: Share,
   after: [Token],
   sum: i128?,  // What the whole series adds up to, or none if one of its quantities can't be read.
-}
+} where before.last() != :marker(:via)  // Or its tank wouldn't be an end of the movement.
 
 pub fn Leg.tokens(self) -> List<Token> {
   match self {
