@@ -1,6 +1,8 @@
-import ./lists
+import ./ledger { Place }
+import ./lists { Meaning }
 import ./scanner { Scanner }
 import ./ship { ship_scanner }
+import ./volumes { Litres }
 
 const fore: Place = :tank(0)
 const aft: Place = :tank(1)
