@@ -1,4 +1,11 @@
+import ./entries {
+  aft, expect_listed_meaning, fore, moves, reading_of, with_each_place_marked,
+  with_word_in_each_gap,
+}
+import ./ledger { Movement }
 import ./lists
+import ./logged_operations { Logged, Tail }
+import ./readings { interpret }
 import ./scanner { Scanner }
 import ./ship { ship_scanner }
 
@@ -158,4 +165,156 @@ test "the officer's lists may take over a doubtful word" {
   tanks = lists.read_tanks("name,capacity_litres\nAft,5")
   tokens = Scanner.new(tanks, lists.read_verbs("started, valve")).scan("started aft").tokens
   expect tokens == [:verb(:valve), :tank(0)]
+}
+
+test "no sign parts a tank from the side that follows it" {
+  scanner = ship_scanner()
+  for sign in ship.signs() {
+    for side in ["Stbd", "S", "SB", "PS", "SS"] {
+      entry = "Ballasted 5 m3 into No.3 DB {sign} {side}"
+      expect (entry, interpret(scanner.scan(entry))) is (_, :unresolved(_))
+    }
+  }
+}
+
+test "no sign or single word parts a tank from the side before it" {
+  scanner = ship_scanner()
+  gaps: List<Text> = ["side", "wing", "side tank", "ballast tk"]
+  for side in ["Port", "Stbd", "P", "SB", "centre", "fwd", "upper"] {
+    for gap in gaps + ["", "~", "|", "= ="] {
+      entry = "Ballasted {side} {gap} No.3 DB 5 m3"
+      expect (entry, interpret(scanner.scan(entry))) == (entry, :unresolved(:unclear_tank))
+    }
+  }
+
+  expect reading_of("Ballasted by port pump into FPT 5 m3") == moves(:sea, fore, 5000)
+}
+
+// The words that say that a quantity is a level, a goal or a running sum.
+const level_words: List<Text> = [
+  "total", "final", "initial", "content", "contents", "on board", "onboard", "aboard", "target",
+  "so far", "On-Board", "(SO  FAR)",
+]
+
+// Operations that resolve. A ~ marks each gap in the phrase that has the quantity.
+table Sound | gapped: Str {
+  fill      | "~ Ballasted ~ FPT ~ 50 m3 ~"
+  discharge | "Deballasted No.3 DB Port. ~ Quantity ~ 1,300 m3 ~"
+  transfer  | "Pumped from FPT to APT, ~ 500 ltrs ~"
+  both_ends | "Pumped 5 m3 from FPT, ~ 5,000 L ~ received ~ in APT ~"
+}
+
+fn Sound.entry(self) -> Text { @gapped.replace("~", "") }
+
+expect with_each_place_marked("a b").map(text => text.words().list().join(" "))
+  == ["~ a b", "a ~ b", "a b ~"]
+
+type Few = List<Sound> where it.size <= 2
+
+test "a quantity beside a level word moves no water" (before: Few, sound: Sound, after: Few) {
+  scanner = ship_scanner()
+  start = before.map(other => "{other.entry()}; ").join("")
+  end = after.map(other => "; {other.entry()}").join("")
+  expect interpret(scanner.scan("{start}{sound.entry()}{end}")) is :resolved(_)
+  for word in level_words {
+    for entry in with_word_in_each_gap(sound.gapped, word) {
+      expect (entry, interpret(scanner.scan("{start}{entry}{end}")))
+        == (entry, :unresolved(:qualified))
+    }
+  }
+}
+
+test "a level word reaches across an abbreviation's point, in either direction" {
+  scanner = ship_scanner()
+  short = each("qty.", "QTY.", "q'ty.", "Vol.", "amt.", "approx.", "abt.", "est. qty. abt.")
+  expect interpret(scanner.scan("Ballasted FPT, {short} 5 m3")) == moves(:sea, fore, 5000)
+  for word in level_words {
+    for phrase in ["{word} {short} 5 m3", "5 m3 {short} ballast {word}"] {
+      expect (phrase, interpret(scanner.scan("Ballasted FPT, {phrase}")))
+        == (phrase, :unresolved(:qualified))
+    }
+  }
+}
+
+test "an abbreviation's point can still end a sentence" {
+  expect reading_of("Ballasted FPT 5 m3 approx. Deballasted APT 1 m3") == :resolved([
+    Movement { from: :sea, to: fore, litres: 5000 },
+    Movement { from: aft, to: :sea, litres: 1000 },
+  ])
+  expect reading_of("Checked FPT vol. Ballasted No.9 with 5 m3") == :unresolved(:stray_tank)
+}
+
+test "every level word has the reach that 'total' has" {
+  entry = each(
+    "Ballasted FPT 50 m3, ~",
+    "Ballasted FPT 50 m3, pilot ~",
+    "Ballasted FPT 50 m3 and ~ checks made",
+    "Ballasted FPT ~, 50 m3",
+    "Ballasted 50 m3 into FPT and ~ checks made",
+    "Ballasted FPT 50 m3, closed valve ~",
+    "Opened FPT ~",
+    "Pilot ~",
+  )
+  for word in level_words {
+    expect reading_of(entry.replace("~", word)) == reading_of(entry.replace("~", "total"))
+  }
+}
+
+test "a listed alias or verb keeps its meaning, though a level word overlaps it" {
+  (lead, listed) = each(
+    ("", "final"),
+    ("", "on board"),
+    ("", "target one"),
+    ("on", "board"),
+    ("on", "board side"),
+    ("so", "far end"),
+  )
+  expect_listed_meaning(lead, listed)
+}
+
+// Words that are treated just as another is.
+table Synonym | typed: Str | model: Str {
+  obliged     | "must"     | "should"
+  possible    | "might"    | "should"
+  able        | "COULD"    | "should"
+  allowed     | "May be"   | "should"
+  free        | "can-be"   | "should"
+  up_to       | "upto"     | "until"
+  till        | "till"     | "until"
+  at_most     | "Max"      | "until"
+  month       | "May"      | "quay"
+  tin         | "can"      | "quay"
+  above       | "over"     | "quay"
+}
+
+test "a word for an order or a limit is treated as 'should' or 'until' is" (
+  logged: Logged,
+  tail: Tail,
+) {
+  scanner = ship_scanner()
+  for gapped in with_each_place_marked("{logged.text()}{tail.typed}") {
+    for word in Synonym.all {
+      entry = gapped.replace("~", word.typed)
+      expect (entry, interpret(scanner.scan(entry)))
+        == (entry, interpret(scanner.scan(gapped.replace("~", word.model))))
+    }
+  }
+}
+
+test "'max' is a limit, and its point is still an abbreviation's" {
+  entry = each(
+    "Ballast max. 5 m3 pumped from FPT to APT",
+    "Final qty max. 5 m3 pumped from FPT to APT",
+    "Ballasted FPT, qty max. 5 m3",
+  )
+  expect reading_of(entry) == :unresolved(:qualified)
+  expect reading_of("Ballasted FPT, {each("max", "until")} qty, 5 m3")
+    == :unresolved(:quantity_in_remark)
+}
+
+test "a word for an order or a limit can be listed, and so can a part of one" {
+  expect_listed_meaning("", each(Synonym.all).typed)
+  expect_listed_meaning(each("may", "can"), each("be", "BE side"))
+  tanks = lists.read_tanks("name,capacity_litres\nCan,9")
+  expect Scanner.new(tanks, []).scan("Can be").tokens == [:tank(0), :other]
 }

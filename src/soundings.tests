@@ -1,3 +1,6 @@
+import ./entries { reading_of, with_each_place_marked }
+import ./logged_operations { Logged, Tail }
+import ./readings { interpret }
 import ./ship { ship_scanner }
 
 // Each sounding as its tank's position in the list, with its litres.
@@ -49,4 +52,23 @@ test "an entry that isn't one sounding for each tank is unresolved" {
     "No.9 and FPT and APT, 5 L each",
   )
   expect soundings_in("Gauged {entry}") == "unresolved"
+}
+
+test "beside a pump or valve verb, a sounding verb is read as 'total' is" (
+  logged: Logged,
+  tail: Tail,
+) {
+  scanner = ship_scanner()
+  for operation in [logged.text(), "Opened FPT", "Pilot away, 1430 L pumped from FPT to APT"] {
+    for gapped in with_each_place_marked("{operation}{tail.typed}") {
+      expect (gapped, interpret(scanner.scan(gapped.replace("~", "gauged"))))
+        == (gapped, interpret(scanner.scan(gapped.replace("~", "total"))))
+    }
+  }
+}
+
+test "only a sounding can have a depth, or a word for 0 L" {
+  entry = each("FPT 5 L, APT nil", "FPT 5 L, APT empty", "FPT 4 m (5 L), APT 3 m (6 L)")
+  expect reading_of("Ballasted {entry}") is :unresolved(_)
+  expect reading_of("Gauged {entry}") is :sounded([_, _])
 }
