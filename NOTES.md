@@ -32,8 +32,7 @@ README.md's limits say where these rules stop.
     tolerance.
 
 ## Other rules
-The built-in words that these rules speak of are listed in src/scanner.stet, src/bare_phrases.stet
-and src/series_parts.stet.
+The built-in words that these rules speak of are listed in src/scanner/built_in_words.stet.
 
 ### The lists, the logs and the report
 - A wording that would have two meanings, such as an alias of two tanks or a tank called "sea",

@@ -2,9 +2,9 @@
 import ./ledger { Movement, Place }
 import ./lists
 import ./readings { Reading, interpret }
+import ./scanner { Scanner }
 import ./ship { ship_scanner }
 import ./volumes { Litres }
-import ./scanner { Scanner }
 
 pub const fore: Place = :tank(0)
 pub const aft: Place = :tank(1)

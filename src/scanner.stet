@@ -1,8 +1,10 @@
 // Finds the tanks, verbs and quantities of an entry in one pass.
-part vocabulary, bare_phrases, series_parts, stray_sides, false_rates
+part scanner/built_in_words, scanner/vocabulary, scanner/false_rates
+part scanner/bare_phrases, scanner/series_parts, scanner/stray_sides
 
 import extra/multi_search { Match }
 import ./lists { Meaning, Mistake, Tank, TankId, Verb }
+import ./times
 import ./tokens { Token, has_tank }
 import ./volumes { Unit }
 import ./words
@@ -21,80 +23,6 @@ pub data Scanned {
 // What a wording stands for. A wording is one or more words that are searched for as a whole, such
 // as an alias, a verb or "out of".
 type Term = token(Token) | volume_unit(Unit) | weight_unit | rate_unit(Period) | filler
-
-const from_words = "from|fm|ex|out of"
-const to_words = "to|into|>|→"
-const overboard_words = "overboard|overside"
-
-// "lt" is left out, since in a deck log it means local time.
-const litre_names = "l|ltr|ltrs|litre|litres|liter|liters"
-const cubic_metre_names = "m3|m³|m^3|cbm|cum|cu m|cubic metre|cubic metres|cubic meter|cubic meters"
-
-const weight_names =
-  "t|mt|m/t|m.t|ton|tons|tonne|tonnes|kg" + "|metric ton|metric tons|metric tonne|metric tonnes"
-
-// A rate is a unit, and then either a link and a period, or one of the other endings.
-const rate_links = "/|per|. /|. per"
-const long_periods = "h|hr|hrs|hour|hours|m|min|mins|minute|minutes|d|day"
-const long_endings = "h|hr|hour|hourly|ph|p/h|p.h|an hour|a minute|a day"
-
-table Period | names: Str     | other_endings: Str {
-  second     | "s|sec|second" | "a second"
-  longer     | long_periods   | long_endings
-}
-
-const denials = "not|never|cannot|unable|failed|cancelled|canceled|aborted|postponed|will|shall"
-  + "|should|would|if|plan|planned|planning|intend|intended|ordered|requested|scheduled|tomorrow"
-  + "|correction|disregard|error|?|I'll|we'll|you'll|he'll|she'll|it'll|they'll"
-  + "|must|might|could"
-
-// These are denials too, with or without their apostrophes.
-const contractions = "isn't|aren't|ain't|wasn't|weren't|hasn't|haven't|hadn't|don't|doesn't|didn't"
-  + "|can't|couldn't|won't|wouldn't|shan't|shouldn't|mightn't|mustn't|needn't"
-
-const qualifiers = "no|nil|de|un|start|started|starting|commence|commenced|commencing|began|level"
-  + "|sounding|sounded|ullage|rob|remaining|remains|left|leaving|now|holds|contains|capacity|total"
-  + "|until|each|both|per|twice|half|x|×|*|or|between|less|than|<|rate"
-  + "|final|initial|content|contents|on board|onboard|aboard|target|so far|upto|till|max"
-
-const port_and_starboard = "p|ps|port|portside|s|sb|ss|stb|stbd|starboard"
-const sides = port_and_starboard + "|c|ctr|centre|center|fwd|forward|aft|upper|lower"
-
-// These stand beside a quantity. "ty" is the end of "q'ty". "max" is one too, but is a qualifier.
-const abbreviations = "qty|qnty|qtty|ty|quant|vol|amt|approx|apprx|appr|abt|ca|est|calc"
-
-// The wordings that are known without being listed, with a bar between each two. Of two matches the
-// earlier wins, so no wording here may have a later word that could begin an alias, as "in port"
-// has. Weights are let off, since they leave an entry unresolved. A rate gives way to an alias.
-fn built_in_terms() -> List<(Text, Term)> {
-  var terms: List<(Text, Term)> = [
-    (from_words, :token(:marker(:from))),
-    (to_words, :token(:marker(:to))),
-    ("in", :token(:marker(:within))),
-    ("via|through", :token(:marker(:via))),
-    ("sea", :token(:sea)),
-    (overboard_words, :token(:overboard)),
-    (",|;|. |then", :token(:pause)),  // A point is a full stop only before a space.
-    ("and|&|+|/", :token(:conjunction)),
-    ("to correct|to adjust|to improve|to reduce|due to|prior to|according to", :token(:other)),
-    ("the|tank|tk", :filler),
-    (litre_names, :volume_unit(:litres)),
-    (cubic_metre_names, :volume_unit(:cubic_metres)),
-    (weight_names, :weight_unit),
-  ]
-
-  for unit in "{litre_names}|{cubic_metre_names}|{weight_names}".split('|') {
-    for period in Period.all {
-      rate = Term.rate_unit(period)
-      for ending in period.other_endings.split('|') { terms.push(("{unit} {ending}", rate)) }
-      for link in rate_links.split('|') {
-        for name in period.names.split('|') { terms.push(("{unit} {link} {name}", rate)) }
-      }
-    }
-  }
-
-  terms
-}
 
 pub type Scanner {
   searcher: multi_search.Searcher,
@@ -358,12 +286,6 @@ fn may_carry_on(next_words: Set<Text>, after: Str) -> Bool {
   false
 }
 
-// Such a word may be put into a tank's name, or left out of it, and the same tank is meant.
-fn is_padding(word: Str) -> Bool {
-  word is "tank" | "tanks" | "tk" | "tks" | "ballast" | "water" | "on" | "the"
-    or (words.is_sign(word) and word is not (">" | "→"))
-}
-
 // `unknown` has the last words of the text that aren't in a known wording, and `tokens` has them
 // all.
 fn ends_in_abbreviation(text: Str, unknown: [Str], tokens: [Token]) -> Bool {
@@ -393,7 +315,7 @@ fn is_amount_in_doubt(
 // The bare L of "1430 L" may mean local time, so it isn't taken for litres where a time is usually
 // written. `text` is the entry as far as the end of the number.
 fn may_be_local_time(number: Str, text: Str, saw_tank_or_verb: Bool) -> Bool {
-  is_time_of_day(number) and (not saw_tank_or_verb or text.ends_with(" at {number}"))
+  times.is_time_of_day(number) and (not saw_tank_or_verb or text.ends_with(" at {number}"))
 }
 
 // In "1000 - 1200 L" and "1000 + 200 L", the first number only has the look of a time. `text` is
@@ -403,14 +325,10 @@ fn ends_range_or_sum(text: Str, unit: Unit, saw_tank_or_verb: Bool) -> Bool {
   (start, signs) = words.cut_last_signs(before)
   (_, some(first)) = start.cut_last(' ') else return false
   amount = volumes.to_litres(first, unit) else return false
-  if not is_time_of_day(first) { return is_time(first) }
+  if not times.is_time_of_day(first) { return times.looks_like_time(first) }
   if may_be_local_time(first, start, saw_tank_or_verb) { return false }
   if signs.chars.any(c => c is ',' | ';' | '.') { return false }
   signs.chars.any(c => c is '+' | '&' | '±') or amount < (volumes.to_litres(second, unit) else 0)
-}
-
-fn is_time_of_day(number: Str) -> Bool {
-  number.size == 4 and number.parse_digits(10) is some(time) and time <= 2400 and time % 100 <= 59
 }
 
 // `previous` is the word just before the term, unless that was part of a known wording.
@@ -442,20 +360,15 @@ fn add_unknown(edit tokens: List<Token>, unknown: [Str], follows_stem: Bool) {
 
   for index, word in unknown {
     if words.is_number(word) {
-      tokens.push(if is_time(word) { :time } else { :number })
-    } else if unknown[index..] is ["may" | "can", "be", ..] {
-      tokens.push(:denial)  // As a known wording, this would hide a listed "Can" or "BE".
+      tokens.push(if times.looks_like_time(word) { :time } else { :number })
+    } else if starts_two_word_denial(unknown[index..]) {
+      tokens.push(:denial)
     } else if index == 0 and follows_stem {
       tokens.push(:side)
-    } else if word is "ashore" | "shore" | "barge" | "slop" | "slops" {
+    } else if is_shore_word(word) {
       tokens.push(:shore)
     } else {
       tokens.push(if words.is_sign(word) { :sign } else { :other })
     }
   }
-}
-
-// Such as 08:30, 0830, 0830-0900 or 2027-01-07.
-fn is_time(number: Str) -> Bool {
-  number.has(':') or (number.size >= 4 and number.bytes[..4].all(byte => byte.is_digit()))
 }

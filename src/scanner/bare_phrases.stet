@@ -2,19 +2,6 @@
 // the text, since the tokens don't tell "at" from "FW" or a time from a date, and leave out "tank".
 part of scanner
 
-const companions = "at|hrs|lt|quantity|volume|amount|about|approximately|q'ty|by gravity"
-
-const companion_keys: List<Text> = list_companion_keys()
-
-fn list_companion_keys() -> List<Text> {
-  var allowed = "{companions}|{abbreviations}|{overboard_words}"
-  for marker in "{from_words}|{to_words}".split('|') {
-    allowed.add("|{marker} sea|{marker} the sea")
-  }
-
-  allowed.split('|').map(wording => words.key(wording))
-}
-
 // Whether a volume stands in a phrase that has no tank and no verb.
 fn has_loose_volume(tokens: [Token]) -> Bool {
   var saw_volume = false, saw_tank_or_verb = false
@@ -59,9 +46,9 @@ fn has_only_companions(text: Str) -> Bool {
     next = after.cut(' ').0
     if companion_keys.first_where(key => rest.starts_with(key)) is some(key) {
       rest = rest[key.size - 1..]
-    } else if next is "am" | "pm" and is_twelve_hour_time(word) {
+    } else if next is "am" | "pm" and times.is_twelve_hour_time(word) {
       rest = after[next.size..]
-    } else if words.is_sign(word) or (words.is_number(word) and is_clock_time(word, next)) {
+    } else if words.is_sign(word) or (words.is_number(word) and times.is_clock_time(word, next)) {
       rest = rest[word.size + 1..]
     } else {
       return false
@@ -69,23 +56,4 @@ fn has_only_companions(text: Str) -> Bool {
   }
 
   true
-}
-
-// Such as 0830, 8:30, 08:30:15 or 0830-0900. Only the word after it tells 8.30 from a decimal.
-fn is_clock_time(number: Str, next: Str) -> Bool {
-  times: Text = if next is "hrs" | "lt" { number.replace(".", ":") } else { number }
-  times.split_in(ascii_set("-/~")).all(time => match time.split(':').list() {
-    [whole] => is_time_of_day(whole)
-    [hours, minutes] => is_time_of_day(hours.pad_start(2, '0') + minutes) and minutes.size == 2
-    [hours, minutes, seconds] =>
-      is_clock_time("{hours}:{minutes}", "") and is_time_of_day("00{seconds}")
-    else => false
-  })
-}
-
-// The 3, 3.15 or 3:15 before "p.m.".
-fn is_twelve_hour_time(number: Str) -> Bool {
-  time = number.replace(".", ":")
-  (hours, minutes) = time.cut(':')
-  hours.parse_digits(10) is some(1..=12) and (minutes is none or is_clock_time(time, ""))
 }

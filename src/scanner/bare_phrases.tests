@@ -1,7 +1,7 @@
-import ./entries { fore, moves, reading_of }
-import ./logged_operations { Logged }
-import ./readings { Reading, interpret }
-import ./ship { ship_scanner }
+import /src/entries { fore, moves, reading_of }
+import /src/logged_operations { Logged }
+import /src/readings { Reading, interpret }
+import /src/ship { ship_scanner }
 
 // What may stand near a loose quantity, and whether it's allowed to. A bar parts the choices.
 table Nearby   | is_allowed: Bool | typed: Str {

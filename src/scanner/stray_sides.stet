@@ -2,8 +2,6 @@
 // such a word stands, it may have been meant for the name.
 part of scanner
 
-const side_words: Set<Text> = Set.of(port_and_starboard.split('|').map(word => Text(word)))
-
 // The keys of the names that a word for port or starboard would turn into another tank's.
 fn Vocabulary.sided_names(self) -> Set<Text> {
   var names = Set<Text>()

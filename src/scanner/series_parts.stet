@@ -54,7 +54,7 @@ fn role_of(token: Token, word: Str, is_sounding: Bool) -> Role? {
     :tank(_) => :tank
     :volume(_) => :quantity
     :qualifier if word == "each" => :each
-    :qualifier | :side | :other if is_sounding and word is "empty" | "nil" => :quantity
+    :qualifier | :side | :other if is_sounding and is_word_for_empty(word) => :quantity
     else => none
   }
 }
@@ -63,14 +63,12 @@ fn role_of(token: Token, word: Str, is_sounding: Bool) -> Role? {
 fn is_in_depth(tokens: [Token], spelled: [Spelled], index: Size) -> Bool {
   [index - 1, index].any(first => {
     at = spelled.get(first)?.at else return false
-    tokens[at..] is [:number | :time, :other, ..] and spelled[first + 1].word is "m" | "cm"
+    tokens[at..] is [:number | :time, :other, ..] and is_depth_unit(spelled[first + 1].word)
   })
 }
 
-// Brackets, dashes and colons may link the parts too, but the plain form has none.
 fn is_link(token: Token, word: Str) -> Bool {
-  token is :verb(:sounding)
-    or (token is :pause | :conjunction | :sign and word is "and" | "," | ";" | "/" | "&" | "=")
+  token is :verb(:sounding) or (token is :pause | :conjunction | :sign and is_link_word(word))
 }
 
 // Pairs the words and known wordings of a plain text with the tokens that they became.

@@ -1,6 +1,6 @@
-import ./entries { moves, reading_of, with_word_in_each_gap }
-import ./readings { Reading, interpret }
-import ./ship
+import /src/entries { moves, reading_of, with_word_in_each_gap }
+import /src/readings { Reading, interpret }
+import /src/ship
 
 // These are written out again, so that a word can't be lost from the scanner unnoticed.
 const port_or_starboard: List<Text> = [
