@@ -1,5 +1,6 @@
 // Finds the tanks, verbs and quantities of an entry in one pass.
-part scanner/built_in_words, scanner/vocabulary, scanner/false_rates
+part scanner/built_in_words, scanner/vocabulary, scanner/search, scanner/false_rates
+part scanner/amounts, scanner/longer_names
 part scanner/bare_phrases, scanner/series_parts, scanner/stray_sides
 
 import extra/multi_search { Match }
@@ -107,7 +108,7 @@ pub fn Scanner.scan(self, entry: Str) -> Scanned {
     unknown = text[at..found.start].words().list()
     add_unknown(edit tokens, unknown, follows_stem)
     follows_stem = @stems.has(text.bytes[found.start..].first_items(found.end - found.start + 1))
-    at = found.end - 1
+    at = last_space(found)
     term = in_entry(@terms[found.index], has_operation_verb)
     if term is :token(:qualifier) and is_numbering(text[found.start..]) {
       tokens.push(:other)
@@ -175,117 +176,6 @@ spec fn listed_in(term: Term) -> [Token] {
   }
 }
 
-// The known wordings of a plain text, from left to right.
-fn Scanner.find_wordings(self, text: Str) -> List<Match> {
-  claim every found in result {
-    @is_longest_at_its_start(text, found) and found.end == found.start + @size_taken(found.index)
-  }
-
-  // They share no word.
-  claim every at in 1..result.size { result[at - 1].end - 1 <= result[at].start }
-
-  // None is passed over, unless it begins inside what was taken, or where a qualifier does.
-  claim every at in 0..text.size {
-    @can_pass_over(text, at) or result.any(found => found.start <= at < found.end - 1)
-  }
-
-  // A rate hides no part of a tank's name, unless it hides all of it.
-  claim every found in result { not @is_false_rate(text, found.index, found.start) }
-
-  var matches = List<Match>(), from = 0
-  while @next_wording(text, from) is some(longest) {
-    invariant matches.is_empty() or matches[matches.size - 1].end - 1 == from
-    invariant every at in 0..from {
-      @can_pass_over(text, at) or matches.any(each => each.start <= at < each.end - 1)
-    }
-
-    whole = if @hides_name(text, longest) { @before_name(text, longest.start) } else { longest }
-    found = Match { ..whole, end: whole.start + @size_taken(whole.index) }
-    matches.push(found)
-    from = found.end - 1  // The space that ends one wording also begins the next.
-  }
-
-  matches
-}
-
-// How much of a wording is taken from the text. A verb leaves a last "to", "into" or "from" to be
-// read as that word always is.
-fn Scanner.size_taken(self, index: Int) -> Size {
-  spec whole = @keys[index][..]
-  spec is_verb = @terms[index] is :token(:verb(meaning)) and meaning is not :ignore
-  claim result == whole.size
-    or (is_verb and whole.bytes[result..] is "to " | "into " | "from " and whole[result - 1] == ' ')
-  claim if is_verb and [" to ", " into ", " from "].any(ending => whole.ends_with(ending)) {
-    result < whole.size
-  }
-
-  key = @keys[index][..]
-  if @terms[index] is not :token(:verb(meaning)) or meaning is :ignore { return key.size }
-  for ending in [" to ", " into ", " from "] {
-    if key.strip_suffix(ending) is some(verb) { return verb.size + 1 }
-  }
-
-  key.size
-}
-
-// The match is where its wording really is.
-spec fn Scanner.is_match(self, text: [u8], found: Match) -> Bool {
-  0 <= found.index < @keys.size
-    and appears_at(text, @keys[found.index], found.start)
-    and found.end == found.start + @keys[found.index].size
-}
-
-// No longer wording begins where the match does, other than a false rate.
-spec fn Scanner.is_longest_at_its_start(self, text: [u8], found: Match) -> Bool {
-  0 <= found.index < @keys.size
-    and appears_at(text, @keys[found.index], found.start)
-    and every index, key in @keys {
-      if appears_at(text, key, found.start) and key.size > @keys[found.index].size {
-        @is_false_rate(text, index, found.start)
-      }
-    }
-}
-
-spec fn Scanner.can_pass_over(self, text: [u8], at: Int) -> Bool {
-  (every key in @keys { not appears_at(text, key, at) }) or any index, key in @keys {
-    @terms[index] is :token(:qualifier) and appears_at(text, key, at)
-  }
-}
-
-// A qualifier gives way to a listed wording that begins inside it, so that "on board" doesn't take
-// the first word of a tank called "Board Side".
-fn Scanner.next_wording(self, text: Str, from: Int) -> Match? {
-  claim if result is some(found) {
-    from <= found.start and @is_match(text, found) and @is_longest_at_its_start(text, found)
-  }
-
-  claim every at in from..(result?.start else text.size) { @can_pass_over(text, at) }
-
-  found = try @searcher.find(text.bytes, from)
-  if @terms[found.index] is not :token(:qualifier) { return found }
-  next = @searcher.find(text.bytes, found.start + 1) else return found
-  if next.start < found.end - 1 { next } else { found }
-}
-
-// Whether the text after an alias may be the rest of a longer one, as in "No.3 DB, ballast tank
-// Port". Only a few words are looked at, so that the work can't grow faster than the text.
-fn may_carry_on(next_words: Set<Text>, after: Str) -> Bool {
-  var previous: Str = "", looked_at = 0
-  for word in after.words() {
-    // "WBT 2,100 m3" may mean "WBT 2", but "WBT, 2 m3" doesn't.
-    if words.is_number(word) {
-      return previous is not ("," | ";") and next_words.has(word.cut(',').0)
-    }
-
-    if next_words.has(word) { return true }
-    looked_at += 1
-    if looked_at > 8 or not is_padding(word) { return false }
-    previous = word
-  }
-
-  false
-}
-
 // `unknown` has the last words of the text that aren't in a known wording, and `tokens` has them
 // all.
 fn ends_in_abbreviation(text: Str, unknown: [Str], tokens: [Token]) -> Bool {
@@ -296,39 +186,6 @@ fn ends_in_abbreviation(text: Str, unknown: [Str], tokens: [Token]) -> Bool {
 // The "no" of "No.2 pump" denies nothing.
 fn is_numbering(text: Str) -> Bool {
   text.strip_prefix(" no ") is some(rest) and rest.get(0) is some('0'..='9')
-}
-
-// Whether a number before a unit may be something other than the whole amount. `text` is the entry
-// as far as the end of the number, and `key` is the unit as it was written.
-fn is_amount_in_doubt(
-  number: Str,
-  text: Str,
-  key: Str,
-  unit: Unit,
-  saw_tank_or_verb: Bool,
-) -> Bool {
-  text.ends_with(" no {number}")  // As in "No.2 L/B", a lifeboat.
-    or (key == " l " and may_be_local_time(number, text, saw_tank_or_verb))
-    or ends_range_or_sum(text, unit, saw_tank_or_verb)
-}
-
-// The bare L of "1430 L" may mean local time, so it isn't taken for litres where a time is usually
-// written. `text` is the entry as far as the end of the number.
-fn may_be_local_time(number: Str, text: Str, saw_tank_or_verb: Bool) -> Bool {
-  times.is_time_of_day(number) and (not saw_tank_or_verb or text.ends_with(" at {number}"))
-}
-
-// In "1000 - 1200 L" and "1000 + 200 L", the first number only has the look of a time. `text` is
-// the entry as far as the end of the second.
-fn ends_range_or_sum(text: Str, unit: Unit, saw_tank_or_verb: Bool) -> Bool {
-  (before, some(second)) = text.cut_last(' ') else return false
-  (start, signs) = words.cut_last_signs(before)
-  (_, some(first)) = start.cut_last(' ') else return false
-  amount = volumes.to_litres(first, unit) else return false
-  if not times.is_time_of_day(first) { return times.looks_like_time(first) }
-  if may_be_local_time(first, start, saw_tank_or_verb) { return false }
-  if signs.chars.any(c => c is ',' | ';' | '.') { return false }
-  signs.chars.any(c => c is '+' | '&' | '±') or amount < (volumes.to_litres(second, unit) else 0)
 }
 
 // `previous` is the word just before the term, unless that was part of a known wording.

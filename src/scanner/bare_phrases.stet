@@ -26,7 +26,7 @@ fn Scanner.bare_phrases(self, text: Str, matches: [Match]) -> Set<Size> {
         and text[from..found.start].cut_last(' ') is (before, some(number))
         and words.is_number(number) {
       is_bare = is_bare and has_only_companions(text[from..=from + before.size])
-      from = found.end - 1
+      from = last_space(found)
     } else if term is :token(token) and token.ends_phrase() {
       if is_bare and has_only_companions(text[from..=found.start]) { bare.add(position) }
       position += 1

@@ -16,7 +16,7 @@ fn Scanner.hides_name(self, text: Str, found: Match) -> Bool {
   claim result == @is_false_rate(text, found.index, found.start)
 
   if @terms[found.index] is not :rate_unit(_) { return false }
-  for at in found.start + 1..found.end - 1 {
+  for at in found.start + 1..last_space(found) {
     inside = @wordings_at(text, at)
     if inside.any(name => @terms[name.index] is :token(:tank(_)) and name.end > found.end) {
       return true
@@ -56,7 +56,7 @@ fn Scanner.wordings_at(self, text: Str, start: Int) -> List<Match> {
     }
 
     matches.push(found)
-    end = found.end - 1
+    end = last_space(found)
   }
 
   matches

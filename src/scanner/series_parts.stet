@@ -91,7 +91,7 @@ fn Scanner.spell(self, text: Str, matches: [Match], tokens: [Token]) -> List<Spe
       at += if tokens.get(at + 1) == :runs_on { 2 } else { 1 }
     }
 
-    from = found.end - 1
+    from = last_space(found)
   }
 
   for word in text[from..].words() {

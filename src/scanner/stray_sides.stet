@@ -50,7 +50,7 @@ fn Scanner.has_stray_side(self, text: Str, matches: [Match]) -> Bool {
   for found in matches {
     if @terms[found.index] is not (:token(:tank(_)) | :rate_unit(_)) { continue }
     if has_side(text[from..found.start]) { return true }
-    from = found.end - 1
+    from = last_space(found)
   }
 
   has_side(text[from..])

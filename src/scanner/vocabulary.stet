@@ -109,30 +109,3 @@ fn Vocabulary.define_unless_taken(edit self, wordings: Str, token: Token) {
     _ = @definitions.get_or_insert(words.key(wording), definition)
   }
 }
-
-// An alias of one tank, which the rest would turn into an alias of another.
-type Fork { alias: Text, rest: Text }
-
-fn Vocabulary.forks(self) -> List<Fork> {
-  var forks = List<Fork>()
-  for key, longer in @definitions {
-    for end in 1..key.size {
-      if key[end - 1] != ' ' or longer.term is not :token(:tank(_)) { continue }
-      shorter = @definitions.get(key[..end]) else continue
-      if shorter.term is :token(:tank(_)) and shorter.term != longer.term {
-        forks.push(Fork { alias: key[..end], rest: key[end..] })
-      }
-    }
-  }
-
-  forks
-}
-
-fn Fork.stem(self) -> List<u8> { concat([@alias.bytes, @rest.bytes[..1]]) }
-
-// The first word of the rest that isn't padding. A number may have "No." put before it.
-fn Fork.next_words(self) -> List<Text> {
-  rest = @rest.words().list()
-  next = rest.first_where(word => not is_padding(word)) else rest[rest.size - 1]
-  if words.is_number(next) { [next, "no"] } else { [next] }
-}
