@@ -417,23 +417,28 @@ test "matches a model that tries every wording at every word" (
     expect (variant, without_sides(scanner.scan(variant).tokens)) == (variant, expected)
   }
 
-  // Every token is paired with its word, apart from the mark that has none.
-  (plain, tokens) = (words.plain(text), scanner.scan(text).tokens)
-  expect scanner.spell(plain, scanner.find_wordings(plain), tokens).filter_map(item => item.at)
-    == List.filled_by(tokens.size, at => at).filter(at => tokens[at] is not :runs_on)
+  // Every word is in one piece, in order. Every token has its words, apart from the mark.
+  plain = words.plain(text)
+  pieces = scanner.cut_into_pieces(plain)
+  expect pieces.filter_map(piece => piece.token) == scanner.scan(text).tokens
+  expect pieces.flat_map(piece => piece.text.words().list()) == plain.words().list()
+  for piece in pieces {
+    expect plain[piece.start..].starts_with(piece.text)
+    expect piece.text.is_empty() == (piece.token == :runs_on)
+  }
 }
 
 // Parts of an entry, with a ~ for initials, such as the mark of local time.
-table Piece | typed: Str {
-  spaced    | "1430 ~"
-  joined    | "2215~"
-  bracketed | "0830 (~)"
-  after_at  | "at 14:30 [~]"
-  mark      | "~"
-  verb      | "Ballasted"
-  tank      | "No.3 D.B."
-  volume    | "1500 L"
-  marker    | "to"
+table Fragment | typed: Str {
+  spaced       | "1430 ~"
+  joined       | "2215~"
+  bracketed    | "0830 (~)"
+  after_at     | "at 14:30 [~]"
+  mark         | "~"
+  verb         | "Ballasted"
+  tank         | "No.3 D.B."
+  volume       | "1500 L"
+  marker       | "to"
 }
 
 table Gap | typed: Str {
@@ -445,9 +450,9 @@ table Gap | typed: Str {
   slash   | "/"
 }
 
-test "every spelling of LT is scanned as LT is" (pieces: [(Piece, Gap)]) {
+test "every spelling of LT is scanned as LT is" (fragments: [(Fragment, Gap)]) {
   scanner = ship_scanner()
-  entry = pieces.map(((piece, gap)) => "{piece.typed}{gap.typed}").join("")
+  entry = fragments.map(((fragment, gap)) => "{fragment.typed}{gap.typed}").join("")
   for spelling in ["L.T.", "l.t.", "L.T", "l.T", "L/T", "l/t"] {
     // L.T with a full stop after it is the very same text as L.T. without one.
     meant = if spelling.lower_ascii() == "l.t" { entry.replace("~. ", "~ ") } else { "{entry}" }
@@ -461,9 +466,9 @@ test "every spelling of LT finds an alias that has any other" {
   expect scanner.scan("No.1 {each(spellings)} 5 L").tokens == [:tank(0), :volume(5)]
 }
 
-test "every spelling of ROB is scanned as ROB is" (pieces: [(Piece, Gap)]) {
+test "every spelling of ROB is scanned as ROB is" (fragments: [(Fragment, Gap)]) {
   scanner = ship_scanner()
-  entry = pieces.map(((piece, gap)) => "{piece.typed}{gap.typed}").join("")
+  entry = fragments.map(((fragment, gap)) => "{fragment.typed}{gap.typed}").join("")
   for spelling in ["R.O.B.", "r.o.b.", "R.O.B", "R.o.b"] {
     // R.O.B with a full stop after it is the very same text as R.O.B. without one.
     meant = if spelling.ends_with(".") { "{entry}" } else { entry.replace("~. ", "~ ") }

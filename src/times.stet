@@ -1,4 +1,4 @@
-// Tells which numbers are times. Each is given one word of a plain text.
+// Tells which numbers are times. Numbers and words are in the plain form.
 
 // A loose test, which 08:30, 0830 and 0830-0900 pass, and so do 2027-01-07 and 5000.
 pub fn looks_like_time(number: Str) -> Bool {
@@ -22,8 +22,9 @@ pub fn is_clock_time(number: Str, next: Str) -> Bool {
   })
 }
 
-// The 3, 3.15 or 3:15 before "p.m.".
-pub fn is_twelve_hour_time(number: Str) -> Bool {
+// Such as 3, 3.15 or 3:15, if the next word is "a.m." or "p.m.".
+pub fn is_twelve_hour_time(number: Str, next: Str) -> Bool {
+  if next is not ("am" | "pm") { return false }
   time = number.replace(".", ":")
   (hours, minutes) = time.cut(':')
   hours.parse_digits(10) is some(1..=12) and (minutes is none or is_clock_time(time, ""))

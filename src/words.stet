@@ -28,6 +28,7 @@ fn plain_chars(text: Str) -> List<Char> {
 
 fn spaced(chars: [Char]) -> Text {
   var out = " ", start = 0
+  out.reserve(chars.size + 1)
   while start < chars.size {
     end = word_end(chars, start)
     if initials_size(chars, start) is not none {

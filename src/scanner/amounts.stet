@@ -2,16 +2,16 @@
 part of scanner
 
 // Whether a number before a unit may be something other than the whole amount. `text` is the entry
-// as far as the end of the number, and `key` is the unit as it was written.
+// as far as the end of the number.
 fn is_amount_in_doubt(
   number: Str,
   text: Str,
-  key: Str,
+  written_unit: Str,
   unit: Unit,
   saw_tank_or_verb: Bool,
 ) -> Bool {
   text.ends_with(" no {number}")  // As in "No.2 L/B", a lifeboat.
-    or (key == " l " and may_be_local_time(number, text, saw_tank_or_verb))
+    or (written_unit == "l" and may_be_local_time(number, text, saw_tank_or_verb))
     or ends_range_or_sum(text, unit, saw_tank_or_verb)
 }
 

@@ -1,5 +1,4 @@
-// Finds the phrases that have no words but those that may stand with a loose quantity. This goes by
-// the text, since the tokens don't tell "at" from "FW" or a time from a date, and leave out "tank".
+// Finds the phrases that have no words but those that may stand with a loose quantity.
 part of scanner
 
 // Whether a volume stands in a phrase that has no tank and no verb.
@@ -16,44 +15,40 @@ fn has_loose_volume(tokens: [Token]) -> Bool {
 
 // Returns the bare phrases' positions among the entry's phrases. The "and" or "then" that ends one
 // phrase counts as a word of the next.
-fn Scanner.bare_phrases(self, text: Str, matches: [Match]) -> Set<Size> {
-  var bare = Set<Size>(), position: Size = 0, is_bare = true, from = 0
-  for found in matches {
-    term = @terms[found.index]
-    if term is :token(:tank(_) | :verb(_)) {
-      is_bare = false
-    } else if term is :volume_unit(_)
-        and text[from..found.start].cut_last(' ') is (before, some(number))
-        and words.is_number(number) {
-      is_bare = is_bare and has_only_companions(text[from..=from + before.size])
-      from = last_space(found)
-    } else if term is :token(token) and token.ends_phrase() {
-      if is_bare and has_only_companions(text[from..=found.start]) { bare.add(position) }
-      position += 1
-      is_bare = true
-      from = found.start
-    }
+fn find_bare_phrases(pieces: [Piece]) -> Set<Size> {
+  var bare = Set<Size>(), position: Size = 0, start = 0
+  for at, piece in pieces {
+    if piece.token is not some(token) or not token.ends_phrase() { continue }
+    if is_bare(pieces[start..at]) { bare.add(position) }
+    position += 1
+    start = at
   }
 
-  if is_bare and has_only_companions(text[from..]) { bare.add(position) }
+  if is_bare(pieces[start..]) { bare.add(position) }
   bare
 }
 
-// `text` is in the plain form.
-fn has_only_companions(text: Str) -> Bool {
-  var rest = text
-  while rest[1..].cut(' ') is (word, some(after)) {
-    next = after.cut(' ').0
-    if companion_keys.first_where(key => rest.starts_with(key)) is some(key) {
-      rest = rest[key.size - 1..]
-    } else if next is "am" | "pm" and times.is_twelve_hour_time(word) {
-      rest = after[next.size..]
-    } else if words.is_sign(word) or (words.is_number(word) and times.is_clock_time(word, next)) {
-      rest = rest[word.size + 1..]
-    } else {
-      return false
-    }
-  }
+fn is_bare(phrase: [Piece]) -> Bool {
+  // A word such as "volume" is no companion if the officer has listed it.
+  if phrase.any(piece => piece.origin is :listed) { return false }
 
-  true
+  var rest = phrase
+  while companion_size(rest) is some(size) { rest = rest[size..] }
+  rest.is_empty()
+}
+
+// How many of the first pieces make a volume, or one thing that may stand with it.
+fn companion_size(pieces: [Piece]) -> Size? {
+  first = try pieces.first()
+  (word, next) = (first.text, pieces.get(1)?.text else "")
+  match first.token {
+    some(:volume(_) | :overboard) => 1
+    some(:marker(:from | :to)) if next == "sea" => 2
+    some(:marker(:from | :to)) if next == "the" and pieces.get(2)?.text == "sea" => 3
+    some(:time | :number) if times.is_twelve_hour_time(word, next) => 2
+    some(:time | :number) if times.is_clock_time(word, next) => 1
+    _ if are_companions(word, next) => 2
+    _ if is_companion(word) or words.is_sign(word) => 1
+    else => none
+  }
 }

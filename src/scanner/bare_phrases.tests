@@ -77,3 +77,11 @@ test "a loose quantity goes with the last phrase before it that has a tank or a 
   expect reading_of(each("5 m3, ballasted FPT", "0800 qty. 5 m3. Ballasted FPT"))
     == :unresolved(:quantity_in_remark)
 }
+
+test "a word that may stand with a quantity is no companion once it's listed" {
+  verbs = lists.read_verbs("{ship.verb_list}\nvolume, sounding")
+  scanner = Scanner.new(lists.read_tanks(ship.tank_list), verbs)
+  entry = "Ballasted FPT, volume at 0800, 5 L"
+  expect ship_scanner().scan(entry).bare_phrases.keys() == [1, 2]
+  expect scanner.scan(entry).bare_phrases.keys() == [2]
+}

@@ -1,10 +1,6 @@
 // The words that the scanner knows without their being listed. A bar parts the wordings of a list.
 part of scanner
 
-const from_words = "from|fm|ex|out of"
-const to_words = "to|into|>|→"
-const overboard_words = "overboard|overside"
-
 // "lt" is left out, since in a deck log it means local time.
 const litre_names = "l|ltr|ltrs|litre|litres|liter|liters"
 const cubic_metre_names = "m3|m³|m^3|cbm|cum|cu m|cubic metre|cubic metres|cubic meter|cubic meters"
@@ -37,23 +33,28 @@ const qualifiers = "no|nil|de|un|start|started|starting|commence|commenced|comme
   + "|final|initial|content|contents|on board|onboard|aboard|target|so far|upto|till|max"
 
 const port_and_starboard = "p|ps|port|portside|s|sb|ss|stb|stbd|starboard"
-const side_words: Set<Text> = Set.of(port_and_starboard.split('|').map(word => Text(word)))
+const side_words = word_set(port_and_starboard)
 const sides = port_and_starboard + "|c|ctr|centre|center|fwd|forward|aft|upper|lower"
 
-// These stand beside a quantity. "ty" is the end of "q'ty". "max" is one too, but is a qualifier.
-const abbreviations = "qty|qnty|qtty|ty|quant|vol|amt|approx|apprx|appr|abt|ca|est|calc"
+// These stand beside a quantity. "ty" is the end of "q'ty".
+const abbreviation_words =
+  word_set("qty|qnty|qtty|ty|quant|vol|amt|approx|apprx|appr|abt|ca|est|calc")
+
+const abbreviated_qualifier = "max"
+
+fn word_set(list: Str) -> Set<Text> { Set.of(list.split('|').map(word => Text(word))) }
 
 // The wordings that the officer's lists can't give another meaning. Of two matches the
 // earlier wins, so no wording here may have a later word that could begin an alias, as "in port"
 // has. Weights are let off, since they leave an entry unresolved. A rate gives way to an alias.
 fn built_in_terms() -> List<(Text, Term)> {
   var terms: List<(Text, Term)> = [
-    (from_words, :token(:marker(:from))),
-    (to_words, :token(:marker(:to))),
+    ("from|fm|ex|out of", :token(:marker(:from))),
+    ("to|into|>|→", :token(:marker(:to))),
     ("in", :token(:marker(:within))),
     ("via|through", :token(:marker(:via))),
     ("sea", :token(:sea)),
-    (overboard_words, :token(:overboard)),
+    ("overboard|overside", :token(:overboard)),
     (",|;|. |then", :token(:pause)),  // A point is a full stop only before a space.
     ("and|&|+|/", :token(:conjunction)),
     ("to correct|to adjust|to improve|to reduce|due to|prior to|according to", :token(:other)),
@@ -79,7 +80,9 @@ fn built_in_terms() -> List<(Text, Term)> {
 // The words below aren't searched for, so they never hide a listed wording that overlaps them.
 
 // "May be" and "can be" are denials. If they were searched for, they'd hide a listed "Can" or "BE".
-fn starts_two_word_denial(rest: [Str]) -> Bool { rest is ["may" | "can", "be", ..] }
+fn starts_two_word_denial(text: Str) -> Bool {
+  text.starts_with("may be ") or text.starts_with("can be ")
+}
 
 fn is_shore_word(word: Str) -> Bool { word is "ashore" | "shore" | "barge" | "slop" | "slops" }
 
@@ -89,19 +92,11 @@ fn is_padding(word: Str) -> Bool {
     or (words.is_sign(word) and word is not (">" | "→"))
 }
 
-// These may stand with a loose quantity, as may an abbreviation and a way to or from the sea.
-const companions = "at|hrs|lt|quantity|volume|amount|about|approximately|q'ty|by gravity"
+const companion_words = word_set("at|hrs|lt|quantity|volume|amount|about|approximately")
 
-const companion_keys: List<Text> = list_companion_keys()
-
-fn list_companion_keys() -> List<Text> {
-  var allowed = "{companions}|{abbreviations}|{overboard_words}"
-  for marker in "{from_words}|{to_words}".split('|') {
-    allowed.add("|{marker} sea|{marker} the sea")
-  }
-
-  allowed.split('|').map(wording => words.key(wording))
-}
+// These may stand with a loose quantity, alone or as a pair.
+fn is_companion(word: Str) -> Bool { companion_words.has(word) or abbreviation_words.has(word) }
+fn are_companions(word: Str, next: Str) -> Bool { (word, next) is ("by", "gravity") | ("q", "ty") }
 
 // Brackets, dashes and colons may link the parts of a series too, but the plain form has none.
 fn is_link_word(word: Str) -> Bool { word is "and" | "," | ";" | "/" | "&" | "=" }

@@ -29,6 +29,18 @@ fn Fork.next_words(self) -> List<Text> {
   if words.is_number(next) { [next, "no"] } else { [next] }
 }
 
+// Whether the match is such an alias, and the next word starts as the rest of the longer one does.
+fn Scanner.is_stem(self, text: Str, found: Match) -> Bool {
+  @stems.has(text.bytes[found.start..].first_items(found.end - found.start + 1))
+}
+
+// Whether the match is such an alias, and the words after it may carry it on into the longer one.
+fn Scanner.runs_on(self, text: Str, found: Match) -> Bool {
+  @terms[found.index] is :token(:tank(_))
+    and @next_words.get(@keys[found.index]) is some(next_words)
+    and may_carry_on(next_words, text[last_space(found)..])
+}
+
 // Whether the text after an alias may be the rest of a longer one, as in "No.3 DB, ballast tank
 // Port". Only a few words are looked at, so that the work can't grow faster than the text.
 fn may_carry_on(next_words: Set<Text>, after: Str) -> Bool {

@@ -1,6 +1,4 @@
-// Finds the words that a series can be made of, and what stands between them. This goes by the
-// text, since the tokens don't tell a comma from "then" or "each" from "total", and leave out
-// "tank".
+// Finds the words that a series can be made of, and what stands between them.
 part of scanner
 
 pub type Role = tank | quantity | each
@@ -10,9 +8,6 @@ pub type Joint = joined | joined_by_semicolon | parted
 
 // `at` is the position of the part's token.
 pub data SeriesPart { at: Size, role: Role, joint: Joint }
-
-// A word of the entry, and the position of its token. A word such as "tank" has none.
-data Spelled { word: Str, at: Size? }
 
 // A sounding needs a tank. Any other series needs two, with only signs and a volume between them.
 fn may_have_series(tokens: [Token]) -> Bool {
@@ -30,20 +25,24 @@ fn may_have_series(tokens: [Token]) -> Bool {
   false
 }
 
-fn find_series_parts(tokens: [Token], spelled: [Spelled]) -> List<SeriesPart> {
-  var parts = List<SeriesPart>(), joint: Joint = :parted
-  is_sounding = tokens.has(:verb(:sounding))
-  for index, item in spelled {
-    if item.at is some(at) and role_of(tokens[at], item.word, is_sounding) is some(role) {
+fn find_series_parts(pieces: [Piece], is_sounding: Bool) -> List<SeriesPart> {
+  var parts = List<SeriesPart>(), joint: Joint = :parted, at: Size = 0
+  for index, piece in pieces {
+    token = piece.token else {
+      joint = :parted
+      continue
+    }
+
+    if role_of(token, piece.text, is_sounding) is some(role) {
       parts.push(SeriesPart { at, role, joint })
       joint = :joined
-    } else if is_sounding and parts.last()?.role == :tank and is_in_depth(tokens, spelled, index) {
-      continue
-    } else if item.at is not some(at) or not is_link(tokens[at], item.word) {
+    } else if is_link(token, piece.text) {
+      if piece.text == ";" and joint is :joined { joint = :joined_by_semicolon }
+    } else if not (is_sounding and parts.last()?.role == :tank and is_in_depth(pieces, index)) {
       joint = :parted
-    } else if item.word == ";" and joint is :joined {
-      joint = :joined_by_semicolon
     }
+
+    at += 1
   }
 
   parts
@@ -59,45 +58,17 @@ fn role_of(token: Token, word: Str, is_sounding: Bool) -> Role? {
   }
 }
 
-// Whether a word is the number or the unit of a depth, such as "4.2 m".
-fn is_in_depth(tokens: [Token], spelled: [Spelled], index: Size) -> Bool {
-  [index - 1, index].any(first => {
-    at = spelled.get(first)?.at else return false
-    tokens[at..] is [:number | :time, :other, ..] and is_depth_unit(spelled[first + 1].word)
-  })
+// Whether a piece is the number or the unit of a depth, such as "4.2 m".
+fn is_in_depth(pieces: [Piece], index: Size) -> Bool {
+  starts_depth(pieces[index..]) or (index > 0 and starts_depth(pieces[index - 1..]))
+}
+
+fn starts_depth(pieces: [Piece]) -> Bool {
+  [number, unit, ..] = pieces else return false
+  number.is_number() and unit.token == :other and is_depth_unit(unit.text)
 }
 
 fn is_link(token: Token, word: Str) -> Bool {
-  token is :verb(:sounding) or (token is :pause | :conjunction | :sign and is_link_word(word))
-}
-
-// Pairs the words and known wordings of a plain text with the tokens that they became.
-fn Scanner.spell(self, text: Str, matches: [Match], tokens: [Token]) -> List<Spelled> {
-  var spelled = List<Spelled>(), at: Size = 0, from = 0
-  for found in matches {
-    var follows_number = false
-    for word in text[from..found.start].words() {
-      spelled.push(Spelled { word, at })
-      follows_number = words.is_number(word)
-      at += 1
-    }
-
-    word = text[found.start..found.end].trim()
-    term = @terms[found.index]
-    if term is :filler {
-      spelled.push(Spelled { word, at: none })
-    } else if term is :token(_) or not follows_number {  // A unit shares its number's token.
-      spelled.push(Spelled { word, at })
-      at += if tokens.get(at + 1) == :runs_on { 2 } else { 1 }
-    }
-
-    from = last_space(found)
-  }
-
-  for word in text[from..].words() {
-    spelled.push(Spelled { word, at })
-    at += 1
-  }
-
-  spelled
+  token is :runs_on | :verb(:sounding)
+    or (token is :pause | :conjunction | :sign and is_link_word(word))
 }
