@@ -2,7 +2,8 @@
 part of scanner
 
 // A match has a space at each end, as every word of a plain text has. The one that ends it also
-// begins whatever comes next, so that's where the text goes on.
+// begins whatever comes next, so that's where the text goes on. The claims spell this out for
+// themselves.
 fn last_space(found: Match) -> Int { found.end - 1 }
 
 // The known wordings of a plain text, from left to right.
@@ -12,11 +13,11 @@ fn Scanner.find_wordings(self, text: Str) -> List<Match> {
   }
 
   // They share no word.
-  claim every at in 1..result.size { last_space(result[at - 1]) <= result[at].start }
+  claim every at in 1..result.size { result[at - 1].end - 1 <= result[at].start }
 
   // None is passed over, unless it begins inside what was taken, or where a qualifier does.
   claim every at in 0..text.size {
-    @can_pass_over(text, at) or result.any(found => found.start <= at < last_space(found))
+    @can_pass_over(text, at) or result.any(found => found.start <= at < found.end - 1)
   }
 
   // A rate hides no part of a tank's name, unless it hides all of it.
