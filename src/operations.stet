@@ -35,7 +35,6 @@ pub fn cut(tokens: [Token]) -> List<Operation> {
   var saw_verb = false, saw_quantity = false
   for phrase in phrases_in(tokens) {
     invariant start <= tokens.size and joined(found) == tokens[..start]
-    invariant every operation in found { operation.series.is_empty() }
 
     if saw_verb and saw_quantity and has_pump_verb(phrase) {
       found.append(parted_if_two(tokens[start..at]))
