@@ -94,8 +94,9 @@ pub fn Scanner.scan(self, entry: Str) -> Scanned {
   // The tanks and verbs are those of the wordings that were found, in order, and there are no
   // others. A sounding verb isn't one of them if the entry has another kind.
   spec taken = @find_wordings(words.plain(entry))
-  claim tanks_and_verbs(result.tokens)
-    == taken.flat_map(found => listed_in(in_entry(@terms[found.index], @has_operation_verb(taken))))
+  claim tanks_and_verbs(result.tokens) == taken.flat_map(
+    found => listed_in(in_entry(@terms[found.index], @has_pump_or_valve_verb(taken)))
+  )
 
   text = words.plain(entry)
   pieces = @cut_into_pieces(text)

@@ -44,9 +44,9 @@ const abbreviated_qualifier = "max"
 
 fn word_set(list: Str) -> Set<Text> { Set.of(list.split('|').map(word => Text(word))) }
 
-// The wordings that the officer's lists can't give another meaning. Of two matches the
-// earlier wins, so no wording here may have a later word that could begin an alias, as "in port"
-// has. Weights are let off, since they leave an entry unresolved. A rate gives way to an alias.
+// The wordings that the officer's lists can't give another meaning. Of two matches the earlier
+// wins, so no wording here may have a later word that could begin an alias, as "in port" has.
+// Weights are let off, since they leave an entry unresolved. A rate gives way to an alias.
 fn built_in_terms() -> List<(Text, Term)> {
   var terms: List<(Text, Term)> = [
     ("from|fm|ex|out of", :token(:marker(:from))),

@@ -41,20 +41,20 @@ spec fn listed_among(pieces: [Piece]) -> [Token] {
 
 fn Scanner.cut_into_pieces(self, text: Str) -> List<Piece> {
   spec taken = @find_wordings(text)
-  claim listed_among(result)
-    == taken.flat_map(found => listed_in(in_entry(@terms[found.index], @has_operation_verb(taken))))
+  claim listed_among(result) == taken.flat_map(
+    found => listed_in(in_entry(@terms[found.index], @has_pump_or_valve_verb(taken)))
+  )
 
   matches = @find_wordings(text)
-  has_operation_verb = @has_operation_verb(matches)
+  is_operation = @has_pump_or_valve_verb(matches)
   var cutter = Cutter { text }, follows_stem = false
   cutter.pieces.reserve(text.count(" "))  // Growing the list as it fills is much slower.
   for done, found in matches {
-    invariant listed_among(cutter.pieces) == matches[..done].flat_map(
-      each => listed_in(in_entry(@terms[each.index], has_operation_verb))
-    )
+    invariant listed_among(cutter.pieces)
+      == matches[..done].flat_map(each => listed_in(in_entry(@terms[each.index], is_operation)))
 
     cutter.add_unknown_words(found.start, follows_stem)
-    cutter.add_wording(last_space(found), @terms[found.index], has_operation_verb)
+    cutter.add_wording(last_space(found), @terms[found.index], is_operation)
     if @runs_on(text, found) { cutter.add_mark(:runs_on) }
     follows_stem = @is_stem(text, found)
   }
@@ -63,15 +63,16 @@ fn Scanner.cut_into_pieces(self, text: Str) -> List<Piece> {
   cutter.pieces
 }
 
-fn Scanner.has_operation_verb(self, matches: [Match]) -> Bool {
+fn Scanner.has_pump_or_valve_verb(self, matches: [Match]) -> Bool {
   matches.any(found => @terms[found.index] is :token(token) and token.is_pump_or_valve_verb())
 }
 
-// Beside a pump or valve verb, a sounding verb is read just as "total" is.
-fn in_entry(term: Term, has_operation_verb: Bool) -> Term {
+// Beside a pump or valve verb, a sounding verb is read just as "total" is. `is_operation` says
+// whether the entry has one.
+fn in_entry(term: Term, is_operation: Bool) -> Term {
   claim result == term or (term is :token(:verb(:sounding)) and result is :token(:qualifier))
 
-  if has_operation_verb and term is :token(:verb(:sounding)) { :token(:qualifier) } else { term }
+  if is_operation and term is :token(:verb(:sounding)) { :token(:qualifier) } else { term }
 }
 
 // A plain text, and the pieces that have been cut from it so far. `at`, and each `end` below, is
@@ -98,7 +99,8 @@ fn Cutter.add_unknown_words(edit self, end: Size, follows_stem: Bool) {
   }
 }
 
-// `rest` is the unknown words from this one on.
+// `rest` is the unknown words from this one on. After a stem, a word may be the misspelled rest of
+// the longer alias, as in "No.3 DB Prot".
 fn read_unknown(word: Str, rest: Str, follows_stem: Bool) -> Token {
   claim result is :time | :number | :denial | :side | :shore | :sign | :other
 
@@ -107,19 +109,16 @@ fn read_unknown(word: Str, rest: Str, follows_stem: Bool) -> Token {
   }
 
   if starts_two_word_denial(rest) { return :denial }
-
-  // It may be the misspelled rest of a name, as in "No.3 DB Prot".
   if follows_stem { return :side }
   if is_shore_word(word) { return :shore }
   if words.is_sign(word) { :sign } else { :other }
 }
 
-fn Cutter.add_wording(edit self, end: Size, term: Term, has_operation_verb: Bool) {
-  claim listed_among(@pieces)
-    == listed_among(old @pieces) + listed_in(in_entry(term, has_operation_verb))
+fn Cutter.add_wording(edit self, end: Size, term: Term, is_operation: Bool) {
+  claim listed_among(@pieces) == listed_among(old @pieces) + listed_in(in_entry(term, is_operation))
 
   origin = origin_of(term)
-  match in_entry(term, has_operation_verb) {
+  match in_entry(term, is_operation) {
     :filler => @add(end, origin, none)
     :token(token) => {
       @add(end, origin, @in_context(token))
