@@ -95,6 +95,8 @@ The built-in words that these rules speak of are listed in src/scanner/built_in_
   semicolon, if just one stands between the tanks. If there is none, the whole series goes with the
   later verb, but only if it begins a phrase and the earlier operation already has its quantity.
   Otherwise the entry is unresolved.
+- A sounding verb that begins with "No." and a number is read as an unknown word beside a pump or
+  valve verb, and not as "total" is.
 - A sounding above the tank's capacity is taken as written.
 - In a sounding that names a tank, an "empty" or "nil" outside the series is a quantity too, so
   "Sounded FPT 400 m3, bilges nil" is unresolved.

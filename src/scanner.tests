@@ -318,7 +318,7 @@ fn is_near_miss(known: [Known], alias: [Word], after: [Word]) -> Bool {
 }
 
 fn model_scan(known: [Known], entry: [Word]) -> List<Token> {
-  var tokens = List<Token>(), at = 0, number: Int? = none
+  var tokens = List<Token>(), at = 0, number: Int? = none, numberings = Set<Size>()
   while at < entry.size {
     found = longest_known(known, entry[at..])
     gives_way = entry[at..] is [:on, :board, ..]
@@ -333,6 +333,7 @@ fn model_scan(known: [Known], entry: [Word]) -> List<Token> {
 
     wording = found else panic("it was found")
     is_numbering = entry[at] is :no and entry.get(at + 1)?.number is not none
+    if is_numbering { numberings.add(tokens.size) }
     match wording.sense {
       :plain(:qualifier) if is_numbering => tokens.push(:other)
       :plain(token) => tokens.push(token)
@@ -360,9 +361,14 @@ fn model_scan(known: [Known], entry: [Word]) -> List<Token> {
     }
   }
 
-  // Beside any other verb, a sounding verb is a qualifier. An ignored word is no verb.
+  // Beside any other verb, a sounding verb is a qualifier, unless it begins as "No.2" does. An
+  // ignored word is no verb.
   if tokens.any(token => token is :verb(meaning) and meaning is not (:sounding | :ignore)) {
-    tokens = tokens.map(token => if token is :verb(:sounding) { :qualifier } else { token })
+    for index in 0..tokens.size {
+      if tokens[index] is :verb(:sounding) {
+        tokens[index] = if numberings.has(index) { :other } else { :qualifier }
+      }
+    }
   }
 
   tokens
@@ -426,6 +432,12 @@ test "matches a model that tries every wording at every word" (
     expect plain[piece.start..].starts_with(piece.text)
     expect piece.text.is_empty() == (piece.token == :runs_on)
   }
+}
+
+test "beside a pump verb, a sounding verb that begins as 'No.2' does is an unknown word" {
+  scanner = Scanner.new([], lists.read_verbs("50, fill\nNo., sounding"))
+  expect scanner.scan("(No. 50").tokens == [:other, :verb(:fill)]
+  expect scanner.scan("50 No.").tokens == [:verb(:fill), :qualifier]
 }
 
 // Parts of an entry, with a ~ for initials, such as the mark of local time.
